@@ -1,0 +1,36 @@
+// What questions are made of. Each limit is part of a type, so it's checked once, where the value
+// is read.
+
+pub const max_facts = 12
+const max_fact_size = 64
+
+// One thing that a customer says about the gift, such as "recipient=dad".
+pub type Fact = Text where is_fact(it)
+
+// A question, or a rule's conditions. A name may come twice, as in "likes=golf likes=tea".
+pub type Facts = List<Fact> where 1 <= it.size <= max_facts
+
+fn is_fact(text: Str) -> Bool {
+  (name, rest) = text.cut('=')
+  text.size <= max_fact_size and is_word(name) and rest is some(value) and is_word(value)
+}
+
+fn is_word(text: Str) -> Bool {
+  not text.is_empty() and text.bytes.all(c => c is 'a'..='z' | '0'..='9' | '-' | '_' | '.')
+}
+
+// Sorts the facts and drops repeats, so that one question has one spelling.
+pub fn parse_facts(words: [Str]) -> Facts? {
+  var facts = List<Fact>()
+  for word in words { facts.push(try Fact.of(word)) }
+
+  facts.sort()
+  facts.dedup()
+  Facts.of(facts)
+}
+
+expect parse_facts(["to=dad", "age=60", "to=dad"])?.join(" ") == "age=60 to=dad"
+expect parse_facts([]) is none
+expect parse_facts([each("dad", "=dad", "to=", "to=Dad", "to=a=b", "to=zoë")]) is none
+expect parse_facts(["a={"b".repeat(62)}"]) is not none
+expect parse_facts(["a={"b".repeat(63)}"]) is none
