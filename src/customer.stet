@@ -1,10 +1,9 @@
 // Handles a customer's connection, which asks one question at a time.
-import tasks
 import server/listener
 import ./desk { Code, Desk }
 import ./refusal { Refusal }
 import ./wire
-import ./words { Facts }
+import ./words { Advice, Facts }
 
 pub data Policy { patience: Duration }
 
@@ -17,6 +16,8 @@ pub fn handle_connection(edit connection: listener.Connection, policy: Policy) {
     line = connection.read_line(wire.max_line_size)
     advice = ask(edit connection, parse(line), policy) catch Refusal(refusal) {
       wire.refuse(edit connection, refusal)
+
+      // The client may be speaking another protocol, so its later lines mustn't count as requests.
       if refusal is :unknown { return }
       continue
     }
@@ -31,14 +32,32 @@ fn parse(line: [u8]) -> Facts {
   words.parse_facts(request[1..]) else fail Refusal.bad
 }
 
-fn ask(edit connection: listener.Connection, question: Facts, policy: Policy) -> Text {
-  _place = Place { code: Desk.submit(question, connection.source()) else fail Refusal.busy }
+fn ask(edit connection: listener.Connection, question: Facts, policy: Policy) -> Advice {
+  place = Place { code: Desk.submit(question, connection.source()) else fail Refusal.busy }
   deadline = Clock.monotonic() + policy.patience
+  _ = wait_until(edit connection, deadline, () => Desk.reply(place.code) is not none)
+  Desk.reply(place.code) else fail reason_to_give_up()
+}
+
+fn reason_to_give_up() -> Refusal {
+  if listener.is_draining() { :closing } else { :timeout }
+}
+
+// Returns false at the deadline or at a shutdown. It goes on waiting if the customer closes its
+// sending side, since it may still be reading.
+fn wait_until(
+  edit connection: listener.Connection,
+  deadline: MonotonicTime,
+  is_ready: concurrent nonblocking fn() -> Bool,
+) -> Bool {
   connection.flush()
   loop {
-    if listener.is_draining() { fail Refusal.closing }
     time_left = deadline - Clock.monotonic()
-    if time_left <= 0s { fail Refusal.timeout }
-    if tasks.sleep(min(time_left, 1s)) is not :woke { fail Refusal.closing }
+    if time_left <= 0s or listener.is_draining() { return false }
+
+    // A shutdown doesn't end this wait, so it's kept short.
+    if connection.wait_for(desk.resolved, min(time_left, 1s), is_ready) is :condition_met {
+      return true
+    }
   }
 }

@@ -1,27 +1,34 @@
-// curtain --listen HOST:PORT
+// curtain --listen HOST:PORT --founder HOST:PORT
 //
-// Relays customers' questions to the founder. README.md has the protocol.
+// Relays customers' questions to the founder. README.md has the protocol. Her token comes from
+// FOUNDER_TOKEN.
 import cli
 import net
 import system
 import tasks
+import server/config
 import server/listener
 import ./customer
 import ./desk { Desk }
+import ./founder
 import ./wire
 
 type Patience = Duration where it > 0s
 
 data Options is cli.Cli {
-  listen: net.Address,  // where customers connect
-  wait: Patience = 2m,  // how long a customer waits for the founder
+  listen: net.Address,   // where customers connect
+  founder: net.Address,  // where the founder connects
+  wait: Patience = 2m,   // how long a customer waits for the founder
 }
 
 // The exit code is 2 for a bad option, and 1 for any other failure.
 fn main() {
   system.private_file_modes()
   options = cli.read<Options>("curtain")
-  with Desk = desk.new() { serve_customers(options) }
+  tokens = config.token_from_env("FOUNDER_TOKEN", "founder")
+  with Desk = desk.new() {
+    _ = tasks.all(() => serve_customers(options), () => serve_founder(options, tokens))
+  }
 }
 
 fn serve_customers(options: Options) {
@@ -32,6 +39,20 @@ fn serve_customers(options: Options) {
     wire.options,
     port => Console.line("customers connect to {options.listen.line_with_port(port)}"),
     connection => customer.handle_connection(edit connection, policy),
+    wire.send_goodbye,
+  )
+  if not has_listened { tasks.quit(1) }
+}
+
+// She has a port of her own, so that it can be kept off the public network, and so that a crowd of
+// customers can't lock her out.
+fn serve_founder(options: Options, tokens: config.Tokens) {
+  has_listened = listener.serve(
+    options.founder.host,
+    options.founder.port,
+    wire.options,
+    port => Console.line("the founder connects to {options.founder.line_with_port(port)}"),
+    connection => founder.handle_connection(edit connection, tokens),
     wire.send_goodbye,
   )
   if not has_listened { tasks.quit(1) }

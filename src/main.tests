@@ -1,11 +1,18 @@
 // These tests run the real main on a simulated network, disk and clock.
-import server/scenarios { checkpoint, send_sigterm, wait, write_bytes }
-import ./scene { receive, send }
+import tasks
+import server/scenarios { checkpoint, close, connect_to, send_sigterm, wait, write_bytes }
+import ./scene { ask_founder, code_in, receive, send, sign_in }
 
 with scenarios
 
 fn with_relay(scenario: fn()) {
-  scenarios.run(main, settings: ["--listen", "127.0.0.1:8090", "--wait", "30s"], scenario)
+  settings: List<Text> = [
+    "FOUNDER_TOKEN={scene.token}",
+    "--listen=127.0.0.1:8090",
+    "--founder=127.0.0.1:7001",
+    "--wait=30s",
+  ]
+  scenarios.run(main, settings: settings, scenario)
 }
 
 // ## Asking
@@ -40,5 +47,84 @@ test "a shutdown tells the customers who are waiting" {
     send_sigterm()
     expect receive("ann") == "ERR closing"
     expect since.exit_codes() == [0]
+  })
+}
+
+// ## Answering
+
+test "the founder sees a question as it arrives, and the customer gets her answer" {
+  with_relay(() => {
+    expect sign_in() == ""
+    expect send("ann", "ASK to=dad budget=low") == ""
+    news = receive("founder")
+    code = code_in(news)
+    expect news == "QUESTION {code} budget=low to=dad"
+
+    expect send("founder", "ANSWER {code}  wool   socks") == "OK\nCLOSED {code}"
+    expect receive("ann") == "ADVICE wool socks"
+    expect send("founder", "ANSWER {code} a tie") == "ERR missing"
+  })
+}
+
+test "a question waits for her to sign in, and to come back" {
+  with_relay(() => {
+    expect send("ann", "ASK to=dad") == ""
+    code = code_in(sign_in())
+    close("founder")
+    expect sign_in() == "QUESTION {code} to=dad"
+  })
+}
+
+test "only her token, on her port, lets anyone see or answer a question" {
+  with_relay(() => {
+    expect sign_in() == ""
+    code = ask_founder("ann", "to=dad")
+    for line in ["LOGIN guess\n", "LOGIN\n", ""] {
+      connect_to("stranger", 7001)
+      reply = write_bytes("stranger", "{line}ANSWER {code} coal\n", 1s)
+      expect reply.bytes() == "ERR denied\n"
+      expect reply.is_closed()
+    }
+
+    expect send("bo", "ANSWER {code} coal") == "ERR unknown"
+    expect send("cy", "LOGIN {scene.token}") == "ERR unknown"
+    expect receive("ann") == ""
+  })
+}
+
+test "a mistyped command leaves her signed in" {
+  with_relay(() => {
+    expect sign_in() == ""
+    code = ask_founder("ann", "to=dad")
+    expect send("founder", "ANSER {code} socks") == "ERR unknown"
+    expect send("founder", "ANSWER {code}") == "ERR bad"
+    expect send("founder", "ANSWER") == "ERR bad"
+  })
+}
+
+test "customers who ask at once each get their own answer" {
+  with_relay(() => {
+    simulate(only: [], () => {
+      _ = tasks.map_index(3, i => send("customer-{i}", "ASK seat={i}"))
+      for line in sign_in().lines().reversed() {
+        ["QUESTION", code, .., fact] = line.words().list() else panic("it isn't a question")
+        expect send("founder", "ANSWER {code} for {fact}").starts_with("OK")
+      }
+
+      for i in 0..3 { expect receive("customer-{i}") == "ADVICE for seat={i}" }
+    })
+  })
+}
+
+test "when two of her connections answer at once, the customer gets the one that was accepted" {
+  with_relay(() => {
+    simulate(only: [], () => {
+      for name in ["founder", "phone"] { expect sign_in(name) == "" }
+      code = ask_founder("ann", "to=dad")
+      replies = tasks.map(["founder", "phone"], name => send(name, "ANSWER {code} from {name}"))
+      expect replies.count(reply => reply.contains("ERR missing")) == 1
+      winner = if replies[0].contains("OK") { "founder" } else { "phone" }
+      expect receive("ann") == "ADVICE from {winner}"
+    })
   })
 }

@@ -1,7 +1,9 @@
 // Why a request got no result. The client is sent "ERR" and the case's name.
 pub type Refusal =
-  | unknown  // There's no such command. The connection is then closed.
+  | unknown  // There's no such command.
   | bad      // An argument is missing, malformed or too long.
-  | busy     // Too many questions are waiting for the founder.
+  | denied   // The first line on the founder's port wasn't LOGIN with her token.
+  | missing  // There's no such question.
+  | busy     // Too many questions are waiting, or too many wrong tokens were tried.
   | timeout  // The founder didn't answer in time.
   | closing  // The relay is shutting down.

@@ -1,14 +1,22 @@
-// What questions are made of. Each limit is part of a type, so it's checked once, where the value
-// is read.
+// What questions and answers are made of. Each limit is part of a type, so it's checked once, where
+// the value is read.
 
 pub const max_facts = 12
 const max_fact_size = 64
+const max_advice_size = 500
 
 // One thing that a customer says about the gift, such as "recipient=dad".
 pub type Fact = Text where is_fact(it)
 
 // A question, or a rule's conditions. A name may come twice, as in "likes=golf likes=tea".
 pub type Facts = List<Fact> where 1 <= it.size <= max_facts
+
+// An answer, such as "wool socks". It's sent as part of a line, and may end up on a terminal.
+pub type Advice = Text where is_advice(it)
+
+fn is_advice(text: Str) -> Bool {
+  1 <= text.size <= max_advice_size and not text.char_list().any(c => c.is_unsafe_to_print())
+}
 
 fn is_fact(text: Str) -> Bool {
   (name, rest) = text.cut('=')
@@ -29,8 +37,13 @@ pub fn parse_facts(words: [Str]) -> Facts? {
   Facts.of(facts)
 }
 
+pub fn parse_advice(words: [Str]) -> Advice? { Advice.of(words.join(" ")) }
+
 expect parse_facts(["to=dad", "age=60", "to=dad"])?.join(" ") == "age=60 to=dad"
 expect parse_facts([]) is none
 expect parse_facts([each("dad", "=dad", "to=", "to=Dad", "to=a=b", "to=zoë")]) is none
 expect parse_facts(["a={"b".repeat(62)}"]) is not none
 expect parse_facts(["a={"b".repeat(63)}"]) is none
+expect parse_advice(["thé", "vert"]) == "thé vert"
+expect parse_advice([each("", "a\rb", "\u{1b}[2J")]) is none
+expect parse_advice(["a".repeat(501)]) is none

@@ -1,0 +1,49 @@
+// Handles one of the founder's connections. She signs in, and is then sent news between the replies
+// to her commands.
+import server/auth_throttle
+import server/config
+import server/listener
+import ./commands
+import ./desk
+import ./news
+import ./refusal { Refusal }
+import ./wire
+
+pub fn handle_connection(edit connection: listener.Connection, tokens: config.Tokens) {
+  sign_in(edit connection, tokens) catch Refusal(refusal) {
+    return wire.refuse(edit connection, refusal)
+  }
+
+  connection.send("OK\n")
+  serve(edit connection)
+}
+
+fn sign_in(edit connection: listener.Connection, tokens: config.Tokens) {
+  connection.mark_idle()
+  line = connection.read_line(wire.max_line_size)
+  ["LOGIN", token] = wire.split_words(line) else fail Refusal.denied
+  match auth_throttle.verify_token_text(connection.socket, token, tokens) {
+    :valid(_) => {}
+    :invalid => fail Refusal.denied
+    :try_later => fail Refusal.busy
+  }
+}
+
+fn serve(edit connection: listener.Connection) {
+  connection.idle_timeout = forever  // She may only listen. TCP keepalive drops a dead connection.
+  var feed = news.Feed()
+  loop {
+    connection.send(feed.catch_up())
+    connection.mark_idle()
+    line = connection.read_line_or(wire.max_line_size, desk.changed, () => feed.is_behind())
+      else continue
+
+    // She types by hand and has signed in, so a mistyped command doesn't close the connection.
+    reply = commands.run(line) catch Refusal(refusal) {
+      wire.refuse(edit connection, refusal)
+      continue
+    }
+
+    connection.send("{reply}\n")
+  }
+}
