@@ -1,14 +1,20 @@
 // The founder's commands. README.md lists them.
-import ./desk { Desk }
+import ./changes
+import ./desk { Code, Desk }
 import ./refusal { Refusal }
+import ./state { database }
 import ./wire
-import ./words { Advice }
+import ./words { Advice, Answer, Fact, Facts }
 
-// Returns the reply.
+const max_history_lines = 20
+
+// Returns the reply, whose last line begins with OK.
 pub fn run(line: [u8]) -> Text {
   request = wire.split_words(line)
   match request {
     ["ANSWER", code, ..] => answer(code, parse_advice(request[2..]))
+    ["HISTORY"] => history([])
+    ["HISTORY", ..] => history(parse_facts(request[1..]))
     ["ANSWER"] => fail Refusal.bad
     else => fail Refusal.unknown
   }
@@ -16,7 +22,25 @@ pub fn run(line: [u8]) -> Text {
 
 fn parse_advice(text: [Str]) -> Advice { words.parse_advice(text) else fail Refusal.bad }
 
-fn answer(code: Str, advice: Advice) -> Text {
-  if not Desk.deliver(code, advice) { fail Refusal.missing }
-  "OK"
+fn parse_facts(text: [Str]) -> Facts { words.parse_facts(text) else fail Refusal.bad }
+
+unique type Reservation { code: Code } cleanup Desk.end_save(code)
+
+// The customer hears only once the answer is saved, so no crash can make the relay forget advice
+// that it has passed on.
+fn answer(code: Code, advice: Advice) -> Text {
+  question = Desk.begin_save(code) else fail Refusal.missing
+  reservation = Reservation { code }
+  changes.save(state => state.record(Answer { question, advice }))
+  if Desk.deliver(reservation.code, advice) { "OK" } else { "OK late" }
+}
+
+fn history(facts: [Fact]) -> Text {
+  answers = database.state().answers_with(facts)
+  var reply = ""
+  for past in answers.first_items(max_history_lines) {
+    reply.add("PAST {past.question.join(" ")} => {past.advice}\n")
+  }
+
+  "{reply}OK {answers.size}"
 }

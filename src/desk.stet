@@ -7,6 +7,7 @@ import ./words { Advice, Facts }
 
 const max_waiting = 1_000
 const max_waiting_per_address = 100
+const max_abandoned = 1_000
 
 // The founder's connections wait on `changed`, and customers' on `resolved`.
 pub const changed = tasks.Notify.new()
@@ -16,9 +17,24 @@ pub const resolved = tasks.Notify.new()
 // answer that she sends again after a restart is likely to reach another customer.
 pub type Code = Text
 
-pub data Ticket { code: Code, question: Facts, address: u64 }
+pub data Ticket {
+  code: Code,
+  question: Facts,
+  address: u64,
+  is_awaited: Bool = true,  // Its customer is still waiting.
+  is_saving: Bool = false,  // She has answered it, and the answer is on its way to the disk.
+}
 
-pub shared port Desk = Tickets { revision, pending, submit, reply, leave, deliver }
+pub shared port Desk = Tickets {
+  revision,
+  pending,
+  submit,
+  reply,
+  leave,
+  begin_save,
+  end_save,
+  deliver,
+}
 
 pub type Tickets {
   open: List<Ticket> = [],             // The oldest is first.
@@ -37,12 +53,13 @@ fn Tickets.announce(edit self) {
 }
 
 // The questions that need her answer.
-fn Tickets.pending(self) -> List<Ticket> { @open }
+fn Tickets.pending(self) -> List<Ticket> { @open.filter(ticket => ticket.is_awaited) }
 
 // Returns none if too many questions are waiting.
 fn Tickets.submit(edit self, question: Facts, address: u64) -> Code? {
-  if @open.size >= max_waiting { return none }
-  if @open.count(ticket => ticket.address == address) >= max_waiting_per_address { return none }
+  waiting = @open.count(ticket => ticket.is_awaited)
+  neighbors = @open.count(ticket => ticket.is_awaited and ticket.address == address)
+  if waiting >= max_waiting or neighbors >= max_waiting_per_address { return none }
 
   code = @unused_code()
   @open.push(Ticket { code, question, address })
@@ -61,18 +78,38 @@ fn Tickets.find(self, code: Str) -> Size? { @open.find_where(ticket => ticket.co
 
 fn Tickets.reply(self, code: Code) -> Advice? { @replies.get(code) }
 
-// The customer has stopped waiting.
+// The customer has stopped waiting. The ticket stays for a while, since she may be typing an answer
+// that's worth learning from.
 fn Tickets.leave(edit self, code: Code) {
   @replies.swap_remove(code)
-  @open.retain(ticket => ticket.code != code)
+  @open[@find(code) else return].is_awaited = false
   @announce()
+
+  if @open.count(ticket => ticket.is_abandoned()) > max_abandoned {
+    _ = @open.remove(@open.find_where(ticket => ticket.is_abandoned()) else panic("there are some"))
+  }
 }
 
-// Returns false if there's no such question.
-fn Tickets.deliver(edit self, code: Str, advice: Advice) -> Bool {
-  ticket = @open.remove(@find(code) else return false)
-  @replies[ticket.code] = advice
+fn Ticket.is_abandoned(self) -> Bool { not @is_awaited and not @is_saving }
+
+// ## Her answers
+
+// Reserves a question for one answer. Returns none if it's unknown, or is being answered already.
+fn Tickets.begin_save(edit self, code: Code) -> Facts? {
+  edit ticket = @open[try @find(code)]
+  if ticket.is_saving { return none }
+  ticket.is_saving = true
+  ticket.question
+}
+
+// If the answer wasn't delivered, this lets her try again.
+fn Tickets.end_save(edit self, code: Code) { @open[@find(code) else return].is_saving = false }
+
+// Passes on an answer that has been saved. Returns false if its customer had stopped waiting.
+fn Tickets.deliver(edit self, code: Code, advice: Advice) -> Bool {
+  ticket = @open.remove(@find(code) else panic("a ticket stays while it's being saved"))
+  if ticket.is_awaited { @replies[code] = advice }
   resolved.wake_all()
   @announce()
-  true
+  ticket.is_awaited
 }

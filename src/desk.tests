@@ -19,3 +19,16 @@ test "a full desk has room again once a customer leaves" {
   tickets.leave(first)
   expect tickets.ask(0) is not none
 }
+
+test "the oldest abandoned question is dropped, unless its answer is being saved" {
+  var tickets = new(), codes = List<Code>()
+  for i in 0..1_002 {
+    codes.push(tickets.ask(0) else panic("nobody is waiting"))
+    if i == 0 { expect tickets.begin_save(codes[0]) is not none }
+    tickets.leave(codes[i])
+  }
+
+  expect not tickets.deliver(codes[0], "socks")
+  expect tickets.begin_save(codes[1]) is none
+  expect tickets.begin_save(codes[2]) is not none
+}

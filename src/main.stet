@@ -1,4 +1,4 @@
-// curtain --listen HOST:PORT --founder HOST:PORT
+// curtain --listen HOST:PORT --founder HOST:PORT [--data DIR]
 //
 // Relays customers' questions to the founder. README.md has the protocol. Her token comes from
 // FOUNDER_TOKEN.
@@ -8,9 +8,11 @@ import system
 import tasks
 import server/config
 import server/listener
+import server/saved_state
 import ./customer
 import ./desk { Desk }
 import ./founder
+import ./state { database }
 import ./wire
 
 type Patience = Duration where it > 0s
@@ -18,16 +20,21 @@ type Patience = Duration where it > 0s
 data Options is cli.Cli {
   listen: net.Address,   // where customers connect
   founder: net.Address,  // where the founder connects
+  data: cli.File?,       // the folder that holds what was learned (data by default)
   wait: Patience = 2m,   // how long a customer waits for the founder
 }
 
-// The exit code is 2 for a bad option, and 1 for any other failure.
+// The exit code is 2 for a bad setting, 3 if the data is in use, 4 if it's damaged, and 1 for any
+// other failure.
 fn main() {
   system.private_file_modes()
   options = cli.read<Options>("curtain")
   tokens = config.token_from_env("FOUNDER_TOKEN", "founder")
-  with Desk = desk.new() {
-    _ = tasks.all(() => serve_customers(options), () => serve_founder(options, tokens))
+  data: Path = options.data?.path() else "data"
+  with saved_state.Store = database.open_in(data, saved_state.Options {}), Desk = desk.new() {
+    database.upkeep().run(() => {
+      _ = tasks.all(() => serve_customers(options), () => serve_founder(options, tokens))
+    })
   }
 }
 

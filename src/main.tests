@@ -1,7 +1,9 @@
 // These tests run the real main on a simulated network, disk and clock.
 import tasks
-import server/scenarios { checkpoint, close, connect_to, send_sigterm, wait, write_bytes }
-import ./scene { ask_founder, code_in, receive, send, sign_in }
+import server/scenarios {
+  checkpoint, close, connect_to, power_loss, send_sigterm, set_disk_fault, start, wait, write_bytes,
+}
+import ./scene { ask_founder, code_in, receive, send, sign_in, teach }
 
 with scenarios
 
@@ -126,5 +128,66 @@ test "when two of her connections answer at once, the customer gets the one that
       winner = if replies[0].contains("OK") { "founder" } else { "phone" }
       expect receive("ann") == "ADVICE from {winner}"
     })
+  })
+}
+
+// ## Remembering
+
+test "her answers survive a power failure, and can be looked up by their facts" {
+  with_relay(() => {
+    expect sign_in() == ""
+    expect teach("to=dad budget=low", "socks") == ""
+    expect teach("to=mum budget=low", "tea") == ""
+
+    power_loss()
+    start([])
+    expect sign_in("again") == ""
+    expect send("again", "HISTORY")
+      == "PAST budget=low to=mum => tea\nPAST budget=low to=dad => socks\nOK 2"
+    expect send("again", "HISTORY to=dad") == "PAST budget=low to=dad => socks\nOK 1"
+    expect send("again", "HISTORY to=dad to=mum") == "OK 0"
+    expect send("again", "HISTORY dad") == "ERR bad"
+  })
+}
+
+test "a late answer is remembered, and isn't taken for the answer to the next question" {
+  with_relay(() => {
+    expect sign_in() == ""
+    code = ask_founder("ann", "to=dad")
+    wait(30s)
+    expect receive("ann") == "ERR timeout"
+    expect receive("founder") == "CLOSED {code}"
+
+    _ = ask_founder("ann", "to=mum")
+    expect send("founder", "ANSWER {code} socks") == "OK late"
+    expect receive("ann") == ""
+    expect send("founder", "HISTORY") == "PAST to=dad => socks\nOK 1"
+  })
+}
+
+test "an answer that's sent again after a restart reaches no other customer" {
+  with_relay(() => {
+    expect sign_in() == ""
+    code = ask_founder("ann", "to=dad")
+    power_loss()
+    start([])
+    expect send("bo", "ASK to=baby") == ""
+    _ = sign_in()
+    expect send("founder", "ANSWER {code} whisky") == "ERR missing"
+    expect receive("bo") == ""
+  })
+}
+
+test "an answer that can't be saved isn't passed on, and she can send it again" {
+  with_relay(() => {
+    expect sign_in() == ""
+    code = ask_founder("ann", "to=dad")
+    set_disk_fault(:full)
+    expect send("founder", "ANSWER {code} socks") == "ERR down"
+    expect receive("ann") == ""
+
+    set_disk_fault(:ok)
+    expect send("founder", "ANSWER {code} socks") == "OK\nCLOSED {code}"
+    expect receive("ann") == "ADVICE socks"
   })
 }

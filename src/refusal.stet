@@ -7,3 +7,4 @@ pub type Refusal =
   | busy     // Too many questions are waiting, or too many wrong tokens were tried.
   | timeout  // The founder didn't answer in time.
   | closing  // The relay is shutting down.
+  | down     // The change couldn't be saved, or it isn't known whether it was.

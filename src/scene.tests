@@ -29,3 +29,12 @@ pub fn ask_founder(customer: Str, question: Str) -> Text {
   expect send(customer, "ASK {question}") == ""
   code_in(receive("founder"))
 }
+
+// Has a customer ask a question, and the founder answer it. Returns the news that comes of it.
+pub fn teach(question: Str, advice: Str) -> Text {
+  code = ask_founder("teacher", question)
+  reply = send("founder", "ANSWER {code} {advice}").lines()
+  expect reply.first() == "OK"
+  expect receive("teacher") == "ADVICE {advice}"
+  reply[1..].filter(line => line != "CLOSED {code}").join("\n")
+}

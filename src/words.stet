@@ -14,6 +14,11 @@ pub type Facts = List<Fact> where 1 <= it.size <= max_facts
 // An answer, such as "wool socks". It's sent as part of a line, and may end up on a terminal.
 pub type Advice = Text where is_advice(it)
 
+// What the founder said to one question.
+pub data Answer { question: Facts, advice: Advice }
+
+pub fn has_all(question: [Fact], facts: [Fact]) -> Bool { facts.all(fact => question.has(fact)) }
+
 fn is_advice(text: Str) -> Bool {
   1 <= text.size <= max_advice_size and not text.char_list().any(c => c.is_unsafe_to_print())
 }
