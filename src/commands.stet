@@ -1,6 +1,7 @@
 // The founder's commands. README.md lists them.
 import ./changes
 import ./desk { Code, Desk }
+import ./news
 import ./refusal { Refusal }
 import ./state { database }
 import ./wire
@@ -15,7 +16,8 @@ pub fn run(line: [u8]) -> Text {
     ["ANSWER", code, ..] => answer(code, parse_advice(request[2..]))
     ["HISTORY"] => history([])
     ["HISTORY", ..] => history(parse_facts(request[1..]))
-    ["ANSWER"] => fail Refusal.bad
+    ["RULES"] => list_rules()
+    ["ANSWER" | "RULES", ..] => fail Refusal.bad
     else => fail Refusal.unknown
   }
 }
@@ -43,4 +45,9 @@ fn history(facts: [Fact]) -> Text {
   }
 
   "{reply}OK {answers.size}"
+}
+
+fn list_rules() -> Text {
+  lines = database.state().entries.all().map(row => news.entry_line(row.key(), row.value()))
+  "{lines.join("")}OK {lines.size}"
 }

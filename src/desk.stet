@@ -9,7 +9,7 @@ const max_waiting = 1_000
 const max_waiting_per_address = 100
 const max_abandoned = 1_000
 
-// The founder's connections wait on `changed`, and customers' on `resolved`.
+// The founder's connections and the search wait on `changed`, and customers on `resolved`.
 pub const changed = tasks.Notify.new()
 pub const resolved = tasks.Notify.new()
 

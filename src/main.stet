@@ -12,16 +12,19 @@ import server/saved_state
 import ./customer
 import ./desk { Desk }
 import ./founder
+import ./learning
 import ./state { database }
 import ./wire
 
+type Count = Int where it >= 1
 type Patience = Duration where it > 0s
 
 data Options is cli.Cli {
-  listen: net.Address,   // where customers connect
-  founder: net.Address,  // where the founder connects
-  data: cli.File?,       // the folder that holds what was learned (data by default)
-  wait: Patience = 2m,   // how long a customer waits for the founder
+  listen: net.Address,      // where customers connect
+  founder: net.Address,     // where the founder connects
+  data: cli.File?,          // the folder that holds what was learned (data by default)
+  min_examples: Count = 5,  // how many answers a proposal needs
+  wait: Patience = 2m,      // how long a customer waits for the founder
 }
 
 // The exit code is 2 for a bad setting, 3 if the data is in use, 4 if it's damaged, and 1 for any
@@ -61,6 +64,7 @@ fn serve_founder(options: Options, tokens: config.Tokens) {
     port => Console.line("the founder connects to {options.founder.line_with_port(port)}"),
     connection => founder.handle_connection(edit connection, tokens),
     wire.send_goodbye,
+    background: () => learning.run(options.min_examples),
   )
   if not has_listened { tasks.quit(1) }
 }

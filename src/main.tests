@@ -13,6 +13,7 @@ fn with_relay(scenario: fn()) {
     "--listen=127.0.0.1:8090",
     "--founder=127.0.0.1:7001",
     "--wait=30s",
+    "--min-examples=2",
   ]
   scenarios.run(main, settings: settings, scenario)
 }
@@ -189,5 +190,52 @@ test "an answer that can't be saved isn't passed on, and she can send it again" 
     set_disk_fault(:ok)
     expect send("founder", "ANSWER {code} socks") == "OK\nCLOSED {code}"
     expect receive("ann") == "ADVICE socks"
+  })
+}
+
+// ## Proposals
+
+// Signs her in, and teaches what leads to rule 1, which is "to=dad => socks".
+fn get_proposal() {
+  expect sign_in() == ""
+  expect teach("age=50 to=dad", "socks") == ""
+  expect teach("age=60 to=dad", "socks").starts_with("RULE 1 proposed to=dad => socks")
+}
+
+test "answers that are alike lead to a proposal, with examples" {
+  with_relay(() => {
+    expect sign_in() == ""
+    expect teach("age=50 to=dad", "socks") == ""
+    expect teach("age=60 to=mum", "tea") == ""
+    proposal = """
+      RULE 1 proposed to=dad => socks
+      SUPPORT 1 2
+      EXAMPLE 1 age=60 to=dad
+      EXAMPLE 1 age=50 to=dad
+      """
+    expect teach("age=60 to=dad", "socks") == proposal
+    expect sign_in("phone") == proposal
+    expect send("founder", "RULES") == "RULE 1 proposed to=dad => socks\nOK 1"
+  })
+}
+
+test "a proposal answers nobody, and isn't made twice" {
+  with_relay(() => {
+    get_proposal()
+    for _ in 0..3 { expect teach("age=70 to=dad", "socks") == "" }
+  })
+}
+
+test "a proposal that she contradicts is withdrawn, and a narrower one can take its place" {
+  with_relay(() => {
+    get_proposal()
+    expect teach("age=60 to=dad", "socks") == ""
+    expect teach("age=60 to=mum", "tea") == ""
+    expect teach("age=30 to=dad", "a bike") == """
+      RULE 1 withdrawn to=dad => socks
+      RULE 2 proposed age=60 to=dad => socks
+      SUPPORT 2 2
+      EXAMPLE 2 age=60 to=dad
+      """
   })
 }

@@ -1,16 +1,67 @@
 // What the founder is told without asking. Each connection compares the present with what it has
 // sent, so a slow one skips ahead and needs no outbox.
 import ./desk { Code, Desk }
+import ./rule { Rule }
+import ./state { database, Entry, RuleId, State }
+
+const max_examples = 3
 
 // What one connection has been sent.
-pub type Feed { desk_revision: Int? = none, codes: Set<Code> = Set() }
+pub type Feed {
+  state_revision: Int? = none,
+  entries: Map<RuleId, Entry> = Map(),
+  desk_revision: Int? = none,
+  codes: Set<Code> = Set(),
+}
 
 pub fn Feed.new() -> Feed { Feed {} }
 
-pub fn Feed.is_behind(self) -> Bool { @desk_revision != Desk.revision() }
+pub fn Feed.is_behind(self) -> Bool {
+  @state_revision != database.state().revision or @desk_revision != Desk.revision()
+}
 
 // Returns the lines that bring her up to date.
-pub fn Feed.catch_up(edit self) -> Text {
+pub fn Feed.catch_up(edit self) -> Text { @rule_news(database.state()) + @question_news() }
+
+fn Feed.rule_news(edit self, state: State) -> Text {
+  if @state_revision == state.revision { return "" }
+  @state_revision = state.revision
+  entries = state.entries.all().to_map()
+
+  var lines = ""
+  for id, entry in @entries {
+    if not entries.has(id) { lines.add(rule_line(id, "withdrawn", entry.rule)) }
+  }
+
+  for id, entry in entries {
+    if @entries.get(id) == entry { continue }
+    lines.add(entry_line(id, entry))
+    if entry.status is :proposed { lines.add(example_lines(state, id, entry.rule)) }
+  }
+
+  @entries = entries
+  lines
+}
+
+pub fn entry_line(id: RuleId, entry: Entry) -> Text { rule_line(id, entry.status.name, entry.rule) }
+
+fn rule_line(id: RuleId, status: Str, rule: Rule) -> Text {
+  "RULE {id} {status} {rule.conditions.join(" ")} => {rule.advice}\n"
+}
+
+// How many answers a proposal rests on, and the latest of their questions that differ.
+fn example_lines(state: State, id: RuleId, rule: Rule) -> Text {
+  support = state.answers_with(rule.conditions)
+  var examples = List<Text>()
+  for answer in support {
+    if examples.size == max_examples { break }
+    examples.push_unique("EXAMPLE {id} {answer.question.join(" ")}\n")
+  }
+
+  "SUPPORT {id} {support.size}\n{examples.join("")}"
+}
+
+fn Feed.question_news(edit self) -> Text {
   @desk_revision = Desk.revision()
   tickets = Desk.pending()
   codes = Set.of(tickets.map(ticket => ticket.code))

@@ -9,3 +9,7 @@ pub fn Rule.covers(self, question: Facts) -> Bool { words.has_all(question, @con
 pub fn Rule.is_supported_by(self, answer: Answer) -> Bool {
   answer.advice == @advice and @covers(answer.question)
 }
+
+pub fn Rule.is_contradicted_by(self, answer: Answer) -> Bool {
+  answer.advice != @advice and @covers(answer.question)
+}

@@ -1,14 +1,29 @@
 // What the relay has learned, which is saved, and the rules that every change to it has to follow.
 import server/saved_state
 import server/store
+import ./rule { Rule }
 import ./words { Answer, Fact }
 
 // Answers count from 1, in the order that she gave them.
 pub type AnswerId = distinct Int
 
+// A rule's number is never used again, so a late APPROVE can't approve a different one.
+pub type RuleId = distinct Int
+
+pub type Status =
+  | proposed  // It's waiting for her decision. If she contradicts it, it's removed.
+
+pub data Entry { rule: Rule, status: Status }
+
+// Whether the search should look no further for a rule behind this answer.
+pub fn Entry.explains(self, answer: Answer) -> Bool { @rule.is_supported_by(answer) }
+
 pub type State {
   pub readonly answers: store.Table<AnswerId, Answer> = store.Table(),
+  pub readonly entries: store.Table<RuleId, Entry> = store.Table(),
   last_answer: AnswerId = AnswerId(0),
+  last_rule: RuleId = RuleId(0),
+  pub readonly revision: Int = 0,  // Counts the changes, for those who wait for one.
 }
 
 pub State is store.Tables
@@ -16,6 +31,10 @@ pub State is store.Tables
 pub const database = saved_state.Database<State>.new()
 
 pub State is saved_state.Stored {
+  fn add_to_change(_before: State, edit after: State, edit _tx: saved_state.Tx) {
+    after.revision += 1
+  }
+
   fn rules(_before: State, _after: State, edit _tx: saved_state.Tx) {}
 }
 
@@ -23,7 +42,12 @@ pub fn State.new() -> State { State {} }
 
 // ## Answers
 
+// Remembers an answer, and stops the rules that it contradicts.
 pub fn State.record(edit self, answer: Answer) {
+  for (id, entry) in @entries.all().to_list() {
+    if entry.rule.is_contradicted_by(answer) { @entries.remove(id) }
+  }
+
   @last_answer = AnswerId(Int(@last_answer) + 1)
   @answers.insert(@last_answer, answer)
 }
@@ -37,4 +61,19 @@ pub fn State.answers_with(self, facts: [Fact]) -> List<Answer> {
   }
 
   found
+}
+
+// ## Rules
+
+// Returns none if the rule is known already, has too few examples or disagrees with an answer.
+pub fn State.propose(edit self, rule: Rule, min_examples: Int) -> RuleId? {
+  if @entries.all().any(row => row.value().rule == rule) { return none }
+  covered = @answers_with(rule.conditions)
+  if covered.size < min_examples or covered.any(answer => answer.advice != rule.advice) {
+    return none
+  }
+
+  @last_rule = RuleId(Int(@last_rule) + 1)
+  @entries.insert(@last_rule, Entry { rule, status: :proposed })
+  @last_rule
 }

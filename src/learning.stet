@@ -1,0 +1,50 @@
+// Runs the search in the background after each change, and proposes what it finds.
+import cores
+import tasks
+import ./changes
+import ./desk
+import ./rule { Rule }
+import ./search { Evidence }
+import ./state { database, State }
+
+// More than this would only bury the best ones. The rest come as she decides.
+const max_open_proposals = 10
+const retry_delay = 5s
+
+pub fn run(min_examples: Int) {
+  var searched: Int? = none
+  while desk.changed.wait_until(forever, () => searched != database.state().revision) {
+    searched = tasks.isolated(() => search_once(min_examples)) catch e {
+      Log.line("the search for rules will be tried again: {e}")
+      if tasks.sleep(retry_delay) is not :woke { return }
+      continue
+    }
+
+    if tasks.is_canceled() { return }
+  }
+}
+
+// Returns the revision that it searched, or none if it was canceled.
+fn search_once(min_examples: Int) -> Int? {
+  snapshot = database.state()
+  revision = snapshot.revision
+  found = try cores.compute(() => candidates(snapshot, min_examples))
+
+  // She may have answered more since the snapshot, so `propose` checks each rule again.
+  for rule in found { _ = changes.save(state => state.propose(rule, min_examples)) }
+
+  revision
+}
+
+pub fn candidates(state: State, min_examples: Int) -> List<Rule> {
+  entries = state.entries.all().values()
+  room = max_open_proposals - entries.count(entry => entry.status is :proposed)
+  if room <= 0 { return [] }
+
+  evidence = state.answers.all().map(row => {
+    answer = row.value()
+    Evidence { is_explained: entries.any(entry => entry.explains(answer)), answer }
+  })
+
+  search.find_rules(evidence, entries.map(entry => entry.rule), min_examples, room)
+}
