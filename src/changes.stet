@@ -17,5 +17,6 @@ pub fn save<T: Copy + Owned>(apply: pure fn(edit State) -> T fails Refusal uses 
   }
 
   desk.changed.wake_all()
+  desk.resolved.wake_all()
   outcome
 }

@@ -3,7 +3,7 @@ import ./changes
 import ./desk { Code, Desk }
 import ./news
 import ./refusal { Refusal }
-import ./state { database }
+import ./state { database, RuleId }
 import ./wire
 import ./words { Advice, Answer, Fact, Facts }
 
@@ -14,10 +14,11 @@ pub fn run(line: [u8]) -> Text {
   request = wire.split_words(line)
   match request {
     ["ANSWER", code, ..] => answer(code, parse_advice(request[2..]))
+    ["APPROVE", id] => approve(parse_rule_id(id))
     ["HISTORY"] => history([])
     ["HISTORY", ..] => history(parse_facts(request[1..]))
     ["RULES"] => list_rules()
-    ["ANSWER" | "RULES", ..] => fail Refusal.bad
+    ["ANSWER" | "APPROVE" | "RULES", ..] => fail Refusal.bad
     else => fail Refusal.unknown
   }
 }
@@ -25,6 +26,8 @@ pub fn run(line: [u8]) -> Text {
 fn parse_advice(text: [Str]) -> Advice { words.parse_advice(text) else fail Refusal.bad }
 
 fn parse_facts(text: [Str]) -> Facts { words.parse_facts(text) else fail Refusal.bad }
+
+fn parse_rule_id(text: Str) -> RuleId { RuleId(text.parse_digits(10) else fail Refusal.bad) }
 
 unique type Reservation { code: Code } cleanup Desk.end_save(code)
 
@@ -35,6 +38,11 @@ fn answer(code: Code, advice: Advice) -> Text {
   reservation = Reservation { code }
   changes.save(state => state.record(Answer { question, advice }))
   if Desk.deliver(reservation.code, advice) { "OK" } else { "OK late" }
+}
+
+fn approve(id: RuleId) -> Text {
+  changes.save(state => state.approve(id))
+  "OK"
 }
 
 fn history(facts: [Fact]) -> Text {

@@ -2,6 +2,8 @@
 import server/listener
 import ./desk { Code, Desk }
 import ./refusal { Refusal }
+import ./routing { Reason, Route }
+import ./state { database }
 import ./wire
 import ./words { Advice, Facts }
 
@@ -32,11 +34,35 @@ fn parse(line: [u8]) -> Facts {
   words.parse_facts(request[1..]) else fail Refusal.bad
 }
 
+fn route(question: Facts) -> Route { routing.route(database.state(), question) }
+
 fn ask(edit connection: listener.Connection, question: Facts, policy: Policy) -> Advice {
-  place = Place { code: Desk.submit(question, connection.source()) else fail Refusal.busy }
+  match route(question) {
+    :by_rule(advice) => advice
+    :to_founder(reason) => ask_founder(edit connection, question, reason, policy)
+  }
+}
+
+// The wait also ends if she approves a rule for the question in the meantime.
+fn ask_founder(
+  edit connection: listener.Connection,
+  question: Facts,
+  reason: Reason,
+  policy: Policy,
+) -> Advice {
+  place = Place { code: Desk.submit(question, reason, connection.source()) else fail Refusal.busy }
   deadline = Clock.monotonic() + policy.patience
-  _ = wait_until(edit connection, deadline, () => Desk.reply(place.code) is not none)
-  Desk.reply(place.code) else fail reason_to_give_up()
+  var revision = database.state().revision
+  loop {
+    is_in_time = wait_until(edit connection, deadline, () => {
+      Desk.reply(place.code) is not none or database.state().revision != revision
+    })
+
+    if Desk.reply(place.code) is some(advice) { return advice }
+    if route(question) is :by_rule(advice) { return advice }
+    if not is_in_time { fail reason_to_give_up() }
+    revision = database.state().revision
+  }
 }
 
 fn reason_to_give_up() -> Refusal {

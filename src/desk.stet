@@ -3,6 +3,7 @@
 must only panic explicitly
 
 import tasks
+import ./routing { Reason }
 import ./words { Advice, Facts }
 
 const max_waiting = 1_000
@@ -20,6 +21,7 @@ pub type Code = Text
 pub data Ticket {
   code: Code,
   question: Facts,
+  reason: Reason,
   address: u64,
   is_awaited: Bool = true,  // Its customer is still waiting.
   is_saving: Bool = false,  // She has answered it, and the answer is on its way to the disk.
@@ -56,13 +58,13 @@ fn Tickets.announce(edit self) {
 fn Tickets.pending(self) -> List<Ticket> { @open.filter(ticket => ticket.is_awaited) }
 
 // Returns none if too many questions are waiting.
-fn Tickets.submit(edit self, question: Facts, address: u64) -> Code? {
+fn Tickets.submit(edit self, question: Facts, reason: Reason, address: u64) -> Code? {
   waiting = @open.count(ticket => ticket.is_awaited)
   neighbors = @open.count(ticket => ticket.is_awaited and ticket.address == address)
   if waiting >= max_waiting or neighbors >= max_waiting_per_address { return none }
 
   code = @unused_code()
-  @open.push(Ticket { code, question, address })
+  @open.push(Ticket { code, question, reason, address })
   @announce()
   code
 }

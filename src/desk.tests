@@ -1,6 +1,6 @@
-fn Tickets.ask(edit self, address: u64) -> Code? {
-  @submit(words.parse_facts(["to=dad"]) else panic("it's a fact"), address)
-}
+import ./samples
+
+fn Tickets.ask(edit self, address: u64) -> Code? { @submit(samples.facts("to=dad"), :new, address) }
 
 test "one address can't fill the desk" {
   var tickets = new()

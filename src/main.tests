@@ -61,7 +61,7 @@ test "the founder sees a question as it arrives, and the customer gets her answe
     expect send("ann", "ASK to=dad budget=low") == ""
     news = receive("founder")
     code = code_in(news)
-    expect news == "QUESTION {code} budget=low to=dad"
+    expect news == "QUESTION {code} new budget=low to=dad"
 
     expect send("founder", "ANSWER {code}  wool   socks") == "OK\nCLOSED {code}"
     expect receive("ann") == "ADVICE wool socks"
@@ -74,7 +74,7 @@ test "a question waits for her to sign in, and to come back" {
     expect send("ann", "ASK to=dad") == ""
     code = code_in(sign_in())
     close("founder")
-    expect sign_in() == "QUESTION {code} to=dad"
+    expect sign_in() == "QUESTION {code} new to=dad"
   })
 }
 
@@ -237,5 +237,98 @@ test "a proposal that she contradicts is withdrawn, and a narrower one can take 
       SUPPORT 2 2
       EXAMPLE 2 age=60 to=dad
       """
+  })
+}
+
+// ## Approved rules
+
+fn approve_socks_for_dad() {
+  get_proposal()
+  expect send("founder", "APPROVE 1") == "OK\nRULE 1 approved to=dad => socks"
+}
+
+// Adds rule 2, "likes=tea => tea", which overlaps rule 1 only where she hasn't been asked yet.
+fn approve_tea_rule(advice: Str) {
+  expect teach("likes=tea to=mum", advice) == ""
+  expect teach("likes=tea to=aunt", advice).starts_with("RULE 2 proposed likes=tea => {advice}")
+  expect send("founder", "APPROVE 2").starts_with("OK")
+}
+
+test "an approved rule answers what it covers, without her and after a power failure" {
+  with_relay(() => {
+    approve_socks_for_dad()
+    expect send("ann", "ASK to=dad age=80 likes=golf") == "ADVICE socks"
+    expect receive("founder") == ""
+    _ = ask_founder("ann", "to=dads")
+
+    power_loss()
+    start([])
+    expect send("bo", "ASK to=dad") == "ADVICE socks"
+  })
+}
+
+test "approving a rule answers the customers who were waiting for it" {
+  with_relay(() => {
+    get_proposal()
+    code = ask_founder("ann", "to=dad")
+    _ = ask_founder("bo", "to=mum")
+    expect send("founder", "APPROVE 1").ends_with("CLOSED {code}")
+    expect receive("ann") == "ADVICE socks"
+    expect receive("bo") == ""
+  })
+}
+
+test "only a rule that exists can be approved, and only by her" {
+  with_relay(() => {
+    get_proposal()
+    expect send("ann", "APPROVE 1") == "ERR unknown"
+    expect send("founder", "APPROVE 2") == "ERR missing"
+    for line in ["APPROVE", "APPROVE one", "APPROVE 1 2", "APPROVE 99999999999999999999"] {
+      expect send("founder", line) == "ERR bad"
+    }
+
+    expect teach("to=dad", "a tie").starts_with("RULE 1 withdrawn")
+    expect send("founder", "APPROVE 1") == "ERR missing"
+  })
+}
+
+test "rules that overlap and agree answer without her" {
+  with_relay(() => {
+    approve_socks_for_dad()
+    approve_tea_rule("socks")
+    expect send("ann", "ASK to=dad likes=tea") == "ADVICE socks"
+  })
+}
+
+test "a conflict goes to her, and the rule that loses is suspended" {
+  with_relay(() => {
+    approve_socks_for_dad()
+    approve_tea_rule("tea")
+    expect send("ann", "ASK to=dad likes=tea") == ""
+    news = receive("founder")
+    code = code_in(news)
+    expect news == "QUESTION {code} conflict likes=tea to=dad"
+
+    expect send("founder", "ANSWER {code} tea")
+      == "OK\nRULE 1 suspended to=dad => socks\nCLOSED {code}"
+    expect receive("ann") == "ADVICE tea"
+    expect send("ann", "ASK to=dad likes=tea") == "ADVICE tea"
+    _ = ask_founder("ann", "to=dad")
+    expect send("founder", "APPROVE 1") == "ERR disagrees"
+  })
+}
+
+test "a rule that she approves and contradicts at the same time ends up out of use" {
+  with_relay(() => {
+    get_proposal()
+    _ = sign_in("phone")
+    code = ask_founder("ann", "to=dad")
+    simulate(only: [], () => {
+      _ = tasks.all(() => send("phone", "APPROVE 1"), () => send("founder", "ANSWER {code} a tie"))
+    })
+
+    // It was withdrawn if the answer came first, and suspended if the approval did.
+    expect sign_in("laptop") is "" | "RULE 1 suspended to=dad => socks"
+    expect send("bo", "ASK to=dad") == ""
   })
 }

@@ -70,7 +70,7 @@ fn Feed.question_news(edit self) -> Text {
   for code in @codes.difference(codes) { lines.add("CLOSED {code}\n") }
   for ticket in tickets {
     if not @codes.has(ticket.code) {
-      lines.add("QUESTION {ticket.code} {ticket.question.join(" ")}\n")
+      lines.add("QUESTION {ticket.code} {ticket.reason.name} {ticket.question.join(" ")}\n")
     }
   }
 

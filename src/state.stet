@@ -1,8 +1,9 @@
 // What the relay has learned, which is saved, and the rules that every change to it has to follow.
 import server/saved_state
 import server/store
+import ./refusal { Refusal }
 import ./rule { Rule }
-import ./words { Answer, Fact }
+import ./words { Answer, Fact, Facts }
 
 // Answers count from 1, in the order that she gave them.
 pub type AnswerId = distinct Int
@@ -11,12 +12,19 @@ pub type AnswerId = distinct Int
 pub type RuleId = distinct Int
 
 pub type Status =
-  | proposed  // It's waiting for her decision. If she contradicts it, it's removed.
+  | proposed   // It's waiting for her decision. If she contradicts it, it's removed.
+  | approved   // It answers customers.
+  | suspended  // She had approved it, and then contradicted it.
 
 pub data Entry { rule: Rule, status: Status }
 
 // Whether the search should look no further for a rule behind this answer.
-pub fn Entry.explains(self, answer: Answer) -> Bool { @rule.is_supported_by(answer) }
+pub fn Entry.explains(self, answer: Answer) -> Bool {
+  match @status {
+    :proposed | :approved => @rule.is_supported_by(answer)
+    :suspended => false
+  }
+}
 
 pub type State {
   pub readonly answers: store.Table<AnswerId, Answer> = store.Table(),
@@ -45,7 +53,7 @@ pub fn State.new() -> State { State {} }
 // Remembers an answer, and stops the rules that it contradicts.
 pub fn State.record(edit self, answer: Answer) {
   for (id, entry) in @entries.all().to_list() {
-    if entry.rule.is_contradicted_by(answer) { @entries.remove(id) }
+    if entry.rule.is_contradicted_by(answer) { @stop(id, entry) }
   }
 
   @last_answer = AnswerId(Int(@last_answer) + 1)
@@ -65,15 +73,43 @@ pub fn State.answers_with(self, facts: [Fact]) -> List<Answer> {
 
 // ## Rules
 
+pub fn State.approved_rules_covering(self, question: Facts) -> List<(RuleId, Rule)> {
+  var found = List<(RuleId, Rule)>()
+  for row in @entries.all() {
+    entry = row.value()
+    if entry.status is :approved and entry.rule.covers(question) {
+      found.push((row.key(), entry.rule))
+    }
+  }
+
+  found
+}
+
+fn State.agrees_with(self, rule: Rule) -> Bool {
+  @answers_with(rule.conditions).all(answer => answer.advice == rule.advice)
+}
+
 // Returns none if the rule is known already, has too few examples or disagrees with an answer.
 pub fn State.propose(edit self, rule: Rule, min_examples: Int) -> RuleId? {
   if @entries.all().any(row => row.value().rule == rule) { return none }
-  covered = @answers_with(rule.conditions)
-  if covered.size < min_examples or covered.any(answer => answer.advice != rule.advice) {
-    return none
-  }
+  if @answers_with(rule.conditions).size < min_examples or not @agrees_with(rule) { return none }
 
   @last_rule = RuleId(Int(@last_rule) + 1)
   @entries.insert(@last_rule, Entry { rule, status: :proposed })
   @last_rule
+}
+
+pub fn State.approve(edit self, id: RuleId) {
+  entry = @entries.get(id) else fail Refusal.missing
+  if not @agrees_with(entry.rule) { fail Refusal.disagrees }
+  @entries.put(id, Entry { ..entry, status: :approved })
+}
+
+// Takes a rule out of use, because she no longer stands by its advice.
+fn State.stop(edit self, id: RuleId, entry: Entry) {
+  match entry.status {
+    :proposed => @entries.remove(id)
+    :approved => @entries.put(id, Entry { ..entry, status: :suspended })
+    :suspended => {}
+  }
 }
