@@ -2,7 +2,7 @@
 import server/listener
 import ./desk { Code, Desk }
 import ./refusal { Refusal }
-import ./routing { Reason, Route }
+import ./routing { Route }
 import ./state { database }
 import ./wire
 import ./words { Advice, Facts }
@@ -10,7 +10,7 @@ import ./words { Advice, Facts }
 pub data Policy { patience: Duration }
 
 // However a wait ends, even by a reset or a panic, the desk hears of it.
-unique type Place { code: Code } cleanup Desk.leave(code)
+unique type Place { code: Code, question: Facts, is_check: Bool } cleanup Desk.leave(code)
 
 pub fn handle_connection(edit connection: listener.Connection, policy: Policy) {
   loop {
@@ -37,33 +37,40 @@ fn parse(line: [u8]) -> Facts {
 fn route(question: Facts) -> Route { routing.route(database.state(), question) }
 
 fn ask(edit connection: listener.Connection, question: Facts, policy: Policy) -> Advice {
-  match route(question) {
-    :by_rule(advice) => advice
-    :to_founder(reason) => ask_founder(edit connection, question, reason, policy)
+  address = connection.source()
+  first_route = route(question)
+  code = match first_route {
+    :by_rule(advice, rules) => Desk.sample(question, rules, address) else return advice
+    :to_founder(reason) => Desk.submit(question, reason, address) else fail Refusal.busy
   }
+
+  place = Place { code, question, is_check: first_route is :by_rule(_, _) }
+  wait_for_advice(edit connection, place, Clock.monotonic() + policy.patience)
 }
 
-// The wait also ends if she approves a rule for the question in the meantime.
-fn ask_founder(
+// Waits for her answer, or for a rule that can take over, such as one that she has just approved.
+fn wait_for_advice(
   edit connection: listener.Connection,
-  question: Facts,
-  reason: Reason,
-  policy: Policy,
+  place: Place,
+  deadline: MonotonicTime,
 ) -> Advice {
-  place = Place { code: Desk.submit(question, reason, connection.source()) else fail Refusal.busy }
-  deadline = Clock.monotonic() + policy.patience
-  var revision = database.state().revision
   loop {
+    before = circumstances()
     is_in_time = wait_until(edit connection, deadline, () => {
-      Desk.reply(place.code) is not none or database.state().revision != revision
+      Desk.reply(place.code) is not none or circumstances() != before
     })
 
     if Desk.reply(place.code) is some(advice) { return advice }
-    if route(question) is :by_rule(advice) { return advice }
+
+    // A sampled question goes back to its rule only if she won't be answering it.
+    if place.is_check and is_in_time and Desk.is_attended() { continue }
+    if route(place.question) is :by_rule(advice, _) { return advice }
     if not is_in_time { fail reason_to_give_up() }
-    revision = database.state().revision
   }
 }
+
+// This differs whenever a rule may have become able to take over.
+fn circumstances() -> (Int, Bool) { (database.state().revision, Desk.is_attended()) }
 
 fn reason_to_give_up() -> Refusal {
   if listener.is_draining() { :closing } else { :timeout }

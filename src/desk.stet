@@ -4,6 +4,8 @@ must only panic explicitly
 
 import tasks
 import ./routing { Reason }
+import ./sampling { Interval, Sampler }
+import ./state { RuleId }
 import ./words { Advice, Facts }
 
 const max_waiting = 1_000
@@ -23,6 +25,7 @@ pub data Ticket {
   question: Facts,
   reason: Reason,
   address: u64,
+  checked_rules: List<RuleId> = [],
   is_awaited: Bool = true,  // Its customer is still waiting.
   is_saving: Bool = false,  // She has answered it, and the answer is on its way to the disk.
 }
@@ -30,7 +33,11 @@ pub data Ticket {
 pub shared port Desk = Tickets {
   revision,
   pending,
+  is_attended,
+  sign_in,
+  sign_out,
   submit,
+  sample,
   reply,
   leave,
   begin_save,
@@ -42,9 +49,11 @@ pub type Tickets {
   open: List<Ticket> = [],             // The oldest is first.
   replies: Map<Code, Advice> = Map(),  // Answers that their customers have yet to pick up.
   changes: Int = 0,
+  sessions: Int = 0,  // The founder's connections that are signed in.
+  sampler: Sampler,
 }
 
-pub fn new() -> Tickets { Tickets {} }
+pub fn new(interval: Interval) -> Tickets { Tickets { sampler: Sampler(interval) } }
 
 // This differs whenever there may be news for the founder.
 fn Tickets.revision(self) -> Int { @changes }
@@ -57,6 +66,17 @@ fn Tickets.announce(edit self) {
 // The questions that need her answer.
 fn Tickets.pending(self) -> List<Ticket> { @open.filter(ticket => ticket.is_awaited) }
 
+fn Tickets.is_attended(self) -> Bool { @sessions > 0 }
+
+fn Tickets.sign_in(edit self) { @sessions += 1 }
+
+fn Tickets.sign_out(edit self) {
+  @sessions -= 1
+  resolved.wake_all()
+}
+
+// ## Customers
+
 // Returns none if too many questions are waiting.
 fn Tickets.submit(edit self, question: Facts, reason: Reason, address: u64) -> Code? {
   waiting = @open.count(ticket => ticket.is_awaited)
@@ -67,6 +87,26 @@ fn Tickets.submit(edit self, question: Facts, reason: Reason, address: u64) -> C
   @open.push(Ticket { code, question, reason, address })
   @announce()
   code
+}
+
+// Takes a question that `rules` can answer, and returns a code if it has to go to her all the same.
+// A rule has one check waiting at most. So a popular one can't swamp her, and checks need no limit
+// that a crowd of other questions could use up.
+fn Tickets.sample(edit self, question: Facts, rules: [RuleId], address: u64) -> Code? {
+  if not @is_attended() or not rules.any(rule => @sampler.is_due(rule) and not @is_checking(rule)) {
+    @sampler.count_answer(rules)
+    return none
+  }
+
+  @sampler.count_check(rules)
+  code = @unused_code()
+  @open.push(Ticket { code, question, reason: :check, address, checked_rules: copy rules })
+  @announce()
+  code
+}
+
+fn Tickets.is_checking(self, rule: RuleId) -> Bool {
+  @open.any(ticket => ticket.is_awaited and ticket.checked_rules.has(rule))
 }
 
 fn Tickets.unused_code(self) -> Code {

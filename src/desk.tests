@@ -3,7 +3,7 @@ import ./samples
 fn Tickets.ask(edit self, address: u64) -> Code? { @submit(samples.facts("to=dad"), :new, address) }
 
 test "one address can't fill the desk" {
-  var tickets = new()
+  var tickets = new(3)
   for _ in 0..100 { expect tickets.ask(1) is not none }
 
   expect tickets.ask(1) is none
@@ -11,7 +11,7 @@ test "one address can't fill the desk" {
 }
 
 test "a full desk has room again once a customer leaves" {
-  var tickets = new()
+  var tickets = new(3)
   first = tickets.ask(0) else panic("the desk is empty")
   for address in 1..1_000 { expect tickets.ask(u64(address)) is not none }
 
@@ -21,7 +21,7 @@ test "a full desk has room again once a customer leaves" {
 }
 
 test "the oldest abandoned question is dropped, unless its answer is being saved" {
-  var tickets = new(), codes = List<Code>()
+  var tickets = new(3), codes = List<Code>()
   for i in 0..1_002 {
     codes.push(tickets.ask(0) else panic("nobody is waiting"))
     if i == 0 { expect tickets.begin_save(codes[0]) is not none }
@@ -31,4 +31,32 @@ test "the oldest abandoned question is dropped, unless its answer is being saved
   expect not tickets.deliver(codes[0], "socks")
   expect tickets.begin_save(codes[1]) is none
   expect tickets.begin_save(codes[2]) is not none
+}
+
+// Returns whether a case of these rules goes to her. If it does, it's over at once.
+fn Tickets.is_sampled(edit self, rules: [Int]) -> Bool {
+  code = @sample(samples.facts("to=dad"), rules.map(id => RuleId(id)), 0) else return false
+  @leave(code)
+  true
+}
+
+test "however rules overlap, none answers three cases in a row" (cases: List<samples.FactSet>) {
+  var tickets = new(3), streaks = [0; 4]
+  tickets.sign_in()
+  for set in cases {
+    rules = [0, 1, 2, 3].filter(bit => ((set >> bit) & 1) == 1)
+    is_sampled = tickets.is_sampled(rules)
+    expect is_sampled == rules.any(rule => streaks[rule] == 2)
+    for rule in rules {
+      streaks[rule] = if is_sampled { 0 } else { streaks[rule] + 1 }
+    }
+  }
+}
+
+test "a full desk still takes a check" {
+  var tickets = new(1)
+  tickets.sign_in()
+  for address in 0..1_000 { expect tickets.ask(u64(address)) is not none }
+
+  expect tickets.is_sampled([1])
 }

@@ -4,7 +4,7 @@ import server/auth_throttle
 import server/config
 import server/listener
 import ./commands
-import ./desk
+import ./desk { Desk }
 import ./news
 import ./refusal { Refusal }
 import ./wire
@@ -29,7 +29,11 @@ fn sign_in(edit connection: listener.Connection, tokens: config.Tokens) {
   }
 }
 
+unique type Session {} cleanup Desk.sign_out()
+
 fn serve(edit connection: listener.Connection) {
+  Desk.sign_in()
+  _session = Session {}
   connection.idle_timeout = forever  // She may only listen. TCP keepalive drops a dead connection.
   var feed = news.Feed()
   loop {

@@ -13,6 +13,7 @@ import ./customer
 import ./desk { Desk }
 import ./founder
 import ./learning
+import ./sampling
 import ./state { database }
 import ./wire
 
@@ -20,11 +21,12 @@ type Count = Int where it >= 1
 type Patience = Duration where it > 0s
 
 data Options is cli.Cli {
-  listen: net.Address,      // where customers connect
-  founder: net.Address,     // where the founder connects
-  data: cli.File?,          // the folder that holds what was learned (data by default)
-  min_examples: Count = 5,  // how many answers a proposal needs
-  wait: Patience = 2m,      // how long a customer waits for the founder
+  listen: net.Address,                  // where customers connect
+  founder: net.Address,                 // where the founder connects
+  data: cli.File?,                      // the folder that holds what was learned (data by default)
+  min_examples: Count = 5,              // how many answers a proposal needs
+  check_every: sampling.Interval = 10,  // one in this many of a rule's cases goes to her
+  wait: Patience = 2m,                  // how long a customer waits for the founder
 }
 
 // The exit code is 2 for a bad setting, 3 if the data is in use, 4 if it's damaged, and 1 for any
@@ -34,7 +36,8 @@ fn main() {
   options = cli.read<Options>("curtain")
   tokens = config.token_from_env("FOUNDER_TOKEN", "founder")
   data: Path = options.data?.path() else "data"
-  with saved_state.Store = database.open_in(data, saved_state.Options {}), Desk = desk.new() {
+  with saved_state.Store = database.open_in(data, saved_state.Options {}),
+      Desk = desk.new(options.check_every) {
     database.upkeep().run(() => {
       _ = tasks.all(() => serve_customers(options), () => serve_founder(options, tokens))
     })

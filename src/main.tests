@@ -13,6 +13,7 @@ fn with_relay(scenario: fn()) {
     "--listen=127.0.0.1:8090",
     "--founder=127.0.0.1:7001",
     "--wait=30s",
+    "--check-every=3",
     "--min-examples=2",
   ]
   scenarios.run(main, settings: settings, scenario)
@@ -330,5 +331,89 @@ test "a rule that she approves and contradicts at the same time ends up out of u
     // It was withdrawn if the answer came first, and suspended if the approval did.
     expect sign_in("laptop") is "" | "RULE 1 suspended to=dad => socks"
     expect send("bo", "ASK to=dad") == ""
+  })
+}
+
+// ## Samples
+
+// Has rule 1 answer two cases, and returns the code of the third, for which Ann waits.
+fn reach_check() -> Text {
+  for _ in 0..2 { expect send("ann", "ASK to=dad") == "ADVICE socks" }
+
+  expect send("ann", "ASK to=dad") == ""
+  news = receive("founder")
+  expect news == "QUESTION {code_in(news)} check to=dad"
+  code_in(news)
+}
+
+test "every third case goes to her, and the rule stays while she agrees" {
+  with_relay(() => {
+    approve_socks_for_dad()
+    for _ in 0..2 {
+      code = reach_check()
+      expect send("founder", "ANSWER {code} socks") == "OK\nCLOSED {code}"
+      expect receive("ann") == "ADVICE socks"
+    }
+  })
+}
+
+test "a change of mind suspends the rule, and it stays suspended after a power failure" {
+  with_relay(() => {
+    approve_socks_for_dad()
+    code = reach_check()
+    expect send("founder", "ANSWER {code} a book")
+      == "OK\nRULE 1 suspended to=dad => socks\nCLOSED {code}"
+    expect receive("ann") == "ADVICE a book"
+    _ = ask_founder("bo", "to=dad")
+
+    power_loss()
+    start([])
+    expect send("cy", "ASK to=dad") == ""
+  })
+}
+
+test "a rule goes on answering while its check waits, and answers that too if she doesn't" {
+  with_relay(() => {
+    approve_socks_for_dad()
+    _ = reach_check()
+    for _ in 0..5 { expect send("bo", "ASK to=dad") == "ADVICE socks" }
+
+    expect teach("to=mum", "tea") == ""
+    expect receive("ann") == ""
+    wait(30s)
+    expect receive("ann") == "ADVICE socks"
+  })
+}
+
+test "nobody waits for a check while she's away, and it's made when she's back" {
+  with_relay(() => {
+    approve_socks_for_dad()
+    _ = reach_check()
+    close("founder")
+    expect receive("ann") == "ADVICE socks"
+    for _ in 0..5 { expect send("ann", "ASK to=dad") == "ADVICE socks" }
+
+    _ = sign_in()
+    _ = ask_founder("ann", "to=dad")
+  })
+}
+
+test "a sampled customer isn't answered by a rule that was suspended during the wait" {
+  with_relay(() => {
+    approve_socks_for_dad()
+    approve_tea_rule("tea")
+    _ = reach_check()
+    expect teach("to=dad likes=tea", "tea") == "RULE 1 suspended to=dad => socks"
+    close("founder")
+    wait(30s)
+    expect receive("ann") == "ERR timeout"
+  })
+}
+
+test "of three customers who ask at once, just one is sampled" {
+  with_relay(() => {
+    approve_socks_for_dad()
+    replies = simulate(only: [], () => tasks.map_index(3, i => send("customer-{i}", "ASK to=dad")))
+    expect replies.sorted() == ["", "ADVICE socks", "ADVICE socks"]
   })
 }
