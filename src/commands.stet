@@ -5,7 +5,7 @@ import ./news
 import ./refusal { Refusal }
 import ./state { database, RuleId }
 import ./wire
-import ./words { Advice, Answer, Fact, Facts }
+import ./words { Advice, Fact, Facts }
 
 const max_history_lines = 20
 
@@ -34,9 +34,9 @@ unique type Reservation { code: Code } cleanup Desk.end_save(code)
 // The customer hears only once the answer is saved, so no crash can make the relay forget advice
 // that it has passed on.
 fn answer(code: Code, advice: Advice) -> Text {
-  question = Desk.begin_save(code) else fail Refusal.missing
+  given = Desk.begin_save(code, advice) else fail Refusal.missing
   reservation = Reservation { code }
-  changes.save(state => state.record(Answer { question, advice }))
+  changes.save(state => state.record(given))
   if Desk.deliver(reservation.code, advice) { "OK" } else { "OK late" }
 }
 

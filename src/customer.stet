@@ -34,7 +34,9 @@ fn parse(line: [u8]) -> Facts {
   words.parse_facts(request[1..]) else fail Refusal.bad
 }
 
-fn route(question: Facts) -> Route { routing.route(database.state(), question) }
+fn route(question: Facts) -> Route {
+  routing.route(database.state(), Desk.unsaved_answers(), question)
+}
 
 fn ask(edit connection: listener.Connection, question: Facts, policy: Policy) -> Advice {
   address = connection.source()

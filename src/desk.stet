@@ -6,7 +6,7 @@ import tasks
 import ./routing { Reason }
 import ./sampling { Interval, Sampler }
 import ./state { RuleId }
-import ./words { Advice, Facts }
+import ./words { Advice, Answer, Facts }
 
 const max_waiting = 1_000
 const max_waiting_per_address = 100
@@ -40,6 +40,7 @@ pub shared port Desk = Tickets {
   sample,
   reply,
   leave,
+  unsaved_answers,
   begin_save,
   end_save,
   deliver,
@@ -48,6 +49,7 @@ pub shared port Desk = Tickets {
 pub type Tickets {
   open: List<Ticket> = [],             // The oldest is first.
   replies: Map<Code, Advice> = Map(),  // Answers that their customers have yet to pick up.
+  unsaved: Map<Code, Answer> = Map(),  // Answers that are being saved, or that failed to be.
   changes: Int = 0,
   sessions: Int = 0,  // The founder's connections that are signed in.
   sampler: Sampler,
@@ -63,8 +65,12 @@ fn Tickets.announce(edit self) {
   changed.wake_all()
 }
 
-// The questions that need her answer.
-fn Tickets.pending(self) -> List<Ticket> { @open.filter(ticket => ticket.is_awaited) }
+// The questions that need her answer. That includes those whose answers have yet to be saved.
+fn Tickets.pending(self) -> List<Ticket> { @open.filter(ticket => @is_pending(ticket)) }
+
+fn Tickets.is_pending(self, ticket: Ticket) -> Bool {
+  ticket.is_awaited or @unsaved.has(ticket.code)
+}
 
 fn Tickets.is_attended(self) -> Bool { @sessions > 0 }
 
@@ -127,29 +133,33 @@ fn Tickets.leave(edit self, code: Code) {
   @open[@find(code) else return].is_awaited = false
   @announce()
 
-  if @open.count(ticket => ticket.is_abandoned()) > max_abandoned {
-    _ = @open.remove(@open.find_where(ticket => ticket.is_abandoned()) else panic("there are some"))
+  if @open.count(ticket => not @is_pending(ticket)) > max_abandoned {
+    oldest = @open.find_where(ticket => not @is_pending(ticket)) else panic("there are some")
+    _ = @open.remove(oldest)
   }
 }
 
-fn Ticket.is_abandoned(self) -> Bool { not @is_awaited and not @is_saving }
-
 // ## Her answers
 
+fn Tickets.unsaved_answers(self) -> List<Answer> { @unsaved.values() }
+
 // Reserves a question for one answer. Returns none if it's unknown, or is being answered already.
-fn Tickets.begin_save(edit self, code: Code) -> Facts? {
+fn Tickets.begin_save(edit self, code: Code, advice: Advice) -> Answer? {
   edit ticket = @open[try @find(code)]
   if ticket.is_saving { return none }
   ticket.is_saving = true
-  ticket.question
+  answer = Answer { question: ticket.question, advice }
+  @unsaved[code] = answer
+  answer
 }
 
-// If the answer wasn't delivered, this lets her try again.
+// If the answer wasn't delivered, this lets her try again. It counts as unsaved until she does.
 fn Tickets.end_save(edit self, code: Code) { @open[@find(code) else return].is_saving = false }
 
 // Passes on an answer that has been saved. Returns false if its customer had stopped waiting.
 fn Tickets.deliver(edit self, code: Code, advice: Advice) -> Bool {
   ticket = @open.remove(@find(code) else panic("a ticket stays while it's being saved"))
+  @unsaved.swap_remove(code)
   if ticket.is_awaited { @replies[code] = advice }
   resolved.wake_all()
   @announce()

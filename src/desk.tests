@@ -24,13 +24,13 @@ test "the oldest abandoned question is dropped, unless its answer is being saved
   var tickets = new(3), codes = List<Code>()
   for i in 0..1_002 {
     codes.push(tickets.ask(0) else panic("nobody is waiting"))
-    if i == 0 { expect tickets.begin_save(codes[0]) is not none }
+    if i == 0 { expect tickets.begin_save(codes[0], "socks") is not none }
     tickets.leave(codes[i])
   }
 
   expect not tickets.deliver(codes[0], "socks")
-  expect tickets.begin_save(codes[1]) is none
-  expect tickets.begin_save(codes[2]) is not none
+  expect tickets.begin_save(codes[1], "socks") is none
+  expect tickets.begin_save(codes[2], "socks") is not none
 }
 
 // Returns whether a case of these rules goes to her. If it does, it's over at once.

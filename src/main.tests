@@ -417,3 +417,53 @@ test "of three customers who ask at once, just one is sampled" {
     expect replies.sorted() == ["", "ADVICE socks", "ADVICE socks"]
   })
 }
+
+// ## Contradictions that aren't saved yet
+
+test "a rule stops as soon as she contradicts it, however slow the disk is" {
+  with_relay(() => {
+    approve_socks_for_dad()
+    code = reach_check()
+    set_disk_fault(:slow(5s))
+    expect send("founder", "ANSWER {code} a book") == ""
+    expect send("bo", "ASK to=dad") == ""
+    wait(10s)
+    expect receive("founder").starts_with("OK\nRULE 1 suspended")
+    expect receive("bo") == ""
+  })
+}
+
+test "a rule is held for as long as its contradiction can't be saved, and others go on" {
+  with_relay(() => {
+    approve_socks_for_dad()
+    approve_tea_rule("tea")
+    code = reach_check()
+    set_disk_fault(:full)
+    expect send("founder", "ANSWER {code} a book") == "ERR down"
+    expect send("cy", "ASK likes=tea") == "ADVICE tea"
+    expect send("bo", "ASK to=dad") == ""
+    expect receive("founder").ends_with(" held to=dad")
+
+    wait(1m)
+    for customer in ["ann", "bo"] { expect receive(customer) == "ERR timeout" }
+
+    set_disk_fault(:ok)
+    expect sign_in().ends_with("QUESTION {code} check to=dad")
+    expect send("founder", "ANSWER {code} a book").starts_with("OK late\nRULE 1 suspended")
+  })
+}
+
+// This runs many times, with a crash, a power failure, a full disk or a failed sync at each step.
+test "whatever fails, a confirmed answer is kept, and it's never saved without its suspension" {
+  with_relay(() => {
+    approve_socks_for_dad()
+    code = reach_check()
+    (confirmation, advice) =
+      simulate(() => { (send("founder", "ANSWER {code} a book"), receive("ann")) })
+
+    rules = sign_in("again")
+    was_saved = send("again", "HISTORY to=dad").starts_with("PAST to=dad => a book")
+    expect rules.starts_with(if was_saved { "RULE 1 suspended" } else { "RULE 1 approved" })
+    expect was_saved or not (confirmation.starts_with("OK") or advice == "ADVICE a book")
+  })
+}
