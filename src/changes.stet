@@ -6,12 +6,15 @@ import ./refusal { Refusal }
 import ./state { database, State }
 
 // Runs `apply` on a draft of the State, and returns once its edits are on disk. If it fails,
-// they're discarded.
-pub fn save<T: Copy + Owned>(apply: pure fn(edit State) -> T fails Refusal uses nothing) -> T {
-  outcome = database.change(
-    rules.no_caller(),
-    (state, _) => apply(edit state),
-  ) catch error.Error(failure) {
+// they're discarded. The store keeps some room in reserve, which is for stopping a rule.
+pub fn save<T: Copy + Owned>(
+  apply: pure fn(edit State) -> T fails Refusal uses nothing,
+  may_use_reserve: Bool = false,
+) -> T {
+  outcome = database.change(rules.no_caller(), (state, tx) => {
+    if may_use_reserve { tx.allow_when_full() }
+    apply(edit state)
+  }) catch error.Error(failure) {
     Log.line("can't save a change: {failure}")
     fail Refusal.down
   }

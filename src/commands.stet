@@ -15,10 +15,11 @@ pub fn run(line: [u8]) -> Text {
   match request {
     ["ANSWER", code, ..] => answer(code, parse_advice(request[2..]))
     ["APPROVE", id] => approve(parse_rule_id(id))
+    ["REJECT", id] => reject(parse_rule_id(id))
     ["HISTORY"] => history([])
     ["HISTORY", ..] => history(parse_facts(request[1..]))
     ["RULES"] => list_rules()
-    ["ANSWER" | "APPROVE" | "RULES", ..] => fail Refusal.bad
+    ["ANSWER" | "APPROVE" | "REJECT" | "RULES", ..] => fail Refusal.bad
     else => fail Refusal.unknown
   }
 }
@@ -42,6 +43,11 @@ fn answer(code: Code, advice: Advice) -> Text {
 
 fn approve(id: RuleId) -> Text {
   changes.save(state => state.approve(id))
+  "OK"
+}
+
+fn reject(id: RuleId) -> Text {
+  changes.save(state => state.reject(id), may_use_reserve: true)
   "OK"
 }
 

@@ -43,7 +43,7 @@ pub fn candidates(state: State, min_examples: Int) -> List<Rule> {
 
   evidence = state.answers.all().map(row => {
     answer = row.value()
-    Evidence { is_explained: entries.any(entry => entry.explains(answer)), answer }
+    Evidence { is_explained: entries.any(entry => entry.explains(row.key(), answer)), answer }
   })
 
   search.find_rules(evidence, entries.map(entry => entry.rule), min_examples, room)

@@ -467,3 +467,54 @@ test "whatever fails, a confirmed answer is kept, and it's never saved without i
     expect was_saved or not (confirmation.starts_with("OK") or advice == "ADVICE a book")
   })
 }
+
+// ## Rejecting
+
+test "a rejected rule isn't proposed again, and a variation of it needs new answers" {
+  with_relay(() => {
+    expect sign_in() == ""
+    expect teach("age=50 to=dad", "socks") == ""
+    expect teach("age=50 to=dad", "socks").starts_with("RULE 1 proposed age=50 => socks")
+    expect send("founder", "REJECT 1") == "OK\nRULE 1 rejected age=50 => socks"
+    expect teach("age=50 to=dad", "socks") == ""
+    expect teach("age=50 to=dad", "socks").starts_with("RULE 2 proposed to=dad => socks")
+    expect send("founder", "REJECT 3") == "ERR missing"
+  })
+}
+
+test "she can take an approval back, and give it again" {
+  with_relay(() => {
+    approve_socks_for_dad()
+    expect send("founder", "REJECT 1") == "OK\nRULE 1 rejected to=dad => socks"
+    _ = ask_founder("ann", "to=dad")
+    expect send("founder", "APPROVE 1").starts_with("OK\nRULE 1 approved")
+    expect receive("ann") == "ADVICE socks"
+  })
+}
+
+test "ten proposals are open at most, and the next comes when she decides on one" {
+  with_relay(() => {
+    expect sign_in() == ""
+    for i in 1..=11 {
+      expect teach("age={i}", "socks") == ""
+      expect teach("age={i}", "socks").starts_with("RULE {i} proposed") == (i <= 10)
+    }
+
+    expect send("founder", "REJECT 4").contains("RULE 11 proposed age=11 => socks")
+  })
+}
+
+test "whatever fails, a confirmed approval or rejection is kept" {
+  with_relay(() => {
+    get_proposal()
+    (approval, rejection) =
+      simulate(() => { (send("founder", "APPROVE 1"), send("founder", "REJECT 1")) })
+
+    rules = sign_in("again")
+    if approval.starts_with("OK") { expect not rules.starts_with("RULE 1 proposed") }
+    if rejection.contains("RULE 1 rejected")
+        or (approval.starts_with("OK") and rejection.starts_with("OK")) {
+      expect rules == "RULE 1 rejected to=dad => socks"
+    }
+  })
+}

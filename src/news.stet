@@ -2,7 +2,7 @@
 // sent, so a slow one skips ahead and needs no outbox.
 import ./desk { Code, Desk }
 import ./rule { Rule }
-import ./state { database, Entry, RuleId, State }
+import ./state { database, Entry, RuleId, State, status_name }
 
 const max_examples = 3
 
@@ -43,7 +43,9 @@ fn Feed.rule_news(edit self, state: State) -> Text {
   lines
 }
 
-pub fn entry_line(id: RuleId, entry: Entry) -> Text { rule_line(id, entry.status.name, entry.rule) }
+pub fn entry_line(id: RuleId, entry: Entry) -> Text {
+  rule_line(id, status_name(entry.status), entry.rule)
+}
 
 fn rule_line(id: RuleId, status: Str, rule: Rule) -> Text {
   "RULE {id} {status} {rule.conditions.join(" ")} => {rule.advice}\n"

@@ -12,17 +12,27 @@ pub type AnswerId = distinct Int
 pub type RuleId = distinct Int
 
 pub type Status =
-  | proposed   // It's waiting for her decision. If she contradicts it, it's removed.
-  | approved   // It answers customers.
+  | proposed  // It's waiting for her decision. If she contradicts it, it's removed.
+  | approved  // It answers customers.
   | suspended  // She had approved it, and then contradicted it.
+  | rejected(last_answer: AnswerId)  // She turned it down, when that was her latest answer.
+
+pub table status_name(status: Status) -> Str {
+  :proposed    => "proposed"
+  :approved    => "approved"
+  :suspended   => "suspended"
+  :rejected(_) => "rejected"
+}
 
 pub data Entry { rule: Rule, status: Status }
 
-// Whether the search should look no further for a rule behind this answer.
-pub fn Entry.explains(self, answer: Answer) -> Bool {
+// Whether the search should look no further for a rule behind this answer. A rejected rule keeps
+// the answers that it had, or she would be offered each variation of it in turn.
+pub fn Entry.explains(self, id: AnswerId, answer: Answer) -> Bool {
   match @status {
     :proposed | :approved => @rule.is_supported_by(answer)
     :suspended => false
+    :rejected(last_answer) => id <= last_answer and @rule.is_supported_by(answer)
   }
 }
 
@@ -105,11 +115,16 @@ pub fn State.approve(edit self, id: RuleId) {
   @entries.put(id, Entry { ..entry, status: :approved })
 }
 
+pub fn State.reject(edit self, id: RuleId) {
+  entry = @entries.get(id) else fail Refusal.missing
+  @entries.put(id, Entry { ..entry, status: :rejected(@last_answer) })
+}
+
 // Takes a rule out of use, because she no longer stands by its advice.
 fn State.stop(edit self, id: RuleId, entry: Entry) {
   match entry.status {
     :proposed => @entries.remove(id)
     :approved => @entries.put(id, Entry { ..entry, status: :suspended })
-    :suspended => {}
+    :suspended | :rejected(_) => {}
   }
 }
