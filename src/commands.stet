@@ -3,6 +3,7 @@ import ./changes
 import ./desk { Code, Desk }
 import ./news
 import ./refusal { Refusal }
+import ./rule { Rule }
 import ./state { database, RuleId }
 import ./wire
 import ./words { Advice, Fact, Facts }
@@ -16,6 +17,7 @@ pub fn run(line: [u8]) -> Text {
     ["ANSWER", code, ..] => answer(code, parse_advice(request[2..]))
     ["APPROVE", id] => approve(parse_rule_id(id))
     ["REJECT", id] => reject(parse_rule_id(id))
+    ["FORGET", ..] => forget(parse_pattern(request[1..]))
     ["HISTORY"] => history([])
     ["HISTORY", ..] => history(parse_facts(request[1..]))
     ["RULES"] => list_rules()
@@ -27,6 +29,12 @@ pub fn run(line: [u8]) -> Text {
 fn parse_advice(text: [Str]) -> Advice { words.parse_advice(text) else fail Refusal.bad }
 
 fn parse_facts(text: [Str]) -> Facts { words.parse_facts(text) else fail Refusal.bad }
+
+// Reads "to=dad => wool socks".
+fn parse_pattern(text: [Str]) -> Rule {
+  arrow = text.find("=>") else fail Refusal.bad
+  Rule { conditions: parse_facts(text[..arrow]), advice: parse_advice(text[arrow + 1..]) }
+}
 
 fn parse_rule_id(text: Str) -> RuleId { RuleId(text.parse_digits(10) else fail Refusal.bad) }
 
@@ -49,6 +57,10 @@ fn approve(id: RuleId) -> Text {
 fn reject(id: RuleId) -> Text {
   changes.save(state => state.reject(id), may_use_reserve: true)
   "OK"
+}
+
+fn forget(pattern: Rule) -> Text {
+  "OK {changes.save(state => state.forget(pattern), may_use_reserve: true)}"
 }
 
 fn history(facts: [Fact]) -> Text {

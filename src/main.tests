@@ -518,3 +518,40 @@ test "whatever fails, a confirmed approval or rejection is kept" {
     }
   })
 }
+
+// ## Forgetting
+
+test "after a change of mind, forgetting the old answers makes way for the new rule" {
+  with_relay(() => {
+    approve_socks_for_dad()
+    _ = send("founder", "ANSWER {reach_check()} a book")
+    expect teach("to=dad", "a book") == ""
+    expect send("founder", "FORGET to=dad => socks")
+      .starts_with("OK 2\nRULE 2 proposed to=dad => a book")
+  })
+}
+
+test "after a slip, forgetting it lets her approve the rule again" {
+  with_relay(() => {
+    approve_socks_for_dad()
+    _ = send("founder", "ANSWER {reach_check()} sokcs")
+    expect send("founder", "APPROVE 1") == "ERR disagrees"
+    expect send("founder", "FORGET to=dad => sokcs") == "OK 1"
+    expect send("founder", "RULES") == "RULE 1 suspended to=dad => socks\nOK 1"
+    expect send("founder", "APPROVE 1") == "OK\nRULE 1 approved to=dad => socks"
+  })
+}
+
+test "forgetting an answer stops just the rules that would give it again" {
+  with_relay(() => {
+    approve_socks_for_dad()
+    approve_tea_rule("socks")
+    expect send("founder", "FORGET age=50 => socks") == "OK 1\nRULE 1 suspended to=dad => socks"
+    expect send("founder", "FORGET age=50 => socks") == "OK 0"
+    for line in ["FORGET", "FORGET to=dad", "FORGET to=dad =>", "FORGET => socks"] {
+      expect send("founder", line) == "ERR bad"
+    }
+
+    expect send("founder", "HISTORY").ends_with("OK 3")
+  })
+}

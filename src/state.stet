@@ -70,6 +70,20 @@ pub fn State.record(edit self, answer: Answer) {
   @answers.insert(@last_answer, answer)
 }
 
+// Strikes out every answer that fits `pattern`, and returns how many there were. A rule that would
+// give one of them again is stopped.
+pub fn State.forget(edit self, pattern: Rule) -> Size {
+  outdated = @answers.all().to_list().filter(((_, answer)) => pattern.is_supported_by(answer))
+  for (id, entry) in @entries.all().to_list() {
+    if entry.rule.advice != pattern.advice { continue }
+    if outdated.any(((_, answer)) => entry.rule.covers(answer.question)) { @stop(id, entry) }
+  }
+
+  for (id, _) in outdated { @answers.remove(id) }
+
+  outdated.size
+}
+
 // The answers to questions that have all of these facts. The latest is first.
 pub fn State.answers_with(self, facts: [Fact]) -> List<Answer> {
   var found = List<Answer>()
