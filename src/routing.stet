@@ -1,5 +1,6 @@
 // Decides who answers a question.
-import ./state { RuleId, State }
+import ./rule { disagrees }
+import ./state { AnswerId, RuleId, State }
 import ./words { Advice, Answer, Facts }
 
 // Why a question goes to the founder.
@@ -14,6 +15,51 @@ pub type Route = by_rule(advice: Advice, rules: List<RuleId>) | to_founder(Reaso
 // `unsaved` has the answers that she has given but the state lacks. With those, a contradiction
 // stops a rule at once, however slow or full the disk is.
 pub fn route(state: State, unsaved: [Answer], question: Facts) -> Route {
+  // **Approval.** Advice comes only from an approved rule that covers the question.
+  claim if result is :by_rule(advice, _) {
+    any id: RuleId {
+      state.rule_in_force(id, question) is some(rule) and rule.advice == advice
+    }
+  }
+
+  // **Conflicts.** No such rule says anything else, and she has contradicted none of them.
+  claim if result is :by_rule(advice, _) {
+    every id: RuleId {
+      if state.rule_in_force(id, question) is some(rule) {
+        rule.advice == advice and every answer in unsaved { not disagrees(rule, answer) }
+      }
+    }
+  }
+
+  // She is asked only for the reason that's given.
+  claim result is not :to_founder(:check)
+  claim if result is :to_founder(:new) {
+    every id: RuleId { state.rule_in_force(id, question) is none }
+  }
+
+  claim if result is :to_founder(:conflict) {
+    any a: RuleId, b: RuleId {
+      state.rule_in_force(a, question) is some(one)
+        and state.rule_in_force(b, question) is some(other)
+        and one.advice != other.advice
+    }
+  }
+
+  claim if result is :to_founder(:held) {
+    any id: RuleId {
+      state.rule_in_force(id, question) is some(rule)
+        and any answer in unsaved { disagrees(rule, answer) }
+    }
+  }
+
+  // **The harm.** A rule never tells a customer one thing when she has told the same question
+  // another.
+  claim if state.is_consistent() and result is :by_rule(advice, _) {
+    every id: AnswerId {
+      if state.answers.row(id) is some(past) and past.question == question { past.advice == advice }
+    }
+  }
+
   covering = state.approved_rules_covering(question)
   (_, first) = covering.first() else return :to_founder(:new)
   if covering.any(((_, rule)) => rule.advice != first.advice) { return :to_founder(:conflict) }

@@ -1,5 +1,5 @@
 // A rule, and how it relates to one question or answer.
-import ./words { Advice, Answer, Facts }
+import ./words { Advice, Answer, Fact, Facts }
 
 // Says that a question with all of these facts gets this advice.
 pub data Rule { conditions: Facts, advice: Advice }
@@ -12,4 +12,14 @@ pub fn Rule.is_supported_by(self, answer: Answer) -> Bool {
 
 pub fn Rule.is_contradicted_by(self, answer: Answer) -> Bool {
   answer.advice != @advice and @covers(answer.question)
+}
+
+// ## The same in a claim's words, which share no code with the functions above
+
+pub spec fn applies(rule: Rule, question: [Fact]) -> Bool {
+  every condition in rule.conditions { question.has(condition) }
+}
+
+pub spec fn disagrees(rule: Rule, answer: Answer) -> Bool {
+  applies(rule, answer.question) and rule.advice != answer.advice
 }

@@ -47,6 +47,7 @@ fn Search.narrow(edit self, conditions: [Fact], positions: [Int]) {
     if covered.all(i => @evidence[i].answer.advice == rule.advice) and not @known.has(rule) {
       @consider(rule, gain)
     } else if narrower.size < max_conditions {
+      // allow(may-not-terminate): each level adds a condition, up to `max_conditions`.
       @narrow(narrower, covered)
     }
   }

@@ -2,7 +2,7 @@
 import server/saved_state
 import server/store
 import ./refusal { Refusal }
-import ./rule { Rule }
+import ./rule { applies, disagrees, Rule }
 import ./words { Answer, Fact, Facts }
 
 // Answers count from 1, in the order that she gave them.
@@ -44,6 +44,39 @@ pub type State {
   pub readonly revision: Int = 0,  // Counts the changes, for those who wait for one.
 }
 
+// **Approval.** No rule is put into use, and none is reworded while it's in use. Every public
+// method that edits the State claims this, apart from `approve`.
+spec fn approves_nothing(before: State, after: State) -> Bool {
+  every id: RuleId {
+    if after.entries.row(id) is some(entry) and entry.status is :approved {
+      before.entries.row(id) == entry
+    }
+  }
+}
+
+// **Agreement.** Each rule that's proposed or approved agrees with every answer that it covers.
+pub spec fn State.is_consistent(self) -> Bool {
+  every id: RuleId {
+    if @entries.row(id) is some(entry) and entry.status is :proposed | :approved {
+      @never_contradicts(entry.rule)
+    }
+  }
+}
+
+spec fn State.never_contradicts(self, rule: Rule) -> Bool {
+  every id: AnswerId {
+    if @answers.row(id) is some(answer) { not disagrees(rule, answer) }
+  }
+}
+
+// The rule with this number, if it's approved and covers the question.
+pub spec fn State.rule_in_force(self, id: RuleId, question: Facts) -> Rule? {
+  entry = try @entries.row(id)
+  if entry.status is :approved and applies(entry.rule, question) { entry.rule } else { none }
+}
+
+pub proof fn new_state_is_consistent() { claim State {}.is_consistent() }
+
 pub State is store.Tables
 
 pub const database = saved_state.Database<State>.new()
@@ -53,7 +86,11 @@ pub State is saved_state.Stored {
     after.revision += 1
   }
 
-  fn rules(_before: State, _after: State, edit _tx: saved_state.Tx) {}
+  fn rules(before: State, after: State, edit tx: saved_state.Tx) {
+    if not tx.skips_proof {
+      proved require if before.is_consistent() { after.is_consistent() }
+    }
+  }
 }
 
 pub fn State.new() -> State { State {} }
@@ -62,7 +99,33 @@ pub fn State.new() -> State { State {} }
 
 // Remembers an answer, and stops the rules that it contradicts.
 pub fn State.record(edit self, answer: Answer) {
-  for (id, entry) in @entries.all().to_list() {
+  claim approves_nothing(old self, self)
+  claim if (old self).is_consistent() { @is_consistent() }
+  claim @answers.row(@last_answer) == answer and (old @answers).row(@last_answer) is none
+  claim @answers.differs_only_at(old @answers, @last_answer)
+
+  // **Suspension.** An approved rule is suspended if she contradicts it, and otherwise stays.
+  claim every id: RuleId {
+    if (old @entries).row(id) is some(was) and was.status is :approved {
+      @entries.row(id) is some(now)
+        and now.rule == was.rule
+        and now.status
+          == if disagrees(was.rule, answer) { Status.suspended } else { Status.approved }
+    }
+  }
+
+  entries = @entries.all().to_list()
+  for done, (id, entry) in entries {
+    invariant every i in 0..entries.size {
+      if entries[i].1.status is :approved {
+        is_stopped = i < done and disagrees(entries[i].1.rule, answer)
+        @entries.row(entries[i].0) == Entry {
+          rule: entries[i].1.rule,
+          status: if is_stopped { :suspended } else { :approved },
+        }
+      }
+    }
+
     if entry.rule.is_contradicted_by(answer) { @stop(id, entry) }
   }
 
@@ -73,6 +136,9 @@ pub fn State.record(edit self, answer: Answer) {
 // Strikes out every answer that fits `pattern`, and returns how many there were. A rule that would
 // give one of them again is stopped.
 pub fn State.forget(edit self, pattern: Rule) -> Size {
+  claim approves_nothing(old self, self)
+  claim if (old self).is_consistent() { @is_consistent() }
+
   outdated = @answers.all().to_list().filter(((_, answer)) => pattern.is_supported_by(answer))
   for (id, entry) in @entries.all().to_list() {
     if entry.rule.advice != pattern.advice { continue }
@@ -98,6 +164,11 @@ pub fn State.answers_with(self, facts: [Fact]) -> List<Answer> {
 // ## Rules
 
 pub fn State.approved_rules_covering(self, question: Facts) -> List<(RuleId, Rule)> {
+  claim every pair in result { @rule_in_force(pair.0, question) == pair.1 }
+  claim every id: RuleId {
+    if @rule_in_force(id, question) is some(rule) { result.has((id, rule)) }
+  }
+
   var found = List<(RuleId, Rule)>()
   for row in @entries.all() {
     entry = row.value()
@@ -110,11 +181,20 @@ pub fn State.approved_rules_covering(self, question: Facts) -> List<(RuleId, Rul
 }
 
 fn State.agrees_with(self, rule: Rule) -> Bool {
-  @answers_with(rule.conditions).all(answer => answer.advice == rule.advice)
+  claim result == @never_contradicts(rule)
+
+  for row in @answers.all() {
+    if rule.is_contradicted_by(row.value()) { return false }
+  }
+
+  true
 }
 
 // Returns none if the rule is known already, has too few examples or disagrees with an answer.
 pub fn State.propose(edit self, rule: Rule, min_examples: Int) -> RuleId? {
+  claim approves_nothing(old self, self)
+  claim if (old self).is_consistent() { @is_consistent() }
+
   if @entries.all().any(row => row.value().rule == rule) { return none }
   if @answers_with(rule.conditions).size < min_examples or not @agrees_with(rule) { return none }
 
@@ -124,12 +204,22 @@ pub fn State.propose(edit self, rule: Rule, min_examples: Int) -> RuleId? {
 }
 
 pub fn State.approve(edit self, id: RuleId) {
+  claim succeeds == ((old @entries).row(id) is some(was) and (old self).never_contradicts(was.rule))
+  claim @entries.differs_only_at(old @entries, id)
+  claim if succeeds {
+    (old @entries).row(id) is some(was)
+      and @entries.row(id) == Entry { rule: was.rule, status: :approved }
+  }
+
   entry = @entries.get(id) else fail Refusal.missing
   if not @agrees_with(entry.rule) { fail Refusal.disagrees }
   @entries.put(id, Entry { ..entry, status: :approved })
 }
 
 pub fn State.reject(edit self, id: RuleId) {
+  claim approves_nothing(old self, self)
+  claim if succeeds { @entries.row(id)?.status is some(:rejected(_)) }
+
   entry = @entries.get(id) else fail Refusal.missing
   @entries.put(id, Entry { ..entry, status: :rejected(@last_answer) })
 }
