@@ -5,3 +5,9 @@ limits src/main.stet
   may listen on $--listen, $--founder
   may read $BACKUP_SENT
   may edit $--data, data
+
+  // Only the founder's commands approve a rule or pass on an answer, and only her port runs them.
+  only src/commands may use src/state.State.approve, src/desk.Desk.deliver
+  only src/founder may use src/commands.stet
+  only src/changes may use saved_state.Database.change
+  nobody may use saved_state.Tx.skip_proof

@@ -43,6 +43,8 @@ unique type Reservation { code: Code } cleanup Desk.end_save(code)
 // The customer hears only once the answer is saved, so no crash can make the relay forget advice
 // that it has passed on.
 fn answer(code: Code, advice: Advice) -> Text {
+  claim before Desk.deliver(to, what) { to == code and what == advice and changes.save returned _ }
+
   given = Desk.begin_save(code, advice) else fail Refusal.missing
   reservation = Reservation { code }
   changes.save(state => state.record(given))

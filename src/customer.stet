@@ -39,6 +39,20 @@ fn route(question: Facts) -> Route {
 }
 
 fn ask(edit connection: listener.Connection, question: Facts, policy: Policy) -> Advice {
+  // A customer gets what the rules say to this question, or else what she said to its ticket.
+  claim if succeeds {
+    (any route(asked) returned chosen {
+      asked == question and chosen is :by_rule(advice, _) and advice == result
+    })
+      or (any Desk.reply(code) returned reply {
+        reply == result
+          and ((any Desk.submit(asked, _, _) returned given { asked == question and given == code })
+            or (any Desk.sample(asked, _, _) returned given {
+              asked == question and given == code
+            }))
+      })
+  }
+
   address = connection.source()
   first_route = route(question)
   code = match first_route {

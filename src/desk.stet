@@ -116,6 +116,8 @@ fn Tickets.is_checking(self, rule: RuleId) -> Bool {
 }
 
 fn Tickets.unused_code(self) -> Code {
+  claim not @replies.has(result) and every ticket in @open { ticket.code != result }
+
   loop {
     code = Random.below(1 << 30).to_radix(32, 6)
     if @find(code) is none and not @replies.has(code) { return code }
@@ -158,6 +160,11 @@ fn Tickets.end_save(edit self, code: Code) { @open[@find(code) else return].is_s
 
 // Passes on an answer that has been saved. Returns false if its customer had stopped waiting.
 fn Tickets.deliver(edit self, code: Code, advice: Advice) -> Bool {
+  claim if result { @replies.get(code) == advice }
+  claim every other: Code {
+    other == code or @replies.get(other) == (old @replies).get(other)
+  }
+
   ticket = @open.remove(@find(code) else panic("a ticket stays while it's being saved"))
   @unsaved.swap_remove(code)
   if ticket.is_awaited { @replies[code] = advice }

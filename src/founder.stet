@@ -10,6 +10,9 @@ import ./refusal { Refusal }
 import ./wire
 
 pub fn handle_connection(edit connection: listener.Connection, tokens: config.Tokens) {
+  // Nobody is shown anything or obeyed without her token.
+  claim before serve(_) { auth_throttle.verify_token_text returned :valid(_) }
+
   sign_in(edit connection, tokens) catch Refusal(refusal) {
     return wire.refuse(edit connection, refusal)
   }

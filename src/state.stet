@@ -139,6 +139,14 @@ pub fn State.forget(edit self, pattern: Rule) -> Size {
   claim approves_nothing(old self, self)
   claim if (old self).is_consistent() { @is_consistent() }
 
+  // No other answer is lost.
+  claim every id: AnswerId {
+    if (old @answers).row(id) is some(was)
+        and (not applies(pattern, was.question) or was.advice != pattern.advice) {
+      @answers.row(id) == was
+    }
+  }
+
   outdated = @answers.all().to_list().filter(((_, answer)) => pattern.is_supported_by(answer))
   for (id, entry) in @entries.all().to_list() {
     if entry.rule.advice != pattern.advice { continue }
