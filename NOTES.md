@@ -15,3 +15,20 @@
 5. While I'm signed in, I keep getting a sample of each approved rule's cases.
 6. A customer gets the answer to their own question, and never to someone else's.
 7. An answer or a decision of mine that was confirmed is never lost.
+
+## Other rules
+- A proposal's examples have to be answers that no proposed or approved rule explains yet. The rule that explains most comes first, and ties go to fewer conditions, and then to alphabetical order.
+- At most ten proposals are open at once.
+- A proposal that she contradicts is withdrawn, and its number is never used again.
+- A suspended or rejected rule is never proposed again, and only `APPROVE` brings it back. The answers that a rule had when she rejected it don't count toward another proposal, though they can still rule one out.
+- `FORGET` suspends or withdraws each rule that would give a forgotten answer again.
+- Approved rules that overlap and give the same advice don't conflict.
+- A customer who is waiting when a rule is approved gets its advice at once. That case doesn't count toward the sample.
+- A check that's due is put off while she's signed out, or while another of that rule's is waiting. The rule answers in the meantime. The counts start again at a restart.
+- A check doesn't show her the rule's advice, so that it can't sway her.
+- If an answer can't be saved, she gets `ERR down`, and the customer goes on waiting. The rules that it contradicts answer nobody until she answers that question again, or the relay restarts.
+- 1,000 questions may wait at once, and 100 from one address. Checks get in even then.
+- She can still answer the last 1,000 questions whose customers stopped waiting, and those answers count like any other. A restart drops all questions.
+- A customer that closes its connection can't be told from one that has only finished sending, so its question stays until the wait is over.
+- She may be signed in several times. The first answer to a question is the one that counts.
+- A connection is closed after a line that's too long, a failed `LOGIN`, a customer's line that isn't `ASK`, or five idle minutes unless it's hers.

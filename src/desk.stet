@@ -96,8 +96,8 @@ fn Tickets.submit(edit self, question: Facts, reason: Reason, address: u64) -> C
 }
 
 // Takes a question that `rules` can answer, and returns a code if it has to go to her all the same.
-// A rule has one check waiting at most. So a popular one can't swamp her, and checks need no limit
-// that a crowd of other questions could use up.
+// A rule calls for no check while it has one waiting. So a popular one can't swamp her, and checks
+// need no limit that a crowd of other questions could use up.
 fn Tickets.sample(edit self, question: Facts, rules: [RuleId], address: u64) -> Code? {
   if not @is_attended() or not rules.any(rule => @sampler.is_due(rule) and not @is_checking(rule)) {
     @sampler.count_answer(rules)
