@@ -72,12 +72,12 @@ The proofs take the store's word for its tables.
 - **Agreement.** After every change, each proposed or approved rule agrees with every recorded answer that it covers.
 - **Conflicts.** Rules decide a question exactly when some approved rule covers it, all of those agree, and no answer that's still unsaved contradicts one of them.
 - **Suspension.** The change that records an answer suspends each approved rule that it contradicts, and leaves the other approved ones alone.
-- **Delivery.** A customer's advice is either what the rules said to that question, or the reply filed under its code. Her answer is passed on only after its save has succeeded, and under no other code.
+- **Delivery.** A customer's advice is either what the rules said to that question, or the reply filed under its code. Her answer is passed on only after the store has confirmed a change, and under no other code.
 
 ## What's only tested
 - That the search finds the best rules, which is compared with trying every rule, and the examples that she's shown.
 - Sampling, and that a customer who has waited is answered by the rules as they are by then.
-- Keeping track of unsaved answers, reading and writing lines, the news, and the limits.
+- That each command saves what she typed, keeping track of unsaved answers, reading and writing lines, the news, and the limits.
 - That confirmed answers and decisions survive crashes, power failures and a full disk.
 
 test/load.py runs the built program with the largest lines and a full desk, and slow/history.sh does so with 100,000 answers. With that many, chosen to be hard to search, it takes about 400 MB, and a proposal can take 20 seconds to appear. Customers are served in the meantime.

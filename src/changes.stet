@@ -1,6 +1,7 @@
 // The one way to change what's saved.
 import error
 import server/rules
+import server/saved_state
 import ./desk
 import ./refusal { Refusal }
 import ./state { database, State }
@@ -11,6 +12,8 @@ pub fn save<T: Copy + Owned>(
   apply: pure fn(edit State) -> T fails Refusal uses nothing,
   may_use_reserve: Bool = false,
 ) -> T {
+  claim if succeeds { saved_state.Database.change returned _ }
+
   outcome = database.change(rules.no_caller(), (state, tx) => {
     if may_use_reserve { tx.allow_when_full() }
     apply(edit state)

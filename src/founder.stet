@@ -12,6 +12,7 @@ import ./wire
 pub fn handle_connection(edit connection: listener.Connection, tokens: config.Tokens) {
   // Nobody is shown anything or obeyed without her token.
   claim before serve(_) { auth_throttle.verify_token_text returned :valid(_) }
+  claim before commands.run(_) { auth_throttle.verify_token_text returned :valid(_) }
 
   sign_in(edit connection, tokens) catch Refusal(refusal) {
     return wire.refuse(edit connection, refusal)
