@@ -9,6 +9,7 @@ import random
 import resource
 import sys
 import time
+import zlib
 
 ANSWERS = int(sys.argv[1]) if len(sys.argv) > 1 else 3000
 RULES = int(sys.argv[2]) if len(sys.argv) > 2 else 30
@@ -103,7 +104,7 @@ def noise(count):
 
 def whim(facts):
     """Advice of the largest size, which follows no short rule."""
-    return str(hash(frozenset(facts)) % 7).rjust(500, "w")
+    return str(zlib.crc32(" ".join(sorted(facts)).encode()) % 7).rjust(500, "w")
 
 
 async def timed(what, work):
