@@ -492,6 +492,19 @@ test "she can take an approval back, and give it again" {
   })
 }
 
+test "rejecting a suspended rule keeps all of her answers" {
+  with_relay(() => {
+    approve_socks_for_dad()
+    _ = send("founder", "ANSWER {reach_check()} a book")
+    history = send("founder", "HISTORY")
+    expect history.starts_with("PAST to=dad => a book") and history.ends_with("OK 3")
+
+    expect send("founder", "REJECT 1") == "OK\nRULE 1 rejected to=dad => socks"
+    expect send("founder", "HISTORY") == history
+    expect send("founder", "APPROVE 1") == "ERR disagrees"
+  })
+}
+
 test "ten proposals are open at most, and the next comes when she decides on one" {
   with_relay(() => {
     expect sign_in() == ""

@@ -202,6 +202,16 @@ fn State.agrees_with(self, rule: Rule) -> Bool {
 pub fn State.propose(edit self, rule: Rule, min_examples: Int) -> RuleId? {
   claim approves_nothing(old self, self)
   claim if (old self).is_consistent() { @is_consistent() }
+  claim identical(@answers, old @answers)
+
+  // It adds that rule under a new number, and touches no other.
+  claim if result is some(id) {
+    (old @entries).row(id) is none
+      and @entries.row(id) == Entry { rule, status: :proposed }
+      and @entries.differs_only_at(old @entries, id)
+  } else {
+    identical(self, old self)
+  }
 
   if @entries.all().any(row => row.value().rule == rule) { return none }
   if @answers_with(rule.conditions).size < min_examples or not @agrees_with(rule) { return none }
@@ -213,6 +223,7 @@ pub fn State.propose(edit self, rule: Rule, min_examples: Int) -> RuleId? {
 
 pub fn State.approve(edit self, id: RuleId) {
   claim succeeds == ((old @entries).row(id) is some(was) and (old self).never_contradicts(was.rule))
+  claim identical(@answers, old @answers)
   claim @entries.differs_only_at(old @entries, id)
   claim if succeeds {
     (old @entries).row(id) is some(was)
@@ -226,7 +237,13 @@ pub fn State.approve(edit self, id: RuleId) {
 
 pub fn State.reject(edit self, id: RuleId) {
   claim approves_nothing(old self, self)
-  claim if succeeds { @entries.row(id)?.status is some(:rejected(_)) }
+  claim succeeds == ((old @entries).row(id) is not none)
+  claim identical(@answers, old @answers)
+  claim @entries.differs_only_at(old @entries, id)
+  claim if succeeds {
+    (old @entries).row(id) is some(was)
+      and @entries.row(id) == Entry { rule: was.rule, status: :rejected(@last_answer) }
+  }
 
   entry = @entries.get(id) else fail Refusal.missing
   @entries.put(id, Entry { ..entry, status: :rejected(@last_answer) })
