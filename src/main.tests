@@ -568,3 +568,13 @@ test "forgetting an answer stops just the rules that would give it again" {
     expect send("founder", "HISTORY").ends_with("OK 3")
   })
 }
+
+test "forgetting many answers withdraws their proposal, and approves no other" {
+  with_relay(() => {
+    get_proposal()
+    for _ in 0..25 { _ = teach("to=mum", "tea") }
+
+    expect send("founder", "FORGET to=mum => tea") == "OK 25\nRULE 2 withdrawn to=mum => tea"
+    _ = ask_founder("ann", "to=dad")
+  })
+}

@@ -7,6 +7,8 @@ pub data Rule { conditions: Facts, advice: Advice }
 pub fn Rule.covers(self, question: Facts) -> Bool { words.has_all(question, @conditions) }
 
 pub fn Rule.is_supported_by(self, answer: Answer) -> Bool {
+  claim result == would_give(self, answer)
+
   answer.advice == @advice and @covers(answer.question)
 }
 
@@ -18,6 +20,10 @@ pub fn Rule.is_contradicted_by(self, answer: Answer) -> Bool {
 
 pub spec fn applies(rule: Rule, question: [Fact]) -> Bool {
   every condition in rule.conditions { question.has(condition) }
+}
+
+pub spec fn would_give(rule: Rule, answer: Answer) -> Bool {
+  applies(rule, answer.question) and rule.advice == answer.advice
 }
 
 pub spec fn disagrees(rule: Rule, answer: Answer) -> Bool {

@@ -2,8 +2,8 @@
 import server/saved_state
 import server/store
 import ./refusal { Refusal }
-import ./rule { applies, disagrees, Rule }
-import ./words { Answer, Fact, Facts }
+import ./rule { applies, disagrees, Rule, would_give }
+import ./words { Advice, Answer, Fact, Facts }
 
 // Answers count from 1, in the order that she gave them.
 pub type AnswerId = distinct Int
@@ -69,6 +69,22 @@ spec fn State.never_contradicts(self, rule: Rule) -> Bool {
   }
 }
 
+// Whether there's a recorded answer that both rules would give.
+spec fn State.shares_answer(self, one: Rule, other: Rule) -> Bool {
+  any id: AnswerId {
+    @answers.row(id) is some(answer) and would_give(one, answer) and would_give(other, answer)
+  }
+}
+
+// What's left of a rule once she no longer stands by its advice.
+spec fn stopped(entry: Entry) -> Entry? {
+  match entry.status {
+    :proposed => none
+    :approved => Entry { rule: entry.rule, status: :suspended }
+    :suspended | :rejected(_) => entry
+  }
+}
+
 // The rule with this number, if it's approved and covers the question.
 pub spec fn State.rule_in_force(self, id: RuleId, question: Facts) -> Rule? {
   entry = try @entries.row(id)
@@ -104,26 +120,21 @@ pub fn State.record(edit self, answer: Answer) {
   claim @answers.row(@last_answer) == answer and (old @answers).row(@last_answer) is none
   claim @answers.differs_only_at(old @answers, @last_answer)
 
-  // **Suspension.** An approved rule is suspended if she contradicts it, and otherwise stays.
+  // **Suspension.** Just the rules that she contradicts are stopped.
   claim every id: RuleId {
-    if (old @entries).row(id) is some(was) and was.status is :approved {
-      @entries.row(id) is some(now)
-        and now.rule == was.rule
-        and now.status
-          == if disagrees(was.rule, answer) { Status.suspended } else { Status.approved }
+    was = (old @entries).row(id)
+    if was is some(entry) and disagrees(entry.rule, answer) {
+      @entries.row(id) == stopped(entry)
+    } else {
+      @entries.row(id) == was
     }
   }
 
   entries = @entries.all().to_list()
   for done, (id, entry) in entries {
     invariant every i in 0..entries.size {
-      if entries[i].1.status is :approved {
-        is_stopped = i < done and disagrees(entries[i].1.rule, answer)
-        @entries.row(entries[i].0) == Entry {
-          rule: entries[i].1.rule,
-          status: if is_stopped { :suspended } else { :approved },
-        }
-      }
+      is_stopped = i < done and disagrees(entries[i].1.rule, answer)
+      @entries.row(entries[i].0) == if is_stopped { stopped(entries[i].1) } else { entries[i].1 }
     }
 
     if entry.rule.is_contradicted_by(answer) { @stop(id, entry) }
@@ -139,23 +150,73 @@ pub fn State.forget(edit self, pattern: Rule) -> Size {
   claim approves_nothing(old self, self)
   claim if (old self).is_consistent() { @is_consistent() }
 
-  // No other answer is lost.
+  // Just the answers that fit are struck out.
   claim every id: AnswerId {
-    if (old @answers).row(id) is some(was)
-        and (not applies(pattern, was.question) or was.advice != pattern.advice) {
-      @answers.row(id) == was
+    was = (old @answers).row(id)
+    is_struck = was is some(answer) and would_give(pattern, answer)
+    @answers.row(id) == if is_struck { none } else { was }
+  }
+
+  claim result == (old @answers).entries().count(((_, answer)) => would_give(pattern, answer))
+
+  // Just the rules that would give one of them again are stopped.
+  claim every id: RuleId {
+    was = (old @entries).row(id)
+    if was is some(entry) and (old self).shares_answer(entry.rule, pattern) {
+      @entries.row(id) == stopped(entry)
+    } else {
+      @entries.row(id) == was
     }
   }
 
-  outdated = @answers.all().to_list().filter(((_, answer)) => pattern.is_supported_by(answer))
-  for (id, entry) in @entries.all().to_list() {
-    if entry.rule.advice != pattern.advice { continue }
-    if outdated.any(((_, answer)) => entry.rule.covers(answer.question)) { @stop(id, entry) }
+  outdated = @answers_supporting(pattern)
+  prove every rule: Rule { gives_any(rule, outdated) == @shares_answer(rule, pattern) }
+  @stop_rules_giving(pattern.advice, outdated)
+  for done, (id, _) in outdated {
+    invariant every other: AnswerId {
+      is_struck = any i in 0..done { outdated[i].0 == other }
+      @answers.row(other) == if is_struck { none } else { (old @answers).row(other) }
+    }
+
+    @answers.remove(id)
   }
 
-  for (id, _) in outdated { @answers.remove(id) }
-
   outdated.size
+}
+
+fn State.answers_supporting(self, rule: Rule) -> List<(AnswerId, Answer)> {
+  claim result.size == @answers.entries().count(((_, answer)) => would_give(rule, answer))
+  claim every pair in result { @answers.row(pair.0) == pair.1 and would_give(rule, pair.1) }
+  claim every id: AnswerId {
+    if @answers.row(id) is some(answer) and would_give(rule, answer) { result.has((id, answer)) }
+  }
+
+  @answers.all().to_list().filter(((_, answer)) => rule.is_supported_by(answer))
+}
+
+spec fn gives_any(rule: Rule, answers: [(AnswerId, Answer)]) -> Bool {
+  any pair in answers { would_give(rule, pair.1) }
+}
+
+fn State.stop_rules_giving(edit self, advice: Advice, outdated: [(AnswerId, Answer)]) {
+  proved require every pair in outdated { pair.1.advice == advice }
+  claim identical(self, State { ..old self, entries: @entries })
+  claim every id: RuleId {
+    was = (old @entries).row(id)
+    @entries.row(id)
+      == if was is some(entry) and gives_any(entry.rule, outdated) { stopped(entry) } else { was }
+  }
+
+  entries = @entries.all().to_list()
+  for done, (id, entry) in entries {
+    invariant every i in 0..entries.size {
+      is_stopped = i < done and gives_any(entries[i].1.rule, outdated)
+      @entries.row(entries[i].0) == if is_stopped { stopped(entries[i].1) } else { entries[i].1 }
+    }
+
+    if entry.rule.advice != advice { continue }
+    if outdated.any(((_, answer)) => entry.rule.covers(answer.question)) { @stop(id, entry) }
+  }
 }
 
 // The answers to questions that have all of these facts. The latest is first.
