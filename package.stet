@@ -6,8 +6,8 @@ limits src/main.stet
   may read $BACKUP_SENT
   may edit $--data, data
 
-  // Only the founder's commands approve a rule or pass on an answer, and only her port runs them.
-  only src/commands may use src/state.State.approve, src/desk.Desk.deliver
+  // Only the founder's commands pass on an answer, and only her port runs them.
+  only src/commands may use src/desk.Desk.deliver
   only src/founder may use src/commands.stet
   only src/changes may use saved_state.Database.change
-  nobody may use saved_state.Tx.skip_proof
+  nobody may use saved_state.Tx.skip_proof, saved_state.Tx.rollback, saved_state.Tx.dry_run

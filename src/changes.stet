@@ -4,19 +4,25 @@ import server/rules
 import server/saved_state
 import ./desk
 import ./refusal { Refusal }
-import ./state { database, State }
+import ./state { Change, database, does_no_harm, is_carried_out, State }
 
-// Runs `apply` on a draft of the State, and returns once its edits are on disk. If it fails,
-// they're discarded. The store keeps some room in reserve, which is for stopping a rule.
-pub fn save<T: Copy + Owned>(
-  apply: pure fn(edit State) -> T fails Refusal uses nothing,
-  may_use_reserve: Bool = false,
-) -> T {
-  claim if succeeds { saved_state.Database.change returned _ }
+// Returns once the change is on disk, with the number of answers that it struck out. If the change
+// is refused, its edits are discarded.
+pub fn save(change: Change) -> Size {
+  claim saved_state.Database.change.calls.size <= 1
+  claim before State.apply(_, applied) { applied == change }
+  claim if succeeds {
+    saved_state.Database.change returned _ and State.apply returned result
+  }
 
   outcome = database.change(rules.no_caller(), (state, tx) => {
-    if may_use_reserve { tx.allow_when_full() }
-    apply(edit state)
+    claim if succeeds {
+      is_carried_out(change, old state, state) and does_no_harm(change, old state, state)
+    }
+
+    // The store keeps some room in reserve, which is for stopping a rule.
+    if change is :reject(_) | :forget(_) { tx.allow_when_full() }
+    state.apply(change)
   }) catch error.Error(failure) {
     Log.line("can't save a change: {failure}")
     fail Refusal.down

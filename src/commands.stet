@@ -47,23 +47,21 @@ fn answer(code: Code, advice: Advice) -> Text {
 
   given = Desk.begin_save(code, advice) else fail Refusal.missing
   reservation = Reservation { code }
-  changes.save(state => state.record(given))
+  _ = changes.save(:record(given))
   if Desk.deliver(reservation.code, advice) { "OK" } else { "OK late" }
 }
 
 fn approve(id: RuleId) -> Text {
-  changes.save(state => state.approve(id))
+  _ = changes.save(:approve(id))
   "OK"
 }
 
 fn reject(id: RuleId) -> Text {
-  changes.save(state => state.reject(id), may_use_reserve: true)
+  _ = changes.save(:reject(id))
   "OK"
 }
 
-fn forget(pattern: Rule) -> Text {
-  "OK {changes.save(state => state.forget(pattern), may_use_reserve: true)}"
-}
+fn forget(pattern: Rule) -> Text { "OK {changes.save(:forget(pattern))}" }
 
 fn history(facts: [Fact]) -> Text {
   answers = database.state().answers_with(facts)

@@ -12,6 +12,9 @@ const max_open_proposals = 10
 const retry_delay = 5s
 
 pub fn run(min_examples: Int) {
+  // The search decides nothing for her.
+  claim before changes.save(change) { change is :propose(_, _) }
+
   var searched: Int? = none
   while desk.changed.wait_until(forever, () => searched != database.state().revision) {
     searched = tasks.isolated(() => search_once(min_examples)) catch e {
@@ -31,7 +34,7 @@ fn search_once(min_examples: Int) -> Int? {
   found = try cores.compute(() => candidates(snapshot, min_examples))
 
   // She may have answered more since the snapshot, so `propose` checks each rule again.
-  for rule in found { _ = changes.save(state => state.propose(rule, min_examples)) }
+  for rule in found { _ = changes.save(:propose(rule, min_examples)) }
 
   revision
 }

@@ -9,6 +9,8 @@ import tasks
 import server/config
 import server/listener
 import server/saved_state
+import ./changes
+import ./commands
 import ./customer
 import ./desk { Desk }
 import ./founder
@@ -16,6 +18,10 @@ import ./learning
 import ./sampling
 import ./state { database }
 import ./wire
+
+// What's saved changes only by her commands, and by the search's proposals.
+claim never uses saved_state.Database.change except [changes.save]
+claim never uses changes.save except [commands.run, learning.run]
 
 type Count = Int where it >= 1
 type Patience = Duration where it > 0s

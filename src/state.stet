@@ -1,4 +1,6 @@
 // What the relay has learned, which is saved, and the rules that every change to it has to follow.
+part promises
+
 import server/saved_state
 import server/store
 import ./refusal { Refusal }
@@ -36,6 +38,14 @@ pub fn Entry.explains(self, id: AnswerId, answer: Answer) -> Bool {
   }
 }
 
+// All that can happen to the State. She asks for each of them, apart from `propose`.
+pub type Change =
+  | record(Answer)
+  | forget(Rule)
+  | propose(rule: Rule, min_examples: Int)
+  | approve(RuleId)
+  | reject(RuleId)
+
 pub type State {
   pub readonly answers: store.Table<AnswerId, Answer> = store.Table(),
   pub readonly entries: store.Table<RuleId, Entry> = store.Table(),
@@ -44,8 +54,7 @@ pub type State {
   pub readonly revision: Int = 0,  // Counts the changes, for those who wait for one.
 }
 
-// **Approval.** No rule is put into use, and none is reworded while it's in use. Every public
-// method that edits the State claims this, apart from `approve`.
+// **Approval.** No rule is put into use, and none is reworded while it's in use.
 spec fn approves_nothing(before: State, after: State) -> Bool {
   every id: RuleId {
     if after.entries.row(id) is some(entry) and entry.status is :approved {
@@ -99,6 +108,8 @@ pub const database = saved_state.Database<State>.new()
 
 pub State is saved_state.Stored {
   fn add_to_change(_before: State, edit after: State, edit _tx: saved_state.Tx) {
+    claim identical(after, State { ..old after, revision: (old after).revision + 1 })
+
     after.revision += 1
   }
 
@@ -111,10 +122,27 @@ pub State is saved_state.Stored {
 
 pub fn State.new() -> State { State {} }
 
+// The only way that another module can edit the State. Returns how many answers it struck out.
+pub fn State.apply(edit self, change: Change) -> Size {
+  claim if succeeds {
+    is_carried_out(change, old self, self) and does_no_harm(change, old self, self)
+  }
+
+  match change {
+    :record(answer) => @record(answer)
+    :forget(pattern) => return @forget(pattern)
+    :propose(rule, min_examples) => _ = @propose(rule, min_examples)
+    :approve(id) => @approve(id)
+    :reject(id) => @reject(id)
+  }
+
+  0
+}
+
 // ## Answers
 
 // Remembers an answer, and stops the rules that it contradicts.
-pub fn State.record(edit self, answer: Answer) {
+fn State.record(edit self, answer: Answer) {
   claim approves_nothing(old self, self)
   claim if (old self).is_consistent() { @is_consistent() }
   claim @answers.row(@last_answer) == answer and (old @answers).row(@last_answer) is none
@@ -146,7 +174,7 @@ pub fn State.record(edit self, answer: Answer) {
 
 // Strikes out every answer that fits `pattern`, and returns how many there were. A rule that would
 // give one of them again is stopped.
-pub fn State.forget(edit self, pattern: Rule) -> Size {
+fn State.forget(edit self, pattern: Rule) -> Size {
   claim approves_nothing(old self, self)
   claim if (old self).is_consistent() { @is_consistent() }
 
@@ -260,7 +288,7 @@ fn State.agrees_with(self, rule: Rule) -> Bool {
 }
 
 // Returns none if the rule is known already, has too few examples or disagrees with an answer.
-pub fn State.propose(edit self, rule: Rule, min_examples: Int) -> RuleId? {
+fn State.propose(edit self, rule: Rule, min_examples: Int) -> RuleId? {
   claim approves_nothing(old self, self)
   claim if (old self).is_consistent() { @is_consistent() }
   claim identical(@answers, old @answers)
@@ -282,7 +310,7 @@ pub fn State.propose(edit self, rule: Rule, min_examples: Int) -> RuleId? {
   @last_rule
 }
 
-pub fn State.approve(edit self, id: RuleId) {
+fn State.approve(edit self, id: RuleId) {
   claim succeeds == ((old @entries).row(id) is some(was) and (old self).never_contradicts(was.rule))
   claim identical(@answers, old @answers)
   claim @entries.differs_only_at(old @entries, id)
@@ -296,7 +324,7 @@ pub fn State.approve(edit self, id: RuleId) {
   @entries.put(id, Entry { ..entry, status: :approved })
 }
 
-pub fn State.reject(edit self, id: RuleId) {
+fn State.reject(edit self, id: RuleId) {
   claim approves_nothing(old self, self)
   claim succeeds == ((old @entries).row(id) is not none)
   claim identical(@answers, old @answers)

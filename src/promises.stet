@@ -1,0 +1,79 @@
+// What each kind of Change has to do, and what none may do. These are only for claims.
+part of state
+
+// What she can count on once a change is confirmed.
+pub spec fn is_carried_out(change: Change, before: State, after: State) -> Bool {
+  match change {
+    :record(answer) => before.answers.row(after.last_answer) is none
+      and after.answers.row(after.last_answer) == answer
+      and every id: RuleId {
+        if before.entries.row(id) is some(entry) and disagrees(entry.rule, answer) {
+          after.entries.row(id) == stopped(entry)
+        }
+      }
+    :forget(pattern) => not after.shares_answer(pattern, pattern) and every id: RuleId {
+      if before.entries.row(id) is some(entry) and before.shares_answer(entry.rule, pattern) {
+        after.entries.row(id) == stopped(entry)
+      }
+    }
+    :propose(_, _) => true
+    :approve(id) => after.entries.row(id)?.status == Status.approved
+    :reject(id) => after.entries.row(id)?.status is some(:rejected(_))
+  }
+}
+
+// What holds for every kind of change, including any that's added later.
+pub spec fn does_no_harm(change: Change, before: State, after: State) -> Bool {
+  approves_only_as_asked(change, before, after)
+    and keeps_answers(change, before, after)
+    and keeps_decisions(change, before, after)
+    and keeps_numbers(before, after)
+}
+
+// **Approval.** A rule comes into use only by the approval of its number.
+spec fn approves_only_as_asked(change: Change, before: State, after: State) -> Bool {
+  every id: RuleId {
+    if after.entries.row(id) is some(entry) and entry.status is :approved {
+      before.entries.row(id) == entry or change == :approve(id)
+    }
+  }
+}
+
+// **Her answers.** None is lost unless she strikes it out, and none is altered or made up.
+spec fn keeps_answers(change: Change, before: State, after: State) -> Bool {
+  every id: AnswerId {
+    match (before.answers.row(id), after.answers.row(id)) {
+      (some(answer), none) => change is :forget(pattern) and would_give(pattern, answer)
+      (none, some(answer)) => change == :record(answer) and id == after.last_answer
+      (was, now) => now == was
+    }
+  }
+}
+
+// **Her decisions.** One stands until she decides again, or no longer stands by the rule's advice.
+spec fn keeps_decisions(change: Change, before: State, after: State) -> Bool {
+  every id: RuleId {
+    if before.entries.row(id) is some(was) and after.entries.row(id) != was {
+      match change {
+        :approve(named) | :reject(named) => named == id
+        :record(answer) => disagrees(was.rule, answer) and after.entries.row(id) == stopped(was)
+        :forget(pattern) =>
+          before.shares_answer(was.rule, pattern) and after.entries.row(id) == stopped(was)
+        else => false
+      }
+    }
+  }
+}
+
+// A number always stands for the same rule, which begins as a proposal.
+spec fn keeps_numbers(before: State, after: State) -> Bool {
+  before.last_rule <= after.last_rule and every id: RuleId {
+    if after.entries.row(id) is some(now) {
+      if before.entries.row(id) is some(was) {
+        now.rule == was.rule
+      } else {
+        now.status is :proposed and before.last_rule < id <= after.last_rule
+      }
+    }
+  }
+}
