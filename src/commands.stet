@@ -4,14 +4,45 @@ import ./desk { Code, Desk }
 import ./news
 import ./refusal { Refusal }
 import ./rule { Rule }
-import ./state { database, RuleId }
+import ./state { Change, database, RuleId }
 import ./wire
 import ./words { Advice, Fact, Facts }
 
 const max_history_lines = 20
 
+// Whether these words of hers call for this change.
+spec fn asks_for(request: [Str], change: Change) -> Bool {
+  match change {
+    :approve(id) => request is ["APPROVE", number] and number.parse_digits(10) == Int(id)
+    :reject(id) => request is ["REJECT", number] and number.parse_digits(10) == Int(id)
+    :forget(pattern) => request is ["FORGET", ..] and any arrow in 1..request.size {
+      request[arrow] == "=>"
+        and words.parse_facts(request[1..arrow]) == pattern.conditions
+        and words.parse_advice(request[arrow + 1..]) == pattern.advice
+    }
+    :record(given) => request is ["ANSWER", code, ..]
+      and any Desk.begin_save(reserved, advice) returned answer {
+        reserved == code and words.parse_advice(request[2..]) == advice and answer == given
+      }
+    :propose(_, _) => false
+  }
+}
+
 // Returns the reply, whose last line begins with OK.
 pub fn run(line: [u8]) -> Text {
+  // A line changes only what it asks for. So a rule is approved only by APPROVE and its number.
+  claim before wire.split_words(text) { text == line }
+  claim before changes.save(change) {
+    last wire.split_words returned request and asks_for(request, change)
+  }
+
+  // She gets OK only once that change is saved.
+  claim changes.save.calls.size <= 1
+  claim if succeeds {
+    changes.save returned _
+      or (last wire.split_words returned request and request is ["HISTORY" | "RULES", ..])
+  }
+
   request = wire.split_words(line)
   match request {
     ["ANSWER", code, ..] => answer(code, parse_advice(request[2..]))
@@ -43,7 +74,12 @@ unique type Reservation { code: Code } cleanup Desk.end_save(code)
 // The customer hears only once the answer is saved, so no crash can make the relay forget advice
 // that it has passed on.
 fn answer(code: Code, advice: Advice) -> Text {
-  claim before Desk.deliver(to, what) { to == code and what == advice and changes.save returned _ }
+  claim before Desk.deliver(to, what) {
+    to == code
+      and what == advice
+      and last Desk.begin_save(code, advice) returned some(answer)
+      and changes.save(:record(answer)) returned _
+  }
 
   given = Desk.begin_save(code, advice) else fail Refusal.missing
   reservation = Reservation { code }

@@ -13,6 +13,7 @@ pub fn handle_connection(edit connection: listener.Connection, tokens: config.To
   // Nobody is shown anything or obeyed without her token.
   claim before serve(_) { auth_throttle.verify_token_text returned :valid(_) }
   claim before commands.run(_) { auth_throttle.verify_token_text returned :valid(_) }
+  claim before auth_throttle.verify_token_text(_, _, accepted) { identical(accepted, tokens) }
 
   sign_in(edit connection, tokens) catch Refusal(refusal) {
     return wire.refuse(edit connection, refusal)
@@ -36,6 +37,11 @@ fn sign_in(edit connection: listener.Connection, tokens: config.Tokens) {
 unique type Session {} cleanup Desk.sign_out()
 
 fn serve(edit connection: listener.Connection) {
+  // A command is the line that she has just sent.
+  claim before commands.run(line) {
+    last listener.Connection.read_line_or returned some(sent) and sent == line
+  }
+
   Desk.sign_in()
   _session = Session {}
   connection.idle_timeout = forever  // She may only listen. TCP keepalive drops a dead connection.

@@ -22,6 +22,7 @@ import ./wire
 // What's saved changes only by her commands, and by the search's proposals.
 claim never uses saved_state.Database.change except [changes.save]
 claim never uses changes.save except [commands.run, learning.run]
+claim never uses commands.run except [founder.handle_connection]
 
 type Count = Int where it >= 1
 type Patience = Duration where it > 0s
