@@ -54,6 +54,35 @@ pub type Tickets {
   sessions: Int = 0,  // The founder's connections that are signed in.
   sampler: Sampler,
 }
+  // A code stands for one question, and isn't used again while its customer has yet to hear.
+  claim every i in 0..@open.size, j in 0..i { @open[i].code != @open[j].code }
+  claim every ticket in @open { not @replies.has(ticket.code) }
+  claim every code, answer in @unsaved { @question_of(code) == answer.question }
+  claim every method { keeps_questions(old @open, @open) }
+
+  // Only its own answer or its own customer ends a wait.
+  claim every method except [leave, deliver] {
+    identical(@replies, old @replies) and every code: Code {
+      if (old self).is_awaited(code) { @is_awaited(code) }
+    }
+  }
+
+  // An answer counts as unsaved until it's delivered, or she answers that question again.
+  claim every method except [begin_save, deliver] { identical(@unsaved, old @unsaved) }
+
+spec fn Tickets.question_of(self, code: Code) -> Facts? {
+  @open.first_where(ticket => ticket.code == code)?.question
+}
+
+spec fn Tickets.is_awaited(self, code: Code) -> Bool {
+  any ticket in @open { ticket.code == code and ticket.is_awaited }
+}
+
+spec fn keeps_questions(before: [Ticket], after: [Ticket]) -> Bool {
+  every was in before, now in after {
+    if now.code == was.code { now.question == was.question }
+  }
+}
 
 pub fn new(interval: Interval) -> Tickets { Tickets { sampler: Sampler(interval) } }
 
@@ -66,7 +95,14 @@ fn Tickets.announce(edit self) {
 }
 
 // The questions that need her answer. That includes those whose answers have yet to be saved.
-fn Tickets.pending(self) -> List<Ticket> { @open.filter(ticket => @is_pending(ticket)) }
+fn Tickets.pending(self) -> List<Ticket> {
+  claim every ticket in result { @open.has(ticket) }
+  claim every ticket in @open {
+    if ticket.is_awaited or @unsaved.has(ticket.code) { result.has(ticket) }
+  }
+
+  @open.filter(ticket => @is_pending(ticket))
+}
 
 fn Tickets.is_pending(self, ticket: Ticket) -> Bool {
   ticket.is_awaited or @unsaved.has(ticket.code)
@@ -85,6 +121,13 @@ fn Tickets.sign_out(edit self) {
 
 // Returns none if too many questions are waiting.
 fn Tickets.submit(edit self, question: Facts, reason: Reason, address: u64) -> Code? {
+  claim @open
+    == old @open
+      + if result is some(code) { [Ticket { code, question, reason, address }] } else { [] }
+  claim (result is none)
+    == ((old @open).count(ticket => ticket.is_awaited) >= 1_000
+      or (old @open).count(ticket => ticket.is_awaited and ticket.address == address) >= 100)
+
   waiting = @open.count(ticket => ticket.is_awaited)
   neighbors = @open.count(ticket => ticket.is_awaited and ticket.address == address)
   if waiting >= max_waiting or neighbors >= max_waiting_per_address { return none }
@@ -99,6 +142,13 @@ fn Tickets.submit(edit self, question: Facts, reason: Reason, address: u64) -> C
 // A rule calls for no check while it has one waiting. So a popular one can't swamp her, and checks
 // need no limit that a crowd of other questions could use up.
 fn Tickets.sample(edit self, question: Facts, rules: [RuleId], address: u64) -> Code? {
+  claim if result is some(code) {
+    @open
+      == old @open + [Ticket { code, question, reason: :check, address, checked_rules: copy rules }]
+  } else {
+    @open == old @open
+  }
+
   if not @is_attended() or not rules.any(rule => @sampler.is_due(rule) and not @is_checking(rule)) {
     @sampler.count_answer(rules)
     return none
@@ -126,11 +176,18 @@ fn Tickets.unused_code(self) -> Code {
 
 fn Tickets.find(self, code: Str) -> Size? { @open.find_where(ticket => ticket.code == code) }
 
-fn Tickets.reply(self, code: Code) -> Advice? { @replies.get(code) }
+fn Tickets.reply(self, code: Code) -> Advice? {
+  claim result == @replies.get(code)
+
+  @replies.get(code)
+}
 
 // The customer has stopped waiting. The ticket stays for a while, since she may be typing an answer
 // that's worth learning from.
 fn Tickets.leave(edit self, code: Code) {
+  claim not @is_awaited(code) and not @replies.has(code)
+  claim leaves_others_alone(code, old self, self)
+
   @replies.swap_remove(code)
   @open[@find(code) else return].is_awaited = false
   @announce()
@@ -141,12 +198,40 @@ fn Tickets.leave(edit self, code: Code) {
   }
 }
 
+spec fn leaves_others_alone(code: Code, before: Tickets, after: Tickets) -> Bool {
+  every other: Code {
+    if other != code {
+      after.is_awaited(other) == before.is_awaited(other)
+        and after.replies.get(other) == before.replies.get(other)
+        and after.unsaved.get(other) == before.unsaved.get(other)
+    }
+  }
+}
+
 // ## Her answers
 
-fn Tickets.unsaved_answers(self) -> List<Answer> { @unsaved.values() }
+fn Tickets.unsaved_answers(self) -> List<Answer> {
+  claim every _, answer in @unsaved { result.has(answer) }
+
+  @unsaved.values()
+}
 
 // Reserves a question for one answer. Returns none if it's unknown, or is being answered already.
 fn Tickets.begin_save(edit self, code: Code, advice: Advice) -> Answer? {
+  claim (result is not none)
+    == any ticket in old @open { ticket.code == code and not ticket.is_saving }
+  claim leaves_others_alone(code, old self, self)
+
+  // What's recorded is her advice, with the question that this code stands for.
+  claim if result is some(answer) {
+    answer.advice == advice
+      and (old self).question_of(code) == answer.question
+      and @unsaved.get(code) == answer
+      and any ticket in @open { ticket.code == code and ticket.is_saving }
+  } else {
+    identical(self, old self)
+  }
+
   edit ticket = @open[try @find(code)]
   if ticket.is_saving { return none }
   ticket.is_saving = true
@@ -160,10 +245,10 @@ fn Tickets.end_save(edit self, code: Code) { @open[@find(code) else return].is_s
 
 // Passes on an answer that has been saved. Returns false if its customer had stopped waiting.
 fn Tickets.deliver(edit self, code: Code, advice: Advice) -> Bool {
-  claim if result { @replies.get(code) == advice }
-  claim every other: Code {
-    other == code or @replies.get(other) == (old @replies).get(other)
-  }
+  claim result == (old self).is_awaited(code)
+  claim @replies.get(code) == if result { advice } else { none }
+  claim @question_of(code) is none
+  claim leaves_others_alone(code, old self, self)
 
   ticket = @open.remove(@find(code) else panic("a ticket stays while it's being saved"))
   @unsaved.swap_remove(code)
