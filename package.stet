@@ -7,7 +7,7 @@ limits src/main.stet
   may edit $--data, data
 
   // Only the founder's commands pass on an answer, and only her port runs them.
-  only src/commands may use src/desk.Desk.deliver
-  only src/founder may use src/commands.stet
+  only src/commands may use src/desk.Desk.begin_save, src/desk.Desk.end_save, src/desk.Desk.deliver
+  only src/founder may use src/commands.stet, src/desk.Desk.sign_in, src/desk.Desk.sign_out
   only src/changes may use saved_state.Database.change
   nobody may use saved_state.Tx.skip_proof, saved_state.Tx.rollback, saved_state.Tx.dry_run

@@ -70,12 +70,20 @@ pub type Tickets {
   // An answer counts as unsaved until it's delivered, or she answers that question again.
   claim every method except [begin_save, deliver] { identical(@unsaved, old @unsaved) }
 
+  // Nothing else puts a check off.
+  claim every method except [sample] { identical(@sampler, old @sampler) }
+  claim every method except [sign_in, sign_out] { @sessions == old @sessions }
+
 spec fn Tickets.question_of(self, code: Code) -> Facts? {
   @open.first_where(ticket => ticket.code == code)?.question
 }
 
 spec fn Tickets.is_awaited(self, code: Code) -> Bool {
   any ticket in @open { ticket.code == code and ticket.is_awaited }
+}
+
+spec fn Tickets.has_check_waiting(self, rule: RuleId) -> Bool {
+  any ticket in @open { ticket.is_awaited and ticket.checked_rules.has(rule) }
 }
 
 spec fn keeps_questions(before: [Ticket], after: [Ticket]) -> Bool {
@@ -108,11 +116,21 @@ fn Tickets.is_pending(self, ticket: Ticket) -> Bool {
   ticket.is_awaited or @unsaved.has(ticket.code)
 }
 
-fn Tickets.is_attended(self) -> Bool { @sessions > 0 }
+fn Tickets.is_attended(self) -> Bool {
+  claim result == (@sessions > 0)
 
-fn Tickets.sign_in(edit self) { @sessions += 1 }
+  @sessions > 0
+}
+
+fn Tickets.sign_in(edit self) {
+  claim @sessions == old @sessions + 1
+
+  @sessions += 1
+}
 
 fn Tickets.sign_out(edit self) {
+  claim @sessions == old @sessions - 1
+
   @sessions -= 1
   resolved.wake_all()
 }
@@ -147,6 +165,30 @@ fn Tickets.sample(edit self, question: Facts, rules: [RuleId], address: u64) -> 
       == old @open + [Ticket { code, question, reason: :check, address, checked_rules: copy rules }]
   } else {
     @open == old @open
+  }
+
+  // **Sampling.** It goes to her just when she's there and a check is due, however full the desk
+  // is.
+  claim (result is not none)
+    == (old @sessions > 0 and any rule in rules {
+      (old @sampler).allowance(rule) == 0 and not (old self).has_check_waiting(rule)
+    })
+
+  claim every rule: RuleId {
+    was = (old @sampler).allowance(rule)
+    @sampler.allowance(rule)
+      == if result is not none and rules.has(rule) {
+        (old @sampler).interval - 1
+      } else {
+        max(was - rules.count(each => each == rule), 0)
+      }
+  }
+
+  // **The harm.** While she's there, no rule goes on answering with none of its cases before her.
+  claim every rule in rules {
+    @sessions <= 0
+      or @has_check_waiting(rule)
+      or 0 <= @sampler.allowance(rule) < (old @sampler).allowance(rule)
   }
 
   if not @is_attended() or not rules.any(rule => @sampler.is_due(rule) and not @is_checking(rule)) {

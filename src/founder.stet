@@ -42,6 +42,10 @@ fn serve(edit connection: listener.Connection) {
     last listener.Connection.read_line_or returned some(sent) and sent == line
   }
 
+  // She counts as signed in for as long as she's sent news.
+  claim before news.Feed.catch_up(_) { Desk.sign_in.calls.size == 1 and Desk.sign_out never called }
+  claim if fails { Desk.sign_out.calls.size == 1 }
+
   Desk.sign_in()
   _session = Session {}
   connection.idle_timeout = forever  // She may only listen. TCP keepalive drops a dead connection.

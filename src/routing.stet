@@ -31,6 +31,13 @@ pub fn route(state: State, unsaved: [Answer], question: Facts) -> Route {
     }
   }
 
+  // **Sampling.** The case counts once for each of those rules, and for no other.
+  claim if result is :by_rule(_, ids) {
+    every id: RuleId {
+      ids.count(each => each == id) == if state.rule_in_force(id, question) is none { 0 } else { 1 }
+    }
+  }
+
   // She is asked only for the reason that's given.
   claim result is not :to_founder(:check)
   claim if result is :to_founder(:new) {

@@ -266,6 +266,8 @@ pub fn State.approved_rules_covering(self, question: Facts) -> List<(RuleId, Rul
     if @rule_in_force(id, question) is some(rule) { result.has((id, rule)) }
   }
 
+  claim every i in 0..result.size, j in 0..i { result[j].0 < result[i].0 }
+
   var found = List<(RuleId, Rule)>()
   for row in @entries.all() {
     entry = row.value()
