@@ -1,9 +1,10 @@
 // Handles a customer's connection, which asks one question at a time.
 import server/listener
+import server/saved_state
 import ./desk { Code, Desk }
 import ./refusal { Refusal }
 import ./routing { Route }
-import ./state { database }
+import ./state { database, State }
 import ./wire
 import ./words { Advice, Facts }
 
@@ -34,23 +35,70 @@ fn parse(line: [u8]) -> Facts {
   words.parse_facts(request[1..]) else fail Refusal.bad
 }
 
-fn route(question: Facts) -> Route {
+// It can't wait, so it reads the state and the unsaved answers at the same moment.
+fn route(question: Facts) -> Route uses saved_state.Store.state, Desk.unsaved_answers {
+  claim last routing.route returned result
+  claim before routing.route(state, unsaved, asked) {
+    asked == question
+      and last saved_state.Database<State>.state returned present
+      and identical(state, present)
+      and last Desk.unsaved_answers returned answers
+      and unsaved == answers
+  }
+
   routing.route(database.state(), Desk.unsaved_answers(), question)
 }
 
-fn ask(edit connection: listener.Connection, question: Facts, policy: Policy) -> Advice {
-  // A customer gets what the rules say to this question, or else what she said to its ticket.
+// The rules gave this advice to this question, and there has been no wait since.
+spec fn rules_now_say(question: Facts, advice: Advice) -> Bool {
+  last route(question) returned :by_rule(said, _)
+    and said == advice
+    and after wait_until(_, _, _) returned _ { route called }
+    and wait_until never failed
+}
+
+// The desk gave out this code for this question.
+spec fn is_code_for(question: Facts, code: Code) -> Bool {
+  Desk.submit(question) returned some(code) or Desk.sample(question) returned some(code)
+}
+
+fn ask(edit connection: listener.Connection, question: Facts, policy: Policy) -> Advice
+    uses network.io, tasks, Clock, Desk, saved_state.Store.state {
+  // A customer gets what the rules now say to this question, or else what she said to its ticket.
   claim if succeeds {
-    (any route(asked) returned chosen {
-      asked == question and chosen is :by_rule(advice, _) and advice == result
-    })
-      or (any Desk.reply(code) returned reply {
-        reply == result
-          and ((any Desk.submit(asked, _, _) returned given { asked == question and given == code })
-            or (any Desk.sample(asked, _, _) returned given {
-              asked == question and given == code
-            }))
-      })
+    rules_now_say(question, result)
+      or (any Desk.reply(code) returned reply { reply == result and is_code_for(question, code) })
+  }
+
+  // It waits only in `wait_until`, so nowhere else can the rules change. The other exceptions
+  // can't wait.
+  claim never uses tasks except [wait_until, listener.is_draining, Desk, saved_state.Store.state]
+  claim never uses network except [wait_until, listener.Connection.source]
+
+  // A question that the rules can't answer goes to her, and any other may be sampled.
+  claim before Desk.submit(asked, reason, _) {
+    last route(asked) returned :to_founder(why) and why == reason
+  }
+
+  claim before Desk.sample(asked, rules, _) {
+    last route(asked) returned :by_rule(_, ids) and ids == rules
+  }
+
+  claim Desk.submit.calls.size + Desk.sample.calls.size == 1
+
+  // It gives up no place but its own.
+  claim if succeeds {
+    Desk.leave never called
+      or (Desk.leave.calls.size == 1
+        and any Desk.leave(code) returned _ { is_code_for(question, code) })
+  }
+
+  // A sampled question stays with her until she answers, leaves or runs out of time.
+  claim if succeeds {
+    Desk.sample never returned some(_)
+      or last Desk.reply returned some(_)
+      or last wait_until returned false
+      or last Desk.is_attended returned false
   }
 
   address = connection.source()

@@ -191,7 +191,7 @@ fn Tickets.sample(edit self, question: Facts, rules: [RuleId], address: u64) -> 
       or 0 <= @sampler.allowance(rule) < (old @sampler).allowance(rule)
   }
 
-  if not @is_attended() or not rules.any(rule => @sampler.is_due(rule) and not @is_checking(rule)) {
+  if @sessions <= 0 or not rules.any(rule => @sampler.is_due(rule) and not @is_checking(rule)) {
     @sampler.count_answer(rules)
     return none
   }

@@ -24,6 +24,13 @@ claim never uses saved_state.Database.change except [changes.save]
 claim never uses changes.save except [commands.run, learning.run]
 claim never uses commands.run except [founder.handle_connection]
 
+// The claims on these two functions cover every way that a question is filed or answered.
+claim never uses Desk.submit except [customer.ask]
+claim never uses Desk.sample except [customer.ask]
+claim never uses Desk.leave except [customer.ask]
+claim never uses Desk.begin_save except [commands.answer]
+claim never uses Desk.deliver except [commands.answer]
+
 type Count = Int where it >= 1
 type Patience = Duration where it > 0s
 

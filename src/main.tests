@@ -410,6 +410,19 @@ test "a sampled customer isn't answered by a rule that was suspended during the 
   })
 }
 
+test "a sampled customer isn't answered by a rule that came into conflict during the wait" {
+  with_relay(() => {
+    approve_socks_for_dad()
+    for _ in 0..2 { expect send("ann", "ASK to=dad") == "ADVICE socks" }
+
+    code = ask_founder("ann", "to=dad likes=tea")
+    approve_tea_rule("tea")
+    close("founder")
+    expect receive("ann") == ""
+    expect code_in(sign_in()) == code
+  })
+}
+
 test "of three customers who ask at once, just one is sampled" {
   with_relay(() => {
     approve_socks_for_dad()
@@ -450,6 +463,19 @@ test "a rule is held for as long as its contradiction can't be saved, and others
     set_disk_fault(:ok)
     expect sign_in().ends_with("QUESTION {code} check to=dad")
     expect send("founder", "ANSWER {code} a book").starts_with("OK late\nRULE 1 suspended")
+  })
+}
+
+test "a customer who is already waiting isn't answered by a rule that's held" {
+  with_relay(() => {
+    approve_socks_for_dad()
+    code = reach_check()
+    set_disk_fault(:full)
+    expect send("founder", "ANSWER {code} a book") == "ERR down"
+    close("founder")
+    expect receive("ann") == ""
+    wait(30s)
+    expect receive("ann") == "ERR timeout"
   })
 }
 
