@@ -14,6 +14,31 @@ pub data Policy { patience: Duration }
 unique type Place { code: Code, question: Facts, is_check: Bool } cleanup Desk.leave(code)
 
 pub fn handle_connection(edit connection: listener.Connection, policy: Policy) {
+  // The question is the line that was just read.
+  claim before parse(line) {
+    last listener.Connection.read_line returned sent and sent == line
+  }
+
+  claim before ask(_, question, _) { last parse returned parsed and parsed == question }
+
+  // A customer is sent only a refusal, or the advice for its latest line.
+  claim before listener.Connection.send(_, bytes) {
+    wire.is_refusal(bytes)
+      or (last ask returned advice
+        and bytes == "ADVICE {advice}\n".bytes
+        and after listener.Connection.read_line(_, _) returned _ { ask called })
+  }
+
+  // There's no other way to send, and no wait between getting the advice and sending it.
+  claim never uses network except [ask, listener.Connection.read_line, listener.Connection.send]
+  claim never uses tasks except [
+    ask,
+    Desk,
+    listener.Connection.mark_idle,
+    listener.Connection.read_line,
+    listener.Connection.send,
+  ]
+
   loop {
     connection.mark_idle()
     line = connection.read_line(wire.max_line_size)
@@ -30,6 +55,12 @@ pub fn handle_connection(edit connection: listener.Connection, policy: Policy) {
 }
 
 fn parse(line: [u8]) -> Facts {
+  claim if succeeds {
+    last wire.split_words(line) returned request
+      and request is ["ASK", ..]
+      and words.parse_facts(request[1..]) == result
+  }
+
   request = wire.split_words(line)
   ["ASK", ..] = request else fail Refusal.unknown
   words.parse_facts(request[1..]) else fail Refusal.bad

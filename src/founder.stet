@@ -14,6 +14,16 @@ pub fn handle_connection(edit connection: listener.Connection, tokens: config.To
   claim before serve(_) { auth_throttle.verify_token_text returned :valid(_) }
   claim before commands.run(_) { auth_throttle.verify_token_text returned :valid(_) }
   claim before auth_throttle.verify_token_text(_, _, accepted) { identical(accepted, tokens) }
+  claim before listener.Connection.send(_, bytes) {
+    wire.is_refusal(bytes) or auth_throttle.verify_token_text returned :valid(_)
+  }
+
+  claim never uses network except [
+    serve,
+    auth_throttle.verify_token_text,
+    listener.Connection.read_line,
+    listener.Connection.send,
+  ]
 
   sign_in(edit connection, tokens) catch Refusal(refusal) {
     return wire.refuse(edit connection, refusal)
@@ -40,6 +50,13 @@ fn serve(edit connection: listener.Connection) {
   // A command is the line that she has just sent.
   claim before commands.run(line) {
     last listener.Connection.read_line_or returned some(sent) and sent == line
+  }
+
+  // She's sent only news, a refusal, or the reply of a command that succeeded.
+  claim before listener.Connection.send(_, bytes) {
+    wire.is_refusal(bytes)
+      or (last news.Feed.catch_up returned lines and bytes == lines.bytes)
+      or (last commands.run returned reply and bytes == "{reply}\n".bytes)
   }
 
   // She counts as signed in for as long as she's sent news.

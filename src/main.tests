@@ -1,4 +1,5 @@
 // These tests run the real main on a simulated network, disk and clock.
+import net
 import tasks
 import server/scenarios {
   checkpoint, close, connect_to, power_loss, send_sigterm, set_disk_fault, start, wait, write_bytes,
@@ -602,5 +603,46 @@ test "forgetting many answers withdraws their proposal, and approves no other" {
 
     expect send("founder", "FORGET to=mum => tea") == "OK 25\nRULE 2 withdrawn to=mum => tea"
     _ = ask_founder("ann", "to=dad")
+  })
+}
+
+// ## Privacy
+
+// All that someone without her token is sent, on either port, for each of these lines.
+fn probe(stranger: Str, code: Str) -> List<Text> {
+  lines: List<Text> = [
+    "ASK to=dad",
+    "ASK to=mum",
+    "ASK",
+    "HISTORY",
+    "RULES",
+    "APPROVE 1",
+    "REJECT 1",
+    "FORGET to=dad => socks",
+    "ANSWER {code} coal",
+    "LOGIN {scene.token}x",
+    "LOGIN the-founders",
+  ]
+  var replies = List<Text>()
+  ports: List<net.Port> = [8090, 7001]
+  for port in ports {
+    for i, line in lines {
+      connect_to("{stranger}-{port}-{i}", port)
+      replies.push(send("{stranger}-{port}-{i}", line))
+    }
+  }
+
+  replies
+}
+
+test "a stranger can't tell that there are answers, proposals or other customers" {
+  with_relay(() => {
+    when_empty = probe("first", "000000")
+    expect when_empty.all(reply => reply is "" | "ERR bad" | "ERR unknown" | "ERR denied")
+    wait(10m)
+
+    get_proposal()
+    code = ask_founder("ann", "to=mum")
+    expect probe("second", code) == when_empty
   })
 }

@@ -76,3 +76,17 @@ pub fn route(state: State, unsaved: [Answer], question: Facts) -> Route {
 
   :by_rule(first.advice, covering.map(((id, _)) => id))
 }
+
+// **Privacy.** Whether a rule answers, and what it says, gives away none of her recorded answers,
+// and no rule but the approved ones that cover the question.
+pub proof fn hides_the_rest(one: State, other: State, unsaved: [Answer], question: Facts) {
+  require every id: RuleId {
+    one.rule_in_force(id, question) == other.rule_in_force(id, question)
+  }
+
+  claim match (route(one, unsaved, question), route(other, unsaved, question)) {
+    (:by_rule(advice, _), :by_rule(other_advice, _)) => advice == other_advice
+    (:to_founder(_), :to_founder(_)) => true
+    else => false
+  }
+}

@@ -17,7 +17,14 @@ pub fn split_words(line: [u8]) -> List<Str> {
   (line.utf8() else fail Refusal.unknown).words().list()
 }
 
+// Whether these bytes are one of the fixed refusals, which hold nobody's data.
+pub spec fn is_refusal(bytes: [u8]) -> Bool {
+  any refusal: Refusal { bytes == "ERR {refusal.name}\n".bytes }
+}
+
 pub fn refuse(edit connection: listener.Connection, refusal: Refusal) {
+  claim before listener.Connection.send(_, bytes) { is_refusal(bytes) }
+
   connection.send("ERR {refusal.name}\n")
 }
 

@@ -34,8 +34,21 @@ fn is_word(text: Str) -> Bool {
 
 // Sorts the facts and drops repeats, so that one question has one spelling.
 pub fn parse_facts(words: [Str]) -> Facts? {
+  claim if result is some(parsed) {
+    (every word in words {
+      any fact in parsed { fact == word }
+    })
+      and every fact in parsed {
+        any word in words { fact == word }
+      }
+  }
+
   var facts = List<Fact>()
-  for word in words { facts.push(try Fact.of(word)) }
+  for done, word in words {
+    invariant facts.size == done and every i in 0..done { facts[i] == words[i] }
+
+    facts.push(try Fact.of(word))
+  }
 
   facts.sort()
   facts.dedup()
