@@ -596,6 +596,37 @@ test "forgetting an answer stops just the rules that would give it again" {
   })
 }
 
+test "whatever fails, a confirmed FORGET is kept, and its answers never go without their rule" {
+  with_relay(() => {
+    approve_socks_for_dad()
+    confirmation = simulate(() => send("founder", "FORGET to=dad => socks"))
+
+    rules = sign_in("again")
+    was_saved = send("again", "HISTORY") == "OK 0"
+    expect rules == "RULE 1 {if was_saved { "suspended" } else { "approved" }} to=dad => socks"
+    expect was_saved or send("again", "HISTORY").ends_with("OK 2")
+    expect was_saved or not confirmation.starts_with("OK")
+  })
+}
+
+test "a rule whose answers she forgets as she approves it ends up out of use" {
+  with_relay(() => {
+    get_proposal()
+    _ = sign_in("phone")
+    (approval, forgetting) = simulate(only: [], () => {
+      tasks.all(() => send("phone", "APPROVE 1"), () => send("founder", "FORGET to=dad => socks"))
+    })
+
+    expect forgetting.lines().has("OK 2")
+    if approval.lines().has("OK") {
+      expect sign_in("laptop") == "RULE 1 suspended to=dad => socks"
+    } else {
+      expect approval.lines().has("ERR missing")
+      expect sign_in("laptop") == ""
+    }
+  })
+}
+
 test "forgetting many answers withdraws their proposal, and approves no other" {
   with_relay(() => {
     get_proposal()
