@@ -295,6 +295,11 @@ fn State.propose(edit self, rule: Rule, min_examples: Int) -> RuleId? {
   claim if (old self).is_consistent() { @is_consistent() }
   claim identical(@answers, old @answers)
 
+  claim (result is not none)
+    == (not (old @entries).entries().any(((_, entry)) => entry.rule == rule)
+      and (old self).never_contradicts(rule)
+      and (old self).answers_with(rule.conditions).size >= min_examples)
+
   // It adds that rule under a new number, and touches no other.
   claim if result is some(id) {
     (old @entries).row(id) is none
