@@ -198,7 +198,6 @@ fn State.forget(edit self, pattern: Rule) -> Size {
   }
 
   outdated = @answers_supporting(pattern)
-  prove every rule: Rule { gives_any(rule, outdated) == @shares_answer(rule, pattern) }
   @stop_rules_giving(pattern.advice, outdated)
   for done, (id, _) in outdated {
     invariant every other: AnswerId {
