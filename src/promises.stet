@@ -1,6 +1,15 @@
 // What each kind of Change has to do, and what none may do. These are only for claims.
 part of state
 
+// The only reasons to refuse a change.
+spec fn is_refused(change: Change, before: State) -> Bool {
+  match change {
+    :approve(id) => not (before.entries.row(id) is some(was) and before.never_contradicts(was.rule))
+    :reject(id) => before.entries.row(id) is none
+    :record(_) | :forget(_) | :propose(_, _) => false
+  }
+}
+
 // What she can count on once a change is confirmed.
 pub spec fn is_carried_out(change: Change, before: State, after: State) -> Bool {
   match change {

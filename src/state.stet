@@ -124,6 +124,7 @@ pub fn State.new() -> State { State {} }
 
 // The only way that another module can edit the State. Returns how many answers it struck out.
 pub fn State.apply(edit self, change: Change) -> Size {
+  claim fails == is_refused(change, old self)
   claim if succeeds {
     is_carried_out(change, old self, self) and does_no_harm(change, old self, self)
   }
