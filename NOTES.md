@@ -5,6 +5,8 @@
 - **Does a sampled customer wait for her?** Yes, and gets her answer. If she leaves or doesn't answer in time, the rule answers after all.
 - **What is a condition?** That the question has an exact `name=value` fact. There are no ranges and no negations, so a program should send `budget=low` and not `budget=23`.
 - **When are two answers alike?** When they're the same text, apart from spacing. `Socks` contradicts `socks`.
+- **Does a conflict reach her when the desk is full?** No. The customer gets `ERR busy`, as for any other question, and no rule answers.
+- **Does a contradiction that couldn't be saved outlast a restart?** No. She got `ERR down` for it, and the rule is in use again until she contradicts or rejects it.
 - **Do customers sign in?** No. Only the founder does.
 
 ## Rules that must always hold

@@ -67,18 +67,32 @@ Between replies she gets news. On signing in, that's every rule and every waitin
 src/refusal.stet explains each `ERR`.
 
 ## What's proved
-The proofs take the store's word for its tables.
-- **Approval.** A rule's advice is given only if that rule is approved and covers the question. Recording, forgetting, proposing and rejecting approve nothing, and approving one rule changes no other. The founder's commands run only after her token was accepted.
-- **Agreement.** After every change, each proposed or approved rule agrees with every recorded answer that it covers.
-- **Conflicts.** Rules decide a question exactly when some approved rule covers it, all of those agree, and no answer that's still unsaved contradicts one of them.
-- **Suspension.** The change that records an answer suspends each approved rule that it contradicts, and leaves the other approved ones alone.
-- **Delivery.** A customer's advice is either what the rules said to that question, or the reply filed under its code. Her answer is passed on only after the store has confirmed a change, and under no other code.
+The numbers are those of the rules in NOTES.md.
+- **Approval (1).** A rule's advice is given only if that rule is approved and covers the question. A rule becomes approved only by the line `APPROVE` with its number, on a connection where her token was accepted. A number never comes to stand for a different rule.
+- **Agreement (2).** After every change, each proposed or approved rule agrees with every recorded answer that it covers.
+- **Conflicts (3).** Rules decide a question exactly when some approved rule covers it, all of those agree, and no answer that's still unsaved contradicts one of them. Any other question is put on her desk, unless 1,000 are waiting there, or 100 from that address.
+- **Suspension (4).** The change that records an answer suspends or withdraws just the rules that it contradicts. `FORGET` does that to just the rules that would give a forgotten answer again. An answer counts as unsaved from when it's taken until the store has confirmed it, or she answers that question again.
+- **No stale advice (3, 4).** A rule's advice is worked out from the saved state and the unsaved answers as they are then, even for a customer who has waited. There's no wait between that and handing it to the connection.
+- **Sampling (5).** Each question that the rules can answer on arrival counts toward a check of every one of those rules. It goes to her exactly when she's signed in and one of them is due and has no check waiting, however full the desk is. So while she's signed in, a rule with no check waiting answers fewer than `--check-every` new questions in a row. A rule takes a check back only after she has left or the wait has ended.
+- **Delivery (6).** A customer's advice is either what the rules say to its latest line, or the reply filed under the code that was given out for that line. While a code is on the desk it stands for one question, and `ANSWER` records her advice with that question. That advice is passed on only after the store has confirmed the change that records it, and under no other code.
+- **Nothing is lost (2, 7).** A command makes at most one change, which is the one that its line asks for, and it gets `OK` only after the store has confirmed that. No change drops an answer, apart from those that fit her `FORGET`, and none alters one. A rule's status changes only by her `APPROVE` or `REJECT` of it, or by a suspension or withdrawal as above.
+- **Privacy.** Until her token is accepted, a connection to her port is sent only a fixed `ERR` line. A customer is sent only such a line or its own advice. Whether the rules answer, and what they say, doesn't depend on her recorded answers or on any rule that isn't approved.
+
+## Where the proofs stop
+- They take the store's word for its tables and for what it confirms, and the library's for checking the token and for reading and writing a connection. Agreement is proved from an empty store onward, and isn't checked of the files that are loaded.
+- They show that a question is on the desk, and not that it reaches her screen. The news, which pairs each code with its question and each number with its rule, is only tested.
+- They begin from a line's words. Splitting it into words, and joining those of her advice, are only tested.
+- They don't say that a well-formed line is accepted, that a waiting customer is woken, or when a wait ends. Those are only tested.
+- The desk is in memory, so no claim about it reaches across a restart. A code that has left the desk could be drawn again for another question, at odds of about one in a billion for each.
+- A customer can tell that the desk is full, and can guess from the delay whether a rule answered.
+
+The limits on facts and advice are checked at run time, as each is read.
 
 ## What's only tested
 - That the search finds the best rules, which is compared with trying every rule, and the examples that she's shown.
-- Sampling, and that a customer who has waited is answered by the rules as they are by then.
-- That each command saves what she typed, keeping track of unsaved answers, reading and writing lines, the news, and the limits.
-- That confirmed answers and decisions survive crashes, power failures and a full disk.
+- The relay as a whole, with its options, news and `HISTORY`. src/model.tests compares it with a plain model, over generated sessions of questions, commands, sign-outs and power failures.
+- That confirmed answers, decisions and `FORGET`s survive crashes, power failures and a full disk.
+- Customers who ask at once, her connections that act at once, and the limits on lines and on abandoned questions.
 
 test/load.py runs the built program with the largest lines and a full desk, and slow/history.sh does so with 100,000 answers. With that many, chosen to be hard to search, it takes about 400 MB, and a proposal can take 20 seconds to appear. Customers are served in the meantime.
 
@@ -86,5 +100,5 @@ test/load.py runs the built program with the largest lines and a full desk, and 
 All of it is in src/.
 - **customer** and **founder** handle connections. **commands** and **news** are what she sends and gets.
 - **routing** decides who answers, **sampling** picks the checks, and **desk** holds the waiting questions.
-- **state** has the saved answers and rules, and **changes** saves them.
+- **state** has the saved answers and rules, **promises** says what a change may do to them, and **changes** saves them.
 - **search** finds rules, and **learning** runs it in the background.
