@@ -127,7 +127,7 @@ fn ask(edit connection: listener.Connection, question: Facts, policy: Policy) ->
   // A sampled question stays with her until she answers, leaves or runs out of time.
   claim if succeeds {
     Desk.sample never returned some(_)
-      or last Desk.reply returned some(_)
+      or last Desk.reply returned some(result)
       or last wait_until returned false
       or last Desk.is_attended returned false
   }
