@@ -76,7 +76,7 @@ The numbers are those of the rules in NOTES.md.
 - **Sampling (5).** Each question that the rules can answer on arrival counts toward a check of every one of those rules. It goes to her exactly when she's signed in and one of them is due and has no check waiting, however full the desk is. So while she's signed in, a rule with no check waiting answers fewer than `--check-every` new questions in a row. A rule takes a check back only after she has left or the wait has ended.
 - **Delivery (6).** A customer's advice is either what the rules say to its latest line, or the reply filed under the code that was given out for that line. While a code is on the desk it stands for one question, and `ANSWER` records her advice with that question. That advice is passed on only after the store has confirmed the change that records it, and under no other code.
 - **Nothing is lost (2, 7).** A command makes at most one change, which is the one that its line asks for, and it gets `OK` only after the store has confirmed that. No change drops an answer, apart from those that fit her `FORGET`, and none alters one. A rule's status changes only by her `APPROVE` or `REJECT` of it, or by a suspension or withdrawal as above.
-- **Privacy.** Until her token is accepted, a connection to her port is sent only a fixed `ERR` line. A customer is sent only such a line or its own advice. Whether the rules answer, and what they say, doesn't depend on her recorded answers or on any rule that isn't approved.
+- **Privacy.** Until her token is accepted, a connection to her port is sent only a fixed `ERR` line. A customer is sent only such a line or its own advice. Whether the rules answer, and what they say, depends only on the approved rules that cover the question, and on any answers that are still unsaved.
 
 ## Where the proofs stop
 - They take the store's word for its tables and for what it confirms, and the library's for checking the token and for reading and writing a connection. Agreement is proved from an empty store onward, and isn't checked of the files that are loaded.
@@ -84,7 +84,7 @@ The numbers are those of the rules in NOTES.md.
 - They begin from a line's words. Splitting it into words, and joining those of her advice, are only tested.
 - They don't say that a well-formed line is accepted, that a waiting customer is woken, or when a wait ends. Those are only tested.
 - The desk is in memory, so no claim about it reaches across a restart. A code that has left the desk could be drawn again for another question, at odds of about one in a billion for each.
-- A customer can tell that the desk is full, and can guess from the delay whether a rule answered.
+- Which `ERR` a stranger gets is only tested. The claims don't cover the `ERR` that's sent when the listener is full or a line is too long. A customer can tell that the desk is full, and can guess from the delay whether a rule answered.
 
 The limits on facts and advice are checked at run time, as each is read.
 
