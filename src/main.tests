@@ -424,6 +424,26 @@ test "a sampled customer isn't answered by a rule that came into conflict during
   })
 }
 
+// Asks three times and hangs up with the advice unread, which resets the connection. Returns the
+// code of the check that came of it.
+fn reach_check_and_reset() -> Text {
+  _ = write_bytes("ann", "ASK to=dad\n".repeat(3), 0s)
+  close("ann")
+  news = receive("founder")
+  expect news == "QUESTION {code_in(news)} check to=dad"
+  code_in(news)
+}
+
+test "a check stays with her though its customer's connection is reset" {
+  with_relay(() => {
+    approve_socks_for_dad()
+    code = reach_check_and_reset()
+    wait(20s)
+    expect send("founder", "ANSWER {code} a book")
+      == "OK\nRULE 1 suspended to=dad => socks\nCLOSED {code}"
+  })
+}
+
 test "of three customers who ask at once, just one is sampled" {
   with_relay(() => {
     approve_socks_for_dad()
