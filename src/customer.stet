@@ -132,6 +132,13 @@ fn ask(edit connection: listener.Connection, question: Facts, policy: Policy) ->
       or last Desk.is_attended returned false
   }
 
+  // Nor does anything that its customer does end it sooner, or a stranger could use up her checks.
+  claim if fails {
+    Desk.sample never returned some(_)
+      or last wait_until returned false
+      or last Desk.is_attended returned false
+  }
+
   address = connection.source()
   first_route = route(question)
   code = match first_route {
