@@ -31,6 +31,6 @@
 - If an answer can't be saved, she gets `ERR down`, and the customer goes on waiting. The rules that it contradicts answer nobody until she answers that question again, or the relay restarts.
 - 1,000 questions may wait at once, and 100 from one address. Checks get in even then.
 - She can still answer the last 1,000 questions whose customers stopped waiting, and those answers count like any other. A restart drops all questions.
-- A customer that closes its connection can't be told from one that has only finished sending, so its question stays until the wait is over.
+- A customer that closes its connection can't be told from one that has only finished sending, so its question stays until the wait is over. If the connection is reset, its question is closed at once, unless it's a check.
 - She may be signed in several times. The first answer to a question is the one that counts.
 - A connection is closed after a line that's too long, a failed `LOGIN`, a customer's line that isn't `ASK`, or five idle minutes unless it's hers.

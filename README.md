@@ -73,7 +73,7 @@ The numbers are those of the rules in NOTES.md.
 - **Conflicts (3).** Rules decide a question exactly when some approved rule covers it, all of those agree, and no answer that's still unsaved contradicts one of them. Any other question is put on her desk, unless 1,000 are waiting there, or 100 from that address.
 - **Suspension (4).** The change that records an answer suspends or withdraws just the rules that it contradicts. `FORGET` does that to just the rules that would give a forgotten answer again. An answer counts as unsaved from when it's taken until the store has confirmed it, or she answers that question again.
 - **No stale advice (3, 4).** A rule's advice is worked out from the saved state and the unsaved answers as they are then, even for a customer who has waited. There's no wait between that and handing it to the connection.
-- **Sampling (5).** Each question that the rules can answer on arrival counts toward a check of every one of those rules. It goes to her exactly when she's signed in and one of them is due and has no check waiting, however full the desk is. So while she's signed in, a rule with no check waiting answers fewer than `--check-every` new questions in a row. A rule takes a check back only after she has left or the wait has ended.
+- **Sampling (5).** Each question that the rules can answer on arrival counts toward a check of every one of those rules. It goes to her exactly when she's signed in and one of them is due and has no check waiting, however full the desk is. So while she's signed in, a rule with no check waiting answers fewer than `--check-every` new questions in a row. A check stays on her desk until she answers it, she leaves or the wait ends, even if its customer's connection fails.
 - **Delivery (6).** A customer's advice is either what the rules say to its latest line, or the reply filed under the code that was given out for that line. While a code is on the desk it stands for one question, and `ANSWER` records her advice with that question. That advice is passed on only after the store has confirmed the change that records it, and under no other code.
 - **Nothing is lost (2, 7).** A command makes at most one change, which is the one that its line asks for, and it gets `OK` only after the store has confirmed that. No change drops an answer, apart from those that fit her `FORGET`, and none alters one. A rule's status changes only by her `APPROVE` or `REJECT` of it, or by a suspension or withdrawal as above.
 - **Privacy.** Until her token is accepted, a connection to her port is sent only a fixed `ERR` line. A customer is sent only such a line or its own advice. Whether the rules answer, and what they say, depends only on the approved rules that cover the question, and on any answers that are still unsaved.

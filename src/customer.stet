@@ -1,4 +1,5 @@
 // Handles a customer's connection, which asks one question at a time.
+import tasks
 import server/listener
 import server/saved_state
 import ./desk { Code, Desk }
@@ -84,7 +85,7 @@ fn route(question: Facts) -> Route uses saved_state.Store.state, Desk.unsaved_an
 spec fn rules_now_say(question: Facts, advice: Advice) -> Bool {
   last route(question) returned :by_rule(said, _)
     and said == advice
-    and after wait_until(_, _, _) returned _ { route called }
+    and after wait_until(_, _, _, _) returned _ { route called }
     and wait_until never failed
 }
 
@@ -158,7 +159,7 @@ fn wait_for_advice(
 ) -> Advice {
   loop {
     before = circumstances()
-    is_in_time = wait_until(edit connection, deadline, () => {
+    is_in_time = wait_until(edit connection, deadline, place.is_check, () => {
       Desk.reply(place.code) is not none or circumstances() != before
     })
 
@@ -179,20 +180,30 @@ fn reason_to_give_up() -> Refusal {
 }
 
 // Returns false at the deadline or at a shutdown. It goes on waiting if the customer closes its
-// sending side, since it may still be reading.
+// sending side, since it may still be reading. A check is for her sake, so it outlasts even a
+// reset.
 fn wait_until(
   edit connection: listener.Connection,
   deadline: MonotonicTime,
+  is_check: Bool,
   is_ready: concurrent nonblocking fn() -> Bool,
 ) -> Bool {
-  connection.flush()
+  claim if is_check { succeeds }
+
   loop {
     time_left = deadline - Clock.monotonic()
-    if time_left <= 0s or listener.is_draining() { return false }
+    if time_left <= 0s or listener.is_draining() or tasks.is_canceled() { return false }
 
-    // A shutdown doesn't end this wait, so it's kept short.
-    if connection.wait_for(desk.resolved, min(time_left, 1s), is_ready) is :condition_met {
-      return true
+    // A shutdown doesn't end these waits, so they're kept short.
+    pause = min(time_left, 1s)
+    is_met = {
+      connection.flush()
+      connection.wait_for(desk.resolved, pause, is_ready) is :condition_met
+    } catch reason {
+      if not is_check { fail reason }
+      desk.resolved.wait_until(pause, is_ready)
     }
+
+    if is_met { return true }
   }
 }

@@ -444,6 +444,25 @@ test "a check stays with her though its customer's connection is reset" {
   })
 }
 
+test "a check whose customer is gone ends when she leaves, at the deadline or at a shutdown" {
+  with_relay(() => {
+    approve_socks_for_dad()
+    _ = reach_check_and_reset()
+    close("founder")
+    wait(1s)
+    expect sign_in() == "RULE 1 approved to=dad => socks"
+
+    code = reach_check_and_reset()
+    wait(30s)
+    expect receive("founder") == "CLOSED {code}"
+
+    _ = reach_check_and_reset()
+    since = checkpoint()
+    send_sigterm()
+    expect since.exit_codes() == [0]
+  })
+}
+
 test "of three customers who ask at once, just one is sampled" {
   with_relay(() => {
     approve_socks_for_dad()
