@@ -4,97 +4,18 @@
 usage: load.py [ANSWERS [RULES]]     with the program in PROGRAM, and two free ports from PORT
 """
 import asyncio
-import os
 import random
 import resource
 import sys
 import time
 import zlib
 
+sys.dont_write_bytecode = True
+from relay import PORT, Connection, Founder, fact, start
+
 ANSWERS = int(sys.argv[1]) if len(sys.argv) > 1 else 3000
 RULES = int(sys.argv[2]) if len(sys.argv) > 2 else 30
-PORT = int(os.environ["PORT"])
-TOKEN = "a-token-for-the-load-test"
 rng = random.Random(1)
-
-
-class Connection:
-    @classmethod
-    async def open(cls, port, source="127.0.0.1"):
-        self = cls()
-        self.reader, self.writer = await asyncio.open_connection(
-            "127.0.0.1", port, local_addr=(source, 0)
-        )
-        return self
-
-    def send(self, line):
-        self.writer.write(f"{line}\n".encode())
-
-    async def line(self):
-        line = await asyncio.wait_for(self.reader.readline(), 120)
-        assert line, "the relay closed the connection"
-        return line.decode().rstrip("\n")
-
-    async def request(self, line):
-        self.send(line)
-        return await self.line()
-
-
-class Founder(Connection):
-    """Keeps the news that arrives between replies."""
-
-    @classmethod
-    async def sign_in(cls):
-        self = await cls.open(PORT + 1)
-        self.questions, self.rules = [], {}
-        assert await self.request(f"LOGIN {TOKEN}") == "OK"
-        return self
-
-    async def line(self):
-        line = await super().line()
-        words = line.split(" ")
-        if words[0] == "QUESTION":
-            self.questions.append((words[1], words[3:]))
-        elif words[0] == "RULE":
-            self.rules[" ".join(words[3:])] = (words[1], words[2])
-        return line
-
-    async def command(self, line):
-        reply = await self.request(line)
-        while not reply.startswith(("OK", "ERR")):
-            reply = await self.line()
-        return reply
-
-    async def answer(self, count, choose):
-        for _ in range(count):
-            while not self.questions:
-                await self.line()
-            code, facts = self.questions.pop()
-            assert await self.command(f"ANSWER {code} {choose(facts)}") == "OK"
-
-    async def teach(self, customers, questions, choose):
-        for customer, facts in zip(customers, questions):
-            customer.send("ASK " + " ".join(facts))
-        await self.answer(len(questions), choose)
-        for customer, facts in zip(customers, questions):
-            assert await customer.line() == f"ADVICE {choose(facts)}"
-
-
-async def start():
-    relay = await asyncio.create_subprocess_exec(
-        os.environ["PROGRAM"],
-        f"--listen=127.0.0.1:{PORT}",
-        f"--founder=127.0.0.1:{PORT + 1}",
-        env={**os.environ, "FOUNDER_TOKEN": TOKEN},
-        stdout=asyncio.subprocess.PIPE,
-    )
-    for _ in range(2):
-        assert await relay.stdout.readline(), "the relay didn't start"
-    return relay
-
-
-def fact(name, value):
-    return f"{name}={value}".rjust(64, "x")
 
 
 def noise(count):
