@@ -1,0 +1,75 @@
+#!/usr/bin/env python3
+"""Fills the built relay's store up to a small memory limit, and has the founder go on working.
+
+usage: full.py     with the program in PROGRAM, and two free ports from PORT
+"""
+import asyncio
+import sys
+
+sys.dont_write_bytecode = True
+from relay import PORT, Connection, Founder, fact, start
+
+BULK_ADVICE = "w" * 500
+
+
+def largest_question(first_fact, number):
+    return " ".join([first_fact] + [fact(f"n{i}", number) for i in range(11)])
+
+
+async def try_to_teach(founder, customer, question, advice):
+    """Returns the reply to her answer."""
+    customer.send(f"ASK {question}")
+    while not founder.questions:
+        await founder.line()
+    code, _ = founder.questions.pop()
+    reply = await founder.command(f"ANSWER {code} {advice}")
+    if reply == "OK":
+        assert await customer.line() == f"ADVICE {advice}"
+    return reply
+
+
+async def get_proposal(founder, customer, condition, advice):
+    """Returns its number."""
+    assert await try_to_teach(founder, customer, condition, advice) == "OK"
+    while f"{condition} => {advice}" not in founder.rules:
+        await founder.line()
+    return founder.rules[f"{condition} => {advice}"][0]
+
+
+async def fill_store(founder, customer):
+    """Returns how many answers support the proposal for bulk=yes."""
+    # The search needs more memory than is left here, and rests while ten proposals are open.
+    await get_proposal(founder, customer, "bulk=yes", BULK_ADVICE)
+    for i in range(9):
+        await get_proposal(founder, customer, f"open={i}", "tea")
+
+    count = 1
+    while True:
+        question = largest_question("bulk=yes", count)
+        reply = await try_to_teach(founder, customer, question, BULK_ADVICE)
+        if reply != "OK":
+            assert reply == "ERR down" and count > 5000, (reply, count)
+            return count
+        count += 1
+
+
+async def sign_in_again(count):
+    founder = await Founder.sign_in()
+    while not (line := await founder.line()).startswith("SUPPORT"):
+        pass
+    assert line.endswith(f" {count}"), line
+    return founder
+
+
+async def main():
+    relay = await start("--min-examples=1", "--check-every=1", STET_MEMORY="24M")
+    try:
+        founder, customer = await Founder.sign_in(), await Connection.open(PORT)
+        count = await fill_store(founder, customer)
+        await sign_in_again(count)
+    finally:
+        relay.kill()
+        await relay.wait()
+
+
+asyncio.run(main())
