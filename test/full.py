@@ -12,8 +12,9 @@ from relay import PORT, Connection, Founder, fact, start
 BULK_ADVICE = "w" * 500
 
 
-def largest_question(first_fact, number):
-    return " ".join([first_fact] + [fact(f"n{i}", number) for i in range(11)])
+def largest_question(condition, number):
+    facts = [condition, f"batch={number // 250}"] + [fact(f"n{i}", number) for i in range(10)]
+    return " ".join(facts)
 
 
 async def try_to_teach(founder, customer, question, advice):
@@ -61,12 +62,31 @@ async def sign_in_again(count):
     return founder
 
 
+async def run_every_command(founder, count):
+    """There's no room to copy her answers, so a command that does is stopped."""
+    for command, reply in [
+        ("RULES", "OK 10"),
+        ("HISTORY", f"OK {count + 9}"),
+        ("HISTORY bulk=yes", f"OK {count}"),
+        ("HISTORY open=0", "OK 1"),
+        ("FORGET bulk=yes => tea", "OK 0"),
+        ("APPROVE 2", "OK"),  # From here on, the search is at work too.
+        ("REJECT 2", "OK"),
+        *[(f"FORGET batch={batch} => {BULK_ADVICE}", "OK 250") for batch in range(1, 9)],
+    ]:
+        assert await founder.command(command) == reply, command
+
+    # FORGET has made room for the answer that was refused.
+    [(code, _)] = founder.questions
+    assert await founder.command(f"ANSWER {code} tea") == "OK"
+
+
 async def main():
     relay = await start("--min-examples=1", "--check-every=1", STET_MEMORY="24M")
     try:
         founder, customer = await Founder.sign_in(), await Connection.open(PORT)
         count = await fill_store(founder, customer)
-        await sign_in_again(count)
+        await run_every_command(await sign_in_again(count), count)
     finally:
         relay.kill()
         await relay.wait()
