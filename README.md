@@ -96,6 +96,8 @@ The limits on facts and advice are checked at run time, as each is read.
 
 test/load.py runs the built program with the largest lines and a full desk, and slow/history.sh does so with 100,000 answers. With that many, chosen to be hard to search, it takes about 400 MB, and a proposal can take 20 seconds to appear. Customers are served in the meantime.
 
+Most of that memory is the search's copy of her answers. If there's no room for it under the limit (`STET_MEMORY`, or the machine's), proposals stop, the log says so, and the rest goes on. test/full.py runs each of her commands on a store that has filled its memory. There, a `FORGET` of more than about a twentieth of her answers can still run out of memory. That resets her connection and changes nothing, and she has to strike them out in parts.
+
 ## The code
 All of it is in src/.
 - **customer** and **founder** handle connections. **commands** and **news** are what she sends and gets.

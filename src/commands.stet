@@ -100,13 +100,18 @@ fn reject(id: RuleId) -> Text {
 fn forget(pattern: Rule) -> Text { "OK {changes.save(:forget(pattern))}" }
 
 fn history(facts: [Fact]) -> Text {
-  answers = database.state().answers_with(facts)
-  var reply = ""
-  for past in answers.first_items(max_history_lines) {
-    reply.add("PAST {past.question.join(" ")} => {past.advice}\n")
+  state = database.state()
+  var reply = "", count = 0
+  for row in state.answers.all().reversed() {
+    past = row.value()
+    if not words.has_all(past.question, facts) { continue }
+    count += 1
+    if count <= max_history_lines {
+      reply.add("PAST {past.question.join(" ")} => {past.advice}\n")
+    }
   }
 
-  "{reply}OK {answers.size}"
+  "{reply}OK {count}"
 }
 
 fn list_rules() -> Text {

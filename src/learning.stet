@@ -1,5 +1,6 @@
 // Runs the search in the background after each change, and proposes what it finds.
 import cores
+import runtime
 import tasks
 import ./changes
 import ./desk
@@ -17,7 +18,7 @@ pub fn run(min_examples: Int) {
 
   var searched: Int? = none
   while desk.changed.wait_until(forever, () => searched != database.state().revision) {
-    searched = tasks.isolated(() => search_once(min_examples)) catch e {
+    searched = tasks.isolated(limits: search_limits(), () => search_once(min_examples)) catch e {
       Log.line("the search for rules will be tried again: {e}")
       if tasks.sleep(retry_delay) is not :woke { return }
       continue
@@ -25,6 +26,14 @@ pub fn run(min_examples: Int) {
 
     if tasks.is_canceled() { return }
   }
+}
+
+// The search copies her answers. Like the store, it has to leave a quarter of memory free, or a
+// connection could be stopped in its place.
+fn search_limits() -> tasks.Limits {
+  limit = runtime.read(:memory_limit) else return tasks.Limits {}
+  used = runtime.read(:memory_long_lived) else return tasks.Limits {}
+  tasks.Limits { memory: max(limit / 4 * 3 - used, 0) }
 }
 
 // Returns the revision that it searched, or none if it was canceled.

@@ -53,14 +53,15 @@ fn rule_line(id: RuleId, status: Str, rule: Rule) -> Text {
 
 // How many answers a proposal rests on, and the latest of their questions that differ.
 fn example_lines(state: State, id: RuleId, rule: Rule) -> Text {
-  support = state.answers_with(rule.conditions)
-  var examples = List<Text>()
-  for answer in support {
-    if examples.size == max_examples { break }
-    examples.push_unique("EXAMPLE {id} {answer.question.join(" ")}\n")
+  var support = 0, examples = List<Text>()
+  for row in state.answers.all().reversed() {
+    question = row.value().question
+    if not rule.covers(question) { continue }
+    support += 1
+    if examples.size < max_examples { examples.push_unique("EXAMPLE {id} {question.join(" ")}\n") }
   }
 
-  "SUPPORT {id} {support.size}\n{examples.join("")}"
+  "SUPPORT {id} {support}\n{examples.join("")}"
 }
 
 fn Feed.question_news(edit self) -> Text {

@@ -141,6 +141,7 @@ pub fn State.apply(edit self, change: Change) -> Size {
 }
 
 // ## Answers
+// They may fill most of memory, so read them one at a time, and don't copy them into a list.
 
 // Remembers an answer, and stops the rules that it contradicts.
 fn State.record(edit self, answer: Answer) {
@@ -186,7 +187,7 @@ fn State.forget(edit self, pattern: Rule) -> Size {
     @answers.row(id) == if is_struck { none } else { was }
   }
 
-  claim result == (old @answers).entries().count(((_, answer)) => would_give(pattern, answer))
+  claim result == (old @answers).size() - @answers.size()
 
   // Just the rules that would give one of them again are stopped.
   claim every id: RuleId {
@@ -199,10 +200,11 @@ fn State.forget(edit self, pattern: Rule) -> Size {
   }
 
   outdated = @answers_supporting(pattern)
-  @stop_rules_giving(pattern.advice, outdated)
-  for done, (id, _) in outdated {
+  @stop_rules(@rules_giving(pattern.advice, outdated))
+  for done, id in outdated {
+    invariant @answers.size() == (old @answers).size() - done
     invariant every other: AnswerId {
-      is_struck = any i in 0..done { outdated[i].0 == other }
+      is_struck = any i in 0..done { outdated[i] == other }
       @answers.row(other) == if is_struck { none } else { (old @answers).row(other) }
     }
 
@@ -212,50 +214,92 @@ fn State.forget(edit self, pattern: Rule) -> Size {
   outdated.size
 }
 
-fn State.answers_supporting(self, rule: Rule) -> List<(AnswerId, Answer)> {
-  claim result.size == @answers.entries().count(((_, answer)) => would_give(rule, answer))
-  claim every pair in result { @answers.row(pair.0) == pair.1 and would_give(rule, pair.1) }
-  claim every id: AnswerId {
-    if @answers.row(id) is some(answer) and would_give(rule, answer) { result.has((id, answer)) }
+fn State.answers_supporting(self, rule: Rule) -> List<AnswerId> {
+  claim every id in result {
+    @answers.row(id) is some(answer) and would_give(rule, answer)
   }
 
-  @answers.all().to_list().filter(((_, answer)) => rule.is_supported_by(answer))
+  claim every id: AnswerId {
+    if @answers.row(id) is some(answer) and would_give(rule, answer) { result.has(id) }
+  }
+
+  claim every i in 0..result.size, j in 0..i { result[j] < result[i] }
+
+  var found = List<AnswerId>()
+  for row in @answers.all() {
+    invariant every id in found {
+      @answers.row(id) is some(answer) and would_give(rule, answer)
+    }
+
+    if rule.is_supported_by(row.value()) { found.push(row.key()) }
+  }
+
+  found
 }
 
-spec fn gives_any(rule: Rule, answers: [(AnswerId, Answer)]) -> Bool {
-  any pair in answers { would_give(rule, pair.1) }
+// The rules that would give one of these answers, which all have this advice.
+fn State.rules_giving(self, advice: Advice, outdated: [AnswerId]) -> Set<RuleId> {
+  proved require every id in outdated { @answers.row(id)?.advice == advice }
+  claim every id: RuleId {
+    result.has(id) == (@entries.row(id) is some(entry) and @gives_any(entry.rule, outdated))
+  }
+
+  alike = @entries.all().to_list().filter(((_, entry)) => entry.rule.advice == advice)
+  var found = Set<RuleId>()
+  for done, answer_id in outdated {
+    invariant every id: RuleId {
+      found.has(id)
+        == (@entries.row(id) is some(entry) and @gives_any(entry.rule, outdated[..done]))
+    }
+
+    answer = @answers.get(answer_id) else panic("each of them is recorded")
+    spec before = found
+    for at, (id, entry) in alike {
+      invariant every other: RuleId {
+        found.has(other)
+          == (before.has(other)
+            or any i in 0..at { alike[i].0 == other and would_give(alike[i].1.rule, answer) })
+      }
+
+      if entry.rule.covers(answer.question) { found.add(id) }
+    }
+  }
+
+  found
 }
 
-fn State.stop_rules_giving(edit self, advice: Advice, outdated: [(AnswerId, Answer)]) {
-  proved require every pair in outdated { pair.1.advice == advice }
+spec fn State.gives_any(self, rule: Rule, ids: [AnswerId]) -> Bool {
+  any id in ids {
+    @answers.row(id) is some(answer) and would_give(rule, answer)
+  }
+}
+
+fn State.stop_rules(edit self, ids: Set<RuleId>) {
   claim identical(self, State { ..old self, entries: @entries })
   claim every id: RuleId {
     was = (old @entries).row(id)
-    @entries.row(id)
-      == if was is some(entry) and gives_any(entry.rule, outdated) { stopped(entry) } else { was }
+    @entries.row(id) == if was is some(entry) and ids.has(id) { stopped(entry) } else { was }
   }
 
   entries = @entries.all().to_list()
   for done, (id, entry) in entries {
     invariant every i in 0..entries.size {
-      is_stopped = i < done and gives_any(entries[i].1.rule, outdated)
+      is_stopped = i < done and ids.has(entries[i].0)
       @entries.row(entries[i].0) == if is_stopped { stopped(entries[i].1) } else { entries[i].1 }
     }
 
-    if entry.rule.advice != advice { continue }
-    if outdated.any(((_, answer)) => entry.rule.covers(answer.question)) { @stop(id, entry) }
+    if ids.has(id) { @stop(id, entry) }
   }
 }
 
-// The answers to questions that have all of these facts. The latest is first.
-pub fn State.answers_with(self, facts: [Fact]) -> List<Answer> {
-  var found = List<Answer>()
-  for row in @answers.all().reversed() {
-    answer = row.value()
-    if words.has_all(answer.question, facts) { found.push(answer) }
+// How many answers there are to questions that have all of these facts.
+fn State.count_answers_with(self, facts: [Fact]) -> Size {
+  var count: Size = 0
+  for row in @answers.all() {
+    if words.has_all(row.value().question, facts) { count += 1 }
   }
 
-  found
+  count
 }
 
 // ## Rules
@@ -298,7 +342,7 @@ fn State.propose(edit self, rule: Rule, min_examples: Int) -> RuleId? {
   claim (result is not none)
     == (not (old @entries).entries().any(((_, entry)) => entry.rule == rule)
       and (old self).never_contradicts(rule)
-      and (old self).answers_with(rule.conditions).size >= min_examples)
+      and (old self).count_answers_with(rule.conditions) >= min_examples)
 
   // It adds that rule under a new number, and touches no other.
   claim if result is some(id) {
@@ -310,7 +354,7 @@ fn State.propose(edit self, rule: Rule, min_examples: Int) -> RuleId? {
   }
 
   if @entries.all().any(row => row.value().rule == rule) { return none }
-  if @answers_with(rule.conditions).size < min_examples or not @agrees_with(rule) { return none }
+  if @count_answers_with(rule.conditions) < min_examples or not @agrees_with(rule) { return none }
 
   @last_rule = RuleId(Int(@last_rule) + 1)
   @entries.insert(@last_rule, Entry { rule, status: :proposed })
