@@ -10,6 +10,7 @@ sys.dont_write_bytecode = True
 from relay import PORT, Connection, Founder, fact, start
 
 BULK_ADVICE = "w" * 500
+APPROVED_RULES = 30
 
 
 def largest_question(condition, number):
@@ -37,6 +38,12 @@ async def get_proposal(founder, customer, condition, advice):
     return founder.rules[f"{condition} => {advice}"][0]
 
 
+async def approve_rules(founder, customer):
+    for i in range(APPROVED_RULES):
+        number = await get_proposal(founder, customer, f"to={i}", "socks")
+        assert await founder.command(f"APPROVE {number}") == "OK"
+
+
 async def fill_store(founder, customer):
     """Returns how many answers support the proposal for bulk=yes."""
     # The search needs more memory than is left here, and rests while ten proposals are open.
@@ -54,6 +61,16 @@ async def fill_store(founder, customer):
         count += 1
 
 
+async def contradict_rules(founder):
+    """A few could fit by luck, but the rest need the room that the store keeps in reserve."""
+    customer = await Connection.open(PORT)
+    for i in range(APPROVED_RULES):
+        question = largest_question(f"to={i}", 0)
+        assert await try_to_teach(founder, customer, question, BULK_ADVICE) == "OK", i
+        while founder.rules[f"to={i} => socks"][1] != "suspended":
+            await founder.line()
+
+
 async def sign_in_again(count):
     founder = await Founder.sign_in()
     while not (line := await founder.line()).startswith("SUPPORT"):
@@ -64,14 +81,15 @@ async def sign_in_again(count):
 
 async def run_every_command(founder, count):
     """There's no room to copy her answers, so a command that does is stopped."""
+    proposal = APPROVED_RULES + 2
     for command, reply in [
-        ("RULES", "OK 10"),
-        ("HISTORY", f"OK {count + 9}"),
+        ("RULES", f"OK {APPROVED_RULES + 10}"),
+        ("HISTORY", f"OK {count + 9 + 2 * APPROVED_RULES}"),
         ("HISTORY bulk=yes", f"OK {count}"),
         ("HISTORY open=0", "OK 1"),
         ("FORGET bulk=yes => tea", "OK 0"),
-        ("APPROVE 2", "OK"),  # From here on, the search is at work too.
-        ("REJECT 2", "OK"),
+        (f"APPROVE {proposal}", "OK"),  # From here on, the search is at work too.
+        (f"REJECT {proposal}", "OK"),
         *[(f"FORGET batch={batch} => {BULK_ADVICE}", "OK 250") for batch in range(1, 9)],
     ]:
         assert await founder.command(command) == reply, command
@@ -85,7 +103,9 @@ async def main():
     relay = await start("--min-examples=1", "--check-every=1", STET_MEMORY="24M")
     try:
         founder, customer = await Founder.sign_in(), await Connection.open(PORT)
+        await approve_rules(founder, customer)
         count = await fill_store(founder, customer)
+        await contradict_rules(founder)
         await run_every_command(await sign_in_again(count), count)
     finally:
         relay.kill()
