@@ -4,7 +4,7 @@ import server/rules
 import server/saved_state
 import ./desk
 import ./refusal { Refusal }
-import ./state { Change, database, does_no_harm, is_carried_out, State }
+import ./state { Change, database, does_no_harm, is_carried_out, State, stops_a_rule }
 
 // Returns once the change is on disk, with the number of answers that it struck out. If the change
 // is refused, its edits are discarded.
@@ -20,7 +20,9 @@ pub fn save(change: Change) -> Size {
       is_carried_out(change, old state, state) and does_no_harm(change, old state, state)
     }
 
-    // The store keeps some room in reserve, which is for stopping a rule.
+    // The store keeps some room in reserve, which any change that stops a rule may use.
+    claim if succeeds and stops_a_rule(old state, state) { saved_state.Tx.allow_when_full called }
+
     if change is :reject(_) | :forget(_) { tx.allow_when_full() }
     state.apply(change)
   }) catch error.Error(failure) {

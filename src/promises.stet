@@ -31,6 +31,14 @@ pub spec fn is_carried_out(change: Change, before: State, after: State) -> Bool 
   }
 }
 
+// Whether a rule that was proposed or approved no longer is.
+pub spec fn stops_a_rule(before: State, after: State) -> Bool {
+  any id: RuleId {
+    before.entries.row(id)?.status is some(:proposed | :approved)
+      and after.entries.row(id)?.status is not some(:proposed | :approved)
+  }
+}
+
 // What holds for every kind of change, including any that's added later.
 pub spec fn does_no_harm(change: Change, before: State, after: State) -> Bool {
   approves_only_as_asked(change, before, after)
