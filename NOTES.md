@@ -28,6 +28,7 @@
 - A customer who is waiting when a rule is approved gets its advice at once. That case doesn't count toward the sample.
 - A check that's due is put off while she's signed out, or while another of that rule's is waiting. The rule answers in the meantime. The counts start again at a restart.
 - A check doesn't show her the rule's advice, so that it can't sway her.
+- A full store keeps some room for `REJECT`, `FORGET` and any answer that suspends or withdraws a rule.
 - If an answer can't be saved, she gets `ERR down`, and the customer goes on waiting. The rules that it contradicts answer nobody until she answers that question again, or the relay restarts.
 - 1,000 questions may wait at once, and 100 from one address. Checks get in even then.
 - She can still answer the last 1,000 questions whose customers stopped waiting, and those answers count like any other. A restart drops all questions.

@@ -23,7 +23,7 @@ pub fn save(change: Change) -> Size {
     // The store keeps some room in reserve, which any change that stops a rule may use.
     claim if succeeds and stops_a_rule(old state, state) { saved_state.Tx.allow_when_full called }
 
-    if change is :reject(_) | :forget(_) { tx.allow_when_full() }
+    if state.is_retraction(change) { tx.allow_when_full() }
     state.apply(change)
   }) catch error.Error(failure) {
     Log.line("can't save a change: {failure}")

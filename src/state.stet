@@ -140,6 +140,17 @@ pub fn State.apply(edit self, change: Change) -> Size {
   0
 }
 
+// Whether this is a change by which she takes something back.
+pub fn State.is_retraction(self, change: Change) -> Bool {
+  match change {
+    :reject(_) | :forget(_) => true
+    :record(answer) => @entries.all().values().any(entry => {
+      entry.status is :proposed | :approved and entry.rule.is_contradicted_by(answer)
+    })
+    :propose(_, _) | :approve(_) => false
+  }
+}
+
 // ## Answers
 // They may fill most of memory, so read them one at a time, and don't copy them into a list.
 
