@@ -320,6 +320,19 @@ test "a conflict goes to her, and the rule that loses is suspended" {
   })
 }
 
+test "a conflict goes to her though other questions have filled the desk" {
+  with_relay(() => {
+    approve_socks_for_dad()
+    approve_tea_rule("tea")
+    for i in 0..100 { _ = write_bytes("crowd-{i}", "ASK seat={i}\n", 0s) }
+
+    expect receive("founder").lines().size == 100
+    expect send("bo", "ASK seat=100") == "ERR busy"
+    expect send("ann", "ASK to=dad likes=tea") == ""
+    expect receive("founder").ends_with(" conflict likes=tea to=dad")
+  })
+}
+
 test "a rule that she approves and contradicts at the same time ends up out of use" {
   with_relay(() => {
     get_proposal()
