@@ -146,6 +146,11 @@ fn Tickets.submit(edit self, question: Facts, reason: Reason, address: u64) -> C
     == ((old @open).count(ticket => ticket.is_awaited) >= 1_000
       or (old @open).count(ticket => ticket.is_awaited and ticket.address == address) >= 100)
 
+  // **The harm.** A conflict is never kept from her, unless she has a hundred others to settle.
+  claim if reason is :conflict and result is none {
+    @open.count(ticket => ticket.is_awaited and ticket.reason is :conflict) >= 100
+  }
+
   waiting = @open.count(ticket => ticket.is_awaited)
   neighbors = @open.count(ticket => ticket.is_awaited and ticket.address == address)
   if waiting >= max_waiting or neighbors >= max_waiting_per_address { return none }
