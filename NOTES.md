@@ -5,7 +5,7 @@
 - **Does a sampled customer wait for her?** Yes, and gets her answer. If she leaves or doesn't answer in time, the rule answers after all.
 - **What is a condition?** That the question has an exact `name=value` fact. There are no ranges and no negations, so a program should send `budget=low` and not `budget=23`.
 - **When are two answers alike?** When they're the same text, apart from spacing. `Socks` contradicts `socks`.
-- **Does a conflict reach her when the desk is full?** No. The customer gets `ERR busy`, as for any other question, and no rule answers.
+- **Does a conflict reach her however many others are waiting?** No. Past 1,000 waiting conflicts, or 100 from one address, the customer gets `ERR busy`, and no rule answers. With no limit, anyone who found a conflict could flood her.
 - **Does a contradiction that couldn't be saved outlast a restart?** No. She got `ERR down` for it, and the rule is in use again until she contradicts or rejects it.
 - **Do customers sign in?** No. Only the founder does.
 
@@ -30,7 +30,7 @@
 - A check doesn't show her the rule's advice, so that it can't sway her.
 - A full store keeps some room for `REJECT`, `FORGET` and any answer that suspends or withdraws a rule.
 - If an answer can't be saved, she gets `ERR down`, and the customer goes on waiting. The rules that it contradicts answer nobody until she answers that question again, or the relay restarts.
-- 1,000 questions may wait at once, and 100 from one address. Checks get in even then.
+- 1,000 questions may wait at once, and 100 from one address. Checks get in even then, and conflicts are counted apart, with the same limits.
 - She can still answer the last 1,000 questions whose customers stopped waiting, and those answers count like any other. A restart drops all questions.
 - A customer that closes its connection can't be told from one that has only finished sending, so its question stays until the wait is over. If the connection is reset, its question is closed at once, unless it's a check.
 - She may be signed in several times. The first answer to a question is the one that counts.

@@ -137,28 +137,44 @@ fn Tickets.sign_out(edit self) {
 
 // ## Customers
 
-// Returns none if too many questions are waiting.
+// Returns none if too many questions are waiting. Conflicts have room of their own.
 fn Tickets.submit(edit self, question: Facts, reason: Reason, address: u64) -> Code? {
   claim @open
     == old @open
       + if result is some(code) { [Ticket { code, question, reason, address }] } else { [] }
   claim (result is none)
-    == ((old @open).count(ticket => ticket.is_awaited) >= 1_000
-      or (old @open).count(ticket => ticket.is_awaited and ticket.address == address) >= 100)
+    == ((old @open).count(ticket => is_in_line(ticket, reason)) >= 1_000
+      or (old @open).count(ticket => is_in_line(ticket, reason) and ticket.address == address)
+        >= 100)
 
   // **The harm.** A conflict is never kept from her, unless she has a hundred others to settle.
   claim if reason is :conflict and result is none {
     @open.count(ticket => ticket.is_awaited and ticket.reason is :conflict) >= 100
   }
 
-  waiting = @open.count(ticket => ticket.is_awaited)
-  neighbors = @open.count(ticket => ticket.is_awaited and ticket.address == address)
+  waiting = @open.count(ticket => ticket.competes_with(reason))
+  neighbors = @open.count(ticket => ticket.competes_with(reason) and ticket.address == address)
   if waiting >= max_waiting or neighbors >= max_waiting_per_address { return none }
 
   code = @unused_code()
   @open.push(Ticket { code, question, reason, address })
   @announce()
   code
+}
+
+// Whether this ticket takes up room that a question with this reason would need.
+fn Ticket.competes_with(self, reason: Reason) -> Bool {
+  @is_awaited and (@reason is :conflict) == (reason is :conflict)
+}
+
+// The same in a claim's words.
+spec fn is_in_line(ticket: Ticket, reason: Reason) -> Bool {
+  ticket.is_awaited
+    and if reason is :conflict {
+      ticket.reason is :conflict
+    } else {
+      ticket.reason is not :conflict
+    }
 }
 
 // Takes a question that `rules` can answer, and returns a code if it has to go to her all the same.

@@ -20,6 +20,22 @@ test "a full desk has room again once a customer leaves" {
   expect tickets.ask(0) is not none
 }
 
+test "conflicts have as much room again, however full the rest of the desk is" {
+  var tickets = new(3)
+  for address in 0..1_000 { expect tickets.ask(u64(address % 10)) is not none }
+
+  question = samples.facts("likes=tea to=dad")
+  for address in 0..10 {
+    for _ in 0..100 {
+      expect tickets.submit(question, :conflict, u64(address)) is not none
+    }
+
+    expect tickets.submit(question, :conflict, u64(address)) is none
+  }
+
+  expect tickets.submit(question, :conflict, 10) is none
+}
+
 test "the oldest abandoned question is dropped, unless its answer is being saved" {
   var tickets = new(3), codes = List<Code>()
   for i in 0..1_002 {
