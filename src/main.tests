@@ -97,6 +97,29 @@ test "only her token, on her port, lets anyone see or answer a question" {
   })
 }
 
+// Starts the relay with this token, and returns its reply to each of these first lines.
+fn replies_to_login(token: Str, lines: [Text]) -> List<Text> {
+  var replies = List<Text>()
+  settings: List<Text> = [
+    "FOUNDER_TOKEN={token}",
+    "--listen=127.0.0.1:8090",
+    "--founder=127.0.0.1:7001",
+  ]
+  scenarios.run(main, settings: settings, () => {
+    for line in lines {
+      connect_to("founder", 7001)
+      replies.push(send("founder", line))
+    }
+  })
+
+  replies
+}
+
+test "her token may be a phrase" {
+  phrase = "correct horse battery staple"
+  expect replies_to_login(phrase, ["LOGIN {phrase}", "LOGIN correct"]) == ["OK", "ERR denied"]
+}
+
 test "a mistyped command leaves her signed in" {
   with_relay(() => {
     expect sign_in() == ""
