@@ -120,6 +120,40 @@ test "her token may be a phrase" {
   expect replies_to_login(phrase, ["LOGIN {phrase}", "LOGIN correct"]) == ["OK", "ERR denied"]
 }
 
+table TokenPart | text: Str {
+  letter        | "a"
+  capital       | "A"
+  space         | " "
+  accent        | "é"
+  no_break      | "\u{a0}"
+  verb          | "LOGIN"
+}
+
+type TokenParts = List<TokenPart> where it.size <= 6
+
+// The relay won't start with a token that has a tab, or that begins or ends with a space.
+fn token_of(parts: TokenParts) -> Text {
+  "a-long-secret-token{parts.map(part => part.text).join("")}!"
+}
+
+test "whatever her token is, it signs her in, and no other does" (
+  hers: TokenParts,
+  other: TokenParts,
+) {
+  token = token_of(hers)
+  lines: List<Text> = [
+    "LOGIN {token}",
+    " LOGIN \t{token} \r",
+    "LOGIN {token_of(other)}",
+    "LOGIN {token} {token}",
+    "LOGIN{token}",
+    token,
+  ]
+  for_other = if other == hers { "OK" } else { "ERR denied" }
+  expect replies_to_login(token, lines)
+    == ["OK", "OK", for_other, "ERR denied", "ERR denied", "ERR denied"]
+}
+
 test "a mistyped command leaves her signed in" {
   with_relay(() => {
     expect sign_in() == ""
