@@ -44,7 +44,7 @@ A request is one line of words, of up to 2,048 bytes. A *fact* is `name=value`, 
 
 **A customer** sends `ASK facts`, and gets `ADVICE advice` or `ERR reason`. It isn't told who answered. A connection's questions are handled one at a time.
 
-**The founder** sends `LOGIN token` first. Each reply ends with a line that begins `OK` or `ERR`.
+**The founder** sends `LOGIN token` first. The token may have spaces in it, and has to fit on that line. Each reply ends with a line that begins `OK` or `ERR`.
 
 | Command | What it does |
 |-|-|

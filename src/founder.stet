@@ -36,12 +36,19 @@ pub fn handle_connection(edit connection: listener.Connection, tokens: config.To
 fn sign_in(edit connection: listener.Connection, tokens: config.Tokens) {
   connection.mark_idle()
   line = connection.read_line(wire.max_line_size)
-  ["LOGIN", token] = wire.split_words(line) else fail Refusal.denied
+  token = parse_login(line) else fail Refusal.denied
   match auth_throttle.verify_token_text(connection.socket, token, tokens) {
     :valid(_) => {}
     :invalid => fail Refusal.denied
     :try_later => fail Refusal.busy
   }
+}
+
+// The token is the rest of the line, since it may have spaces in it.
+fn parse_login(line: [u8]) -> Str? {
+  text = (try line.utf8()).trim()
+  ["LOGIN", _, ..] = text.words().list() else return none
+  text.trim_prefix("LOGIN").trim()
 }
 
 unique type Session {} cleanup Desk.sign_out()
