@@ -6,7 +6,10 @@
 - **What is a condition?** That the question has an exact `name=value` fact. There are no ranges and no negations, so a program should send `budget=low` and not `budget=23`.
 - **When are two answers alike?** When they're the same text, apart from spacing. `Socks` contradicts `socks`.
 - **Does a conflict reach her however many others are waiting?** No. Past 1,000 waiting conflicts, or 100 from one address, the customer gets `ERR busy`, and no rule answers. With no limit, anyone who found a conflict could flood her.
-- **Does a contradiction that couldn't be saved outlast a restart?** No. She got `ERR down` for it, and the rule is in use again until she contradicts or rejects it.
+- **Does a contradiction that couldn't be saved outlast a restart?** No. If the disk fails, she gets `ERR down`, and the relay doesn't try again by itself. Unless she answers again before a restart, the rule is back in use after it.
+- **How soon is "immediately"?** A contradiction stops its rule as soon as the relay reads it. But a connection's commands are read one at a time, each after the last is saved, and `REJECT` and `FORGET` take effect once they're saved. So on a slow disk a rule may answer a few more customers.
+- **Should the sample be random?** It goes by a count. So one customer who times its questions can be all that she's shown of a rule, and a rule with fewer than `--check-every` cases between restarts is never checked.
+- **How long a history should be kept?** All of it is, in memory. The search is the first thing to run out of room, and then only the log says why there are no more proposals.
 - **Do customers sign in?** No. Only the founder does.
 
 ## Rules that must always hold
@@ -19,7 +22,7 @@
 7. An answer or a decision of mine that was confirmed is never lost.
 
 ## Other rules
-- A proposal's examples have to be answers that no proposed or approved rule explains yet. The rule that explains most comes first, and ties go to fewer conditions, and then to alphabetical order.
+- A proposal needs `--min-examples` answers that no proposed or approved rule explains yet, though `SUPPORT` and `EXAMPLE` draw on all that it covers. The rule that explains most comes first, and ties go to fewer conditions, and then to alphabetical order.
 - At most ten proposals are open at once.
 - A proposal that she contradicts is withdrawn, and its number is never used again.
 - A suspended or rejected rule is never proposed again, and only `APPROVE` brings it back. The answers that a rule had when she rejected it don't count toward another proposal, though they can still rule one out.
@@ -34,4 +37,4 @@
 - She can still answer the last 1,000 questions whose customers stopped waiting, and those answers count like any other. A restart drops all questions.
 - A customer that closes its connection can't be told from one that has only finished sending, so its question stays until the wait is over. If the connection is reset, its question is closed at once, unless it's a check.
 - She may be signed in several times. The first answer to a question is the one that counts.
-- A connection is closed after a line that's too long, a failed `LOGIN`, a customer's line that isn't `ASK`, or five idle minutes unless it's hers.
+- A connection is closed after a line that's too long or takes over 30 seconds to arrive, a failed `LOGIN`, a customer's line that isn't `ASK`, or five idle minutes unless it's hers.
