@@ -2,7 +2,8 @@
 import net
 import tasks
 import server/scenarios {
-  checkpoint, close, connect_to, power_loss, send_sigterm, set_disk_fault, start, wait, write_bytes,
+  checkpoint, close, connect_to, kill, power_loss, send_sigterm, set_disk_fault, start, wait,
+  write_bytes,
 }
 import ./scene { ask_founder, code_in, receive, send, sign_in, teach }
 
@@ -538,6 +539,78 @@ test "of three customers who ask at once, just one is sampled" {
     approve_socks_for_dad()
     replies = simulate(only: [], () => tasks.map_index(3, i => send("customer-{i}", "ASK to=dad")))
     expect replies.sorted() == ["", "ADVICE socks", "ADVICE socks"]
+  })
+}
+
+// ## Samples across restarts
+
+// Starts the relay after it has ended, and signs her in.
+fn start_again() {
+  close("ann")
+  start([])
+  _ = sign_in()
+}
+
+fn restart() {
+  send_sigterm()
+  start_again()
+}
+
+// Has rule 1 answer this many cases.
+fn expect_rule_answers(count: Int) {
+  for _ in 0..count { expect send("ann", "ASK to=dad") == "ADVICE socks" }
+}
+
+fn expect_check() {
+  expect send("ann", "ASK to=dad") == ""
+  news = receive("founder")
+  expect news == "QUESTION {code_in(news)} check to=dad"
+}
+
+test "a check that's due is still due after a restart" {
+  with_relay(() => {
+    approve_socks_for_dad()
+    expect_rule_answers(2)
+    restart()
+    expect_check()
+  })
+}
+
+test "a rule's count goes on where it was after a restart" {
+  with_relay(() => {
+    approve_socks_for_dad()
+    expect_rule_answers(1)
+    restart()
+    expect_rule_answers(1)
+    expect_check()
+  })
+}
+
+test "a crash doesn't take a rule's count back to the restart before it" {
+  with_relay(() => {
+    approve_socks_for_dad()
+    expect_rule_answers(1)
+    restart()
+    expect_rule_answers(1)
+    if each(true, false) { kill() } else { power_loss() }
+    start_again()
+    expect_check()
+  })
+}
+
+test "a shutdown doesn't use up a check that she would never see" {
+  with_relay(() => {
+    approve_socks_for_dad()
+    expect_rule_answers(2)
+
+    // Bo's second question is read during the shutdown, which her unfinished line holds open.
+    expect send("bo", "ASK to=mum\nASK to=dad") == ""
+    _ = write_bytes("founder", "RUL", 1s)
+    send_sigterm()
+    expect receive("bo") == "ERR closing\nADVICE socks"
+
+    start_again()
+    expect_check()
   })
 }
 
