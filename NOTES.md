@@ -8,7 +8,7 @@
 - **Does a conflict reach her however many others are waiting?** No. Past 1,000 waiting conflicts, or 100 from one address, the customer gets `ERR busy`, and no rule answers. With no limit, anyone who found a conflict could flood her.
 - **Does a contradiction that couldn't be saved outlast a restart?** No. If the disk fails, she gets `ERR down`, and the relay doesn't try again by itself. Unless she answers again before a restart, the rule is back in use after it.
 - **How soon is "immediately"?** A contradiction stops its rule as soon as the relay reads it. But a connection's commands are read one at a time, each after the last is saved, and `REJECT` and `FORGET` take effect once they're saved. So on a slow disk a rule may answer a few more customers.
-- **Should the sample be random?** It goes by a count. So one customer who times its questions can be all that she's shown of a rule, and a rule with fewer than `--check-every` cases between restarts is never checked.
+- **Should the sample be random?** It goes by a count. So one customer who times its questions can be all that she's shown of a rule.
 - **How long a history should be kept?** All of it is, in memory. The search is the first thing to run out of room, and then only the log says why there are no more proposals.
 - **Do customers sign in?** No. Only the founder does.
 
@@ -17,7 +17,7 @@
 2. A rule that's proposed to me agrees with every recorded answer of mine that it covers.
 3. When my rules disagree about a question, I get the question.
 4. Once I contradict a rule, it answers nobody.
-5. While I'm signed in, I keep getting a sample of each approved rule's cases.
+5. While I'm signed in, I keep getting a sample of each approved rule's cases, however often the relay restarts.
 6. A customer gets the answer to their own question, and never to someone else's.
 7. An answer or a decision of mine that was confirmed is never lost.
 
@@ -29,7 +29,10 @@
 - `FORGET` suspends or withdraws each rule that would give a forgotten answer again.
 - Approved rules that overlap and give the same advice don't conflict.
 - A customer who is waiting when a rule is approved gets its advice at once. That case doesn't count toward the sample.
-- A check that's due is put off while she's signed out, or while another of that rule's is waiting. The rule answers in the meantime. The counts start again at a restart.
+- A check that's due is put off while she's signed out, while another of that rule's is waiting, or during a shutdown. The rule answers in the meantime, and those cases are counted too.
+- A restart never puts a check off. After an orderly stop, each rule's count goes on where it was, against the `--check-every` now given. A check counts from when it's put on her desk, even if the stop then drops it.
+- After a crash or a power failure, or if the counts weren't saved or can't be read, every rule that she has approved or rejected is due for a check.
+- The relay starts on a full disk, but not on one that fails to sync, or to remove the saved counts.
 - A check doesn't show her the rule's advice, so that it can't sway her.
 - A full store keeps some room for `REJECT`, `FORGET` and any answer that suspends or withdraws a rule.
 - If an answer can't be saved, she gets `ERR down`, and the customer goes on waiting. The rules that it contradicts answer nobody until she answers that question again, or the relay restarts.

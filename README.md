@@ -32,10 +32,12 @@ Connect to both ports with a tool such as `nc`. Below, `>` is what you type. You
 
 | Option | Default | |
 |-|-|-|
-| `--data DIR` | `data` | Where answers and rules are saved |
+| `--data DIR` | `data` | Where answers, rules and their counts are saved |
 | `--min-examples N` | 5 | How many answers a proposal needs |
 | `--check-every N` | 10 | One in this many of a rule's cases goes to her |
 | `--wait TIME` | `2m` | How long a customer waits for her |
+
+Stop it with SIGTERM, and it saves each rule's count toward its next check in DIR/counts.json. The next start goes on from there, and removes the file. Without it, as after a crash, checks come early and never late. So don't restore that file from a backup, and remove it if you go back to a version that doesn't know it.
 
 Nothing is encrypted, so keep the founder's port on loopback or behind a tunnel.
 
@@ -73,7 +75,7 @@ The numbers are those of the rules in NOTES.md.
 - **Conflicts (3).** Rules decide a question exactly when some approved rule covers it, all of those agree, and no answer that's still unsaved contradicts one of them. Any other question is put on her desk, unless 1,000 are waiting there, or 100 from that address. Only other conflicts count against a conflict.
 - **Suspension (4).** The change that records an answer suspends or withdraws just the rules that it contradicts. `FORGET` does that to just the rules that would give a forgotten answer again. Any change that stops a rule may use the room that a full store keeps in reserve. An answer counts as unsaved from when it's taken until the store has confirmed it, or she answers that question again.
 - **No stale advice (3, 4).** A rule's advice is worked out from the saved state and the unsaved answers as they are then, even for a customer who has waited. There's no wait between that and handing it to the connection.
-- **Sampling (5).** Each question that the rules can answer on arrival counts toward a check of every one of those rules. It goes to her exactly when she's signed in and one of them is due and has no check waiting, however full the desk is. So while she's signed in, a rule with no check waiting answers fewer than `--check-every` new questions in a row. A check stays on her desk until she answers it, she leaves or the wait ends, even if its customer's connection fails.
+- **Sampling (5).** Each question that the rules can answer on arrival counts toward a check of every one of those rules. It goes to her exactly when she's signed in, the relay isn't shutting down, and one of them is due and has no check waiting, however full the desk is. So while she's signed in and the relay is running, a rule with no check waiting answers fewer than `--check-every` new questions in a row. A check stays on her desk until she answers it, she leaves or the wait ends, even if its customer's connection fails.
 - **Delivery (6).** A customer's advice is either what the rules say to its latest line, or the reply filed under the code that was given out for that line. While a code is on the desk it stands for one question, and `ANSWER` records her advice with that question. That advice is passed on only after the store has confirmed the change that records it, and under no other code.
 - **Nothing is lost (2, 7).** A command makes at most one change, which is the one that its line asks for, and it gets `OK` only after the store has confirmed that. No change drops an answer, apart from those that fit her `FORGET`, and none alters one. A rule's status changes only by her `APPROVE` or `REJECT` of it, or by a suspension or withdrawal as above.
 - **Privacy.** Until her token is accepted, a connection to her port is sent only a fixed `ERR` line. A customer is sent only such a line or its own advice. Whether the rules answer, and what they say, depends only on the approved rules that cover the question, and on any answers that are still unsaved.
@@ -83,14 +85,15 @@ The numbers are those of the rules in NOTES.md.
 - They show that a question is on the desk, and not that it reaches her screen. The news, which pairs each code with its question and each number with its rule, is only tested.
 - They begin from a line's words. Splitting it into words, and joining those of her advice, are only tested.
 - They don't say that a well-formed line is accepted, that a waiting customer is woken, or when a wait ends. Those are only tested.
-- The desk is in memory, so no claim about it reaches across a restart. A code that has left the desk could be drawn again for another question, at odds of about one in a billion for each.
+- The desk is in memory, so no claim about it reaches across a restart, and carrying the counts over is only tested. A code that has left the desk could be drawn again for another question, at odds of about one in a billion for each.
 - Which `ERR` a stranger gets is only tested. The claims don't cover the `ERR` that's sent when the listener is full or a line is too long. A customer can tell that the desk is full, and can guess from the delay whether a rule answered.
 
 The limits on facts and advice are checked at run time, as each is read.
 
 ## What's only tested
 - That the search finds the best rules, which is compared with trying every rule, and the examples that she's shown.
-- The relay as a whole, with its options, news and `HISTORY`. src/model.tests compares it with a plain model, over generated sessions of questions, commands, sign-outs and power failures.
+- The relay as a whole, with its options, news and `HISTORY`. src/model.tests compares it with a plain model, over generated sessions of questions, commands, sign-outs, restarts and power failures.
+- That no restart puts a check off. src/restarts.tests counts a rule's cases over generated stops, crashes and power failures, with a full disk and a changing `--check-every`.
 - That confirmed answers, decisions and `FORGET`s survive crashes, power failures and a full disk.
 - Customers who ask at once, her connections that act at once, and the limits on lines and on abandoned questions.
 
@@ -101,6 +104,6 @@ Most of that memory is the search's copy of her answers. If there's no room for 
 ## The code
 All of it is in src/.
 - **customer** and **founder** handle connections. **commands** and **news** are what she sends and gets.
-- **routing** decides who answers, **sampling** picks the checks, and **desk** holds the waiting questions.
+- **routing** decides who answers, **sampling** picks the checks, **counts** carries its counts across a restart, and **desk** holds the waiting questions.
 - **state** has the saved answers and rules, **promises** says what a change may do to them, and **changes** saves them.
 - **search** finds rules, and **learning** runs it in the background.

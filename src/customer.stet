@@ -112,8 +112,10 @@ fn ask(edit connection: listener.Connection, question: Facts, policy: Policy) ->
     last route(asked) returned :to_founder(why) and why == reason
   }
 
-  claim before Desk.sample(asked, rules, _) {
-    last route(asked) returned :by_rule(_, ids) and ids == rules
+  claim before Desk.sample(asked, rules, _, is_closing) {
+    last route(asked) returned :by_rule(_, ids)
+      and ids == rules
+      and last listener.is_draining returned is_closing
   }
 
   claim Desk.submit.calls.size + Desk.sample.calls.size == 1
@@ -143,7 +145,8 @@ fn ask(edit connection: listener.Connection, question: Facts, policy: Policy) ->
   address = connection.source()
   first_route = route(question)
   code = match first_route {
-    :by_rule(advice, rules) => Desk.sample(question, rules, address) else return advice
+    :by_rule(advice, rules) =>
+      Desk.sample(question, rules, address, listener.is_draining()) else return advice
     :to_founder(reason) => Desk.submit(question, reason, address) else fail Refusal.busy
   }
 

@@ -4,7 +4,7 @@ must only panic explicitly
 
 import tasks
 import ./routing { Reason }
-import ./sampling { Interval, Sampler }
+import ./sampling { Interval, Sampler, Streaks }
 import ./state { RuleId }
 import ./words { Advice, Answer, Facts }
 
@@ -38,6 +38,7 @@ pub shared port Desk = Tickets {
   sign_out,
   submit,
   sample,
+  streaks,
   reply,
   leave,
   unsaved_answers,
@@ -92,7 +93,9 @@ spec fn keeps_questions(before: [Ticket], after: [Ticket]) -> Bool {
   }
 }
 
-pub fn new(interval: Interval) -> Tickets { Tickets { sampler: Sampler(interval) } }
+pub fn new(interval: Interval, streaks: Streaks) -> Tickets {
+  Tickets { sampler: Sampler(interval, streaks) }
+}
 
 // This differs whenever there may be news for the founder.
 fn Tickets.revision(self) -> Int { @changes }
@@ -179,8 +182,15 @@ spec fn is_in_line(ticket: Ticket, reason: Reason) -> Bool {
 
 // Takes a question that `rules` can answer, and returns a code if it has to go to her all the same.
 // A rule calls for no check while it has one waiting. So a popular one can't swamp her, and checks
-// need no limit that a crowd of other questions could use up.
-fn Tickets.sample(edit self, question: Facts, rules: [RuleId], address: u64) -> Code? {
+// need no limit that a crowd of other questions could use up. While the relay is closing she could
+// answer none, so one that's due is left for the next start.
+fn Tickets.sample(
+  edit self,
+  question: Facts,
+  rules: [RuleId],
+  address: u64,
+  is_closing: Bool,
+) -> Code? {
   claim if result is some(code) {
     @open
       == old @open + [Ticket { code, question, reason: :check, address, checked_rules: copy rules }]
@@ -191,7 +201,7 @@ fn Tickets.sample(edit self, question: Facts, rules: [RuleId], address: u64) -> 
   // **Sampling.** It goes to her just when she's there and a check is due, however full the desk
   // is.
   claim (result is not none)
-    == (old @sessions > 0 and any rule in rules {
+    == (old @sessions > 0 and not is_closing and any rule in rules {
       (old @sampler).allowance(rule) == 0 and not (old self).has_check_waiting(rule)
     })
 
@@ -208,11 +218,13 @@ fn Tickets.sample(edit self, question: Facts, rules: [RuleId], address: u64) -> 
   // **The harm.** While she's there, no rule goes on answering with none of its cases before her.
   claim every rule in rules {
     @sessions <= 0
+      or is_closing
       or @has_check_waiting(rule)
       or 0 <= @sampler.allowance(rule) < (old @sampler).allowance(rule)
   }
 
-  if @sessions <= 0 or not rules.any(rule => @sampler.is_due(rule) and not @is_checking(rule)) {
+  is_there = @sessions > 0 and not is_closing
+  if not is_there or not rules.any(rule => @sampler.is_due(rule) and not @is_checking(rule)) {
     @sampler.count_answer(rules)
     return none
   }
@@ -223,6 +235,8 @@ fn Tickets.sample(edit self, question: Facts, rules: [RuleId], address: u64) -> 
   @announce()
   code
 }
+
+fn Tickets.streaks(self) -> Streaks { @sampler.streaks }
 
 fn Tickets.is_checking(self, rule: RuleId) -> Bool {
   @open.any(ticket => ticket.is_awaited and ticket.checked_rules.has(rule))

@@ -3,7 +3,7 @@ import ./samples
 fn Tickets.ask(edit self, address: u64) -> Code? { @submit(samples.facts("to=dad"), :new, address) }
 
 test "one address can't fill the desk" {
-  var tickets = new(3)
+  var tickets = new(3, Map())
   for _ in 0..100 { expect tickets.ask(1) is not none }
 
   expect tickets.ask(1) is none
@@ -11,7 +11,7 @@ test "one address can't fill the desk" {
 }
 
 test "a full desk has room again once a customer leaves" {
-  var tickets = new(3)
+  var tickets = new(3, Map())
   first = tickets.ask(0) else panic("the desk is empty")
   for address in 1..1_000 { expect tickets.ask(u64(address)) is not none }
 
@@ -21,7 +21,7 @@ test "a full desk has room again once a customer leaves" {
 }
 
 test "conflicts have as much room again, however full the rest of the desk is" {
-  var tickets = new(3)
+  var tickets = new(3, Map())
   for address in 0..1_000 { expect tickets.ask(u64(address % 10)) is not none }
 
   question = samples.facts("likes=tea to=dad")
@@ -37,7 +37,7 @@ test "conflicts have as much room again, however full the rest of the desk is" {
 }
 
 test "the oldest abandoned question is dropped, unless its answer is being saved" {
-  var tickets = new(3), codes = List<Code>()
+  var tickets = new(3, Map()), codes = List<Code>()
   for i in 0..1_002 {
     codes.push(tickets.ask(0) else panic("nobody is waiting"))
     if i == 0 { expect tickets.begin_save(codes[0], "socks") is not none }
@@ -51,13 +51,13 @@ test "the oldest abandoned question is dropped, unless its answer is being saved
 
 // Returns whether a case of these rules goes to her. If it does, it's over at once.
 fn Tickets.is_sampled(edit self, rules: [Int]) -> Bool {
-  code = @sample(samples.facts("to=dad"), rules.map(id => RuleId(id)), 0) else return false
+  code = @sample(samples.facts("to=dad"), rules.map(id => RuleId(id)), 0, false) else return false
   @leave(code)
   true
 }
 
 test "however rules overlap, none answers three cases in a row" (cases: List<samples.FactSet>) {
-  var tickets = new(3), streaks = [0; 4]
+  var tickets = new(3, Map()), streaks = [0; 4]
   tickets.sign_in()
   for set in cases {
     rules = [0, 1, 2, 3].filter(bit => ((set >> bit) & 1) == 1)
@@ -70,7 +70,7 @@ test "however rules overlap, none answers three cases in a row" (cases: List<sam
 }
 
 test "a full desk still takes a check" {
-  var tickets = new(1)
+  var tickets = new(1, Map())
   tickets.sign_in()
   for address in 0..1_000 { expect tickets.ask(u64(address)) is not none }
 

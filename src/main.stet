@@ -11,6 +11,7 @@ import server/listener
 import server/saved_state
 import ./changes
 import ./commands
+import ./counts
 import ./customer
 import ./desk { Desk }
 import ./founder
@@ -51,9 +52,10 @@ fn main() {
   tokens = config.token_from_env("FOUNDER_TOKEN", "founder")
   data: Path = options.data?.path() else "data"
   with saved_state.Store = database.open_in(data, saved_state.Options {}),
-      Desk = desk.new(options.check_every) {
+      Desk = desk.new(options.check_every, counts.resume(data, database.state())) {
     database.upkeep().run(() => {
       _ = tasks.all(() => serve_customers(options), () => serve_founder(options, tokens))
+      counts.save(data, Desk.streaks())
     })
   }
 }

@@ -3,7 +3,7 @@ import net
 import tasks
 import server/scenarios {
   checkpoint, close, connect_to, kill, power_loss, send_sigterm, set_disk_fault, start, wait,
-  write_bytes,
+  write_bytes, write_file,
 }
 import ./scene { ask_founder, code_in, receive, send, sign_in, teach }
 
@@ -595,6 +595,41 @@ test "a crash doesn't take a rule's count back to the restart before it" {
     if each(true, false) { kill() } else { power_loss() }
     start_again()
     expect_check()
+  })
+}
+
+test "whatever fails during a restart, no check is late, even after a power failure" {
+  with_relay(() => {
+    approve_socks_for_dad()
+    expect_rule_answers(1)
+    simulate(() => start([]))
+
+    expect send("bo", "ASK to=dad") == "ADVICE socks"
+    power_loss()
+    start_again()
+    expect_check()
+  })
+}
+
+test "counts that can't be read bring the next check forward" {
+  with_relay(() => {
+    approve_socks_for_dad()
+    send_sigterm()
+    write_file("data/counts.json", each("", "\{", `{"streaks":{"1":-5}}`))
+    start([])
+    _ = sign_in()
+    expect_check()
+  })
+}
+
+test "a crash brings no check forward for a rule that was only proposed" {
+  with_relay(() => {
+    get_proposal()
+    kill()
+    start([])
+    _ = sign_in()
+    expect send("founder", "APPROVE 1").starts_with("OK")
+    _ = reach_check()
   })
 }
 

@@ -1,6 +1,6 @@
 // Runs generated sessions on the real main and on a plain model, which is written from README.md
 // and NOTES.md. The model takes the relay's proposals as they come, and only checks that they fit.
-import server/scenarios { close, connect_to, power_loss, start }
+import server/scenarios { close, connect_to, power_loss, send_sigterm, start }
 import ./main
 import ./samples { FactSet, Gift, spell }
 import ./scene { receive, send }
@@ -18,6 +18,7 @@ type Action =
   | reject(Pick)
   | forget(FactSet, Gift)
   | ask_while_away(FactSet)
+  | restart
   | lose_power
 
 type Actions = List<Action> where it.size <= 24
@@ -185,6 +186,12 @@ fn Model.settle(edit self) {
   }
 }
 
+fn Model.start_again(edit self) {
+  start([])
+  @waiting = []
+  @sign_in()
+}
+
 fn Model.act(edit self, action: Action) {
   match action {
     :ask(set) => _ = @ask(set)
@@ -200,12 +207,16 @@ fn Model.act(edit self, action: Action) {
       _ = @ask(set)
       @sign_in()
     }
+    :restart => {
+      send_sigterm()
+      @start_again()
+    }
     :lose_power => {
       power_loss()
-      start([])
-      @waiting = []
-      @due = Set()
-      @sign_in()
+      @start_again()
+      for i, known in @rules {
+        if known.standing is not :proposed { @due.add(i) }
+      }
     }
   }
 
