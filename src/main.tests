@@ -2,8 +2,8 @@
 import net
 import tasks
 import server/scenarios {
-  checkpoint, close, connect_to, kill, power_loss, send_sigterm, set_disk_fault, start, wait,
-  write_bytes, write_file,
+  DiskFault, checkpoint, close, connect_to, kill, power_loss, send_sigterm, set_disk_fault, start,
+  wait, write_bytes, write_file,
 }
 import ./scene { ask_founder, code_in, receive, send, sign_in, teach }
 
@@ -694,6 +694,65 @@ test "a customer who is already waiting isn't answered by a rule that's held" {
     expect receive("ann") == ""
     wait(30s)
     expect receive("ann") == "ERR timeout"
+  })
+}
+
+// Has her contradict rule 1 while the disk has this fault. Returns the code of the check, for which
+// Ann waits.
+fn fail_to_contradict(fault: DiskFault) -> Text {
+  approve_socks_for_dad()
+  expect_rule_answers(2)
+  code = ask_founder("ann", "age=4 to=dad")
+  set_disk_fault(fault)
+  expect send("founder", "ANSWER {code} a tie") == "ERR down"
+  code
+}
+
+const failed_writes: List<DiskFault> = [:full, :error]
+
+test "a contradiction is saved once writes work again, as if she had sent it again" {
+  with_relay(() => {
+    code = fail_to_contradict(each(failed_writes))
+    wait(each(0s, 15s))
+    expect receive("ann") == ""
+
+    set_disk_fault(:ok)
+    wait(9s)
+    expect receive("founder") == "RULE 1 suspended to=dad => socks\nCLOSED {code}"
+    expect receive("ann") == "ADVICE a tie"
+    expect send("founder", "HISTORY age=4") == "PAST age=4 to=dad => a tie\nOK 1"
+    expect send("founder", "ANSWER {code} a tie") == "ERR missing"
+
+    power_loss()
+    start_again()
+    expect send("ann", "ASK to=dad") == ""
+    expect receive("founder").ends_with(" new to=dad")
+  })
+}
+
+test "a contradiction is tried once more at an orderly stop" {
+  with_relay(() => {
+    _ = fail_to_contradict(each(failed_writes))
+    close("founder")
+    set_disk_fault(:ok)
+    since = checkpoint()
+    send_sigterm()
+    expect since.exit_codes() == [0]
+
+    start([])
+    expect sign_in() == "RULE 1 suspended to=dad => socks"
+    expect send("founder", "HISTORY age=4") == "PAST age=4 to=dad => a tie\nOK 1"
+  })
+}
+
+test "a contradiction that she replaces isn't saved, and nor is the answer that agrees" {
+  with_relay(() => {
+    code = fail_to_contradict(each(failed_writes))
+    expect send("founder", "ANSWER {code} socks") == "ERR down"
+    set_disk_fault(:ok)
+    wait(15s)
+    expect send("founder", "RULES") == "RULE 1 approved to=dad => socks\nOK 1"
+    expect send("founder", "HISTORY age=4") == "OK 0"
   })
 }
 
