@@ -1,0 +1,90 @@
+// Has her answer while writes fail, and checks what the real main has made of that once they work.
+import server/scenarios { close, send_sigterm, set_disk_fault, start, wait }
+import ./main
+import ./samples { Gift }
+import ./scene { ask_founder, receive, send, sign_in, teach }
+
+with scenarios
+
+// One question waits for each. Rules 1 and 2 give socks to the first two, and none covers the aunt.
+type Person = dad | mum | aunt
+
+data Attempt { person: Person, gift: Gift }
+type Attempts = List<Attempt> where it.size <= 5
+
+type Outage = full_disk | failing_syncs
+type Sequel = she_stays | she_leaves | the_relay_stops
+
+const settings: List<Text> = [
+  "FOUNDER_TOKEN={scene.token}",
+  "--listen=127.0.0.1:8090",
+  "--founder=127.0.0.1:7001",
+  "--wait=1h",
+  "--check-every=1",
+  "--min-examples=1",
+]
+
+// Returns the codes of the three questions.
+fn open_questions() -> List<Text> {
+  expect sign_in() == ""
+  for i, name in ["dad", "mum"] {
+    expect teach("to={name}", "socks").starts_with("RULE {i + 1} proposed")
+    expect send("founder", "APPROVE {i + 1}").starts_with("OK")
+  }
+
+  Person.all.map(person => ask_founder(person.name, "age=4 to={person.name}"))
+}
+
+// Sends a command on a new connection, which has no news left to read.
+fn command(line: Str) -> Text {
+  _ = sign_in("phone")
+  reply = send("phone", line)
+  close("phone")
+  reply
+}
+
+test "just the answers that hold a rule are saved after an outage, and none is recorded twice" (
+  outage: Outage,
+  attempts: Attempts,
+  sequel: Sequel,
+) {
+  set_time_limit(120s)
+  scenarios.run(main.main, settings: settings, () => {
+    codes = open_questions()
+    set_disk_fault(if outage is :full_disk { :full } else { :error }, optional: true)
+    var holds = [false; 3]
+    for i, attempt in attempts {
+      at = Int(attempt.person)
+      expect send("founder", "ANSWER {codes[at]} {attempt.gift.name}").ends_with("ERR down")
+      holds[at] = attempt.person is not :aunt and attempt.gift is :tea
+
+      is_answered = send("probe-{i}", "ASK to={attempt.person.name}") == "ADVICE socks"
+      expect is_answered == (attempt.person is not :aunt and not holds[at])
+    }
+
+    for person in Person.all { expect receive(person.name) == "" }
+
+    if sequel is :she_leaves { close("founder") }
+    set_disk_fault(:ok)
+    if sequel is :the_relay_stops {
+      send_sigterm()
+      start([])
+    } else {
+      wait(10s)
+    }
+
+    rules = command("RULES")
+    for at, person in Person.all {
+      question = "age=4 to={person.name}"
+      expect rules.contains("suspended to={person.name} => socks") == holds[at]
+      expect command("HISTORY {question}")
+        == if holds[at] { "PAST {question} => tea\nOK 1" } else { "OK 0" }
+      if sequel is :the_relay_stops { continue }
+
+      expect (receive(person.name) == "ADVICE tea") == holds[at]
+      expect command("ANSWER {codes[at]} tea")
+        .starts_with(if holds[at] { "ERR missing" } else { "OK" })
+      expect command("HISTORY {question}").ends_with("OK 1")
+    }
+  })
+}
