@@ -68,15 +68,18 @@ Between replies she gets news. On signing in, that's every rule and every waitin
 
 src/refusal.stet explains each `ERR`.
 
+If `ANSWER` gets `ERR down`, she can send it again. If it contradicts an approved rule she needn't: that rule answers nobody, and the relay saves the answer within ten seconds of writes working again, or at an orderly stop. **A contradiction is lost if the relay ends before it could be saved,** and its rule is then back in use at the next start.
+
 ## What's proved
 The numbers are those of the rules in NOTES.md.
 - **Approval (1).** A rule's advice is given only if that rule is approved and covers the question. A rule becomes approved only by the line `APPROVE` with its number, on a connection where her token was accepted. A number never comes to stand for a different rule.
 - **Agreement (2).** After every change, each proposed or approved rule agrees with every recorded answer that it covers.
 - **Conflicts (3).** Rules decide a question exactly when some approved rule covers it, all of those agree, and no answer that's still unsaved contradicts one of them. Any other question is put on her desk, unless 1,000 are waiting there, or 100 from that address. Only other conflicts count against a conflict.
 - **Suspension (4).** The change that records an answer suspends or withdraws just the rules that it contradicts. `FORGET` does that to just the rules that would give a forgotten answer again. Any change that stops a rule may use the room that a full store keeps in reserve. An answer counts as unsaved from when it's taken until the store has confirmed it, or she answers that question again.
+- **Retries (4, 8).** A retry saves only the unsaved answer that its question has. The store takes it exactly when it contradicts an approved rule, and so never if it's recorded already. It then does what her `ANSWER` would have done to the rules.
 - **No stale advice (3, 4).** A rule's advice is worked out from the saved state and the unsaved answers as they are then, even for a customer who has waited. There's no wait between that and handing it to the connection.
 - **Sampling (5).** Each question that the rules can answer on arrival counts toward a check of every one of those rules. It goes to her exactly when she's signed in, the relay isn't shutting down, and one of them is due and has no check waiting, however full the desk is. So while she's signed in and the relay is running, a rule with no check waiting answers fewer than `--check-every` new questions in a row. A check stays on her desk until she answers it, she leaves or the wait ends, even if its customer's connection fails.
-- **Delivery (6).** A customer's advice is either what the rules say to its latest line, or the reply filed under the code that was given out for that line. While a code is on the desk it stands for one question, and `ANSWER` records her advice with that question. That advice is passed on only after the store has confirmed the change that records it, and under no other code.
+- **Delivery (6, 8).** A customer's advice is either what the rules say to its latest line, or the reply filed under the code that was given out for that line. While a code is on the desk it stands for one question, and `ANSWER` records her advice with that question. That advice is passed on only after the store has confirmed the change that records it, and under no other code.
 - **Nothing is lost (2, 7).** A command makes at most one change, which is the one that its line asks for, and it gets `OK` only after the store has confirmed that. No change drops an answer, apart from those that fit her `FORGET`, and none alters one. A rule's status changes only by her `APPROVE` or `REJECT` of it, or by a suspension or withdrawal as above.
 - **Privacy.** Until her token is accepted, a connection to her port is sent only a fixed `ERR` line. A customer is sent only such a line or its own advice. Whether the rules answer, and what they say, depends only on the approved rules that cover the question, and on any answers that are still unsaved.
 
@@ -94,6 +97,7 @@ The limits on facts and advice are checked at run time, as each is read.
 - That the search finds the best rules, which is compared with trying every rule, and the examples that she's shown.
 - The relay as a whole, with its options, news and `HISTORY`. src/model.tests compares it with a plain model, over generated sessions of questions, commands, sign-outs, restarts and power failures.
 - That no restart puts a check off. src/restarts.tests counts a rule's cases over generated stops, crashes and power failures, with a full disk and a changing `--check-every`.
+- When retries happen, and that an answer which she sends again is recorded once. src/outages.tests draws answers during a full disk or failing syncs.
 - That confirmed answers, decisions and `FORGET`s survive crashes, power failures and a full disk.
 - Customers who ask at once, her connections that act at once, and the limits on lines and on abandoned questions.
 
@@ -105,5 +109,5 @@ Most of that memory is the search's copy of her answers. If there's no room for 
 All of it is in src/.
 - **customer** and **founder** handle connections. **commands** and **news** are what she sends and gets.
 - **routing** decides who answers, **sampling** picks the checks, **counts** carries its counts across a restart, and **desk** holds the waiting questions.
-- **state** has the saved answers and rules, **promises** says what a change may do to them, and **changes** saves them.
+- **state** has the saved answers and rules, **promises** says what a change may do to them, and **changes** saves them. **retries** saves a contradiction whose first save failed.
 - **search** finds rules, and **learning** runs it in the background.

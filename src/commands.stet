@@ -1,6 +1,6 @@
 // The founder's commands. README.md lists them.
 import ./changes
-import ./desk { Code, Desk }
+import ./desk { Code, Desk, Reservation }
 import ./news
 import ./refusal { Refusal }
 import ./rule { Rule }
@@ -24,7 +24,7 @@ spec fn asks_for(request: [Str], change: Change) -> Bool {
       and any Desk.begin_save(reserved, advice) returned answer {
         reserved == code and words.parse_advice(request[2..]) == advice and answer == given
       }
-    :propose(_, _) => false
+    :retry(_) | :propose(_, _) => false
   }
 }
 
@@ -69,8 +69,6 @@ fn parse_pattern(text: [Str]) -> Rule {
 
 fn parse_rule_id(text: Str) -> RuleId { RuleId(text.parse_digits(10) else fail Refusal.bad) }
 
-unique type Reservation { code: Code } cleanup Desk.end_save(code)
-
 // The customer hears only once the answer is saved, so no crash can make the relay forget advice
 // that it has passed on.
 fn answer(code: Code, advice: Advice) -> Text {
@@ -81,8 +79,11 @@ fn answer(code: Code, advice: Advice) -> Text {
       and changes.save(:record(answer)) returned _
   }
 
+  // If a retry of her last answer is under way and fails, this one has to replace it.
+  if not desk.changed.wait_until(forever, () => not Desk.is_retrying(code)) { fail Refusal.closing }
+
   given = Desk.begin_save(code, advice) else fail Refusal.missing
-  reservation = Reservation { code }
+  reservation = Reservation(code)
   _ = changes.save(:record(given))
   if Desk.deliver(reservation.code, advice) { "OK" } else { "OK late" }
 }

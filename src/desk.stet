@@ -26,9 +26,15 @@ pub data Ticket {
   reason: Reason,
   address: u64,
   checked_rules: List<RuleId> = [],
-  is_awaited: Bool = true,  // Its customer is still waiting.
-  is_saving: Bool = false,  // She has answered it, and the answer is on its way to the disk.
+  is_awaited: Bool = true,    // Its customer is still waiting.
+  is_saving: Bool = false,    // She has answered it, and the answer is on its way to the disk.
+  is_retrying: Bool = false,  // That save is the relay's own retry.
 }
+
+// However a save ends, even by a panic, the desk hears of it.
+pub unique type Reservation { pub readonly code: Code } cleanup Desk.end_save(code)
+
+pub fn Reservation.new(code: Code) -> Reservation { Reservation { code } }
 
 pub shared port Desk = Tickets {
   revision,
@@ -42,7 +48,10 @@ pub shared port Desk = Tickets {
   reply,
   leave,
   unsaved_answers,
+  unsaved_codes,
   begin_save,
+  begin_retry,
+  is_retrying,
   end_save,
   deliver,
 }
@@ -293,6 +302,12 @@ fn Tickets.unsaved_answers(self) -> List<Answer> {
   @unsaved.values()
 }
 
+fn Tickets.unsaved_codes(self) -> List<Code> {
+  claim every code, _ in @unsaved { result.has(code) }
+
+  @unsaved.keys()
+}
+
 // Reserves a question for one answer. Returns none if it's unknown, or is being answered already.
 fn Tickets.begin_save(edit self, code: Code, advice: Advice) -> Answer? {
   claim (result is not none)
@@ -317,8 +332,39 @@ fn Tickets.begin_save(edit self, code: Code, advice: Advice) -> Answer? {
   answer
 }
 
-// If the answer wasn't delivered, this lets her try again. It counts as unsaved until she does.
-fn Tickets.end_save(edit self, code: Code) { @open[@find(code) else return].is_saving = false }
+// Reserves a question for the answer that it has, whose save failed. Returns none if it has no such
+// answer, or is being answered already.
+fn Tickets.begin_retry(edit self, code: Code) -> Answer? {
+  claim result
+    == if any ticket in old @open { ticket.code == code and not ticket.is_saving } {
+      @unsaved.get(code)
+    } else {
+      none
+    }
+
+  claim if result is not none {
+    any ticket in @open { ticket.code == code and ticket.is_saving }
+  }
+
+  answer = try @unsaved.get(code)
+  edit ticket = @open[try @find(code)]
+  if ticket.is_saving { return none }
+  ticket.is_saving = true
+  ticket.is_retrying = true
+  answer
+}
+
+fn Tickets.is_retrying(self, code: Code) -> Bool {
+  @open.any(ticket => ticket.code == code and ticket.is_retrying)
+}
+
+// If the answer wasn't delivered, it still counts as unsaved, and can be tried again.
+fn Tickets.end_save(edit self, code: Code) {
+  edit ticket = @open[@find(code) else return]
+  ticket.is_saving = false
+  ticket.is_retrying = false
+  changed.wake_all()
+}
 
 // Passes on an answer that has been saved. Returns false if its customer had stopped waiting.
 fn Tickets.deliver(edit self, code: Code, advice: Advice) -> Bool {

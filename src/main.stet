@@ -16,21 +16,23 @@ import ./customer
 import ./desk { Desk }
 import ./founder
 import ./learning
+import ./retries
 import ./sampling
 import ./state { database }
 import ./wire
 
-// What's saved changes only by her commands, and by the search's proposals.
+// What's saved changes only by her commands, the retries of her answers and the search's proposals.
 claim never uses saved_state.Database.change except [changes.save]
-claim never uses changes.save except [commands.run, learning.run]
+claim never uses changes.save except [commands.run, retries.retry, learning.run]
 claim never uses commands.run except [founder.handle_connection]
 
-// The claims on these two functions cover every way that a question is filed or answered.
+// The claims on these three functions cover every way that a question is filed or answered.
 claim never uses Desk.submit except [customer.ask]
 claim never uses Desk.sample except [customer.ask]
 claim never uses Desk.leave except [customer.ask]
 claim never uses Desk.begin_save except [commands.answer]
-claim never uses Desk.deliver except [commands.answer]
+claim never uses Desk.begin_retry except [retries.retry]
+claim never uses Desk.deliver except [commands.answer, retries.retry]
 
 type Count = Int where it >= 1
 type Patience = Duration where it > 0s
@@ -55,6 +57,7 @@ fn main() {
       Desk = desk.new(options.check_every, counts.resume(data, database.state())) {
     database.upkeep().run(() => {
       _ = tasks.all(() => serve_customers(options), () => serve_founder(options, tokens))
+      retries.save_contradictions()
       counts.save(data, Desk.streaks())
     })
   }
@@ -69,6 +72,7 @@ fn serve_customers(options: Options) {
     port => Console.line("customers connect to {options.listen.line_with_port(port)}"),
     connection => customer.handle_connection(edit connection, policy),
     wire.send_goodbye,
+    background: retries.run,
   )
   if not has_listened { tasks.quit(1) }
 }

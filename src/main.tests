@@ -756,6 +756,91 @@ test "a contradiction that she replaces isn't saved, and nor is the answer that 
   })
 }
 
+test "an unsaved answer is retried once she approves a rule that it contradicts" {
+  with_relay(() => {
+    get_proposal()
+    code = ask_founder("ann", "age=4 to=dad")
+    set_disk_fault(:full)
+    expect send("founder", "ANSWER {code} a tie") == "ERR down"
+    set_disk_fault(:ok)
+    wait(15s)
+    expect send("founder", "HISTORY age=4") == "OK 0"
+
+    expect send("founder", "APPROVE 1").starts_with("OK")
+    wait(9s)
+    expect receive("ann") == "ADVICE a tie"
+    expect sign_in("phone") == "RULE 1 suspended to=dad => socks"
+  })
+}
+
+test "an answer that she gives during a retry replaces the old one if that retry fails" {
+  with_relay(() => {
+    code = fail_to_contradict(:full)
+    set_disk_fault(:slow(5s))
+    wait(3s)
+    expect send("founder", "ANSWER {code} socks") == ""
+    set_disk_fault(:error)
+    wait(10s)
+    expect receive("founder") == "ERR down"
+
+    set_disk_fault(:ok)
+    wait(15s)
+    expect send("founder", "HISTORY age=4") == "OK 0"
+  })
+}
+
+test "when she answers as a retry begins, just one answer is recorded, and it's the one passed on" {
+  with_relay(() => {
+    code = fail_to_contradict(:full)
+    set_disk_fault(:slow(500ms))
+    wait(250ms * each(0..10))
+    _ = write_bytes("founder", "ANSWER {code} a book\n", 0s)
+    wait(10s)
+    reply = receive("founder").lines()
+    expect reply.has("OK") != reply.has("ERR missing")
+    advice = if reply.has("OK") { "a book" } else { "a tie" }
+    expect receive("ann") == "ADVICE {advice}"
+    expect send("founder", "HISTORY age=4") == "PAST age=4 to=dad => {advice}\nOK 1"
+  })
+}
+
+test "a contradiction that's still on its way to a slow disk isn't recorded again, even at a stop" {
+  with_relay(() => {
+    approve_socks_for_dad()
+    code = reach_check()
+    set_disk_fault(:slow(each(3s, 8s, 2m)))
+    expect send("founder", "ANSWER {code} a tie") == ""
+    if each(true, false) { wait(5m) }
+    send_sigterm()
+
+    set_disk_fault(:ok)
+    start([])
+    expect sign_in() == "RULE 1 suspended to=dad => socks"
+    expect send("founder", "HISTORY").ends_with("OK 3")
+  })
+}
+
+test "whatever fails during a retry, the answer is recorded once at most, and before it's passed on" {
+  with_relay(() => {
+    _ = fail_to_contradict(:full)
+    set_disk_fault(:ok)
+    advice = simulate(() => {
+      wait(3s)
+      receive("ann")
+    })
+
+    wait(10s)
+    power_loss()
+    start([])
+    rules = sign_in()
+    history = send("founder", "HISTORY age=4")
+    if advice == "ADVICE a tie" or history != "OK 0" {
+      expect history == "PAST age=4 to=dad => a tie\nOK 1"
+      expect rules == "RULE 1 suspended to=dad => socks"
+    }
+  })
+}
+
 // This runs many times, with a crash, a power failure, a full disk or a failed sync at each step.
 test "whatever fails, a confirmed answer is kept, and it's never saved without its suspension" {
   with_relay(() => {

@@ -6,14 +6,23 @@ spec fn is_refused(change: Change, before: State) -> Bool {
   match change {
     :approve(id) => not (before.entries.row(id) is some(was) and before.never_contradicts(was.rule))
     :reject(id) => before.entries.row(id) is none
+    :retry(answer) => not holds_a_rule(answer, before)
     :record(_) | :forget(_) | :propose(_, _) => false
+  }
+}
+
+spec fn holds_a_rule(answer: Answer, state: State) -> Bool {
+  any id: RuleId {
+    state.entries.row(id) is some(entry)
+      and entry.status is :approved
+      and disagrees(entry.rule, answer)
   }
 }
 
 // What she can count on once a change is confirmed.
 pub spec fn is_carried_out(change: Change, before: State, after: State) -> Bool {
   match change {
-    :record(answer) => before.answers.row(after.last_answer) is none
+    :record(answer) | :retry(answer) => before.answers.row(after.last_answer) is none
       and after.answers.row(after.last_answer) == answer
       and every id: RuleId {
         if before.entries.row(id) is some(entry) and disagrees(entry.rule, answer) {
@@ -61,7 +70,8 @@ spec fn keeps_answers(change: Change, before: State, after: State) -> Bool {
   every id: AnswerId {
     match (before.answers.row(id), after.answers.row(id)) {
       (some(answer), none) => change is :forget(pattern) and would_give(pattern, answer)
-      (none, some(answer)) => change == :record(answer) and id == after.last_answer
+      (none, some(answer)) =>
+        (change == :record(answer) or change == :retry(answer)) and id == after.last_answer
       (was, now) => now == was
     }
   }
@@ -73,7 +83,8 @@ spec fn keeps_decisions(change: Change, before: State, after: State) -> Bool {
     if before.entries.row(id) is some(was) and after.entries.row(id) != was {
       match change {
         :approve(named) | :reject(named) => named == id
-        :record(answer) => disagrees(was.rule, answer) and after.entries.row(id) == stopped(was)
+        :record(answer) | :retry(answer) =>
+          disagrees(was.rule, answer) and after.entries.row(id) == stopped(was)
         :forget(pattern) =>
           before.shares_answer(was.rule, pattern) and after.entries.row(id) == stopped(was)
         else => false

@@ -41,6 +41,7 @@ pub fn Entry.explains(self, id: AnswerId, answer: Answer) -> Bool {
 // All that can happen to the State. She asks for each of them, apart from `propose`.
 pub type Change =
   | record(Answer)
+  | retry(Answer)  // Records an answer whose save had failed, if it still holds a rule.
   | forget(Rule)
   | propose(rule: Rule, min_examples: Int)
   | approve(RuleId)
@@ -129,8 +130,14 @@ pub fn State.apply(edit self, change: Change) -> Size {
     is_carried_out(change, old self, self) and does_no_harm(change, old self, self)
   }
 
+  // **The harm.** A retry never records an answer twice, even if an earlier try got through.
+  claim if succeeds and change is :retry(answer) and (old self).is_consistent() {
+    every id: AnswerId { (old @answers).row(id) != answer }
+  }
+
   match change {
     :record(answer) => @record(answer)
+    :retry(answer) => if @is_held_by(answer) { @record(answer) } else { fail Refusal.missing }
     :forget(pattern) => return @forget(pattern)
     :propose(rule, min_examples) => _ = @propose(rule, min_examples)
     :approve(id) => @approve(id)
@@ -144,7 +151,7 @@ pub fn State.apply(edit self, change: Change) -> Size {
 pub fn State.is_retraction(self, change: Change) -> Bool {
   match change {
     :reject(_) | :forget(_) => true
-    :record(answer) => @entries.all().values().any(entry => {
+    :record(answer) | :retry(answer) => @entries.all().values().any(entry => {
       entry.status is :proposed | :approved and entry.rule.is_contradicted_by(answer)
     })
     :propose(_, _) | :approve(_) => false
@@ -332,6 +339,13 @@ pub fn State.approved_rules_covering(self, question: Facts) -> List<(RuleId, Rul
   }
 
   found
+}
+
+// Whether this answer contradicts an approved rule.
+pub fn State.is_held_by(self, answer: Answer) -> Bool {
+  claim result == holds_a_rule(answer, self)
+
+  @approved_rules_covering(answer.question).any(((_, rule)) => rule.advice != answer.advice)
 }
 
 fn State.agrees_with(self, rule: Rule) -> Bool {

@@ -1,0 +1,39 @@
+// Saves the contradictions that couldn't be saved when she gave them. Until then they hold their
+// rules, but only for as long as the relay runs.
+import tasks
+import ./changes
+import ./desk { Code, Desk, Reservation }
+import ./state { database }
+
+const retry_delay = 2s
+
+pub fn run() {
+  while tasks.sleep(retry_delay) is :woke { save_contradictions() }
+}
+
+pub fn save_contradictions() {
+  for code in Desk.unsaved_codes() {
+    retry(code) catch _ {}  // It stays on the desk, and `changes.save` has logged any fault.
+  }
+}
+
+fn retry(code: Code) {
+  // It saves nothing but the answer that she last gave to this question.
+  claim before changes.save(change) {
+    last Desk.begin_retry(code) returned some(answer) and change == :retry(answer)
+  }
+
+  // As with ANSWER, the customer hears only once that's saved.
+  claim before Desk.deliver(to, what) {
+    to == code
+      and last Desk.begin_retry(code) returned some(answer)
+      and what == answer.advice
+      and changes.save(:retry(answer)) returned _
+  }
+
+  answer = Desk.begin_retry(code) else return
+  reservation = Reservation(code)
+  if not database.state().is_held_by(answer) { return }
+  _ = changes.save(:retry(answer))
+  _ = Desk.deliver(reservation.code, answer.advice)
+}
