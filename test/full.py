@@ -7,7 +7,7 @@ import asyncio
 import sys
 
 sys.dont_write_bytecode = True
-from relay import PORT, Connection, Founder, fact, start
+from relay import PORT, Connection, Founder, fact, get_proposal, start, try_to_teach
 
 BULK_ADVICE = "w" * 500
 APPROVED_RULES = 30
@@ -16,26 +16,6 @@ APPROVED_RULES = 30
 def largest_question(condition, number):
     facts = [condition, f"batch={number // 250}"] + [fact(f"n{i}", number) for i in range(10)]
     return " ".join(facts)
-
-
-async def try_to_teach(founder, customer, question, advice):
-    """Returns the reply to her answer."""
-    customer.send(f"ASK {question}")
-    while not founder.questions:
-        await founder.line()
-    code, _ = founder.questions.pop()
-    reply = await founder.command(f"ANSWER {code} {advice}")
-    if reply == "OK":
-        assert await customer.line() == f"ADVICE {advice}"
-    return reply
-
-
-async def get_proposal(founder, customer, condition, advice):
-    """Returns its number."""
-    assert await try_to_teach(founder, customer, condition, advice) == "OK"
-    while f"{condition} => {advice}" not in founder.rules:
-        await founder.line()
-    return founder.rules[f"{condition} => {advice}"][0]
 
 
 async def approve_rules(founder, customer):

@@ -68,6 +68,26 @@ class Founder(Connection):
             assert await customer.line() == f"ADVICE {choose(facts)}"
 
 
+async def try_to_teach(founder, customer, question, advice):
+    """Returns the reply to her answer."""
+    customer.send(f"ASK {question}")
+    while not founder.questions:
+        await founder.line()
+    code, _ = founder.questions.pop()
+    reply = await founder.command(f"ANSWER {code} {advice}")
+    if reply == "OK":
+        assert await customer.line() == f"ADVICE {advice}"
+    return reply
+
+
+async def get_proposal(founder, customer, condition, advice):
+    """Returns its number."""
+    assert await try_to_teach(founder, customer, condition, advice) == "OK"
+    while f"{condition} => {advice}" not in founder.rules:
+        await founder.line()
+    return founder.rules[f"{condition} => {advice}"][0]
+
+
 async def start(*options, **settings):
     relay = await asyncio.create_subprocess_exec(
         os.environ["PROGRAM"],
