@@ -1,38 +1,63 @@
 #!/usr/bin/env python3
 """Fills the built relay's store with small answers, and has the founder strike out many at once.
 
-usage: forget.py     with the program in PROGRAM, and two free ports from PORT
+usage: forget.py [FACT_SIZE [MEMORY]]    with the program in PROGRAM, and two free ports from PORT
 """
 import asyncio
+import itertools
+import random
 import sys
 
 sys.dont_write_bytecode = True
-from relay import PORT, Connection, Founder, fact, get_proposal, start, try_to_teach
+from relay import PORT, Connection, Founder, get_proposal, start, try_to_teach
+
+FACT_SIZE = int(sys.argv[1]) if len(sys.argv) > 1 else 64
+MEMORY = sys.argv[2] if len(sys.argv) > 2 else "24M"
+RUN_SIZE = 2500
+ODDS = [2, 4, 6, 8, 9, 12, 20, 40, 80]
+
+rng = random.Random(1)
+numbers = itertools.count()
+
+
+def fact(name, value):
+    return f"{name}={value}".rjust(FACT_SIZE, "x")
+
+
+def next_question():
+    """Its facts put it in one run of neighbors, and in scattered groups of many sizes."""
+    number = next(numbers)
+    groups = [fact(f"g{odds}", rng.randrange(odds)) for odds in ODDS]
+    return " ".join(["to=dad", fact("n", number), fact("run", number // RUN_SIZE), *groups])
 
 
 async def fill_store(founder, customer):
-    for number in range(1_000_000):
-        question = " ".join(["to=dad"] + [fact(f"n{i}", number) for i in range(11)])
-        reply = await try_to_teach(founder, customer, question, "socks")
-        if reply != "OK":
-            assert reply == "ERR down" and number > 5000, (reply, number)
-            return
+    while (reply := await try_to_teach(founder, customer, next_question(), "socks")) == "OK":
+        pass
+    assert reply == "ERR down", reply
 
 
-async def forget_everything(founder):
-    history = await founder.command("HISTORY to=dad")
-    reply = await founder.command("FORGET to=dad => socks")
-    assert reply in (history, "ERR down"), reply
-    expected = ("OK 0", "OK 9", "withdrawn") if reply == history else (history, "OK 10", "proposed")
-    assert expected == (
-        await founder.command("HISTORY to=dad"),
-        await founder.command("RULES"),
-        founder.rules["to=dad => socks"][1],
-    )
+async def count(founder, facts):
+    return int((await founder.command(f"HISTORY {facts}")).removeprefix("OK "))
+
+
+async def forget(founder, condition):
+    """It's all or nothing, and she stays signed in. Returns whether they were struck out."""
+    total, fitting = await count(founder, "to=dad"), await count(founder, condition)
+    status = founder.rules["to=dad => socks"][1]
+    reply = await founder.command(f"FORGET {condition} => socks")
+    print(f"FORGET of {fitting} in {total}: {reply}", flush=True)
+
+    is_done = reply == f"OK {fitting}"
+    assert is_done or reply == "ERR down", reply
+    assert await count(founder, "to=dad") == (total - fitting if is_done else total)
+    assert (await founder.command("RULES")).startswith("OK")
+    assert founder.rules["to=dad => socks"][1] == ("withdrawn" if is_done else status)
+    return is_done
 
 
 async def main():
-    relay = await start("--min-examples=1", STET_MEMORY="24M")
+    relay = await start("--min-examples=1", STET_MEMORY=MEMORY)
     try:
         founder, customer = await Founder.sign_in(), await Connection.open(PORT)
         await get_proposal(founder, customer, "to=dad", "socks")
@@ -40,7 +65,17 @@ async def main():
             await get_proposal(founder, customer, f"open={i}", "tea")
 
         await fill_store(founder, customer)
-        await forget_everything(founder)
+        assert await count(founder, "to=dad") > 2 * RUN_SIZE
+        if await forget(founder, "to=dad"):
+            await fill_store(founder, await Connection.open(PORT))
+
+        # Neighbors take less room to strike out than answers that are scattered.
+        assert await forget(founder, fact("run", next(numbers) // RUN_SIZE - 1))
+        outcomes = []
+        for odds in ODDS:
+            await fill_store(founder, await Connection.open(PORT))
+            outcomes.append(await forget(founder, fact(f"g{odds}", 0)))
+        assert any(outcomes)
     finally:
         relay.kill()
         await relay.wait()
