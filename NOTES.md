@@ -35,6 +35,7 @@
 - The relay starts on a full disk, but not on one that fails to sync, or to remove the saved counts.
 - A check doesn't show her the rule's advice, so that it can't sway her.
 - A full store keeps some room for `REJECT`, `FORGET` and any answer that suspends or withdraws a rule.
+- A `FORGET` is all or nothing. If there's no memory for it, she gets `ERR down` and stays signed in. While memory is very short, it first waits two seconds for some to be freed.
 - If an answer can't be saved, she gets `ERR down`, and the customer goes on waiting. It holds the approved rules that it contradicts, which answer nobody. A new answer to that question replaces it.
 - While an unsaved answer holds an approved rule, the relay tries to save it every two seconds, whether or not she's signed in. Once saved, it counts as if she had sent it again. It's tried once more at an orderly stop, after the waiting customers have been told `ERR closing`.
 - Any other unsaved answer waits for her to send it again. That includes one whose rule has since been rejected, or suspended by another answer.

@@ -70,6 +70,8 @@ src/refusal.stet explains each `ERR`.
 
 If `ANSWER` gets `ERR down`, she can send it again. If it contradicts an approved rule she needn't: that rule answers nobody, and the relay saves the answer within ten seconds of writes working again, or at an orderly stop. **A contradiction is lost if the relay ends before it could be saved,** and its rule is then back in use at the next start.
 
+**The limit on `FORGET`** is memory (`STET_MEMORY`, or the machine's). While it's being saved, it needs about 250 bytes for each answer that it strikes out. If there are over 2,000, it also needs a copy of the answers that stay between them, up to 8 KB for each gap. That and all else in use have to fit in about seven eighths of the limit. If they don't, it changes nothing, she gets `ERR down`, and she stays signed in. She can then strike them out in parts, or restart with more memory. At 24 MB, with answers of 700 bytes, a history of 16,000 can go at once. A store that's full, at about 19,800, has room to strike out about 4,000 in a row, or 2,000 that are scattered.
+
 ## What's proved
 The numbers are those of the rules in NOTES.md.
 - **Approval (1).** A rule's advice is given only if that rule is approved and covers the question. A rule becomes approved only by the line `APPROVE` with its number, on a connection where her token was accepted. A number never comes to stand for a different rule.
@@ -103,11 +105,13 @@ The limits on facts and advice are checked at run time, as each is read.
 
 test/load.py runs the built program with the largest lines and a full desk, and slow/history.sh does so with 100,000 answers. With that many, chosen to be hard to search, it takes about 400 MB, and a proposal can take 20 seconds to appear. Customers are served in the meantime.
 
-Most of that memory is the search's copy of her answers. If there's no room for it under the limit (`STET_MEMORY`, or the machine's), proposals stop, the log says so, and the rest goes on. test/full.py runs each of her commands on a store that has filled its memory. There, a `FORGET` of more than about a twentieth of her answers can still run out of memory. That resets her connection and changes nothing, and she has to strike them out in parts.
+Most of that memory is the search's copy of her answers. If there's no room for it under the limit (`STET_MEMORY`, or the machine's), proposals stop, the log says so, and the rest goes on. test/full.py runs each of her commands on a store that has filled its memory. test/forget.py and slow/forget.sh do so with `FORGET`s of many sizes. Run the scripts by `stet test --thorough --scripts`, since the code of the quicker build doesn't fit beside a full store in their 24 MB.
+
+The runtime stops any connection once 94% of the limit is in use. That can happen at a limit of 16 MB, or at 24 MB after many rounds of scattered `FORGET`s and filling the store again. A change that's cut off then may still be saved, so she should look at `HISTORY` before she sends an answer again.
 
 ## The code
 All of it is in src/.
 - **customer** and **founder** handle connections. **commands** and **news** are what she sends and gets.
 - **routing** decides who answers, **sampling** picks the checks, **counts** carries its counts across a restart, and **desk** holds the waiting questions.
-- **state** has the saved answers and rules, **promises** says what a change may do to them, and **changes** saves them. **retries** saves a contradiction whose first save failed.
+- **state** has the saved answers and rules, **promises** says what a change may do to them, and **changes** saves them. **room** sees that a `FORGET` fits in memory, and **retries** saves a contradiction whose first save failed.
 - **search** finds rules, and **learning** runs it in the background.

@@ -1,8 +1,10 @@
 // The founder's commands. README.md lists them.
+import tasks
 import ./changes
 import ./desk { Code, Desk, Reservation }
 import ./news
 import ./refusal { Refusal }
+import ./room
 import ./rule { Rule }
 import ./state { Change, database, RuleId }
 import ./wire
@@ -98,7 +100,17 @@ fn reject(id: RuleId) -> Text {
   "OK"
 }
 
-fn forget(pattern: Rule) -> Text { "OK {changes.save(:forget(pattern))}" }
+// It's the one change that grows with her history. If memory runs out, the change is stopped, and
+// not her connection.
+fn forget(pattern: Rule) -> Text {
+  room.check_for_forget(pattern)
+  count = tasks.isolated(() => changes.save(:forget(pattern))) catch tasks.StopReport(report) {
+    Log.line("a FORGET was stopped: {report}")
+    fail Refusal.down
+  }
+
+  "OK {count}"
+}
 
 fn history(facts: [Fact]) -> Text {
   state = database.state()

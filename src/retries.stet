@@ -13,7 +13,8 @@ pub fn run() {
 
 pub fn save_contradictions() {
   for code in Desk.unsaved_codes() {
-    retry(code) catch _ {}  // It stays on the desk, and `changes.save` has logged any fault.
+    // If it fails or runs out of memory, that's been logged, and the answer stays on the desk.
+    tasks.isolated(() => retry(code)) catch _ {}
   }
 }
 
