@@ -615,7 +615,7 @@ test "counts that can't be read bring the next check forward" {
   with_relay(() => {
     approve_socks_for_dad()
     send_sigterm()
-    write_file("data/counts.json", each("", "\{", `{"streaks":{"1":-5}}`))
+    write_file("data/counts.json", each("", "\{", `{"streaks":[[1,-5]]}`))
     start([])
     _ = sign_in()
     expect_check()
