@@ -300,6 +300,21 @@ test "a proposal that she contradicts is withdrawn, and a narrower one can take 
   })
 }
 
+test "the search goes on by itself after a proposal couldn't be saved, however often" {
+  with_relay(() => {
+    expect sign_in() == ""
+    expect teach("age=50 to=dad", "socks") == ""
+    set_disk_fault(:error_after(1))
+    expect teach("age=60 to=dad", "socks") == ""
+    wait(each(0s, 30s))
+    expect send("founder", "RULES") == "OK 0"
+
+    set_disk_fault(:ok)
+    wait(9s)
+    expect receive("founder").starts_with("RULE 1 proposed to=dad => socks")
+  })
+}
+
 // ## Approved rules
 
 fn approve_socks_for_dad() {
