@@ -96,7 +96,7 @@ The numbers are those of the rules in NOTES.md.
 The limits on facts and advice are checked at run time, as each is read.
 
 ## What's only tested
-- That the search finds the best rules, which is compared with trying every rule, and the examples that she's shown.
+- That the search finds the best rules, which is compared with trying every rule, the examples that she's shown, and that it resumes after a failure.
 - The relay as a whole, with its options, news and `HISTORY`. src/model.tests compares it with a plain model, over generated sessions of questions, commands, sign-outs, restarts and power failures.
 - That no restart puts a check off. src/restarts.tests counts a rule's cases over generated stops, crashes and power failures, with a full disk and a changing `--check-every`.
 - When retries happen, and that an answer which she sends again is recorded once. src/outages.tests draws answers during a full disk or failing syncs.
