@@ -41,7 +41,7 @@
 - If an answer can't be saved, she gets `ERR down`, and the customer goes on waiting. It holds the approved rules that it contradicts, which answer nobody. A new answer to that question replaces it.
 - While an unsaved answer holds an approved rule, the relay tries to save it every two seconds, whether or not she's signed in. Once saved, it counts as if she had sent it again. It's tried once more at an orderly stop, after the waiting customers have been told `ERR closing`.
 - Any other unsaved answer waits for her to send it again. That includes one whose rule has since been rejected or suspended.
-- An answer that she sends during a retry of that question waits for the retry to end. It gets `ERR missing` if the old answer was saved, and otherwise replaces it.
+- An answer that she sends during a retry of that question takes effect when the retry ends. It gets `ERR missing` if the old answer was saved, and otherwise replaces it.
 - 1,000 questions may wait at once, and 100 from one address. Checks get in even then, and conflicts are counted apart, with the same limits. Past those, a conflict gets `ERR busy`, and no rule answers it.
 - She can still answer the last 1,000 questions whose customers stopped waiting, and those answers count like any other. A restart drops all questions.
 - A customer that closes its connection can't be told from one that has only finished sending, so its question stays until the wait is over. If the connection is reset, its question is closed at once, unless it's a check.

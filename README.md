@@ -78,7 +78,7 @@ The numbers are those of the rules in NOTES.md.
 - **Agreement (2).** After every change, each proposed or approved rule agrees with every recorded answer that it covers.
 - **Conflicts (3).** Rules decide a question exactly when some approved rule covers it, all of those agree, and no answer that's still unsaved contradicts one of them. Any other question is put on her desk, unless 1,000 are waiting there, or 100 from that address. Only other conflicts count against a conflict.
 - **Suspension (4).** The change that records an answer suspends or withdraws just the rules that it contradicts. `FORGET` does that to just the rules that would give a forgotten answer again. Any change that stops a rule may use the room that a full store keeps in reserve. An answer counts as unsaved from when it's taken until the store has confirmed it, or she answers that question again.
-- **Retries (4, 8).** A retry saves only the unsaved answer that its question has. The store takes it exactly when it contradicts an approved rule, and so never if it's recorded already. It then does what her `ANSWER` would have done to the rules.
+- **Retries (4, 8).** A retry saves only the unsaved answer that its question has. The change is refused exactly when that answer contradicts no approved rule, so it never records one that's recorded already. Otherwise it does what her `ANSWER` would have done to the rules.
 - **No stale advice (3, 4).** A rule's advice is worked out from the saved state and the unsaved answers as they are then, even for a customer who has waited. There's no wait between that and handing it to the connection.
 - **Sampling (5).** Each question that the rules can answer on arrival counts toward a check of every one of those rules. It goes to her exactly when she's signed in, the relay isn't shutting down, and one of them is due and has no check waiting, however full the desk is. So while she's signed in and the relay is running, a rule with no check waiting answers fewer than `--check-every` new questions in a row. A check stays on her desk until she answers it, she leaves or the wait ends, even if its customer's connection fails.
 - **Delivery (6, 8).** A customer's advice is either what the rules say to its latest line, or the reply filed under the code that was given out for that line. While a code is on the desk it stands for one question, and `ANSWER` records her advice with that question. That advice is passed on only after the store has confirmed the change that records it, and under no other code.
@@ -96,7 +96,7 @@ The numbers are those of the rules in NOTES.md.
 The limits on facts and advice are checked at run time, as each is read.
 
 ## What's only tested
-- That the search finds the best rules, which is compared with trying every rule, the examples that she's shown, and that it resumes after a failure.
+- That the search finds the best rules, which is compared with trying every rule, and the examples that she's shown. So is that it resumes after a failure.
 - The relay as a whole, with its options, news and `HISTORY`. src/model.tests compares it with a plain model, over generated sessions of questions, commands, sign-outs, restarts and power failures.
 - That no restart puts a check off. src/restarts.tests counts a rule's cases over generated stops, crashes and power failures, with a full disk and a changing `--check-every`.
 - When retries happen, and that an answer which she sends again is recorded once. src/outages.tests draws answers during a full disk or failing syncs.
