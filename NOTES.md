@@ -1,26 +1,34 @@
 # Notes
 
 ## Open questions
-- **Should a check that an orderly stop drops be made again?** It isn't. She was shown it, and its rule's count goes on exactly where it was, as when she signs out. The alternative is to make that rule due at the next start.
-- **If two unsaved answers hold the same rule, are both saved?** Only the first is. The rule is then suspended, so the second holds nothing, and waits for her to send it again.
+- **If one question is the latest at both ends of a range, is another shown for the high end?** It isn't. That question, such as `budget=5 budget=18`, is shown once, and the latest others follow.
+- **Should a range be held back if she answers beyond it while the search runs?** It isn't, or a busy day could keep every range from her. It's as wide as her answers allowed when that search began, and is dropped only if it now disagrees with an answer, or has lost an end or too many examples.
 
 ## Rules that must always hold
 1. No rule answers my customers until I have approved it, and nobody else can approve one.
-2. A rule that's proposed to me agrees with every recorded answer of mine that it covers.
+2. A rule that's proposed or approved agrees with every recorded answer of mine that it covers, whether or not it has a range.
 3. When my rules disagree about a question, I get the question.
 4. Once I contradict a rule, it answers nobody until I approve it again or replace that unsaved answer, unless the relay ends before it can save that.
 5. While I'm signed in, I keep getting a sample of each approved rule's cases, however often the relay restarts.
 6. A customer gets the answer to their own question, and never to someone else's.
 7. An answer or a decision of mine that was confirmed is never lost.
 8. No answer is recorded twice, or passed on before it's saved.
+9. A proposed range never reaches beyond what I've answered. For as long as it's proposed, each end is a number in a recorded answer that the rule covers.
+10. A rule with a range never answers a question that has no number of that name inside it.
 
 ## Other rules
 - Only the founder signs in. Customers don't.
-- A condition is that the question has an exact `name=value` fact. There are no ranges and no negations, so a program should send `budget=low` and not `budget=23`.
+- A condition is an exact `name=value` fact, or a range. There are no negations. Conditions are listed in byte order, as written, so `budget:10..20` comes before `budget:5..9`.
+- A range's name, like one in `--numbers`, is any that a fact could have. So a range may be longer than a fact's 64 bytes.
+- A rule keeps its meaning, whatever `--numbers` says later.
 - Two answers are alike when they're the same text, apart from spacing. `Socks` contradicts `socks`.
 - The relay never drops an answer by itself. After a change of mind, her old answers block the new rule until she strikes them out with `FORGET`.
 - All history is kept in memory. The search is the first thing to run out of room, and then only the log says why there are no more proposals.
-- A proposal needs `--min-examples` answers that no proposed or approved rule explains yet, though `SUPPORT` and `EXAMPLE` draw on all that it covers. The rule that explains most comes first, and ties go to fewer conditions, and then to alphabetical order.
+- A proposal needs `--min-examples` answers that no proposed or approved rule explains yet, though `SUPPORT` and `EXAMPLE` draw on all that it covers. The rule that explains most comes first, and ties go to fewer conditions, then to a rule with no range, and then to byte order of the conditions.
+- A proposal has one range at most, on a name in `--numbers` that none of its other conditions has. Among the answers that meet those others, both ends are numbers of that name, and moving either out to the next such number would cover different advice. Explained answers can widen it, and an answer counts once, however many numbers it has.
+- A rule never stretches. A wider range is a new proposal, with a new number, and the narrower rule stays as it is.
+- A range's `EXAMPLE`s are the latest question at its low end, the latest at its high end, and then the latest others. None is shown twice.
+- A contradiction anywhere in a range stops the whole rule. What's left on each side may then be proposed.
 - At most ten proposals are open at once.
 - A search that fails is tried again five seconds later, with no command from her.
 - A proposal that she contradicts is withdrawn, and its number is never used again.
@@ -32,7 +40,7 @@
 - The sample goes by a count, and isn't random. So one customer who times its questions can be all that she's shown of a rule.
 - A sampled customer waits for her, and gets her answer. If she leaves or doesn't answer in time, the rule answers after all.
 - A check that's due is put off while she's signed out, while another of that rule's is waiting, or during a shutdown. The rule answers in the meantime, and those cases are counted too.
-- A restart never puts a check off. After an orderly stop, each rule's count goes on where it was, against the `--check-every` now given.
+- A restart never puts a check off. After an orderly stop, each rule's count goes on where it was, against the `--check-every` now given. A check that the stop drops isn't made again.
 - After a crash or a power failure, or if the counts weren't saved or can't be read, every rule that she has approved or rejected is due for a check.
 - The relay starts on a full disk, but not on one that fails to sync, or to remove the saved counts.
 - A check doesn't show her the rule's advice, so that it can't sway her.
@@ -40,7 +48,7 @@
 - A `FORGET` is all or nothing. If there's no memory for it, she gets `ERR down` and stays signed in. While memory is very short, it first waits two seconds for some to be freed.
 - If an answer can't be saved, she gets `ERR down`, and the customer goes on waiting. It holds the approved rules that it contradicts, which answer nobody. A new answer to that question replaces it.
 - While an unsaved answer holds an approved rule, the relay tries to save it every two seconds, whether or not she's signed in. Once saved, it counts as if she had sent it again. It's tried once more at an orderly stop, after the waiting customers have been told `ERR closing`.
-- Any other unsaved answer waits for her to send it again. That includes one whose rule has since been rejected or suspended.
+- Any other unsaved answer waits for her to send it again. That includes one whose rule has since been rejected or suspended, so only the first of two that hold one rule is saved by itself.
 - An answer that she sends during a retry of that question takes effect when the retry ends. It gets `ERR missing` if the old answer was saved, and otherwise replaces it.
 - 1,000 questions may wait at once, and 100 from one address. Checks get in even then, and conflicts are counted apart, with the same limits. Past those, a conflict gets `ERR busy`, and no rule answers it.
 - She can still answer the last 1,000 questions whose customers stopped waiting, and those answers count like any other. A restart drops all questions.
