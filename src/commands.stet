@@ -1,6 +1,7 @@
 // The founder's commands. README.md lists them.
 import tasks
 import ./changes
+import ./condition { Condition, Conditions, meets_all }
 import ./desk { Code, Desk, Reservation }
 import ./news
 import ./refusal { Refusal }
@@ -8,7 +9,7 @@ import ./room
 import ./rule { Rule }
 import ./state { Change, database, RuleId }
 import ./wire
-import ./words { Advice, Fact, Facts }
+import ./words { Advice }
 
 const max_history_lines = 20
 
@@ -19,7 +20,7 @@ spec fn asks_for(request: [Str], change: Change) -> Bool {
     :reject(id) => request is ["REJECT", number] and number.parse_digits(10) == Int(id)
     :forget(pattern) => request is ["FORGET", ..] and any arrow in 1..request.size {
       request[arrow] == "=>"
-        and words.parse_facts(request[1..arrow]) == pattern.conditions
+        and condition.parse_conditions(request[1..arrow]) == pattern.conditions
         and words.parse_advice(request[arrow + 1..]) == pattern.advice
     }
     :record(given) => request is ["ANSWER", code, ..]
@@ -52,7 +53,7 @@ pub fn run(line: [u8]) -> Text {
     ["REJECT", id] => reject(parse_rule_id(id))
     ["FORGET", ..] => forget(parse_pattern(request[1..]))
     ["HISTORY"] => history([])
-    ["HISTORY", ..] => history(parse_facts(request[1..]))
+    ["HISTORY", ..] => history(parse_conditions(request[1..]))
     ["RULES"] => list_rules()
     ["ANSWER" | "APPROVE" | "REJECT" | "RULES", ..] => fail Refusal.bad
     else => fail Refusal.unknown
@@ -61,12 +62,14 @@ pub fn run(line: [u8]) -> Text {
 
 fn parse_advice(text: [Str]) -> Advice { words.parse_advice(text) else fail Refusal.bad }
 
-fn parse_facts(text: [Str]) -> Facts { words.parse_facts(text) else fail Refusal.bad }
+fn parse_conditions(text: [Str]) -> Conditions {
+  condition.parse_conditions(text) else fail Refusal.bad
+}
 
 // Reads "to=dad => wool socks".
 fn parse_pattern(text: [Str]) -> Rule {
   arrow = text.find("=>") else fail Refusal.bad
-  Rule { conditions: parse_facts(text[..arrow]), advice: parse_advice(text[arrow + 1..]) }
+  Rule { conditions: parse_conditions(text[..arrow]), advice: parse_advice(text[arrow + 1..]) }
 }
 
 fn parse_rule_id(text: Str) -> RuleId { RuleId(text.parse_digits(10) else fail Refusal.bad) }
@@ -112,12 +115,12 @@ fn forget(pattern: Rule) -> Text {
   "OK {count}"
 }
 
-fn history(facts: [Fact]) -> Text {
+fn history(conditions: [Condition]) -> Text {
   state = database.state()
   var reply = "", count = 0
   for row in state.answers.all().reversed() {
     past = row.value()
-    if not words.has_all(past.question, facts) { continue }
+    if not meets_all(past.question, conditions) { continue }
     count += 1
     if count <= max_history_lines {
       reply.add("PAST {past.question.join(" ")} => {past.advice}\n")

@@ -1,10 +1,11 @@
 // A rule, and how it relates to one question or answer.
+import ./condition { Conditions, meets, meets_all }
 import ./words { Advice, Answer, Fact, Facts }
 
-// Says that a question with all of these facts gets this advice.
-pub data Rule { conditions: Facts, advice: Advice }
+// Says that a question that meets all of these conditions gets this advice.
+pub data Rule { conditions: Conditions, advice: Advice }
 
-pub fn Rule.covers(self, question: Facts) -> Bool { words.has_all(question, @conditions) }
+pub fn Rule.covers(self, question: Facts) -> Bool { meets_all(question, @conditions) }
 
 pub fn Rule.is_supported_by(self, answer: Answer) -> Bool {
   claim result == would_give(self, answer)
@@ -19,7 +20,7 @@ pub fn Rule.is_contradicted_by(self, answer: Answer) -> Bool {
 // ## The same in a claim's words, which share no code with the functions above
 
 pub spec fn applies(rule: Rule, question: [Fact]) -> Bool {
-  every condition in rule.conditions { question.has(condition) }
+  every condition in rule.conditions { meets(question, condition) }
 }
 
 pub spec fn would_give(rule: Rule, answer: Answer) -> Bool {

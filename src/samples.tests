@@ -1,4 +1,5 @@
 // Short ways for tests to write values, and a small world for generated ones.
+import ./condition
 import ./rule { Rule }
 import ./words { Advice, Answer, Facts }
 
@@ -14,8 +15,10 @@ pub fn answer(text: Str) -> Answer {
 }
 
 pub fn rule(text: Str) -> Rule {
-  Answer { question, advice } = answer(text)
-  Rule { conditions: question, advice }
+  (before, rest) = text.cut_text(" => ")
+  conditions =
+    condition.parse_conditions(before.words().list()) else panic("those aren't conditions")
+  Rule { conditions, advice: Advice.of(rest else "") else panic("that isn't advice") }
 }
 
 // Its bits choose among four facts. With so few, generated questions often overlap.

@@ -1,6 +1,7 @@
 // Looks for rules in the founder's answers.
+import ./condition { Condition, Conditions }
 import ./rule { Rule }
-import ./words { Answer, Fact, Facts }
+import ./words { Answer, Fact }
 
 const max_conditions = 3
 
@@ -36,13 +37,13 @@ pub fn find_rules(
 type Search { evidence: [Evidence], known: [Rule], gain_to_match: Int, best: Rule? = none }
 
 // Tries adding each fact to `conditions`, which cover the evidence at `positions`.
-fn Search.narrow(edit self, conditions: [Fact], positions: [Int]) {
+fn Search.narrow(edit self, conditions: [Condition], positions: [Int]) {
   for fact, covered in group_by_next_fact(@evidence, conditions, positions) {
     // More conditions can only lower the gain, so nothing below a weak set needs to be tried.
     gain = covered.count(i => not @evidence[i].is_explained)
     if gain < @gain_to_match { continue }
 
-    narrower = Facts.of(conditions + [fact]) else panic("they're some of one question's facts")
+    narrower = Conditions.of(conditions + [fact]) else panic("they're some of one question's facts")
     rule = Rule { conditions: narrower, advice: @evidence[covered[0]].answer.advice }
     if covered.all(i => @evidence[i].answer.advice == rule.advice) and not @known.has(rule) {
       @consider(rule, gain)
@@ -56,7 +57,7 @@ fn Search.narrow(edit self, conditions: [Fact], positions: [Int]) {
 // Only the facts that sort after all the conditions count, so that each set is reached once.
 fn group_by_next_fact(
   evidence: [Evidence],
-  conditions: [Fact],
+  conditions: [Condition],
   positions: [Int],
 ) -> Map<Fact, List<Int>> {
   last: Str = conditions.last() else ""

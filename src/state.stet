@@ -3,9 +3,10 @@ part promises
 
 import server/saved_state
 import server/store
+import ./condition { Condition, meets_all }
 import ./refusal { Refusal }
 import ./rule { applies, disagrees, Rule, would_give }
-import ./words { Advice, Answer, Fact, Facts }
+import ./words { Advice, Answer, Facts }
 
 // Answers count from 1, in the order that she gave them.
 pub type AnswerId = distinct Int
@@ -310,11 +311,11 @@ fn State.stop_rules(edit self, ids: Set<RuleId>) {
   }
 }
 
-// How many answers there are to questions that have all of these facts.
-fn State.count_answers_with(self, facts: [Fact]) -> Size {
+// How many answers there are to questions that meet all of these conditions.
+fn State.count_answers_with(self, conditions: [Condition]) -> Size {
   var count: Size = 0
   for row in @answers.all() {
-    if words.has_all(row.value().question, facts) { count += 1 }
+    if meets_all(row.value().question, conditions) { count += 1 }
   }
 
   count

@@ -8,7 +8,7 @@ const max_advice_size = 500
 // One thing that a customer says about the gift, such as "recipient=dad".
 pub type Fact = Text where is_fact(it)
 
-// A question, or a rule's conditions. A name may come twice, as in "likes=golf likes=tea".
+// A question. A name may come twice, as in "likes=golf likes=tea".
 pub type Facts = List<Fact> where 1 <= it.size <= max_facts
 
 // An answer, such as "wool socks". It's sent as part of a line, and may end up on a terminal.
@@ -17,16 +17,17 @@ pub type Advice = Text where is_advice(it)
 // What the founder said to one question.
 pub data Answer { question: Facts, advice: Advice }
 
-pub fn has_all(question: [Fact], facts: [Fact]) -> Bool { facts.all(fact => question.has(fact)) }
-
 fn is_advice(text: Str) -> Bool {
   1 <= text.size <= max_advice_size and not text.char_list().any(c => c.is_unsafe_to_print())
 }
 
-fn is_fact(text: Str) -> Bool {
+pub fn is_fact(text: Str) -> Bool {
   (name, rest) = text.cut('=')
   text.size <= max_fact_size and is_word(name) and rest is some(value) and is_word(value)
 }
+
+// Whether a fact can have this name, which has to leave room for "=" and a value.
+pub fn is_name(text: Str) -> Bool { text.size <= max_fact_size - 2 and is_word(text) }
 
 fn is_word(text: Str) -> Bool {
   not text.is_empty() and text.bytes.all(c => c is 'a'..='z' | '0'..='9' | '-' | '_' | '.')
