@@ -11,6 +11,8 @@ pub type Number = Int where 0 <= it <= 999_999_999
 // Asks for a fact of this name whose value is a number from `low` to `high`, ends included.
 pub data Range { name: Str, low: Number, high: Number }
 
+pub fn Range.condition(self) -> Condition { "{@name}:{@low}..{@high}" }
+
 pub fn meets_all(question: [Fact], conditions: [Condition]) -> Bool {
   conditions.all(condition => match parse_range(condition) {
     some(range) => question.any(fact => range.includes(fact))

@@ -1,11 +1,20 @@
 // A rule, and how it relates to one question or answer.
-import ./condition { Conditions, meets, meets_all }
+import ./condition { Conditions, meets, meets_all, parse_range, Range }
 import ./words { Advice, Answer, Fact, Facts }
 
 // Says that a question that meets all of these conditions gets this advice.
 pub data Rule { conditions: Conditions, advice: Advice }
 
 pub fn Rule.covers(self, question: Facts) -> Bool { meets_all(question, @conditions) }
+
+// A rule that the search finds has one range at most.
+pub fn Rule.range(self) -> Range? {
+  for condition in @conditions {
+    if parse_range(condition) is some(range) { return range }
+  }
+
+  none
+}
 
 pub fn Rule.is_supported_by(self, answer: Answer) -> Bool {
   claim result == would_give(self, answer)

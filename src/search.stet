@@ -1,7 +1,7 @@
 // Looks for rules in the founder's answers.
-import ./condition { Condition, Conditions }
+import ./condition { Condition, Conditions, Number, number_in, Range }
 import ./rule { Rule }
-import ./words { Answer, Fact }
+import ./words { Advice, Answer, Fact, Name }
 
 const max_conditions = 3
 
@@ -10,17 +10,19 @@ pub data Evidence { answer: Answer, is_explained: Bool }
 
 // Returns up to `room` rules that aren't `known`. Each agrees with every answer that it covers, and
 // explains at least `min_examples` that the ones before it don't. The one that explains most comes
-// first, and ties go to fewer conditions, and then to alphabetical order.
+// first, and ties go to fewer conditions, then to a rule with no range, and then to byte order.
+// Only the names in `numbers` get ranges.
 pub fn find_rules(
   take evidence: List<Evidence>,
   known: [Rule],
   min_examples: Int,
   room: Int,
+  numbers: [Name] = [],
 ) -> List<Rule> {
   everything = List.filled_by(evidence.size, i => i)
   var found = List<Rule>()
   while found.size < room {
-    var search = Search { evidence, known, gain_to_match: min_examples }
+    var search = Search { evidence, known, numbers, gain_to_match: min_examples }
     search.narrow([], everything)
     best = search.best else break
     for edit item in evidence {
@@ -34,10 +36,23 @@ pub fn find_rules(
 }
 
 // A depth-first search for the one best rule. A rule's gain is how many unexplained answers it has.
-type Search { evidence: [Evidence], known: [Rule], gain_to_match: Int, best: Rule? = none }
+type Search {
+  evidence: [Evidence],
+  known: [Rule],
+  numbers: [Name],
+  gain_to_match: Int,
+  best: Rule? = none,
+}
 
-// Tries adding each fact to `conditions`, which cover the evidence at `positions`.
+// Tries adding each range and each fact to `conditions`, which are facts that cover the evidence at
+// `positions`.
 fn Search.narrow(edit self, conditions: [Condition], positions: [Int]) {
+  for name in @numbers {
+    if not conditions.any(fact => fact.cut('=').0 == name) {
+      @try_ranges(name, conditions, positions)
+    }
+  }
+
   for fact, covered in group_by_next_fact(@evidence, conditions, positions) {
     // More conditions can only lower the gain, so nothing below a weak set needs to be tried.
     gain = covered.count(i => not @evidence[i].is_explained)
@@ -71,6 +86,59 @@ fn group_by_next_fact(
   groups
 }
 
+// One number in the answer at `position`. An answer may have several of the same name.
+data Point { number: Number, position: Int }
+
+// Tries adding each range of this name that's as wide as the evidence at `positions` allows. That's
+// a whole run of neighboring numbers that all got the same advice.
+fn Search.try_ranges(edit self, name: Name, conditions: [Condition], positions: [Int]) {
+  evidence = @evidence
+  points = sorted_points(evidence, name, positions)
+  ties = points.chunks_by(point => point.number)
+  for run in ties.chunks_by(tie => sole_advice(evidence, tie)) {
+    [lowest, .., highest] = run else continue
+    advice = sole_advice(evidence, lowest) else continue
+    gain = count_unexplained(evidence, run)
+    if gain < @gain_to_match { continue }
+
+    range = Range { name, low: lowest[0].number, high: highest[0].number }
+    narrower = Conditions.of((conditions + [range.condition()]).sorted())
+      else panic("there are three at most")
+    rule = Rule { conditions: narrower, advice }
+    if not @known.has(rule) { @consider(rule, gain) }
+  }
+}
+
+fn sorted_points(evidence: [Evidence], name: Name, positions: [Int]) -> List<Point> {
+  var points = List<Point>()
+  for position in positions {
+    for fact in evidence[position].answer.question {
+      if number_in(fact, name) is some(number) { points.push(Point { number, position }) }
+    }
+  }
+
+  points.sort_by_int(point => point.number)
+  points
+}
+
+// Returns none if their answers differ.
+fn sole_advice(evidence: [Evidence], points: [Point]) -> read Advice? {
+  advice = evidence[points[0].position].answer.advice
+  if points.all(point => evidence[point.position].answer.advice == advice) { advice } else { none }
+}
+
+// An answer counts once, however many of these numbers it has.
+fn count_unexplained(evidence: [Evidence], run: [[Point]]) -> Size {
+  var unexplained = Set<Int>()
+  for tie in run {
+    for point in tie {
+      if not evidence[point.position].is_explained { unexplained.add(point.position) }
+    }
+  }
+
+  unexplained.size
+}
+
 fn Search.consider(edit self, rule: Rule, gain: Int) {
   if gain == @gain_to_match and @best is some(best) and is_simpler(best, rule) { return }
   @best = rule
@@ -78,5 +146,6 @@ fn Search.consider(edit self, rule: Rule, gain: Int) {
 }
 
 fn is_simpler(a: Rule, b: Rule) -> Bool {
-  (a.conditions.size, a.conditions[..]) < (b.conditions.size, b.conditions[..])
+  (a.conditions.size, a.range() is not none, a.conditions[..])
+    < (b.conditions.size, b.range() is not none, b.conditions[..])
 }

@@ -5,6 +5,9 @@ pub const max_facts = 12
 const max_fact_size = 64
 const max_advice_size = 500
 
+// What a fact is about, such as "recipient".
+pub type Name = Text where is_name(it)
+
 // One thing that a customer says about the gift, such as "recipient=dad".
 pub type Fact = Text where is_fact(it)
 
