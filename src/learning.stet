@@ -42,7 +42,8 @@ fn search_once(min_examples: Int) -> Int? {
   revision = snapshot.revision
   found = try cores.compute(() => candidates(snapshot, min_examples))
 
-  // She may have answered more since the snapshot, so `propose` checks each rule again.
+  // She may have answered or struck out more since the snapshot, so `propose` checks each rule
+  // again.
   for rule in found { _ = changes.save(:propose(rule, min_examples)) }
 
   revision

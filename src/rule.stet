@@ -1,5 +1,5 @@
 // A rule, and how it relates to one question or answer.
-import ./condition { Conditions, meets, meets_all, parse_range, Range }
+import ./condition { Conditions, meets, meets_all, parse_range }
 import ./words { Advice, Answer, Fact, Facts }
 
 // Says that a question that meets all of these conditions gets this advice.
@@ -7,13 +7,21 @@ pub data Rule { conditions: Conditions, advice: Advice }
 
 pub fn Rule.covers(self, question: Facts) -> Bool { meets_all(question, @conditions) }
 
-// A rule that the search finds has one range at most.
-pub fn Rule.range(self) -> Range? {
+pub fn Rule.has_range(self) -> Bool {
+  @conditions.any(condition => parse_range(condition) is not none)
+}
+
+// The facts at the low end and at the high end of its range, if it has one.
+pub fn Rule.ends(self) -> List<Fact> {
+  var ends = List<Fact>()
   for condition in @conditions {
-    if parse_range(condition) is some(range) { return range }
+    if parse_range(condition) is some(range) {
+      ends.push("{range.name}={range.low}")
+      ends.push("{range.name}={range.high}")
+    }
   }
 
-  none
+  ends
 }
 
 pub fn Rule.is_supported_by(self, answer: Answer) -> Bool {

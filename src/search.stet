@@ -146,6 +146,6 @@ fn Search.consider(edit self, rule: Rule, gain: Int) {
 }
 
 fn is_simpler(a: Rule, b: Rule) -> Bool {
-  (a.conditions.size, a.range() is not none, a.conditions[..])
-    < (b.conditions.size, b.range() is not none, b.conditions[..])
+  (a.conditions.size, a.has_range(), a.conditions[..])
+    < (b.conditions.size, b.has_range(), b.conditions[..])
 }

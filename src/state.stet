@@ -6,7 +6,7 @@ import server/store
 import ./condition { Condition, meets_all }
 import ./refusal { Refusal }
 import ./rule { applies, disagrees, Rule, would_give }
-import ./words { Advice, Answer, Facts }
+import ./words { Advice, Answer, Fact, Facts }
 
 // Answers count from 1, in the order that she gave them.
 pub type AnswerId = distinct Int
@@ -359,7 +359,18 @@ fn State.agrees_with(self, rule: Rule) -> Bool {
   true
 }
 
-// Returns none if the rule is known already, has too few examples or disagrees with an answer.
+// Whether this rule covers a recorded answer whose question has this fact.
+fn State.has_example_with(self, rule: Rule, fact: Fact) -> Bool {
+  for row in @answers.all() {
+    question = row.value().question
+    if question.has(fact) and rule.covers(question) { return true }
+  }
+
+  false
+}
+
+// Returns none if the rule is known already, has too few examples, disagrees with an answer or has
+// a range that reaches beyond her answers.
 fn State.propose(edit self, rule: Rule, min_examples: Int) -> RuleId? {
   claim approves_nothing(old self, self)
   claim if (old self).is_consistent() { @is_consistent() }
@@ -368,7 +379,8 @@ fn State.propose(edit self, rule: Rule, min_examples: Int) -> RuleId? {
   claim (result is not none)
     == (not (old @entries).entries().any(((_, entry)) => entry.rule == rule)
       and (old self).never_contradicts(rule)
-      and (old self).count_answers_with(rule.conditions) >= min_examples)
+      and (old self).count_answers_with(rule.conditions) >= min_examples
+      and every end in rule.ends() { (old self).has_example_with(rule, end) })
 
   // It adds that rule under a new number, and touches no other.
   claim if result is some(id) {
@@ -381,6 +393,7 @@ fn State.propose(edit self, rule: Rule, min_examples: Int) -> RuleId? {
 
   if @entries.all().any(row => row.value().rule == rule) { return none }
   if @count_answers_with(rule.conditions) < min_examples or not @agrees_with(rule) { return none }
+  if not rule.ends().all(end => @has_example_with(rule, end)) { return none }
 
   @last_rule = RuleId(Int(@last_rule) + 1)
   @entries.insert(@last_rule, Entry { rule, status: :proposed })
