@@ -7,18 +7,22 @@ import ./desk
 import ./rule { Rule }
 import ./search { Evidence }
 import ./state { database, State }
+import ./words { Name }
 
 // More than this would only bury the best ones. The rest come as she decides.
 const max_open_proposals = 10
 const retry_delay = 5s
 
-pub fn run(min_examples: Int) {
+pub fn run(min_examples: Int, numbers: [Name]) {
   // The search decides nothing for her.
   claim before changes.save(change) { change is :propose(_, _) }
 
   var searched: Int? = none
   while desk.changed.wait_until(forever, () => searched != database.state().revision) {
-    searched = tasks.isolated(limits: search_limits(), () => search_once(min_examples)) catch e {
+    searched = tasks.isolated(
+      limits: search_limits(),
+      () => search_once(min_examples, numbers),
+    ) catch e {
       Log.line("the search for rules will be tried again: {e}")
       if tasks.sleep(retry_delay) is not :woke { return }
       continue
@@ -37,10 +41,10 @@ fn search_limits() -> tasks.Limits {
 }
 
 // Returns the revision that it searched, or none if it was canceled.
-fn search_once(min_examples: Int) -> Int? {
+fn search_once(min_examples: Int, numbers: [Name]) -> Int? {
   snapshot = database.state()
   revision = snapshot.revision
-  found = try cores.compute(() => candidates(snapshot, min_examples))
+  found = try cores.compute(() => candidates(snapshot, min_examples, numbers))
 
   // She may have answered or struck out more since the snapshot, so `propose` checks each rule
   // again.
@@ -49,7 +53,7 @@ fn search_once(min_examples: Int) -> Int? {
   revision
 }
 
-pub fn candidates(state: State, min_examples: Int) -> List<Rule> {
+pub fn candidates(state: State, min_examples: Int, numbers: [Name]) -> List<Rule> {
   entries = state.entries.all().values()
   room = max_open_proposals - entries.count(entry => entry.status is :proposed)
   if room <= 0 { return [] }
@@ -59,5 +63,5 @@ pub fn candidates(state: State, min_examples: Int) -> List<Rule> {
     Evidence { is_explained: entries.any(entry => entry.explains(row.key(), answer)), answer }
   })
 
-  search.find_rules(evidence, entries.map(entry => entry.rule), min_examples, room)
+  search.find_rules(evidence, entries.map(entry => entry.rule), min_examples, room, numbers)
 }

@@ -20,6 +20,7 @@ import ./retries
 import ./sampling
 import ./state { database }
 import ./wire
+import ./words { Name }
 
 // What's saved changes only by her commands, the retries of her answers and the search's proposals.
 claim never uses saved_state.Database.change except [changes.save]
@@ -37,11 +38,28 @@ claim never uses Desk.deliver except [commands.answer, retries.retry]
 type Count = Int where it >= 1
 type Patience = Duration where it > 0s
 
+type Names = Text
+  where parse_names(it) is not none, "must be one to four different names, such as age,budget"
+
+const max_names = 4
+
+fn parse_names(text: Str) -> List<Name>? {
+  var names = List<Name>()
+  for word in text.split(',') {
+    name = try Name.of(word)
+    if names.has(name) or names.size == max_names { return none }
+    names.push(name)
+  }
+
+  names
+}
+
 data Options is cli.Cli {
   listen: net.Address,                  // where customers connect
   founder: net.Address,                 // where the founder connects
   data: cli.File?,                      // the folder that holds what was learned (data by default)
   min_examples: Count = 5,              // how many answers a proposal needs
+  numbers: Names?,                      // the facts that get ranges, such as age,budget
   check_every: sampling.Interval = 10,  // one in this many of a rule's cases goes to her
   wait: Patience = 2m,                  // how long a customer waits for the founder
 }
@@ -80,6 +98,12 @@ fn serve_customers(options: Options) {
 // She has a port of her own, so that it can be kept off the public network, and so that a crowd of
 // customers can't lock her out.
 fn serve_founder(options: Options, tokens: config.Tokens) {
+  numbers = if options.numbers is some(names) {
+    parse_names(names) else panic("they were checked")
+  } else {
+    []
+  }
+
   has_listened = listener.serve(
     options.founder.host,
     options.founder.port,
@@ -87,7 +111,7 @@ fn serve_founder(options: Options, tokens: config.Tokens) {
     port => Console.line("the founder connects to {options.founder.line_with_port(port)}"),
     connection => founder.handle_connection(edit connection, tokens),
     wire.send_goodbye,
-    background: () => learning.run(options.min_examples),
+    background: () => learning.run(options.min_examples, numbers),
   )
   if not has_listened { tasks.quit(1) }
 }

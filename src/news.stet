@@ -3,6 +3,7 @@
 import ./desk { Code, Desk }
 import ./rule { Rule }
 import ./state { database, Entry, RuleId, State, status_name }
+import ./words { Fact, Facts }
 
 const max_examples = 3
 
@@ -51,17 +52,30 @@ fn rule_line(id: RuleId, status: Str, rule: Rule) -> Text {
   "RULE {id} {status} {rule.conditions.join(" ")} => {rule.advice}\n"
 }
 
-// How many answers a proposal rests on, and the latest of their questions that differ.
+// How many answers a proposal rests on, and some of their questions that differ. Those are the
+// latest at each end of its range, if it has one, and then the latest others.
 fn example_lines(state: State, id: RuleId, rule: Rule) -> Text {
-  var support = 0, examples = List<Text>()
+  ends = rule.ends()
+  var support = 0, at_ends = Map<Fact, Facts>(), latest = List<Facts>()
   for row in state.answers.all().reversed() {
     question = row.value().question
     if not rule.covers(question) { continue }
     support += 1
-    if examples.size < max_examples { examples.push_unique("EXAMPLE {id} {question.join(" ")}\n") }
+    if latest.size < max_examples { latest.push_unique(question) }
+    for end in ends {
+      if question.has(end) and not at_ends.has(end) { at_ends[end] = question }
+    }
   }
 
-  "SUPPORT {id} {support}\n{examples.join("")}"
+  var examples = List<Facts>()
+  for end in ends {
+    examples.push_unique(at_ends.get(end) else panic("a proposal's ends are recorded"))
+  }
+
+  for question in latest { examples.push_unique(question) }
+
+  lines = examples.first_items(max_examples).map(question => "EXAMPLE {id} {question.join(" ")}\n")
+  "SUPPORT {id} {support}\n{lines.join("")}"
 }
 
 fn Feed.question_news(edit self) -> Text {

@@ -1,7 +1,7 @@
 // Runs the real main on questions with numbers in them.
-import server/scenarios
+import server/scenarios { checkpoint, close, send_sigterm, start }
 import ./main
-import ./scene { send, sign_in, teach }
+import ./scene { code_in, receive, send, sign_in, teach }
 
 with scenarios
 
@@ -12,6 +12,12 @@ const settings: List<Text> = [
   "--min-examples=3",
 ]
 
+const numbers: List<Text> = ["--numbers=age,budget"]
+
+fn with_numbers(scenario: fn()) {
+  scenarios.run(main.main, settings: settings + numbers, scenario)
+}
+
 // Signs her in, and answers three budgets alike. Returns the news that comes of the last.
 fn teach_chocolate() -> Text {
   expect sign_in() == ""
@@ -20,7 +26,186 @@ fn teach_chocolate() -> Text {
   teach("budget=9", "chocolate")
 }
 
+const first_proposal = """
+  RULE 1 proposed budget:5..18 => chocolate
+  SUPPORT 1 3
+  EXAMPLE 1 budget=5
+  EXAMPLE 1 budget=18
+  EXAMPLE 1 budget=9
+  """
+
+fn approve_chocolate() {
+  expect teach_chocolate() == first_proposal
+  expect send("founder", "APPROVE 1") == "OK\nRULE 1 approved budget:5..18 => chocolate"
+}
+
+// Answers these questions alike, and returns the news that comes of the last. The others have none.
+fn teach_all(questions: [Text], advice: Str) -> Text {
+  for question in questions[..questions.size - 1] { expect teach(question, advice) == "" }
+
+  teach(questions[questions.size - 1], advice)
+}
+
+// Asks a question that has to reach her for this reason, and returns its code.
+fn expect_question(customer: Str, why: Str, question: Str) -> Text {
+  expect send(customer, "ASK {question}") == ""
+  news = receive("founder")
+  expect news == "QUESTION {code_in(news)} {why} {question}"
+  code_in(news)
+}
+
+// ## The option
+
+test "--numbers takes one to four different names" {
+  for names in ["Age", "age,", "age,age", "a,b,c,d,e", "", ",age", "a=1", "a".repeat(63)] {
+    scenarios.run(main.main, autostart: false, settings: settings, () => {
+      since = checkpoint()
+      start(settings + ["--numbers={names}"])
+      expect since.exit_codes() == [2]
+    })
+  }
+
+  names = each("budget", "a.b,{"a".repeat(62)},7,budget")
+  scenarios.run(main.main, settings: settings + ["--numbers={names}"], () => {
+    expect teach_chocolate() == first_proposal
+  })
+}
+
+test "answers from before the option count toward a range" {
+  scenarios.run(main.main, settings: settings, () => {
+    expect teach_chocolate() == ""
+    expect send("founder", "RULES") == "OK 0"
+    send_sigterm()
+    start(settings + numbers)
+    expect sign_in() == first_proposal
+  })
+}
+
+// ## Proposals
+
+test "a wider range is a new proposal, which needs enough new answers" {
+  with_numbers(() => {
+    approve_chocolate()
+    expect teach_all(["budget=3", "budget=19", "budget=2"], "chocolate") == """
+      RULE 2 proposed budget:2..19 => chocolate
+      SUPPORT 2 6
+      EXAMPLE 2 budget=2
+      EXAMPLE 2 budget=19
+      EXAMPLE 2 budget=3
+      """
+    expect send("founder", "RULES") == """
+      RULE 1 approved budget:5..18 => chocolate
+      RULE 2 proposed budget:2..19 => chocolate
+      OK 2
+      """
+  })
+}
+
+test "a range goes by the answers that meet the other conditions" {
+  with_numbers(() => {
+    expect sign_in() == ""
+    expect teach("budget=30 likes=art", "a book") == ""
+    expect teach("budget=90 likes=golf", "a round of golf") == ""
+    _ = teach_all([20, 40, 25].map(budget => "budget={budget} likes=golf"), "golf balls")
+    expect send("founder", "RULES")
+      == "RULE 1 proposed budget:20..40 likes=golf => golf balls\nOK 1"
+  })
+}
+
+test "a tie goes to no range, an answer counts once, and a postcode isn't an amount" {
+  with_numbers(() => {
+    expect sign_in() == ""
+    _ = teach_all(["age=50 to=dad", "age=60 to=dad", "age=70 to=dad"], "socks")
+    expect teach_all(["budget=5 budget=9", "budget=18"], "chocolate") == ""
+    expect teach_all(["zip=10", "zip=20", "zip=30"], "tea") == ""
+    expect send("founder", "RULES") == "RULE 1 proposed to=dad => socks\nOK 1"
+  })
+}
+
+// The examples that she's shown for a rule that these answers lead to, once they're all in.
+fn examples_after(questions: [Text]) -> List<Text> {
+  var news = ""
+  scenarios.run(main.main, settings: settings + numbers, () => {
+    expect sign_in() == ""
+    for question in questions { _ = teach(question, "tea") }
+
+    news = sign_in("phone")
+  })
+
+  news.lines().filter_map(line => line.strip_prefix("EXAMPLE 1 ")).map(line => copy line)
+}
+
+test "the examples are the latest at each end, then the latest others, and none comes twice" {
+  expect examples_after([
+    "age=5 n=1", "age=9 n=2", "age=7", "age=9 n=3", "age=5 n=4", "age=6", "age=8",
+  ]) == ["age=5 n=4", "age=9 n=3", "age=8"]
+  expect examples_after(["age=5 n=1", "age=9", "age=5 n=2"]) == ["age=5 n=2", "age=9", "age=5 n=1"]
+  expect examples_after(["age=5", "age=9", "age=5"]) == ["age=5", "age=9"]
+  expect examples_after(["age=9", "age=5 age=9", "age=6", "age=7"])
+    == ["age=5 age=9", "age=7", "age=6"]
+}
+
+// ## Approved ranges
+
+test "a range answers just the numbers inside it, even after a start without the option" {
+  scenarios.run(main.main, autostart: false, settings: settings, () => {
+    start(settings + numbers)
+    approve_chocolate()
+    for question in ["budget=5", "budget=10", "budget=18 to=dad", "budget=12 budget=90"] {
+      expect send("ann", "ASK {question}") == "ADVICE chocolate"
+    }
+
+    for value in ["4", "19", "100", "010", "9.99", "5..18"] {
+      _ = expect_question("customer-{value}", "new", "budget={value}")
+    }
+
+    _ = expect_question("bo", "new", "age=10")
+    expect send("ann", "ASK budget:5..18") == "ERR bad"
+
+    close("teacher")
+    send_sigterm()
+    start(settings)
+    expect send("cy", "ASK budget=10") == "ADVICE chocolate"
+    _ = sign_in()
+    expect teach_all(["age=3", "age=6", "age=9"], "a kite") == ""
+  })
+}
+
+test "a contradiction stops all of a range, and what's left may be proposed" {
+  with_numbers(() => {
+    expect teach_chocolate() == first_proposal
+    expect teach("budget=7", "chocolate") == ""
+    expect teach_all(["age=3", "age=6", "age=9"], "a kite")
+      .starts_with("RULE 2 proposed age:3..9 => a kite\n")
+    for id in [1, 2] { expect send("founder", "APPROVE {id}").starts_with("OK") }
+
+    code = expect_question("ann", "conflict", "age=4 budget=10")
+    expect send("founder", "ANSWER {code} a kite")
+      .lines()
+      .has("RULE 3 proposed budget:5..9 => chocolate")
+    expect send("founder", "RULES") == """
+      RULE 1 suspended budget:5..18 => chocolate
+      RULE 2 approved age:3..9 => a kite
+      RULE 3 proposed budget:5..9 => chocolate
+      OK 3
+      """
+    expect send("founder", "APPROVE 1") == "ERR disagrees"
+    _ = expect_question("bo", "new", "budget=18")
+  })
+}
+
 // ## Looking up and striking out
+
+test "striking out a range's end withdraws its proposal" {
+  with_numbers(() => {
+    expect teach_chocolate() == first_proposal
+    expect send("founder", "HISTORY budget:6..100")
+      == "PAST budget=9 => chocolate\nPAST budget=18 => chocolate\nOK 2"
+    expect send("founder", "FORGET budget:10..20 => chocolate")
+      == "OK 1\nRULE 1 withdrawn budget:5..18 => chocolate"
+    expect send("founder", "RULES") == "OK 0"
+  })
+}
 
 test "HISTORY and FORGET take ranges in place of any of their facts, on any name" {
   scenarios.run(main.main, settings: settings, () => {
