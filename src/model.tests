@@ -17,15 +17,28 @@ type Action =
   | approve(Pick)
   | reject(Pick)
   | forget(FactSet, Gift)
+  | forget_range(Span, Gift)
   | ask_while_away(FactSet)
   | restart
   | lose_power
 
 type Actions = List<Action> where it.size <= 24
 
+// The facts are f=0 to f=3, so these are all the ranges.
+table Span    | low: Int | high: Int {
+  from_0_to_1 | 0        | 1
+  from_0_to_2 | 0        | 2
+  from_0_to_3 | 0        | 3
+  from_1_to_2 | 1        | 2
+  from_1_to_3 | 1        | 3
+  from_2_to_3 | 2        | 3
+}
+
+type Scope = all_of(FactSet) | range(Span)
+data Pattern { scope: Scope, gift: Gift }
 data Said { set: FactSet, gift: Gift }
 type Standing = proposed | approved | suspended | rejected | withdrawn
-data Known { rule: Said, standing: Standing }
+data Known { rule: Pattern, standing: Standing }
 
 // `checks` has the positions of the rules that it's a sample of.
 data Waiting { customer: Text, set: FactSet, why: Text, checks: List<Int> }
@@ -36,6 +49,7 @@ type Model {
   due: Set<Int> = Set(),    // The rules whose next case is a check, since every second one is.
   waiting: List<Waiting> = [],
   is_signed_in: Bool = false,
+  has_numbers: Bool,
   customers: Int = 0,
 
   // What the news has told her.
@@ -43,15 +57,34 @@ type Model {
   shown_questions: List<(Text, Text)> = [],
 }
 
-fn covers(rule: Said, set: FactSet) -> Bool { (set & rule.set) == rule.set }
+fn has_number(set: FactSet, number: Int) -> Bool { ((set >> number) & 1) == 1 }
 
-fn contradicts(answer: Said, rule: Said) -> Bool {
+fn covers(rule: Pattern, set: FactSet) -> Bool {
+  match rule.scope {
+    :all_of(facts) => (set & facts) == facts
+    :range(span) => [0, 1, 2, 3].any(n => has_number(set, n) and span.low <= n <= span.high)
+  }
+}
+
+fn contradicts(answer: Said, rule: Pattern) -> Bool {
   covers(rule, answer.set) and answer.gift != rule.gift
 }
 
-fn gives(rule: Said, answer: Said) -> Bool { covers(rule, answer.set) and answer.gift == rule.gift }
+fn gives(rule: Pattern, answer: Said) -> Bool {
+  covers(rule, answer.set) and answer.gift == rule.gift
+}
 
-fn written(said: Said) -> Text { "{spell(said.set)} => {said.gift.name}" }
+fn written(rule: Pattern) -> Text {
+  match rule.scope {
+    :all_of(facts) => "{spell(facts)} => {rule.gift.name}"
+    :range(span) => "f:{span.low}..{span.high} => {rule.gift.name}"
+  }
+}
+
+fn every_pattern() -> List<Pattern> {
+  scopes = List.filled_by(15, i => Scope.all_of(i + 1)) + Span.all.map(span => Scope.range(span))
+  scopes.flat_map(scope => Gift.all.map(gift => Pattern { scope, gift }))
+}
 
 fn Model.in_force(self, set: FactSet) -> List<Int> {
   List
@@ -65,7 +98,7 @@ fn Model.advice(self, set: FactSet) -> Gift? {
   if gifts.all(gift => gift == first) { first } else { none }
 }
 
-fn Model.stop(edit self, is_outdated: fn(Said) -> Bool) {
+fn Model.stop(edit self, is_outdated: fn(Pattern) -> Bool) {
   for edit known in @rules {
     if not is_outdated(known.rule) { continue }
     if known.standing is :proposed { known.standing = :withdrawn }
@@ -105,12 +138,11 @@ fn Model.sign_in(edit self) {
 // Adds the rules that have just been proposed, which have to agree with all of her answers.
 fn Model.adopt_proposals(edit self) {
   while @shown_rules.get(@rules.size + 1) is some(shown) {
-    rule = List
-        .filled_by(30, i => Said { set: i / 2 + 1, gift: Gift.all[i % 2] })
-        .first_where(each => shown == "proposed {written(each)}")
+    rule = every_pattern().first_where(each => shown == "proposed {written(each)}")
       else panic("it isn't a proposal")
     expect @answers.any(answer => gives(rule, answer))
     expect not @answers.any(answer => contradicts(answer, rule))
+    expect @has_numbers or rule.scope is :all_of(_)
     @rules.push(Known { rule, standing: :proposed })
   }
 }
@@ -167,7 +199,7 @@ fn Model.decide(edit self, position: Int, standing: Standing) {
   }
 }
 
-fn Model.forget(edit self, pattern: Said) {
+fn Model.forget(edit self, pattern: Pattern) {
   outdated = @answers.filter(answer => gives(pattern, answer))
   expect @command("FORGET {written(pattern)}") == "OK {outdated.size}"
   @answers.retain(answer => not gives(pattern, answer))
@@ -199,7 +231,8 @@ fn Model.act(edit self, action: Action) {
     :teach(set, gift) => if @ask(set) { @answer(@waiting.size - 1, gift) }
     :approve(pick) => @decide(pick % (@rules.size + 1), :approved)
     :reject(pick) => @decide(pick % (@rules.size + 1), :rejected)
-    :forget(set, gift) => @forget(Said { set, gift })
+    :forget(set, gift) => @forget(Pattern { scope: :all_of(set), gift })
+    :forget_range(span, gift) => @forget(Pattern { scope: :range(span), gift })
     :ask_while_away(set) => {
       close("founder")
       @is_signed_in = false
@@ -225,13 +258,20 @@ fn Model.act(edit self, action: Action) {
 }
 
 fn Model.compare(edit self) {
-  past = @answers.reversed().first_items(20).map(answer => "PAST {written(answer)}\n")
+  past = @answers.reversed()
+    .first_items(20)
+    .map(answer => "PAST {spell(answer.set)} => {answer.gift.name}\n")
   expect @command("HISTORY") == "{past.join("")}OK {@answers.size}"
 
   @adopt_proposals()
   expect @shown_rules.size == @rules.size
   for i, known in @rules {
     expect @shown_rules.get(i + 1) == "{known.standing.name} {written(known.rule)}"
+    if known.standing is :proposed and known.rule.scope is :range(span) {
+      for end in [span.low, span.high] {
+        expect @answers.any(answer => has_number(answer.set, end))
+      }
+    }
   }
 
   expect @shown_questions.map(shown => shown.1)
@@ -241,25 +281,47 @@ fn Model.compare(edit self) {
 // Approves "f=0 => socks" and "f=1 => tea", so that checks and conflicts come early.
 const opening: List<Action> = [:teach(1, :socks), :teach(2, :tea), :approve(0), :approve(1)]
 
-fn play(actions: [Action]) {
+// The same with "f:0..1 => socks" and "f:2..3 => tea". Here a proposal needs two examples, or each
+// number would get a rule of its own first.
+const opening_with_ranges: List<Action> = [
+  :teach(1, :socks),
+  :teach(2, :socks),
+  :teach(4, :tea),
+  :teach(8, :tea),
+  :approve(0),
+  :approve(1),
+]
+
+fn play(actions: [Action], has_numbers: Bool = false) {
   settings: List<Text> = [
     "FOUNDER_TOKEN={scene.token}",
     "--listen=127.0.0.1:8090",
     "--founder=127.0.0.1:7001",
     "--wait=1h",
     "--check-every=2",
-    "--min-examples=1",
   ]
-  scenarios.run(main.main, settings: settings, () => {
-    var model = Model {}
+  learning: List<Text> = if has_numbers {
+    ["--min-examples=2", "--numbers=f"]
+  } else {
+    ["--min-examples=1"]
+  }
+
+  first = if has_numbers { opening_with_ranges } else { opening }
+  scenarios.run(main.main, settings: settings + learning, () => {
+    var model = Model { has_numbers }
     model.sign_in()
-    for action in opening + actions { model.act(action) }
+    for action in first + actions { model.act(action) }
   })
 }
 
 test "the relay agrees with a plain model" (actions: Actions) {
   set_time_limit(120s)
   play(actions)
+}
+
+test "the relay agrees with a plain model when its rules have ranges" (actions: Actions) {
+  set_time_limit(120s)
+  play(actions, has_numbers: true)
 }
 
 test "the relay agrees with the model through a conflict, a check and a change of mind" {

@@ -1,5 +1,6 @@
 // Runs the real main on questions with numbers in them.
-import server/scenarios { checkpoint, close, send_sigterm, start }
+import tasks
+import server/scenarios { checkpoint, close, power_loss, send_sigterm, set_disk_fault, start, wait }
 import ./main
 import ./scene { code_in, receive, send, sign_in, teach }
 
@@ -194,7 +195,53 @@ test "a contradiction stops all of a range, and what's left may be proposed" {
   })
 }
 
+test "an unsaved contradiction holds all of a range, and suspends it once it's saved" {
+  with_numbers(() => {
+    approve_chocolate()
+    for _ in 0..9 { expect send("ann", "ASK budget=6") == "ADVICE chocolate" }
+
+    code = expect_question("ann", "check", "budget=12")
+    set_disk_fault(:full)
+    expect send("founder", "ANSWER {code} a kite") == "ERR down"
+    _ = expect_question("bo", "held", "budget=5")
+
+    set_disk_fault(:ok)
+    wait(9s)
+    expect receive("ann") == "ADVICE a kite"
+    power_loss()
+    start([])
+    expect sign_in() == "RULE 1 suspended budget:5..18 => chocolate"
+  })
+}
+
+test "a range that she rejected needs new answers before a wider one is proposed" {
+  with_numbers(() => {
+    expect teach_chocolate() == first_proposal
+    expect send("founder", "REJECT 1") == "OK\nRULE 1 rejected budget:5..18 => chocolate"
+    expect teach_all(["budget=6", "budget=7", "budget=8"], "chocolate") == ""
+    expect teach("budget=20", "chocolate").starts_with("RULE 2 proposed budget:5..20 => chocolate")
+  })
+}
+
 // ## Looking up and striking out
+
+test "if she strikes out an end as a range is found, no proposal is left that reaches it" {
+  with_numbers(() => {
+    expect sign_in() == ""
+    expect teach_all(["budget=5", "budget=18"], "chocolate") == ""
+    code = expect_question("ann", "new", "budget=9")
+    _ = sign_in("phone")
+    simulate(only: [], () => {
+      _ = tasks.all(
+        () => send("founder", "ANSWER {code} chocolate"),
+        () => send("phone", "FORGET budget:10..20 => chocolate"),
+      )
+    })
+
+    expect sign_in("laptop") == ""
+    expect send("laptop", "HISTORY").ends_with("OK 2")
+  })
+}
 
 test "striking out a range's end withdraws its proposal" {
   with_numbers(() => {
