@@ -20,9 +20,10 @@ pub fn find_rules(
   numbers: [Name] = [],
 ) -> List<Rule> {
   everything = List.filled_by(evidence.size, i => i)
+  columns = numbers.map(name => Column(name, evidence))
   var found = List<Rule>()
   while found.size < room {
-    var search = Search { evidence, known, numbers, gain_to_match: min_examples }
+    var search = Search { evidence, known, columns, gain_to_match: min_examples }
     search.narrow([], everything)
     best = search.best else break
     for edit item in evidence {
@@ -39,7 +40,7 @@ pub fn find_rules(
 type Search {
   evidence: [Evidence],
   known: [Rule],
-  numbers: [Name],
+  columns: [Column],
   gain_to_match: Int,
   best: Rule? = none,
 }
@@ -47,9 +48,9 @@ type Search {
 // Tries adding each range and each fact to `conditions`, which are facts that cover the evidence at
 // `positions`.
 fn Search.narrow(edit self, conditions: [Condition], positions: [Int]) {
-  for name in @numbers {
-    if not conditions.any(fact => fact.cut('=').0 == name) {
-      @try_ranges(name, conditions, positions)
+  for column in @columns {
+    if not conditions.any(fact => fact.cut('=').0 == column.name) {
+      @try_ranges(column, conditions, positions)
     }
   }
 
@@ -86,45 +87,63 @@ fn group_by_next_fact(
   groups
 }
 
-// One number in the answer at `position`. An answer may have several of the same name.
-data Point { number: Number, position: Int }
+fn Search.consider(edit self, rule: Rule, gain: Int) {
+  if gain == @gain_to_match and @best is some(best) and is_simpler(best, rule) { return }
+  @best = rule
+  @gain_to_match = gain
+}
 
-// Tries adding each range of this name that's as wide as the evidence at `positions` allows. That's
-// a whole run of neighboring numbers that all got the same advice.
-fn Search.try_ranges(edit self, name: Name, conditions: [Condition], positions: [Int]) {
-  evidence = @evidence
-  points = sorted_points(evidence, name, positions)
+fn is_simpler(a: Rule, b: Rule) -> Bool {
+  (a.conditions.size, a.has_range(), a.conditions[..])
+    < (b.conditions.size, b.has_range(), b.conditions[..])
+}
+
+// ## Ranges
+
+// The numbers of one name, for each position in the evidence. An answer may have several, or none.
+// They're read just once, since the search sorts them again for every set of conditions.
+data Column { name: Name, points: List<List<Point>> }
+
+// `advice_id` is the same for answers that are alike, and is quicker to compare than their text.
+data Point { number: Number, position: Int, advice_id: Int }
+
+fn Column.new(name: Name, evidence: [Evidence]) -> Column {
+  var advice_ids = Map<Advice, Int>(), points = List<List<Point>>()
+  for position, item in evidence {
+    advice_id = advice_ids.get_or_insert(item.answer.advice, position)
+    numbers = item.answer.question.filter_map(fact => number_in(fact, name))
+    points.push(numbers.map(number => Point { number, position, advice_id }))
+  }
+
+  Column { name, points }
+}
+
+// Tries adding each range that's as wide as the evidence at `positions` allows. That's a whole run
+// of neighboring numbers that all got the same advice.
+fn Search.try_ranges(edit self, column: Column, conditions: [Condition], positions: [Int]) {
+  var points = List<Point>()
+  for i in positions { points.extend(column.points[i]) }
+
+  points.sort_by_int(point => point.number)
   ties = points.chunks_by(point => point.number)
-  for run in ties.chunks_by(tie => sole_advice(evidence, tie)) {
+  for run in ties.chunks_by(sole_advice) {
     [lowest, .., highest] = run else continue
-    advice = sole_advice(evidence, lowest) else continue
-    gain = count_unexplained(evidence, run)
+    if run.sum(tie => tie.size) < @gain_to_match or sole_advice(lowest) is none { continue }
+    gain = count_unexplained(@evidence, run)
     if gain < @gain_to_match { continue }
 
-    range = Range { name, low: lowest[0].number, high: highest[0].number }
+    range = Range { name: column.name, low: lowest[0].number, high: highest[0].number }
     narrower = Conditions.of((conditions + [range.condition()]).sorted())
       else panic("there are three at most")
-    rule = Rule { conditions: narrower, advice }
+    rule = Rule { conditions: narrower, advice: @evidence[lowest[0].position].answer.advice }
     if not @known.has(rule) { @consider(rule, gain) }
   }
 }
 
-fn sorted_points(evidence: [Evidence], name: Name, positions: [Int]) -> List<Point> {
-  var points = List<Point>()
-  for position in positions {
-    for fact in evidence[position].answer.question {
-      if number_in(fact, name) is some(number) { points.push(Point { number, position }) }
-    }
-  }
-
-  points.sort_by_int(point => point.number)
-  points
-}
-
 // Returns none if their answers differ.
-fn sole_advice(evidence: [Evidence], points: [Point]) -> read Advice? {
-  advice = evidence[points[0].position].answer.advice
-  if points.all(point => evidence[point.position].answer.advice == advice) { advice } else { none }
+fn sole_advice(points: [Point]) -> Int? {
+  first = points[0].advice_id
+  if points.all(point => point.advice_id == first) { first } else { none }
 }
 
 // An answer counts once, however many of these numbers it has.
@@ -137,15 +156,4 @@ fn count_unexplained(evidence: [Evidence], run: [[Point]]) -> Size {
   }
 
   unexplained.size
-}
-
-fn Search.consider(edit self, rule: Rule, gain: Int) {
-  if gain == @gain_to_match and @best is some(best) and is_simpler(best, rule) { return }
-  @best = rule
-  @gain_to_match = gain
-}
-
-fn is_simpler(a: Rule, b: Rule) -> Bool {
-  (a.conditions.size, a.has_range(), a.conditions[..])
-    < (b.conditions.size, b.has_range(), b.conditions[..])
 }
