@@ -1,21 +1,21 @@
 import ./samples { facts }
 
-fn is_met(condition: Condition, question: Str) -> Bool { meets_all(facts(question), [condition]) }
+fn covers(condition: Condition, question: Str) -> Bool { meets_all(facts(question), [condition]) }
 
 test "a range is met by a number of its name, ends included" {
-  expect is_met(
+  expect covers(
     "age:5..18",
     each("age=5", "age=10", "age=18 to=dad", "age=2 age=7", "age=7 age=90"),
   )
-  expect not is_met("age:5..18", each("age=4", "age=19", "age=100", "age=4 age=19", "to=dad"))
-  expect not is_met("age:5..18", each("ages=7", "ag=7", "age1=0", "wage=7"))
-  expect is_met("a.b:0..999999999", each("a.b=0", "a.b=999999999"))
+  expect not covers("age:5..18", each("age=4", "age=19", "age=100", "age=4 age=19", "to=dad"))
+  expect not covers("age:5..18", each("ages=7", "ag=7", "age1=0", "wage=7"))
+  expect covers("a.b:0..999999999", each("a.b=0", "a.b=999999999"))
 }
 
 test "other values aren't numbers" {
   value = each("07", "00", "-3", "-0", "9.99", "3..12", "1_0", "1e3", "7a", "1000000000")
-  expect not is_met("age:0..999999999", "age={value}")
-  expect is_met("age={value}", "age={value}")
+  expect not covers("age:0..999999999", "age={value}")
+  expect covers("age={value}", "age={value}")
 }
 
 test "a range has a fact's name and two numbers, the first lower" {
