@@ -108,3 +108,9 @@ pub spec fn meets(question: [Fact], condition: Condition) -> Bool {
     question.has(condition)
   }
 }
+
+// Whether the condition is a range, and this fact is at one of its ends.
+pub spec fn is_end(fact: Fact, condition: Condition) -> Bool {
+  parse_range(condition) is some(range)
+    and (fact == "{range.name}={range.low}" or fact == "{range.name}={range.high}")
+}

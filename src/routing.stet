@@ -1,4 +1,5 @@
 // Decides who answers a question.
+import ./condition { has_number, Number, parse_range }
 import ./rule { disagrees }
 import ./state { AnswerId, RuleId, State }
 import ./words { Advice, Answer, Facts }
@@ -64,6 +65,19 @@ pub fn route(state: State, unsaved: [Answer], question: Facts) -> Route {
   claim if state.is_consistent() and result is :by_rule(advice, _) {
     every id: AnswerId {
       if state.answers.row(id) is some(past) and past.question == question { past.advice == advice }
+    }
+  }
+
+  // Nor does a rule with a range answer a question that has no number of that name inside it.
+  claim if result is :by_rule(_, ids) {
+    every id in ids {
+      state.entries.row(id) is some(entry) and every condition in entry.rule.conditions {
+        if parse_range(condition) is some(range) {
+          any number: Number {
+            range.low <= number <= range.high and has_number(question, range.name, number)
+          }
+        }
+      }
     }
   }
 

@@ -1,5 +1,5 @@
 // A rule, and how it relates to one question or answer.
-import ./condition { Conditions, meets, meets_all, parse_range }
+import ./condition { Conditions, is_end, meets, meets_all, parse_range }
 import ./words { Advice, Answer, Fact, Facts }
 
 // Says that a question that meets all of these conditions gets this advice.
@@ -13,8 +13,16 @@ pub fn Rule.has_range(self) -> Bool {
 
 // The facts at the low end and at the high end of its range, if it has one.
 pub fn Rule.ends(self) -> List<Fact> {
+  claim every fact: Fact {
+    result.has(fact) == any condition in @conditions { is_end(fact, condition) }
+  }
+
   var ends = List<Fact>()
-  for condition in @conditions {
+  for done, condition in @conditions {
+    invariant every fact: Fact {
+      ends.has(fact) == any i in 0..done { is_end(fact, @conditions[i]) }
+    }
+
     if parse_range(condition) is some(range) {
       ends.push("{range.name}={range.low}")
       ends.push("{range.name}={range.high}")

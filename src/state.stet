@@ -3,7 +3,7 @@ part promises
 
 import server/saved_state
 import server/store
-import ./condition { Condition, meets_all }
+import ./condition { Condition, is_end, meets_all }
 import ./refusal { Refusal }
 import ./rule { applies, disagrees, Rule, would_give }
 import ./words { Advice, Answer, Fact, Facts }
@@ -80,6 +80,29 @@ spec fn State.never_contradicts(self, rule: Rule) -> Bool {
   }
 }
 
+// **Ranges.** Each end of a proposed range is a number in a recorded answer that the rule covers.
+spec fn State.proposes_within_answers(self) -> Bool {
+  every id: RuleId {
+    if @entries.row(id) is some(entry) and entry.status is :proposed {
+      @has_answered_ends(entry.rule)
+    }
+  }
+}
+
+spec fn State.has_answered_ends(self, rule: Rule) -> Bool {
+  every fact: Fact {
+    if any condition in rule.conditions { is_end(fact, condition) } { @has_answered(rule, fact) }
+  }
+}
+
+spec fn State.has_answered(self, rule: Rule, fact: Fact) -> Bool {
+  any id: AnswerId {
+    @answers.row(id) is some(answer)
+      and answer.question.has(fact)
+      and applies(rule, answer.question)
+  }
+}
+
 // Whether there's a recorded answer that both rules would give.
 spec fn State.shares_answer(self, one: Rule, other: Rule) -> Bool {
   any id: AnswerId {
@@ -102,7 +125,9 @@ pub spec fn State.rule_in_force(self, id: RuleId, question: Facts) -> Rule? {
   if entry.status is :approved and applies(entry.rule, question) { entry.rule } else { none }
 }
 
-pub proof fn new_state_is_consistent() { claim State {}.is_consistent() }
+pub proof fn new_state_is_consistent() {
+  claim State {}.is_consistent() and State {}.proposes_within_answers()
+}
 
 pub State is store.Tables
 
@@ -118,6 +143,9 @@ pub State is saved_state.Stored {
   fn rules(before: State, after: State, edit tx: saved_state.Tx) {
     if not tx.skips_proof {
       proved require if before.is_consistent() { after.is_consistent() }
+      proved require if before.is_consistent() and before.proposes_within_answers() {
+        after.proposes_within_answers()
+      }
     }
   }
 }
@@ -129,6 +157,10 @@ pub fn State.apply(edit self, change: Change) -> Size {
   claim fails == is_refused(change, old self)
   claim if succeeds {
     is_carried_out(change, old self, self) and does_no_harm(change, old self, self)
+  }
+
+  claim if succeeds and (old self).is_consistent() and (old self).proposes_within_answers() {
+    @proposes_within_answers()
   }
 
   // **The harm.** A retry never records an answer twice, even if an earlier try got through.
@@ -361,6 +393,8 @@ fn State.agrees_with(self, rule: Rule) -> Bool {
 
 // Whether this rule covers a recorded answer whose question has this fact.
 fn State.has_example_with(self, rule: Rule, fact: Fact) -> Bool {
+  claim result == @has_answered(rule, fact)
+
   for row in @answers.all() {
     question = row.value().question
     if question.has(fact) and rule.covers(question) { return true }
@@ -380,7 +414,7 @@ fn State.propose(edit self, rule: Rule, min_examples: Int) -> RuleId? {
     == (not (old @entries).entries().any(((_, entry)) => entry.rule == rule)
       and (old self).never_contradicts(rule)
       and (old self).count_answers_with(rule.conditions) >= min_examples
-      and every end in rule.ends() { (old self).has_example_with(rule, end) })
+      and (old self).has_answered_ends(rule))
 
   // It adds that rule under a new number, and touches no other.
   claim if result is some(id) {
