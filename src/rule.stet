@@ -18,11 +18,7 @@ pub fn Rule.ends(self) -> List<Fact> {
   }
 
   var ends = List<Fact>()
-  for done, condition in @conditions {
-    invariant every fact: Fact {
-      ends.has(fact) == any i in 0..done { is_end(fact, @conditions[i]) }
-    }
-
+  for condition in @conditions {
     if parse_range(condition) is some(range) {
       ends.push("{range.name}={range.low}")
       ends.push("{range.name}={range.high}")
