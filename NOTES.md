@@ -42,7 +42,7 @@
 - A check that's due is put off while she's signed out, while another of that rule's is waiting, or during a shutdown. The rule answers in the meantime, and those cases are counted too.
 - A restart never puts a check off. After an orderly stop, each rule's count goes on where it was, against the `--check-every` now given. A check that the stop drops isn't made again.
 - After a crash or a power failure, or if the counts weren't saved or can't be read, every rule that she has approved or rejected is due for a check.
-- The relay starts on a full disk, but not on one that fails to sync, or to remove the saved counts.
+- The relay starts on a full disk, but not on one that fails to sync, or to remove the saved counts. The first start on data from before ranges also needs a little room.
 - A check doesn't show her the rule's advice, so that it can't sway her.
 - A full store keeps some room for `REJECT`, `FORGET` and any answer that suspends or withdraws a rule.
 - A `FORGET` is all or nothing. If there's no memory for it, she gets `ERR down` and stays signed in. While memory is very short, it first waits two seconds for some to be freed.

@@ -1,6 +1,6 @@
 # The Founder Behind the Curtain
 
-A relay for a gift advice service, over TCP. It passes customers' questions to the founder and remembers her answers. When she always answers alike under one to three conditions, it proposes a rule. A rule that she approves answers at once, apart from a sample that still goes to her.
+A relay for a gift advice service, over TCP. It passes customers' questions to the founder and remembers her answers. When she always answers alike under one to three conditions, it proposes a rule. One of them may be a range, such as `budget:20..45`. A rule that she approves answers at once, apart from a sample that still goes to her.
 
 ## Try it
 `stet build` writes the program to tmp/main.
@@ -34,17 +34,22 @@ Connect to both ports with a tool such as `nc`. Below, `>` is what you type. You
 |-|-|-|
 | `--data DIR` | `data` | Where answers, rules and their counts are saved |
 | `--min-examples N` | 5 | How many answers a proposal needs |
+| `--numbers age,budget` | none | One to four different names of facts that are amounts. Only those get ranges in new proposals |
 | `--check-every N` | 10 | One in this many of a rule's cases goes to her |
 | `--wait TIME` | `2m` | How long a customer waits for her |
 
 Stop it with SIGTERM, and it saves each rule's count toward its next check in DIR/counts.json. The next start goes on from there, and removes the file. Without it, as after a crash, checks come early and never late. So don't restore that file from a backup, and remove it if you go back to a version that doesn't know it.
+
+Data from before ranges opens as it is, though that first start needs a little room on the disk. Once a rule with a range has been saved, going back to an older version takes a backup.
 
 Nothing is encrypted, so keep the founder's port on loopback or behind a tunnel.
 
 ## The protocol
 A request is one line of words, of up to 2,048 bytes. A *fact* is `name=value`, in up to 64 bytes of `a-z 0-9 - _ .`. *Facts* are 1 to 12 of them, in any order. *Advice* is up to 500 bytes of printable UTF-8.
 
-**A customer** sends `ASK facts`, and gets `ADVICE advice` or `ERR reason`. It isn't told who answered. A connection's questions are handled one at a time.
+A *number* is a value of one to nine digits, with no leading zero apart from `0` itself. A *range* is `name:low..high`, with two numbers, the first lower. A question meets it if any of its facts of that name is a number from `low` to `high`, ends included. *Conditions* are 1 to 12 facts or ranges, all of which a question has to meet.
+
+**A customer** sends `ASK facts`, never a range, and gets `ADVICE advice` or `ERR reason`. It isn't told who answered. A connection's questions are handled one at a time.
 
 **The founder** sends `LOGIN token` first. The token may have spaces in it, and has to fit on that line. Each reply ends with a line that begins `OK` or `ERR`.
 
@@ -53,9 +58,9 @@ A request is one line of words, of up to 2,048 bytes. A *fact* is `name=value`, 
 | `ANSWER code advice` | Saves her answer, and passes it on. `OK late` means that it was saved, but the customer was no longer waiting |
 | `APPROVE n` | Puts a proposed, suspended or rejected rule into use, if no recorded answer contradicts it |
 | `REJECT n` | Turns a rule down, or takes an approval back |
-| `FORGET facts => advice` | Strikes out every answer with that advice to a question with those facts, and replies `OK count`. It's for a slip or a change of mind |
+| `FORGET conditions => advice` | Strikes out every answer with that advice to a question that meets those conditions, and replies `OK count`. It's for a slip or a change of mind |
 | `RULES` | Lists a `RULE` line for each rule, and then `OK count` |
-| `HISTORY [facts]` | Lists the latest 20 answers to questions with those facts, as `PAST facts => advice`, and then `OK total` |
+| `HISTORY [conditions]` | Lists the latest 20 answers to questions that meet those conditions, as `PAST facts => advice`, and then `OK total` |
 
 Between replies she gets news. On signing in, that's every rule and every waiting question.
 
@@ -63,8 +68,8 @@ Between replies she gets news. On signing in, that's every rule and every waitin
 |-|-|
 | `QUESTION code why facts` | It needs her answer. `why` is `new` (no rule), `conflict`, `check` (a sample) or `held` (she has contradicted its rule, and that isn't saved yet) |
 | `CLOSED code` | It no longer does |
-| `RULE n status facts => advice` | The rule is now `proposed`, `approved`, `suspended`, `rejected` or `withdrawn` |
-| `SUPPORT n count`, `EXAMPLE n facts` | How many answers a proposal covers, and up to three of their questions |
+| `RULE n status conditions => advice` | The rule is now `proposed`, `approved`, `suspended`, `rejected` or `withdrawn` |
+| `SUPPORT n count`, `EXAMPLE n facts` | How many answers a proposal covers, and up to three of their questions. For a range, those at its low and high ends come first |
 
 src/refusal.stet explains each `ERR`.
 
@@ -76,6 +81,7 @@ If `ANSWER` gets `ERR down`, she can send it again. If it contradicts an approve
 The numbers are those of the rules in NOTES.md.
 - **Approval (1).** A rule's advice is given only if that rule is approved and covers the question. A rule becomes approved only by the line `APPROVE` with its number, on a connection where her token was accepted. A number never comes to stand for a different rule.
 - **Agreement (2).** After every change, each proposed or approved rule agrees with every recorded answer that it covers.
+- **Ranges (9, 10).** After every change, each end of a proposed range is a number in a recorded answer that the rule covers. A range is met exactly when the question has a fact of its name whose value is one of its numbers, written with no sign or leading zero. So its rule answers no other question. The other claims here cover rules with ranges too.
 - **Conflicts (3).** Rules decide a question exactly when some approved rule covers it, all of those agree, and no answer that's still unsaved contradicts one of them. Any other question is put on her desk, unless 1,000 are waiting there, or 100 from that address. Only other conflicts count against a conflict.
 - **Suspension (4).** The change that records an answer suspends or withdraws just the rules that it contradicts. `FORGET` does that to just the rules that would give a forgotten answer again. Any change that stops a rule may use the room that a full store keeps in reserve. An answer counts as unsaved from when it's taken until the store has confirmed it, or she answers that question again.
 - **Retries (4, 8).** A retry saves only the unsaved answer that its question has. The change is refused exactly when that answer contradicts no approved rule, so it never records one that's recorded already. Otherwise it does what her `ANSWER` would have done to the rules.
@@ -86,24 +92,26 @@ The numbers are those of the rules in NOTES.md.
 - **Privacy.** Until her token is accepted, a connection to her port is sent only a fixed `ERR` line. A customer is sent only such a line or its own advice. Whether the rules answer, and what they say, depends only on the approved rules that cover the question, and on any answers that are still unsaved.
 
 ## Where the proofs stop
-- They take the store's word for its tables and for what it confirms, and the library's for checking the token and for reading and writing a connection. Agreement is proved from an empty store onward, and isn't checked of the files that are loaded.
+- They take the store's word for its tables and for what it confirms, and the library's for checking the token and for reading and writing a connection. Agreement and the ends of ranges are proved from an empty store onward, and aren't checked of the files that are loaded.
 - They show that a question is on the desk, and not that it reaches her screen. The news, which pairs each code with its question and each number with its rule, is only tested.
 - They begin from a line's words. Splitting it into words, and joining those of her advice, are only tested.
 - They don't say that a well-formed line is accepted, that a waiting customer is woken, or when a wait ends. Those are only tested.
 - The desk is in memory, so no claim about it reaches across a restart, and carrying the counts over is only tested. A code that has left the desk could be drawn again for another question, at odds of about one in a billion for each.
 - Which `ERR` a stranger gets is only tested. The claims don't cover the `ERR` that's sent when the listener is full or a line is too long. A customer can tell that the desk is full, and can guess from the delay whether a rule answered.
 
-The limits on facts and advice are checked at run time, as each is read.
+The limits on facts, ranges and advice are checked at run time, as each is read.
 
 ## What's only tested
-- That the search finds the best rules, which is compared with trying every rule, and the examples that she's shown. So is that it resumes after a failure.
-- The relay as a whole, with its options, news and `HISTORY`. src/model.tests compares it with a plain model, over generated sessions of questions, commands, sign-outs, restarts and power failures.
+- That the search finds the best rules, which is compared with trying every rule, and the examples that she's shown. That includes which names get ranges, and that a range is as wide as her answers allow. So is that it resumes after a failure.
+- The relay as a whole, with its options, news and `HISTORY`. src/model.tests compares it with a plain model, over generated sessions of questions, commands, sign-outs, restarts and power failures, with and without ranges.
 - That no restart puts a check off. src/restarts.tests counts a rule's cases over generated stops, crashes and power failures, with a full disk and a changing `--check-every`.
 - When retries happen, and that an answer which she sends again is recorded once. src/outages.tests draws answers during a full disk or failing syncs.
 - That confirmed answers, decisions and `FORGET`s survive crashes, power failures and a full disk.
 - Customers who ask at once, her connections that act at once, and the limits on lines and on abandoned questions.
 
 test/load.py runs the built program with the largest lines and a full desk, and slow/history.sh does so with 100,000 answers. With that many, chosen to be hard to search, it takes about 400 MB, and a proposal can take 20 seconds to appear. Customers are served in the meantime.
+
+test/ranges.py times the search for ranges, and slow/ranges.sh does so with 100,000 answers of five facts and `--numbers age,budget`. A search then takes about five seconds. With twelve of the largest facts, four of them amounts, and answers that follow no rule, it takes about a minute and 460 MB.
 
 Most of that memory is the search's copy of her answers. If there's no room for it under the limit (`STET_MEMORY`, or the machine's), proposals stop, the log says so, and the rest goes on. test/full.py runs each of her commands on a store that has filled its memory. test/forget.py and slow/forget.sh do so with `FORGET`s of many sizes. Run the scripts by `stet test --thorough --scripts`, since the code of the quicker build doesn't fit beside a full store in their 24 MB.
 
@@ -113,5 +121,6 @@ The runtime stops any connection once 94% of the limit is in use. That can happe
 All of it is in src/.
 - **customer** and **founder** handle connections. **commands** and **news** are what she sends and gets.
 - **routing** decides who answers, **sampling** picks the checks, **counts** carries its counts across a restart, and **desk** holds the waiting questions.
+- **words** has facts and advice, **condition** has ranges, and **rule** says what a rule covers.
 - **state** has the saved answers and rules, **promises** says what a change may do to them, and **changes** saves them. **room** sees that a `FORGET` fits in memory, and **retries** saves a contradiction whose first save failed.
 - **search** finds rules, and **learning** runs it in the background.
