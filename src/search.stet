@@ -1,7 +1,7 @@
 // Looks for rules in the founder's answers.
 import ./condition { Condition, Conditions, Number, number_in, Range }
 import ./rule { Rule }
-import ./words { Advice, Answer, Fact, Name }
+import ./words { Answer, Fact, Name }
 
 const max_conditions = 3
 
@@ -108,7 +108,7 @@ data Column { name: Name, points: List<List<Point>> }
 data Point { number: Number, position: Int, advice_id: Int }
 
 fn Column.new(name: Name, evidence: [Evidence]) -> Column {
-  var advice_ids = Map<Advice, Int>(), points = List<List<Point>>()
+  var advice_ids = Map<Str, Int>(), points = List<List<Point>>()
   for position, item in evidence {
     advice_id = advice_ids.get_or_insert(item.answer.advice, position)
     numbers = item.answer.question.filter_map(fact => number_in(fact, name))
