@@ -1,20 +1,23 @@
 # Notes
 
 ## Open questions
-- **If one question is the latest at both ends of a range, is another shown for the high end?** It isn't. That question, such as `budget=5 budget=18`, is shown once, and the latest others follow.
-- **Should a range be held back if she answers beyond it while the search runs?** It isn't, or a busy day could keep every range from her. It's as wide as her answers allowed when that search began, and is dropped only if it now disagrees with an answer, or has lost an end or too many examples.
+- **What should `WRITE` do if a recorded answer contradicts the rule?** The ticket says that it makes an approved rule, but rule 2 forbids that. So she gets `ERR disagrees`, as from `APPROVE`, and nothing changes, whether or not `RULES` lists that rule. She can find those answers with `HISTORY`, strike them out with `FORGET`, and write it again.
+- **Should a written rule clear the proposals that it makes needless?** It doesn't, just as an approval doesn't. They stay among the ten that may be open until she decides on them.
 
 ## Rules that must always hold
-1. No rule answers my customers until I have approved it, and nobody else can approve one.
+1. No rule answers my customers until I have approved or written it, and nobody else can approve one.
 2. A rule that's proposed or approved agrees with every recorded answer of mine that it covers, whether or not it has a range.
 3. When my rules disagree about a question, I get the question.
-4. Once I contradict a rule, it answers nobody until I approve it again or replace that unsaved answer, unless the relay ends before it can save that.
+4. Once I contradict a rule, it answers nobody until I approve or write it again or replace that unsaved answer, unless the relay ends before it can save that.
 5. While I'm signed in, I keep getting a sample of each approved rule's cases, however often the relay restarts.
 6. A customer gets the answer to their own question, and never to someone else's.
 7. An answer or a decision of mine that was confirmed is never lost.
 8. No answer is recorded twice, or passed on before it's saved.
 9. A proposed range never reaches beyond what I've answered. For as long as it's proposed, each end is a number in a recorded answer that the rule covers.
 10. A rule with a range never answers a question that has no number of that name inside it.
+11. Nobody but me can write a rule.
+12. A rule that I write has just the conditions and the advice that I sent.
+13. Writing the same rule again never makes a second one.
 
 ## Other rules
 - Only the founder signs in. Customers don't.
@@ -26,13 +29,17 @@
 - All history is kept in memory. The search is the first thing to run out of room, and then only the log says why there are no more proposals.
 - A proposal needs `--min-examples` answers that no proposed or approved rule explains yet, though `SUPPORT` and `EXAMPLE` draw on all that it covers. The rule that explains most comes first, and ties go to fewer conditions, then to a rule with no range, and then to byte order of the conditions.
 - A proposal has one range at most, on a name in `--numbers` that none of its other conditions has. Among the answers that meet those others, both ends are numbers of that name, and moving either out to the next such number would cover different advice. Explained answers can widen it, and an answer counts once, however many numbers it has.
-- A rule never stretches. A wider range is a new proposal, with a new number, and the narrower rule stays as it is.
-- A range's `EXAMPLE`s are the latest question at its low end, the latest at its high end, and then the latest others. None is shown twice.
+- A rule never stretches. A wider range is a new rule, with a new number, and the narrower rule stays as it is.
+- A range's `EXAMPLE`s are the latest question at its low end, the latest at its high end, and then the latest others. None is shown twice, even if it's the latest at both ends.
+- A proposed range is as wide as her answers allowed when its search began. A later answer beyond it doesn't hold it back.
 - A contradiction anywhere in a range stops the whole rule. What's left on each side may then be proposed.
 - At most ten proposals are open at once.
 - A search that fails is tried again five seconds later, with no command from her.
 - A proposal that she contradicts is withdrawn, and its number is never used again.
-- A suspended or rejected rule is never proposed again, and only `APPROVE` brings it back. The answers that a rule had when she rejected it don't count toward another proposal, though they can still rule one out.
+- A suspended or rejected rule is never proposed again, and only `APPROVE` or `WRITE` brings it back. The answers that a rule had when she rejected it don't count toward another proposal, though they can still rule one out.
+- A written rule is an approved rule like any other. It needs no examples, and may have several ranges, on any names. A search that's already running doesn't know which answers it explains.
+- Two rules are the same when their advice is alike and they have the same conditions, apart from order and repeats. Rules that only cover the same questions are different.
+- `WRITE` of a rule that's approved already brings no news, and leaves its count toward a check as it is. `WRITE` of one that was withdrawn gives it a new number.
 - A contradiction stops its rule as soon as the relay reads it. But a connection's commands are read one at a time, each after the last is saved, and `REJECT` and `FORGET` take effect once they're saved. So on a slow disk a rule may answer a few more customers.
 - `FORGET` suspends or withdraws each rule that would give a forgotten answer again.
 - Approved rules that overlap and give the same advice don't conflict.
@@ -41,7 +48,7 @@
 - A sampled customer waits for her, and gets her answer. If she leaves or doesn't answer in time, the rule answers after all.
 - A check that's due is put off while she's signed out, while another of that rule's is waiting, or during a shutdown. The rule answers in the meantime, and those cases are counted too.
 - A restart never puts a check off. After an orderly stop, each rule's count goes on where it was, against the `--check-every` now given. A check that the stop drops isn't made again.
-- After a crash or a power failure, or if the counts weren't saved or can't be read, every rule that she has approved or rejected is due for a check.
+- After a crash or a power failure, or if the counts weren't saved or can't be read, every rule that she has approved, written or rejected is due for a check.
 - The relay starts on a full disk, but not on one that fails to sync, or to remove the saved counts. The first start on data from before ranges also needs a little room.
 - A check doesn't show her the rule's advice, so that it can't sway her.
 - A full store keeps some room for `REJECT`, `FORGET` and any answer that suspends or withdraws a rule.
