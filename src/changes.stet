@@ -4,11 +4,10 @@ import server/rules
 import server/saved_state
 import ./desk
 import ./refusal { Refusal }
-import ./state { Change, database, does_no_harm, is_carried_out, State, stops_a_rule }
+import ./state { Change, database, does_no_harm, is_carried_out, Outcome, State, stops_a_rule }
 
-// Returns once the change is on disk, with the number of answers that it struck out. If the change
-// is refused, its edits are discarded.
-pub fn save(change: Change) -> Size {
+// Returns once the change is on disk. If the change is refused, its edits are discarded.
+pub fn save(change: Change) -> Outcome {
   claim saved_state.Database.change.calls.size <= 1
   claim before State.apply(_, applied) { applied == change }
   claim if succeeds {

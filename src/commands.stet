@@ -7,7 +7,7 @@ import ./news
 import ./refusal { Refusal }
 import ./room
 import ./rule { Rule }
-import ./state { Change, database, RuleId }
+import ./state { Change, database, Outcome, RuleId }
 import ./wire
 import ./words { Advice }
 
@@ -93,26 +93,27 @@ fn answer(code: Code, advice: Advice) -> Text {
   if Desk.deliver(reservation.code, advice) { "OK" } else { "OK late" }
 }
 
-fn approve(id: RuleId) -> Text {
-  _ = changes.save(:approve(id))
-  "OK"
+fn confirm(outcome: Outcome) -> Text {
+  match outcome {
+    :done => "OK"
+    :struck_out(count) => "OK {count}"
+  }
 }
 
-fn reject(id: RuleId) -> Text {
-  _ = changes.save(:reject(id))
-  "OK"
-}
+fn approve(id: RuleId) -> Text { confirm(changes.save(:approve(id))) }
+
+fn reject(id: RuleId) -> Text { confirm(changes.save(:reject(id))) }
 
 // It's the one change that grows with her history. If memory runs out, the change is stopped, and
 // not her connection.
 fn forget(pattern: Rule) -> Text {
   room.check_for_forget(pattern)
-  count = tasks.isolated(() => changes.save(:forget(pattern))) catch tasks.StopReport(report) {
+  outcome = tasks.isolated(() => changes.save(:forget(pattern))) catch tasks.StopReport(report) {
     Log.line("a FORGET was stopped: {report}")
     fail Refusal.down
   }
 
-  "OK {count}"
+  confirm(outcome)
 }
 
 fn history(conditions: [Condition]) -> Text {

@@ -48,6 +48,9 @@ pub type Change =
   | approve(RuleId)
   | reject(RuleId)
 
+// What a change has to tell her.
+pub type Outcome = done | struck_out(count: Size)
+
 pub type State {
   pub readonly answers: store.Table<AnswerId, Answer> = store.Table(),
   pub readonly entries: store.Table<RuleId, Entry> = store.Table(),
@@ -152,8 +155,8 @@ pub State is saved_state.Stored {
 
 pub fn State.new() -> State { State {} }
 
-// The only way that another module can edit the State. Returns how many answers it struck out.
-pub fn State.apply(edit self, change: Change) -> Size {
+// The only way that another module can edit the State.
+pub fn State.apply(edit self, change: Change) -> Outcome {
   claim fails == is_refused(change, old self)
   claim if succeeds {
     is_carried_out(change, old self, self) and does_no_harm(change, old self, self)
@@ -171,13 +174,13 @@ pub fn State.apply(edit self, change: Change) -> Size {
   match change {
     :record(answer) => @record(answer)
     :retry(answer) => if @is_held_by(answer) { @record(answer) } else { fail Refusal.missing }
-    :forget(pattern) => return @forget(pattern)
+    :forget(pattern) => return :struck_out(@forget(pattern))
     :propose(rule, min_examples) => _ = @propose(rule, min_examples)
     :approve(id) => @approve(id)
     :reject(id) => @reject(id)
   }
 
-  0
+  :done
 }
 
 // Whether this is a change by which she takes something back.
