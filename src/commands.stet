@@ -18,11 +18,8 @@ spec fn asks_for(request: [Str], change: Change) -> Bool {
   match change {
     :approve(id) => request is ["APPROVE", number] and number.parse_digits(10) == Int(id)
     :reject(id) => request is ["REJECT", number] and number.parse_digits(10) == Int(id)
-    :forget(pattern) => request is ["FORGET", ..] and any arrow in 1..request.size {
-      request[arrow] == "=>"
-        and condition.parse_conditions(request[1..arrow]) == pattern.conditions
-        and words.parse_advice(request[arrow + 1..]) == pattern.advice
-    }
+    :forget(pattern) => request is ["FORGET", ..] and spells_out(request, pattern)
+    :write(rule) => request is ["WRITE", ..] and spells_out(request, rule)
     :record(given) => request is ["ANSWER", code, ..]
       and any Desk.begin_save(reserved, advice) returned answer {
         reserved == code and words.parse_advice(request[2..]) == advice and answer == given
@@ -31,9 +28,19 @@ spec fn asks_for(request: [Str], change: Change) -> Bool {
   }
 }
 
+// Whether the words after her verb are this rule's conditions, an arrow and its advice.
+spec fn spells_out(request: [Str], rule: Rule) -> Bool {
+  any arrow in 1..request.size {
+    request[arrow] == "=>"
+      and condition.parse_conditions(request[1..arrow]) == rule.conditions
+      and words.parse_advice(request[arrow + 1..]) == rule.advice
+  }
+}
+
 // Returns the reply, whose last line begins with OK.
 pub fn run(line: [u8]) -> Text {
-  // A line changes only what it asks for. So a rule is approved only by APPROVE and its number.
+  // A line changes only what it asks for. So a rule is approved only by APPROVE and its number, or
+  // by WRITE and its words.
   claim before wire.split_words(text) { text == line }
   claim before changes.save(change) {
     last wire.split_words returned request and asks_for(request, change)
@@ -51,7 +58,8 @@ pub fn run(line: [u8]) -> Text {
     ["ANSWER", code, ..] => answer(code, parse_advice(request[2..]))
     ["APPROVE", id] => approve(parse_rule_id(id))
     ["REJECT", id] => reject(parse_rule_id(id))
-    ["FORGET", ..] => forget(parse_pattern(request[1..]))
+    ["WRITE", ..] => write(parse_rule(request[1..]))
+    ["FORGET", ..] => forget(parse_rule(request[1..]))
     ["HISTORY"] => history([])
     ["HISTORY", ..] => history(parse_conditions(request[1..]))
     ["RULES"] => list_rules()
@@ -67,7 +75,7 @@ fn parse_conditions(text: [Str]) -> Conditions {
 }
 
 // Reads "to=dad => wool socks".
-fn parse_pattern(text: [Str]) -> Rule {
+fn parse_rule(text: [Str]) -> Rule {
   arrow = text.find("=>") else fail Refusal.bad
   Rule { conditions: parse_conditions(text[..arrow]), advice: parse_advice(text[arrow + 1..]) }
 }
@@ -97,12 +105,15 @@ fn confirm(outcome: Outcome) -> Text {
   match outcome {
     :done => "OK"
     :struck_out(count) => "OK {count}"
+    :written(id) => "OK {id}"
   }
 }
 
 fn approve(id: RuleId) -> Text { confirm(changes.save(:approve(id))) }
 
 fn reject(id: RuleId) -> Text { confirm(changes.save(:reject(id))) }
+
+fn write(rule: Rule) -> Text { confirm(changes.save(:write(rule))) }
 
 // It's the one change that grows with her history. If memory runs out, the change is stopped, and
 // not her connection.

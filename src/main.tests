@@ -1025,6 +1025,7 @@ fn probe(stranger: Str, code: Str) -> List<Text> {
     "RULES",
     "APPROVE 1",
     "REJECT 1",
+    "WRITE to=dad => coal",
     "FORGET to=dad => socks",
     "ANSWER {code} coal",
     "LOGIN {scene.token}x",

@@ -6,6 +6,7 @@ spec fn is_refused(change: Change, before: State) -> Bool {
   match change {
     :approve(id) => not (before.entries.row(id) is some(was) and before.never_contradicts(was.rule))
     :reject(id) => before.entries.row(id) is none
+    :write(rule) => not before.never_contradicts(rule)
     :retry(answer) => not holds_a_rule(answer, before)
     :record(_) | :forget(_) | :propose(_, _) => false
   }
@@ -37,6 +38,7 @@ pub spec fn is_carried_out(change: Change, before: State, after: State) -> Bool 
     :propose(_, _) => true
     :approve(id) => after.entries.row(id)?.status == Status.approved
     :reject(id) => after.entries.row(id)?.status is some(:rejected(_))
+    :write(rule) => any id: RuleId { after.entries.row(id) == Entry { rule, status: :approved } }
   }
 }
 
@@ -53,14 +55,14 @@ pub spec fn does_no_harm(change: Change, before: State, after: State) -> Bool {
   approves_only_as_asked(change, before, after)
     and keeps_answers(change, before, after)
     and keeps_decisions(change, before, after)
-    and keeps_numbers(before, after)
+    and keeps_numbers(change, before, after)
 }
 
-// **Approval.** A rule comes into use only by the approval of its number.
+// **Approval.** A rule comes into use only if she approves its number, or writes that very rule.
 spec fn approves_only_as_asked(change: Change, before: State, after: State) -> Bool {
   every id: RuleId {
     if after.entries.row(id) is some(entry) and entry.status is :approved {
-      before.entries.row(id) == entry or change == :approve(id)
+      before.entries.row(id) == entry or change == :approve(id) or change == :write(entry.rule)
     }
   }
 }
@@ -83,6 +85,7 @@ spec fn keeps_decisions(change: Change, before: State, after: State) -> Bool {
     if before.entries.row(id) is some(was) and after.entries.row(id) != was {
       match change {
         :approve(named) | :reject(named) => named == id
+        :write(rule) => was.rule == rule
         :record(answer) | :retry(answer) =>
           disagrees(was.rule, answer) and after.entries.row(id) == stopped(was)
         :forget(pattern) =>
@@ -93,14 +96,15 @@ spec fn keeps_decisions(change: Change, before: State, after: State) -> Bool {
   }
 }
 
-// A number always stands for the same rule, which begins as a proposal.
-spec fn keeps_numbers(before: State, after: State) -> Bool {
+// A number always stands for the same rule, which begins as a proposal unless she wrote it.
+spec fn keeps_numbers(change: Change, before: State, after: State) -> Bool {
   before.last_rule <= after.last_rule and every id: RuleId {
     if after.entries.row(id) is some(now) {
       if before.entries.row(id) is some(was) {
         now.rule == was.rule
       } else {
-        now.status is :proposed and before.last_rule < id <= after.last_rule
+        (now.status is :proposed or change == :write(now.rule))
+          and before.last_rule < id <= after.last_rule
       }
     }
   }

@@ -2,7 +2,7 @@
 import tasks
 import server/scenarios { checkpoint, close, power_loss, send_sigterm, set_disk_fault, start, wait }
 import ./main
-import ./scene { code_in, receive, send, sign_in, teach }
+import ./scene { code_in, expect_question, receive, send, sign_in, teach }
 
 with scenarios
 
@@ -45,14 +45,6 @@ fn teach_all(questions: [Text], advice: Str) -> Text {
   for question in questions[..questions.size - 1] { expect teach(question, advice) == "" }
 
   teach(questions[questions.size - 1], advice)
-}
-
-// Asks a question that has to reach her for this reason, and returns its code.
-fn expect_question(customer: Str, why: Str, question: Str) -> Text {
-  expect send(customer, "ASK {question}") == ""
-  news = receive("founder")
-  expect news == "QUESTION {code_in(news)} {why} {question}"
-  code_in(news)
 }
 
 // ## The option

@@ -4,7 +4,7 @@ pub type Refusal =
   | bad        // An argument is missing, malformed or too long.
   | denied     // The first line on the founder's port wasn't LOGIN with her token.
   | missing    // There's no such question or rule.
-  | disagrees  // The rule can't be approved, because a recorded answer contradicts it.
+  | disagrees  // The rule can't be approved or written, because a recorded answer contradicts it.
   | busy       // Too many questions are waiting, or too many wrong tokens were tried.
   | timeout    // The founder didn't answer in time.
   | closing    // The relay is shutting down.

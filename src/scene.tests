@@ -30,6 +30,14 @@ pub fn ask_founder(customer: Str, question: Str) -> Text {
   code_in(receive("founder"))
 }
 
+// Asks a question that has to reach her for this reason, and returns its code.
+pub fn expect_question(customer: Str, why: Str, question: Str) -> Text {
+  expect send(customer, "ASK {question}") == ""
+  news = receive("founder")
+  expect news == "QUESTION {code_in(news)} {why} {question}"
+  code_in(news)
+}
+
 // Has a customer ask a question, and the founder answer it. Returns the news that comes of it.
 pub fn teach(question: Str, advice: Str) -> Text {
   code = ask_founder("teacher", question)

@@ -47,9 +47,10 @@ pub type Change =
   | propose(rule: Rule, min_examples: Int)
   | approve(RuleId)
   | reject(RuleId)
+  | write(Rule)
 
 // What a change has to tell her.
-pub type Outcome = done | struck_out(count: Size)
+pub type Outcome = done | struck_out(count: Size) | written(RuleId)
 
 pub type State {
   pub readonly answers: store.Table<AnswerId, Answer> = store.Table(),
@@ -178,6 +179,7 @@ pub fn State.apply(edit self, change: Change) -> Outcome {
     :propose(rule, min_examples) => _ = @propose(rule, min_examples)
     :approve(id) => @approve(id)
     :reject(id) => @reject(id)
+    :write(rule) => return :written(@write(rule))
   }
 
   :done
@@ -190,7 +192,7 @@ pub fn State.is_retraction(self, change: Change) -> Bool {
     :record(answer) | :retry(answer) => @entries.all().values().any(entry => {
       entry.status is :proposed | :approved and entry.rule.is_contradicted_by(answer)
     })
-    :propose(_, _) | :approve(_) => false
+    :propose(_, _) | :approve(_) | :write(_) => false
   }
 }
 
@@ -428,12 +430,36 @@ fn State.propose(edit self, rule: Rule, min_examples: Int) -> RuleId? {
     identical(self, old self)
   }
 
-  if @entries.all().any(row => row.value().rule == rule) { return none }
+  if @number_of(rule) is not none { return none }
   if @count_answers_with(rule.conditions) < min_examples or not @agrees_with(rule) { return none }
   if not rule.ends().all(end => @has_example_with(rule, end)) { return none }
 
+  @add(Entry { rule, status: :proposed })
+}
+
+// Puts a rule of her own into use, and returns its number. One that's listed keeps the number that
+// it has.
+fn State.write(edit self, rule: Rule) -> RuleId {
+  if not @agrees_with(rule) { fail Refusal.disagrees }
+
+  entry = Entry { rule, status: :approved }
+  id = @number_of(rule) else return @add(entry)
+  @entries.put(id, entry)
+  id
+}
+
+fn State.number_of(self, rule: Rule) -> RuleId? {
+  for row in @entries.all() {
+    if row.value().rule == rule { return row.key() }
+  }
+
+  none
+}
+
+// Lists a rule under the next number.
+fn State.add(edit self, entry: Entry) -> RuleId {
   @last_rule = RuleId(Int(@last_rule) + 1)
-  @entries.insert(@last_rule, Entry { rule, status: :proposed })
+  @entries.insert(@last_rule, entry)
   @last_rule
 }
 

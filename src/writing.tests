@@ -1,0 +1,155 @@
+// Runs the real main while she writes rules of her own.
+import server/scenarios { connect_to, kill, start }
+import ./main
+import ./scene { expect_question, receive, send, sign_in, teach }
+
+with scenarios
+
+const settings: List<Text> = [
+  "FOUNDER_TOKEN={scene.token}",
+  "--listen=127.0.0.1:8090",
+  "--founder=127.0.0.1:7001",
+  "--min-examples=3",
+  "--check-every=3",
+]
+
+fn with_founder(scenario: fn()) {
+  scenarios.run(main.main, settings: settings, () => {
+    expect sign_in() == ""
+    scenario()
+  })
+}
+
+// Writes a rule, in the spelling that the news has, and expects it to come into use as this number.
+fn expect_written(number: Int, rule: Str) {
+  expect send("founder", "WRITE {rule}") == "OK {number}\nRULE {number} approved {rule}"
+}
+
+// Teaches what leads to rule 1, which is "to=dad => socks".
+fn get_proposal() {
+  for age in [50, 60] { expect teach("age={age} to=dad", "socks") == "" }
+
+  expect teach("age=70 to=dad", "socks").starts_with("RULE 1 proposed to=dad => socks\n")
+}
+
+// ## A new rule
+
+test "a written rule answers at once, with no proposal and no history" {
+  with_founder(() => {
+    expect send("founder", "WRITE to=kid age:0..12 => a lego set")
+      == "OK 1\nRULE 1 approved age:0..12 to=kid => a lego set"
+    expect send("founder", "HISTORY") == "OK 0"
+    expect send("ann", "ASK age=7 to=kid") == "ADVICE a lego set"
+    _ = expect_question("ann", "new", "age=13 to=kid")
+  })
+}
+
+test "a written rule answers a customer who is waiting, and is checked like any other" {
+  with_founder(() => {
+    code = expect_question("ann", "new", "budget=30 to=dad")
+    expect send("founder", "WRITE to=dad => socks")
+      == "OK 1\nRULE 1 approved to=dad => socks\nCLOSED {code}"
+    expect receive("ann") == "ADVICE socks"
+    for _ in 0..2 { expect send("ann", "ASK to=dad") == "ADVICE socks" }
+
+    check = expect_question("ann", "check", "to=dad")
+    expect send("founder", "ANSWER {check} tea")
+      == "OK\nRULE 1 suspended to=dad => socks\nCLOSED {check}"
+  })
+}
+
+test "a conflict between written rules goes to her" {
+  with_founder(() => {
+    expect_written(1, "to=dad => socks")
+    expect send("founder", "WRITE budget:0..19 age:20..120 => chocolate").starts_with("OK 2\n")
+    code = expect_question("ann", "conflict", "age=50 budget=10 to=dad")
+    expect send("founder", "ANSWER {code} chocolate").starts_with("OK\n")
+    expect send("founder", "RULES") == """
+      RULE 1 suspended to=dad => socks
+      RULE 2 approved age:20..120 budget:0..19 => chocolate
+      OK 2
+      """
+  })
+}
+
+test "a written rule explains the answers that it would give, and stops if she forgets one" {
+  with_founder(() => {
+    for age in [50, 60] { expect teach("age={age} to=dad", "socks") == "" }
+
+    expect_written(1, "age:40..90 => socks")
+    expect teach("age=30 to=dad", "socks") == ""
+    expect send("founder", "FORGET age=50 => socks") == "OK 1\nRULE 1 suspended age:40..90 => socks"
+  })
+}
+
+test "a written rule and its number survive a crash" {
+  with_founder(() => {
+    expect_written(1, "to=dad => socks")
+    kill()
+    start([])
+    expect send("ann", "ASK to=dad") == "ADVICE socks"
+    expect sign_in() == "RULE 1 approved to=dad => socks"
+    expect_written(2, "to=mum => a scarf")
+  })
+}
+
+// ## A rule that's listed already
+
+test "writing a rule that's listed puts that one into use" {
+  with_founder(() => {
+    get_proposal()
+    expect_written(1, "to=dad => socks")
+    expect send("founder", "WRITE to=dad to=dad => socks") == "OK 1"
+    expect send("founder", "REJECT 1") == "OK\nRULE 1 rejected to=dad => socks"
+    expect_written(1, "to=dad => socks")
+    expect send("founder", "RULES") == "RULE 1 approved to=dad => socks\nOK 1"
+    expect_written(2, "to=mum => a scarf")
+  })
+}
+
+// ## Refusals
+
+test "a malformed WRITE is refused, and so is anyone else's" {
+  with_founder(() => {
+    thirteen = List.filled_by(13, i => "a={i}").join(" ")
+    lines: List<Text> = [
+      "WRITE",
+      "WRITE => socks",
+      "WRITE to=dad",
+      "WRITE to=dad =>",
+      "WRITE to=Dad => socks",
+      "WRITE age:9..5 => socks",
+      "WRITE {thirteen} => socks",
+      "WRITE to=dad => {"a".repeat(501)}",
+    ]
+    for line in lines { expect send("founder", line) == "ERR bad" }
+
+    expect send("ann", "WRITE to=dad => socks") == "ERR unknown"
+    connect_to("stranger", 7001)
+    expect send("stranger", "WRITE to=dad => socks") == "ERR denied"
+    expect send("founder", "RULES") == "OK 0"
+  })
+}
+
+test "a rule that a recorded answer contradicts can't be written until she forgets that answer" {
+  with_founder(() => {
+    expect teach("age=50 to=dad", "tea") == ""
+    expect send("founder", "WRITE {each("to=dad", "age:40..50")} => socks") == "ERR disagrees"
+    expect send("founder", "RULES") == "OK 0"
+    expect send("founder", "FORGET to=dad => tea") == "OK 1"
+    expect_written(1, "to=dad => socks")
+  })
+}
+
+test "nor does writing a suspended rule bring it back while her contradiction stands" {
+  with_founder(() => {
+    expect_written(1, "to=dad => socks")
+    for _ in 0..2 { expect send("ann", "ASK to=dad") == "ADVICE socks" }
+
+    expect teach("to=dad", "tea") == "RULE 1 suspended to=dad => socks"
+    expect send("founder", "WRITE to=dad => socks") == "ERR disagrees"
+    expect send("founder", "RULES") == "RULE 1 suspended to=dad => socks\nOK 1"
+    expect send("founder", "FORGET to=dad => tea") == "OK 1"
+    expect_written(1, "to=dad => socks")
+  })
+}
