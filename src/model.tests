@@ -16,6 +16,8 @@ type Action =
   | teach(FactSet, Gift)  // A customer asks, and she answers if it comes to her.
   | approve(Pick)
   | reject(Pick)
+  | write(Pattern)
+  | write_again(Pick)  // She writes a rule that has or had this number.
   | forget(FactSet, Gift)
   | forget_range(Span, Gift)
   | ask_while_away(FactSet)
@@ -199,6 +201,20 @@ fn Model.decide(edit self, position: Int, standing: Standing) {
   }
 }
 
+fn Model.write(edit self, rule: Pattern) {
+  reply = @command("WRITE {written(rule)}")
+  listed = @rules.find_where(known => known.rule == rule and known.standing is not :withdrawn)
+  if @answers.any(answer => contradicts(answer, rule)) {
+    expect reply == "ERR disagrees"
+  } else if listed is some(position) {
+    expect reply == "OK {position + 1}"
+    @rules[position].standing = :approved
+  } else {
+    @rules.push(Known { rule, standing: :approved })
+    expect reply == "OK {@rules.size}"
+  }
+}
+
 fn Model.forget(edit self, pattern: Pattern) {
   outdated = @answers.filter(answer => gives(pattern, answer))
   expect @command("FORGET {written(pattern)}") == "OK {outdated.size}"
@@ -231,6 +247,8 @@ fn Model.act(edit self, action: Action) {
     :teach(set, gift) => if @ask(set) { @answer(@waiting.size - 1, gift) }
     :approve(pick) => @decide(pick % (@rules.size + 1), :approved)
     :reject(pick) => @decide(pick % (@rules.size + 1), :rejected)
+    :write(rule) => @write(rule)
+    :write_again(pick) => @write(@rules[pick % @rules.size].rule)
     :forget(set, gift) => @forget(Pattern { scope: :all_of(set), gift })
     :forget_range(span, gift) => @forget(Pattern { scope: :range(span), gift })
     :ask_while_away(set) => {
