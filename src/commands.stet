@@ -53,6 +53,12 @@ pub fn run(line: [u8]) -> Text {
       or (last wire.split_words returned request and request is ["HISTORY" | "RULES", ..])
   }
 
+  // Nothing but `write` replies to WRITE.
+  claim if succeeds {
+    last write returned result
+      or (last wire.split_words returned request and request is not ["WRITE", ..])
+  }
+
   request = wire.split_words(line)
   match request {
     ["ANSWER", code, ..] => answer(code, parse_advice(request[2..]))
@@ -113,7 +119,14 @@ fn approve(id: RuleId) -> Text { confirm(changes.save(:approve(id))) }
 
 fn reject(id: RuleId) -> Text { confirm(changes.save(:reject(id))) }
 
-fn write(rule: Rule) -> Text { confirm(changes.save(:write(rule))) }
+fn write(rule: Rule) -> Text {
+  // She's told the number that the change gave her rule.
+  claim if succeeds {
+    last changes.save(:write(rule)) returned :written(id) and result == "OK {id}"
+  }
+
+  confirm(changes.save(:write(rule)))
+}
 
 // It's the one change that grows with her history. If memory runs out, the change is stopped, and
 // not her connection.

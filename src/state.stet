@@ -107,6 +107,13 @@ spec fn State.has_answered(self, rule: Rule, fact: Fact) -> Bool {
   }
 }
 
+// **No second rule.** No two numbers stand for the same conditions and advice.
+spec fn State.lists_rules_once(self) -> Bool {
+  every id: RuleId, other: RuleId {
+    if @entries.row(id) is some(entry) and @entries.row(other)?.rule == entry.rule { id == other }
+  }
+}
+
 // Whether there's a recorded answer that both rules would give.
 spec fn State.shares_answer(self, one: Rule, other: Rule) -> Bool {
   any id: AnswerId {
@@ -131,6 +138,7 @@ pub spec fn State.rule_in_force(self, id: RuleId, question: Facts) -> Rule? {
 
 pub proof fn new_state_is_consistent() {
   claim State {}.is_consistent() and State {}.proposes_within_answers()
+  claim State {}.lists_rules_once()
 }
 
 pub State is store.Tables
@@ -150,6 +158,8 @@ pub State is saved_state.Stored {
       proved require if before.is_consistent() and before.proposes_within_answers() {
         after.proposes_within_answers()
       }
+
+      proved require if before.lists_rules_once() { after.lists_rules_once() }
     }
   }
 }
@@ -165,6 +175,13 @@ pub fn State.apply(edit self, change: Change) -> Outcome {
 
   claim if succeeds and (old self).is_consistent() and (old self).proposes_within_answers() {
     @proposes_within_answers()
+  }
+
+  claim if succeeds and (old self).lists_rules_once() { @lists_rules_once() }
+
+  // She's given the number of the rule that she wrote.
+  claim if succeeds and change is :write(rule) {
+    result is :written(id) and @entries.row(id) == Entry { rule, status: :approved }
   }
 
   // **The harm.** A retry never records an answer twice, even if an earlier try got through.
@@ -440,6 +457,26 @@ fn State.propose(edit self, rule: Rule, min_examples: Int) -> RuleId? {
 // Puts a rule of her own into use, and returns its number. One that's listed keeps the number that
 // it has.
 fn State.write(edit self, rule: Rule) -> RuleId {
+  claim succeeds == (old self).never_contradicts(rule)
+  claim identical(@answers, old @answers)
+
+  // That number has just her rule, and no other is touched.
+  claim if succeeds {
+    @entries.row(result) == Entry { rule, status: :approved }
+      and @entries.differs_only_at(old @entries, result)
+  }
+
+  // It's the next number, unless the rule had one.
+  claim if succeeds {
+    if any id: RuleId { (old @entries).row(id)?.rule == rule } {
+      (old @entries).row(result)?.rule == rule and @last_rule == old @last_rule
+    } else {
+      (old @entries).row(result) is none
+        and Int(result) == Int(old @last_rule) + 1
+        and @last_rule == result
+    }
+  }
+
   if not @agrees_with(rule) { fail Refusal.disagrees }
 
   entry = Entry { rule, status: :approved }
@@ -449,6 +486,12 @@ fn State.write(edit self, rule: Rule) -> RuleId {
 }
 
 fn State.number_of(self, rule: Rule) -> RuleId? {
+  claim if result is some(id) {
+    @entries.row(id)?.rule == rule
+  } else {
+    every id: RuleId { @entries.row(id)?.rule != rule }
+  }
+
   for row in @entries.all() {
     if row.value().rule == rule { return row.key() }
   }
