@@ -68,15 +68,20 @@ async def run_every_command(founder, count):
         ("HISTORY bulk=yes", f"OK {count}"),
         ("HISTORY open=0", "OK 1"),
         ("FORGET bulk=yes => tea", "OK 0"),
+        ("WRITE bulk=yes => tea", "ERR disagrees"),
+        (f"WRITE {largest_question('to=new', 0)} => {BULK_ADVICE}", "ERR down"),
         (f"APPROVE {proposal}", "OK"),  # From here on, the search is at work too.
         (f"REJECT {proposal}", "OK"),
+        ("WRITE open=0 => tea", f"OK {proposal}"),
         *[(f"FORGET batch={batch} => {BULK_ADVICE}", "OK 250") for batch in range(1, 9)],
     ]:
         assert await founder.command(command) == reply, command
 
-    # FORGET has made room for the answer that was refused.
+    # FORGET has made room for the answer and the rule that were refused.
     [(code, _)] = founder.questions
     assert await founder.command(f"ANSWER {code} tea") == "OK"
+    write = f"WRITE {largest_question('to=new', 0)} => {BULK_ADVICE}"
+    assert (await founder.command(write)).startswith("OK ")
 
 
 async def main():

@@ -15,6 +15,7 @@ from relay import PORT, Connection, Founder, fact, start
 
 ANSWERS = int(sys.argv[1]) if len(sys.argv) > 1 else 3000
 RULES = int(sys.argv[2]) if len(sys.argv) > 2 else 30
+WRITTEN = 200
 rng = random.Random(1)
 
 
@@ -67,6 +68,16 @@ async def approve_rules(founder, customers):
         assert await founder.command(f"APPROVE {founder.rules[rule][0]}") == "OK"
 
 
+def largest_rule(number):
+    ranges = [f"{i:x>62}:{100_000_000 + number}..999999999" for i in range(12)]
+    return f"{' '.join(ranges)} => {'r' * 500}"
+
+
+async def write_rules(founder):
+    """Returns the replies. Each rule is compared with her whole history."""
+    return [await founder.command(f"WRITE {largest_rule(i)}") for i in range(WRITTEN)]
+
+
 async def ask_rules(customer):
     for _ in range(200):
         kind = rng.randrange(RULES)
@@ -82,6 +93,9 @@ async def main():
         await timed("1,000 questions wait, and are answered", fill_desk(founder, customers))
         await timed(f"{ANSWERS} more answers", build_history(founder, customers))
         await timed(f"{RULES} rules are taught and approved", approve_rules(founder, customers))
+
+        written = await timed(f"{WRITTEN} rules are written", write_rules(founder))
+        assert len(set(written)) == WRITTEN and all(reply.startswith("OK ") for reply in written)
 
         # A customer that has closed its sending side still gets its answer.
         customers[0].send("ASK to=dad")
@@ -99,6 +113,7 @@ async def main():
         total = 1000 + ANSWERS // 50 * 50 + 5 * RULES + 1
         assert await timed("HISTORY", founder.command("HISTORY")) == f"OK {total}"
         assert (await timed("RULES", founder.command("RULES"))).startswith("OK")
+        assert await timed("the same rules are written again", write_rules(founder)) == written
         forget = f"FORGET {fact('n0', 0)} => {'0'.rjust(500, 'w')}"
         assert (await timed("FORGET", founder.command(forget))).startswith("OK")
 
