@@ -1,6 +1,6 @@
 # The Founder Behind the Curtain
 
-A relay for a gift advice service, over TCP. It passes customers' questions to the founder and remembers her answers. When she always answers alike under one to three conditions, it proposes a rule. One of them may be a range, such as `budget:20..45`. A rule that she approves answers at once, apart from a sample that still goes to her.
+A relay for a gift advice service, over TCP. It passes customers' questions to the founder and remembers her answers. When she always answers alike under one to three conditions, it proposes a rule. One of them may be a range, such as `budget:20..45`. She can also write a rule herself. One that she approves or writes answers at once, apart from a sample that still goes to her.
 
 ## Try it
 `stet build` writes the program to tmp/main.
@@ -29,6 +29,11 @@ Connect to both ports with a tool such as `nc`. Below, `>` is what you type. You
                                 RULE 1 approved to=dad => wool socks
     > ASK to=dad age=70
     ADVICE wool socks
+                                > WRITE to=kid age:0..12 => a lego set
+                                OK 2
+                                RULE 2 approved age:0..12 to=kid => a lego set
+    > ASK to=kid age=7
+    ADVICE a lego set
 
 | Option | Default | |
 |-|-|-|
@@ -57,6 +62,7 @@ A *number* is a value of one to nine digits, with no leading zero apart from `0`
 |-|-|
 | `ANSWER code advice` | Saves her answer, and passes it on. `OK late` means that it was saved, but the customer was no longer waiting |
 | `APPROVE n` | Puts a proposed, suspended or rejected rule into use, if no recorded answer contradicts it |
+| `WRITE conditions => advice` | Puts a rule of her own into use, if no recorded answer contradicts it, and replies `OK n` with its number. If `RULES` lists that rule already, it's that one that's approved |
 | `REJECT n` | Turns a rule down, or takes an approval back |
 | `FORGET conditions => advice` | Strikes out every answer with that advice to a question that meets those conditions, and replies `OK count`. It's for a slip or a change of mind |
 | `RULES` | Lists a `RULE` line for each rule, and then `OK count` |
@@ -79,7 +85,8 @@ If `ANSWER` gets `ERR down`, she can send it again. If it contradicts an approve
 
 ## What's proved
 The numbers are those of the rules in NOTES.md.
-- **Approval (1).** A rule's advice is given only if that rule is approved and covers the question. A rule becomes approved only by the line `APPROVE` with its number, on a connection where her token was accepted. A number never comes to stand for a different rule.
+- **Approval (1).** A rule's advice is given only if that rule is approved and covers the question. A rule becomes approved only by the line `APPROVE` with its number, or `WRITE` with its conditions and advice, on a connection where her token was accepted. A number never comes to stand for a different rule.
+- **Writing (11, 12, 13).** The rule that `WRITE` saves has just the conditions and the advice on her line. It's approved, no other rule or answer is touched, and her `OK` has its number. That's the number that it had if it was listed, and otherwise the next. The change is refused exactly when a recorded answer contradicts the rule. After every change, no two numbers stand for the same list of conditions and the same advice. That the order and repeats of her conditions make no difference to that list is only tested.
 - **Agreement (2).** After every change, each proposed or approved rule agrees with every recorded answer that it covers.
 - **Ranges (9, 10).** After every change, each end of a proposed range is a number in a recorded answer that the rule covers. A range is met exactly when the question has a fact of its name whose value is one of its numbers, written with no sign or leading zero. So its rule answers no other question. The other claims here cover rules with ranges too.
 - **Conflicts (3).** Rules decide a question exactly when some approved rule covers it, all of those agree, and no answer that's still unsaved contradicts one of them. Any other question is put on her desk, unless 1,000 are waiting there, or 100 from that address. Only other conflicts count against a conflict.
@@ -88,11 +95,11 @@ The numbers are those of the rules in NOTES.md.
 - **No stale advice (3, 4).** A rule's advice is worked out from the saved state and the unsaved answers as they are then, even for a customer who has waited. There's no wait between that and handing it to the connection.
 - **Sampling (5).** Each question that the rules can answer on arrival counts toward a check of every one of those rules. It goes to her exactly when she's signed in, the relay isn't shutting down, and one of them is due and has no check waiting, however full the desk is. So while she's signed in and the relay is running, a rule with no check waiting answers fewer than `--check-every` new questions in a row. A check stays on her desk until she answers it, she leaves or the wait ends, even if its customer's connection fails.
 - **Delivery (6, 8).** A customer's advice is either what the rules say to its latest line, or the reply filed under the code that was given out for that line. While a code is on the desk it stands for one question, and `ANSWER` records her advice with that question. That advice is passed on only after the store has confirmed the change that records it, and under no other code.
-- **Nothing is lost (2, 7).** A command makes at most one change, which is the one that its line asks for, and it gets `OK` only after the store has confirmed that. No change drops an answer, apart from those that fit her `FORGET`, and none alters one. A rule's status changes only by her `APPROVE` or `REJECT` of it, or by a suspension or withdrawal as above.
+- **Nothing is lost (2, 7).** A command makes at most one change, which is the one that its line asks for, and it gets `OK` only after the store has confirmed that. No change drops an answer, apart from those that fit her `FORGET`, and none alters one. A rule's status changes only by her `APPROVE`, `WRITE` or `REJECT` of it, or by a suspension or withdrawal as above.
 - **Privacy.** Until her token is accepted, a connection to her port is sent only a fixed `ERR` line. A customer is sent only such a line or its own advice. Whether the rules answer, and what they say, depends only on the approved rules that cover the question, and on any answers that are still unsaved.
 
 ## Where the proofs stop
-- They take the store's word for its tables and for what it confirms, and the library's for checking the token and for reading and writing a connection. Agreement and the ends of ranges are proved from an empty store onward, and aren't checked of the files that are loaded.
+- They take the store's word for its tables and for what it confirms, and the library's for checking the token and for reading and writing a connection. Agreement, the ends of ranges and that no rule is listed twice are proved from an empty store onward, and aren't checked of the files that are loaded.
 - They show that a question is on the desk, and not that it reaches her screen. The news, which pairs each code with its question and each number with its rule, is only tested.
 - They begin from a line's words. Splitting it into words, and joining those of her advice, are only tested.
 - They don't say that a well-formed line is accepted, that a waiting customer is woken, or when a wait ends. Those are only tested.
@@ -106,10 +113,10 @@ The limits on facts, ranges and advice are checked at run time, as each is read.
 - The relay as a whole, with its options, news and `HISTORY`. src/model.tests compares it with a plain model, over generated sessions of questions, commands, sign-outs, restarts and power failures, with and without ranges.
 - That no restart puts a check off. src/restarts.tests counts a rule's cases over generated stops, crashes and power failures, with a full disk and a changing `--check-every`.
 - When retries happen, and that an answer which she sends again is recorded once. src/outages.tests draws answers during a full disk or failing syncs.
-- That confirmed answers, decisions and `FORGET`s survive crashes, power failures and a full disk.
+- That confirmed answers, decisions, `WRITE`s and `FORGET`s survive crashes, power failures and a full disk.
 - Customers who ask at once, her connections that act at once, and the limits on lines and on abandoned questions.
 
-test/load.py runs the built program with the largest lines and a full desk, and slow/history.sh does so with 100,000 answers. With that many, chosen to be hard to search, it takes about 400 MB, and a proposal can take 20 seconds to appear. Customers are served in the meantime.
+test/load.py runs the built program with the largest lines and a full desk, and slow/history.sh does so with 100,000 answers. With that many, chosen to be hard to search, it takes about 400 MB, and a proposal can take 20 seconds to appear. Customers are served in the meantime. The largest `WRITE` takes about 0.15 s there, since it's compared with every answer.
 
 test/ranges.py times the search for ranges, and slow/ranges.sh does so with 100,000 answers of five facts and `--numbers age,budget`. A search then takes about five seconds. With twelve of the largest facts, four of them amounts, and answers that follow no rule, it takes about a minute and 460 MB.
 
