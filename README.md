@@ -84,27 +84,28 @@ If `ANSWER` gets `ERR down`, she can send it again. If it contradicts an approve
 **The limit on `FORGET`** is memory (`STET_MEMORY`, or the machine's). While it's being saved, it needs about 250 bytes for each answer that it strikes out. If there are over 2,000, it also needs a copy of the answers that stay between them, up to 8 KB for each gap. That and all else in use have to fit in about seven eighths of the limit. If they don't, it changes nothing, she gets `ERR down`, and she stays signed in. She can then strike them out in parts, or restart with more memory. At 24 MB, with answers of 700 bytes, a history of 16,000 can go at once. A store that's full, at about 19,800, has room to strike out about 4,000 in a row, or 2,000 that are scattered.
 
 ## What's proved
-The numbers are those of the rules in NOTES.md.
-- **Approval (1).** A rule's advice is given only if that rule is approved and covers the question. A rule becomes approved only by the line `APPROVE` with its number, or `WRITE` with its conditions and advice, on a connection where her token was accepted. A number never comes to stand for a different rule.
-- **Writing (11, 12, 13).** The rule that `WRITE` saves has just the conditions and the advice on her line. It's approved, no other rule or answer is touched, and her `OK` has its number. That's the number that it had if it was listed, and otherwise the next. The change is refused exactly when a recorded answer contradicts the rule. After every change, no two numbers stand for the same list of conditions and the same advice. That the order and repeats of her conditions make no difference to that list is only tested.
-- **Agreement (2).** After every change, each proposed or approved rule agrees with every recorded answer that it covers.
-- **Ranges (9, 10).** After every change, each end of a proposed range is a number in a recorded answer that the rule covers. A range is met exactly when the question has a fact of its name whose value is one of its numbers, written with no sign or leading zero. So its rule answers no other question. The other claims here cover rules with ranges too.
-- **Conflicts (3).** Rules decide a question exactly when some approved rule covers it, all of those agree, and no answer that's still unsaved contradicts one of them. Any other question is put on her desk, unless 1,000 are waiting there, or 100 from that address. Only other conflicts count against a conflict.
-- **Suspension (4).** The change that records an answer suspends or withdraws just the rules that it contradicts. `FORGET` does that to just the rules that would give a forgotten answer again. Any change that stops a rule may use the room that a full store keeps in reserve. An answer counts as unsaved from when it's taken until the store has confirmed it, or she answers that question again.
-- **Retries (4, 8).** A retry saves only the unsaved answer that its question has. The change is refused exactly when that answer contradicts no approved rule, so it never records one that's recorded already. Otherwise it does what her `ANSWER` would have done to the rules.
-- **No stale advice (3, 4).** A rule's advice is worked out from the saved state and the unsaved answers as they are then, even for a customer who has waited. There's no wait between that and handing it to the connection.
-- **Sampling (5).** Each question that the rules can answer on arrival counts toward a check of every one of those rules. It goes to her exactly when she's signed in, the relay isn't shutting down, and one of them is due and has no check waiting, however full the desk is. So while she's signed in and the relay is running, a rule with no check waiting answers fewer than `--check-every` new questions in a row. A check stays on her desk until she answers it, she leaves or the wait ends, even if its customer's connection fails.
-- **Delivery (6, 8).** A customer's advice is either what the rules say to its latest line, or the reply filed under the code that was given out for that line. While a code is on the desk it stands for one question, and `ANSWER` records her advice with that question. That advice is passed on only after the store has confirmed the change that records it, and under no other code.
-- **Nothing is lost (2, 7).** A command makes at most one change, which is the one that its line asks for, and it gets `OK` only after the store has confirmed that. No change drops an answer, apart from those that fit her `FORGET`, and none alters one. A rule's status changes only by her `APPROVE`, `WRITE` or `REJECT` of it, or by a suspension or withdrawal as above.
-- **Privacy.** Until her token is accepted, a connection to her port is sent only a fixed `ERR` line. A customer is sent only such a line or its own advice. Whether the rules answer, and what they say, depends only on the approved rules that cover the question, and on any answers that are still unsaved.
+The numbers are those of the rules in NOTES.md. The next section says what these leave out.
+- **Approval (1, 11).** A rule's advice is given only if that rule is approved and covers the question. A rule becomes approved only by `APPROVE` with its number, or `WRITE` with its conditions and advice, on a connection where her token was accepted. A number never comes to stand for a different rule.
+- **Writing (12, 13).** When `WRITE` gets `OK n`, rule n is approved, and has just the conditions and the advice on her line. A rule that was listed keeps its number, and any other gets the next. No other rule or answer is touched, and no rule is ever listed twice. That a rule counts as the same when she reorders or repeats its conditions is only tested.
+- **Agreement (2).** Each proposed or approved rule agrees with every recorded answer that it covers.
+- **Ranges (9, 10).** Each end of a proposed range is a number in a recorded answer that the rule covers. A question meets a range exactly when it has a number of that name inside it, so the rule answers no other question. Everything else here holds for rules with ranges too.
+- **Conflicts (3).** The rules can answer a question exactly when an approved rule covers it, all such rules agree, and no unsaved answer of hers contradicts one of them. Any other question goes on her *desk*, the list of those that wait for her, unless 1,000 are waiting there, or 100 from that address. Conflicts are counted apart, so other questions can't take their room on the desk.
+- **Suspension (4).** Saving an answer suspends or withdraws just the rules that it contradicts. `FORGET` does that to just the rules that would give a forgotten answer again. Any change that stops a rule may use the room that a full store keeps in reserve. An answer is *unsaved* from when the relay takes it until it's saved, or she answers that question again.
+- **Retries (4, 8).** The relay saves an answer by itself only if it's the last that she gave to that question, and it still contradicts an approved rule. So a retry never records an answer twice. It stops the same rules as her `ANSWER` would have.
+- **No stale advice (3, 4).** Even a customer who has waited gets a rule's advice from the rules and the unsaved answers as they are at the moment that it's handed to the connection.
+- **Sampling (5).** Each question that the rules can answer on arrival counts toward a check of every rule that would answer it. It goes to her, however full the desk is, exactly when she's signed in, the relay isn't shutting down, and one of those rules is due and has no check waiting. So while she's there, a rule answers fewer than `--check-every` new questions in a row, unless it has a check waiting. Then it may answer any number. A check stays on her desk until she answers it, she leaves or the wait ends, even if its customer's connection fails.
+- **Delivery (6, 8).** A customer gets either the rules' advice for its latest question, or her answer to the code that this question was given. A code on the desk stands for one question, and `ANSWER` records her advice with that question. Her advice is passed on only once it's saved, and under no other code.
+- **What's saved stays (7).** A command makes only the one change that it asks for, and gets `OK` only once that's saved. No recorded answer is altered, and none is dropped unless it fits her `FORGET`. A rule's status changes only by her `APPROVE`, `WRITE` or `REJECT` of it, or by a suspension or withdrawal as above.
+- **Privacy.** Until her token is accepted, a connection to her port is sent only a fixed `ERR` line. A customer is sent only such a line or its own advice. Whether the rules can answer, and what they say, depends only on the approved rules that cover the question, and on any unsaved answers.
 
 ## Where the proofs stop
-- They take the store's word for its tables and for what it confirms, and the library's for checking the token and for reading and writing a connection. Agreement, the ends of ranges and that no rule is listed twice are proved from an empty store onward, and aren't checked of the files that are loaded.
-- They show that a question is on the desk, and not that it reaches her screen. The news, which pairs each code with its question and each number with its rule, is only tested.
-- They begin from a line's words. Splitting it into words, and joining those of her advice, are only tested.
-- They don't say that a well-formed line is accepted, that a waiting customer is woken, or when a wait ends. Those are only tested.
-- The desk is in memory, so no claim about it reaches across a restart, and carrying the counts over is only tested. A code that has left the desk could be drawn again for another question, at odds of about one in a billion for each.
-- Which `ERR` a stranger gets is only tested. The claims don't cover the `ERR` that's sent when the listener is full or a line is too long. A customer can tell that the desk is full, and can guess from the delay whether a rule answered.
+- **They don't say that a command succeeds.** They show that `WRITE` and `APPROVE` are turned down for disagreeing only if a recorded answer does contradict the rule. But any change can get `ERR down`. That a well-formed line is accepted, that a waiting customer is woken, and when a wait ends are only tested.
+- **They don't say that anyone can connect, or stay connected.** Once the connections are used up, a new customer gets `ERR busy`, even for a conflict. With 1,024 open files or 24 MB, that's at 300 to 350 customers. When memory is short, waiting customers or a long list of rules can lock her out, and her rules then answer with no checks. REVIEWS.md has the cases.
+- **They show that a question is on the desk, and not that it reaches her screen.** The news, which pairs each code with its question and each number with its rule, is only tested.
+- **The desk doesn't outlast the relay,** and nor does an unsaved answer. Carrying the counts toward checks across a restart is only tested. A code that has left the desk could be drawn again for another question, at odds of about one in a billion for each.
+- **They trust the store and its files.** Agreement, the ends of ranges and that no rule is listed twice are proved from an empty store onward, and aren't checked when its files are loaded. If a file is cut short after a crash, the relay may start without her latest answers and decisions.
+- **They trust the library** to check the token, and to read and write a connection. They begin from a line's words, so splitting it into words, and joining those of her advice, are only tested.
+- **Which `ERR` is sent is only tested.** The privacy claims don't cover the one that's sent when the connections are used up or a line is too long. A customer can tell that the desk is full, and can guess from the delay whether a rule answered.
 
 The limits on facts, ranges and advice are checked at run time, as each is read.
 
