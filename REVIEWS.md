@@ -33,3 +33,35 @@ Each of these was seen. Most are deliberate, or are named in README.md or NOTES.
 5. **A conflict can get `ERR busy`, though SPEC.md says that it goes to her.** 100 conflicts from one address do that, even if their customers have hung up. So do ordinary questions, if they use up the connections. With a hard limit of 1,024 open files only about 350 customers fit, and at 24 MB about 310. The rules then answer no new connection either.
 6. **A late answer can be refused for the customer who left most recently.** One customer asks, 1,000 others ask and are reset, and then the first times out. Her answer to the first gets `ERR missing` at once, while one to the earliest of the others gets `OK late`. So "the last 1,000" in NOTES.md goes by when they asked, and not by when they stopped waiting.
 7. **A store that's cut short after a crash opens with what's left.** After a kill, cutting the end off data/state.1 lost confirmed answers and a `REJECT`, and that rule answered again. The log reported only a few torn bytes, or for one cut nothing. After an orderly stop, a cut that loses data is refused with exit code 4.
+
+## 2027-01-09, of 67ee738
+A second look at the same code, in places that the review above left out. All of it was run on the program from `stet build`. That review's bugs weren't tried again.
+
+**What was tried, with no fault found**
+- Real system calls made to fail or stall under an `ANSWER`: failed syncs, truncations and writes, and syncs of up to 130 seconds. Her connection reset, or SIGTERM sent, during such a save. A contradiction's last retry when a customer drags the shutdown out. No answer was recorded twice, or passed on unsaved.
+- Data from the version before ranges, after a stop and after a kill, and going back to that version with and without a range. A port that's in use, extreme options and odd tokens.
+- Kills at nine moments during and after a `FORGET` of 80,000 answers. It was all or nothing, along with its suspension.
+- Sizes together: 2,000 written rules with 1,000 customers waiting, and 1,000 rules with 100,000 answers. The slowest command, a `FORGET` of them all, took six seconds, and customers were served meanwhile. Memory stayed level over 100,000 connections.
+- A customer who sends 50,000 questions behind one that waits, half-closed connections, and news that arrives in the middle of her line. Emoji, right-to-left text and invisible characters as advice.
+- 200 wrong tokens, and 3,600 silent or half-spoken connections to both ports with 1,024 open files. She could still sign in, and a waiting customer kept its place.
+
+### Bugs
+**1. An old slip blocks a rule, and she can't find it to strike it out.**
+- *Input:* With the default options, she answers `wool sokcs` to `ASK to=dad`, and then `wool socks` to 20 more of the same. Nothing is proposed, so she sends `WRITE to=dad => wool socks`, and gets `ERR disagrees`. She sends `HISTORY to=dad` to see why.
+- *Right answer:* Some way to see the slip. NOTES.md says of this very case that she "can find those answers with `HISTORY`, strike them out with `FORGET`, and write it again", and README.md says that `FORGET` is for a slip. `FORGET` needs the slip's exact text.
+- *What it did:* It listed `PAST to=dad => wool socks` 20 times, and `OK 21`. No conditions can set the slip apart, since the questions are the same, and `FORGET to=dad` gets `ERR bad`. Unless she can guess her typo, the only way to see it is to strike out her 20 good answers, with `FORGET to=dad => wool socks`. Until then, every such customer goes on waiting for her.
+- The same happens to `APPROVE` of a rule that a slip suspended. With varied questions the slip is hidden too (it was the fourth of 100 answers to `to=kid`, at ages 0 to 12), and she has to hunt for it by guessing narrower conditions.
+
+**2. A search that's running proposes a rule from answers that she has just rejected.** This one is small, since the proposal answers nobody.
+- *Input:* With `--numbers age,budget --check-every 1`, there are 50,000 unrelated answers of twelve facts, so a search takes two seconds. She has answered `socks` to `to=dad` at each age from 50 to 59, and written `to=dad => socks`. She answers `tea` to a check of `age=70 to=dad`, which suspends the rule, and 0.4 seconds later `REJECT 1` gets `OK`.
+- *Right answer:* No proposal after that. NOTES.md says that the answers that a rule had when she rejected it don't count toward another, and it makes an exception for a running search only for written rules. A search that begins after the `REJECT` proposes nothing.
+- *What it did:* Nearly two seconds after `RULE 1 rejected`, she got `RULE 2 proposed age:50..59 to=dad => socks` and `SUPPORT 2 10`, from just those ten answers.
+
+### For the owner to decide
+Each of these was seen. They follow from rules in README.md or NOTES.md, but could hurt someone.
+1. **README.md tells her not to send again some answers that the relay never saves.** With writes failing, she answers `tea` to a check of `to=dad => socks`, and then to two `held` questions. All three get `ERR down`. README.md says that she needn't resend an answer that contradicts an approved rule. But only the first was saved, the other two customers got `ERR timeout`, and their answers were gone after a restart. That's the rule that you settled, and NOTES.md has it, so it's README.md that promises too much.
+2. **Customers who take turns can hide a rule's cases from every check.** Questions about `age=90 to=dad` and `age=50 to=dad` came in turn, 2,000 in all. At the default `--check-every 10`, all 200 checks were of `age=50`. NOTES.md warns of a customer who times its questions, but this takes no ill will.
+3. **On a stalled disk, a rule that she has stopped answers without limit.** While one sync took twelve seconds, the rule answered about 970 more questions after her `REJECT`, which was all that were sent. It did the same after a contradiction that she sent just behind another `ANSWER`. NOTES.md says "a few more customers".
+4. **Striking out one slip can take good answers with it, for good.** She answers `tea` to 30 questions with `likes=tea to=dad`, and once by mistake to plain `to=dad`. The narrowest command that reaches the slip, `FORGET to=dad => tea`, gave `OK 31`. There's no warning and no undo.
+5. **A proposal may go against a rule that she wrote, with no warning.** She writes `age:0..12 to=kid => lego`, and answers `a book` for kids of 13 to 17. The relay proposes `to=kid => a book`. Once that's approved, the next small child is a `conflict`, and her answer suspends it.
+6. **One question, asked five times, makes a broad proposal.** Five answers of `a razor` to `age=50 to=dad` gave `age=50 => a razor`, for any recipient, with `SUPPORT 1 5`. A customer's program that retries could do that. The only hint is that there's one `EXAMPLE`.
