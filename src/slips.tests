@@ -1,0 +1,48 @@
+// Runs the real main while she looks for the answers that stand in a rule's way.
+import server/scenarios
+import ./main
+import ./scene { send, sign_in, teach }
+
+with scenarios
+
+fn with_founder(options: [Text], scenario: fn()) {
+  settings: List<Text> = [
+    "FOUNDER_TOKEN={scene.token}",
+    "--listen=127.0.0.1:8090",
+    "--founder=127.0.0.1:7001",
+  ]
+  scenarios.run(main.main, settings: settings + options, () => {
+    expect sign_in() == ""
+    scenario()
+  })
+}
+
+test "a WRITE shows her the slip that blocks it, however many good answers came after" {
+  with_founder([], () => {
+    _ = teach("to=dad", "wool sokcs")
+    for _ in 0..20 { _ = teach("to=dad", "wool socks") }
+
+    expect send("founder", "WRITE to=dad => wool socks")
+      == "PAST to=dad => wool sokcs\nERR disagrees"
+    expect send("founder", "WRITE to=dad => a tie")
+      == "{"PAST to=dad => wool socks\n".repeat(20)}ERR disagrees"
+    expect send("founder", "FORGET to=dad => wool sokcs").starts_with("OK 1")
+    expect send("founder", "WRITE to=dad => wool socks").starts_with("OK 1\n")
+  })
+}
+
+test "an APPROVE shows her just the answers that contradict its rule, the latest first" {
+  with_founder(["--check-every=1"], () => {
+    expect send("founder", "WRITE age:0..12 to=kid => lego").starts_with("OK 1\n")
+    _ = teach("age=4 to=kid", "lgeo")
+    _ = teach("age=15 to=kid", "a book")
+    _ = teach("age=5 to=kid", "lego")
+    _ = teach("age=9 to=kid", "a kite")
+    expect send("founder", "APPROVE 1")
+      == "PAST age=9 to=kid => a kite\nPAST age=4 to=kid => lgeo\nERR disagrees"
+    expect send("founder", "FORGET age=4 => lgeo") == "OK 1"
+    expect send("founder", "APPROVE 1") == "PAST age=9 to=kid => a kite\nERR disagrees"
+    expect send("founder", "FORGET age=9 => a kite") == "OK 1"
+    expect send("founder", "APPROVE 1") == "OK\nRULE 1 approved age:0..12 to=kid => lego"
+  })
+}
