@@ -110,6 +110,15 @@ fn Model.stop(edit self, is_outdated: fn(Pattern) -> Bool) {
 
 // ## What she sees
 
+fn past_lines(answers: [Said]) -> Text {
+  latest = answers.reversed().first_items(20)
+  latest.map(answer => "PAST {spell(answer.set)} => {answer.gift.name}\n").join("")
+}
+
+fn Model.disagreement(self, rule: Pattern) -> Text {
+  "{past_lines(@answers.filter(answer => contradicts(answer, rule)))}ERR disagrees"
+}
+
 // Takes in the news among these lines, and returns the others.
 fn Model.hear(edit self, text: Str) -> Text {
   var reply = List<Text>()
@@ -194,7 +203,7 @@ fn Model.decide(edit self, position: Int, standing: Standing) {
   if position == @rules.size or @rules[position].standing is :withdrawn {
     expect reply == "ERR missing"
   } else if standing is :approved and @answers.any(a => contradicts(a, @rules[position].rule)) {
-    expect reply == "ERR disagrees"
+    expect reply == @disagreement(@rules[position].rule)
   } else {
     expect reply == "OK"
     @rules[position].standing = standing
@@ -205,7 +214,7 @@ fn Model.write(edit self, rule: Pattern) {
   reply = @command("WRITE {written(rule)}")
   listed = @rules.find_where(known => known.rule == rule and known.standing is not :withdrawn)
   if @answers.any(answer => contradicts(answer, rule)) {
-    expect reply == "ERR disagrees"
+    expect reply == @disagreement(rule)
   } else if listed is some(position) {
     expect reply == "OK {position + 1}"
     @rules[position].standing = :approved
@@ -276,10 +285,7 @@ fn Model.act(edit self, action: Action) {
 }
 
 fn Model.compare(edit self) {
-  past = @answers.reversed()
-    .first_items(20)
-    .map(answer => "PAST {spell(answer.set)} => {answer.gift.name}\n")
-  expect @command("HISTORY") == "{past.join("")}OK {@answers.size}"
+  expect @command("HISTORY") == "{past_lines(@answers)}OK {@answers.size}"
 
   @adopt_proposals()
   expect @shown_rules.size == @rules.size

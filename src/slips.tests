@@ -1,7 +1,8 @@
 // Runs the real main while she looks for the answers that stand in a rule's way.
-import server/scenarios
+import tasks
+import server/scenarios { set_disk_fault, wait, write_bytes }
 import ./main
-import ./scene { send, sign_in, teach }
+import ./scene { ask_founder, receive, send, sign_in, teach }
 
 with scenarios
 
@@ -44,5 +45,44 @@ test "an APPROVE shows her just the answers that contradict its rule, the latest
     expect send("founder", "APPROVE 1") == "PAST age=9 to=kid => a kite\nERR disagrees"
     expect send("founder", "FORGET age=9 => a kite") == "OK 1"
     expect send("founder", "APPROVE 1") == "OK\nRULE 1 approved age:0..12 to=kid => lego"
+  })
+}
+
+// Leaves out the news.
+fn reply_in(text: Str) -> Text {
+  text.lines().filter(line => line.cut(' ').0 is "PAST" | "OK" | "ERR").join("\n")
+}
+
+test "a refusal shows its cause, even if she strikes that out at the same time" {
+  with_founder([], () => {
+    _ = teach("to=dad", "tea")
+    _ = sign_in("phone")
+    (writing, _) = simulate(only: [], () => {
+      tasks.all(
+        () => send("phone", "WRITE to=dad => socks"),
+        () => send("founder", "FORGET to=dad => tea"),
+      )
+    })
+
+    expect reply_in(writing) is "OK 1" | "PAST to=dad => tea\nERR disagrees"
+  })
+}
+
+test "a refusal shows an answer that was on its way to the disk only if it got there" {
+  with_founder([], () => {
+    _ = sign_in("phone")
+    code = ask_founder("ann", "to=dad")
+    set_disk_fault(:slow(5s))
+    _ = write_bytes("founder", "ANSWER {code} tea\n", 100ms)
+    early = send("phone", "WRITE to=dad => socks")
+    if each(true, false) { set_disk_fault(:error, optional: true) }
+    wait(20s)
+
+    reply = reply_in("{early}\n{receive("phone")}")
+    if reply_in(receive("founder")) == "OK" {
+      expect reply == "PAST to=dad => tea\nERR disagrees"
+    } else {
+      expect reply == "ERR down"
+    }
   })
 }
