@@ -1,8 +1,7 @@
 # Notes
 
 ## Open questions
-- **What should `WRITE` do if a recorded answer contradicts the rule?** The ticket says that it makes an approved rule, but rule 2 forbids that. So she gets `ERR disagrees`, as from `APPROVE`, and nothing changes, whether or not `RULES` lists that rule. She can find those answers with `HISTORY`, strike them out with `FORGET`, and write it again.
-- **Should a written rule clear the proposals that it makes needless?** It doesn't, just as an approval doesn't. They stay among the ten that may be open until she decides on them.
+None.
 
 ## Rules that must always hold
 1. No rule answers my customers until I have approved or written it, and nobody else can approve one.
@@ -18,6 +17,7 @@
 11. Nobody but me can write a rule.
 12. A rule that I write has just the conditions and the advice that I sent.
 13. Writing the same rule again never makes a second one.
+14. `ERR disagrees` shows me answers that contradict the rule, at least one, and no others. Nobody else sees them.
 
 ## Other rules
 - Only the founder signs in. Customers don't.
@@ -33,12 +33,13 @@
 - A range's `EXAMPLE`s are the latest question at its low end, the latest at its high end, and then the latest others. None is shown twice, even if it's the latest at both ends.
 - A proposed range is as wide as her answers allowed when its search began. A later answer beyond it doesn't hold it back.
 - A contradiction anywhere in a range stops the whole rule. What's left on each side may then be proposed.
-- At most ten proposals are open at once.
+- At most ten proposals are open at once. Approving or writing a rule doesn't clear those that it makes needless.
 - A search that fails is tried again five seconds later, with no command from her.
 - A proposal that she contradicts is withdrawn, and its number is never used again.
 - A suspended or rejected rule is never proposed again, and only `APPROVE` or `WRITE` brings it back. The answers that a rule had when she rejected it don't count toward another proposal, though they can still rule one out.
 - A written rule is an approved rule like any other. It needs no examples, and may have several ranges, on any names. A search that's already running doesn't know which answers it explains.
 - Two rules are the same when their advice is alike and they have the same conditions, apart from order and repeats. Rules that only cover the same questions are different.
+- A `WRITE` that gets `ERR disagrees` changes nothing, whether or not `RULES` lists that rule.
 - `WRITE` of a rule that's approved already brings no news, and leaves its count toward a check as it is. `WRITE` of one that was withdrawn gives it a new number.
 - A contradiction stops its rule as soon as the relay reads it. But a connection's commands are read one at a time, each after the last is saved, and `REJECT` and `FORGET` take effect once they're saved. So on a slow disk a rule may answer a few more customers.
 - `FORGET` suspends or withdraws each rule that would give a forgotten answer again.

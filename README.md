@@ -77,7 +77,7 @@ Between replies she gets news. On signing in, that's every rule and every waitin
 | `RULE n status conditions => advice` | The rule is now `proposed`, `approved`, `suspended`, `rejected` or `withdrawn` |
 | `SUPPORT n count`, `EXAMPLE n facts` | How many answers a proposal covers, and up to three of their questions. For a range, those at its low and high ends come first |
 
-src/refusal.stet explains each `ERR`.
+src/refusal.stet explains each `ERR`. Before `ERR disagrees`, `APPROVE` and `WRITE` list the recorded answers that contradict the rule, as `PAST facts => advice`, the latest first and 20 at most. She can strike out a slip among them with `FORGET`, and try again.
 
 If `ANSWER` gets `ERR down`, she can send it again. If it contradicts an approved rule she needn't: that rule answers nobody, and the relay saves the answer within ten seconds of writes working again, or at an orderly stop. **A contradiction is lost if the relay ends before it could be saved,** and its rule is then back in use at the next start.
 

@@ -7,11 +7,9 @@ import ./news
 import ./refusal { Refusal }
 import ./room
 import ./rule { Rule }
-import ./state { Change, database, Outcome, RuleId }
+import ./state { Change, database, max_answers_shown, Outcome, RuleId }
 import ./wire
 import ./words { Advice }
-
-const max_history_lines = 20
 
 // Whether these words of hers call for this change.
 spec fn asks_for(request: [Str], change: Change) -> Bool {
@@ -147,9 +145,7 @@ fn history(conditions: [Condition]) -> Text {
     past = row.value()
     if not meets_all(past.question, conditions) { continue }
     count += 1
-    if count <= max_history_lines {
-      reply.add("PAST {past.question.join(" ")} => {past.advice}\n")
-    }
+    if count <= max_answers_shown { reply.add(news.past_line(past)) }
   }
 
   "{reply}OK {count}"

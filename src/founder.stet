@@ -7,6 +7,7 @@ import ./commands
 import ./desk { Desk }
 import ./news
 import ./refusal { Refusal }
+import ./state { Disagreement }
 import ./wire
 
 pub fn handle_connection(edit connection: listener.Connection, tokens: config.Tokens) {
@@ -59,10 +60,11 @@ fn serve(edit connection: listener.Connection) {
     last listener.Connection.read_line_or returned some(sent) and sent == line
   }
 
-  // She's sent only news, a refusal, or the reply of a command that succeeded.
+  // She's sent only news, a refusal and its cause, or the reply of a command that succeeded.
   claim before listener.Connection.send(_, bytes) {
     wire.is_refusal(bytes)
       or (last news.Feed.catch_up returned lines and bytes == lines.bytes)
+      or (last news.past_line returned past and bytes == past.bytes)
       or (last commands.run returned reply and bytes == "{reply}\n".bytes)
   }
 
@@ -81,8 +83,16 @@ fn serve(edit connection: listener.Connection) {
       else continue
 
     // She types by hand and has signed in, so a mistyped command doesn't close the connection.
-    reply = commands.run(line) catch Refusal(refusal) {
-      wire.refuse(edit connection, refusal)
+    reply = commands.run(line) catch failure {
+      match failure {
+        Refusal(refusal) => wire.refuse(edit connection, refusal)
+        Disagreement(shown) => {
+          for answer in shown.answers { connection.send(news.past_line(answer)) }
+
+          wire.refuse(edit connection, :disagrees)
+        }
+      }
+
       continue
     }
 

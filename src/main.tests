@@ -389,7 +389,7 @@ test "a conflict goes to her, and the rule that loses is suspended" {
     expect receive("ann") == "ADVICE tea"
     expect send("ann", "ASK to=dad likes=tea") == "ADVICE tea"
     _ = ask_founder("ann", "to=dad")
-    expect send("founder", "APPROVE 1") == "ERR disagrees"
+    expect send("founder", "APPROVE 1") == "PAST likes=tea to=dad => tea\nERR disagrees"
   })
 }
 
@@ -904,7 +904,7 @@ test "rejecting a suspended rule keeps all of her answers" {
 
     expect send("founder", "REJECT 1") == "OK\nRULE 1 rejected to=dad => socks"
     expect send("founder", "HISTORY") == history
-    expect send("founder", "APPROVE 1") == "ERR disagrees"
+    expect send("founder", "APPROVE 1") == "PAST to=dad => a book\nERR disagrees"
   })
 }
 
@@ -951,7 +951,7 @@ test "after a slip, forgetting it lets her approve the rule again" {
   with_relay(() => {
     approve_socks_for_dad()
     _ = send("founder", "ANSWER {reach_check()} sokcs")
-    expect send("founder", "APPROVE 1") == "ERR disagrees"
+    expect send("founder", "APPROVE 1") == "PAST to=dad => sokcs\nERR disagrees"
     expect send("founder", "FORGET to=dad => sokcs") == "OK 1"
     expect send("founder", "RULES") == "RULE 1 suspended to=dad => socks\nOK 1"
     expect send("founder", "APPROVE 1") == "OK\nRULE 1 approved to=dad => socks"

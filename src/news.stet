@@ -3,7 +3,7 @@
 import ./desk { Code, Desk }
 import ./rule { Rule }
 import ./state { database, Entry, RuleId, State, status_name }
-import ./words { Fact, Facts }
+import ./words { Answer, Fact, Facts }
 
 const max_examples = 3
 
@@ -51,6 +51,8 @@ pub fn entry_line(id: RuleId, entry: Entry) -> Text {
 fn rule_line(id: RuleId, status: Str, rule: Rule) -> Text {
   "RULE {id} {status} {rule.conditions.join(" ")} => {rule.advice}\n"
 }
+
+pub fn past_line(answer: Answer) -> Text { "PAST {answer.question.join(" ")} => {answer.advice}\n" }
 
 // How many answers a proposal rests on, and some of their questions that differ. Those are the
 // latest at each end of its range, if it has one, and then the latest others.

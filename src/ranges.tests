@@ -182,7 +182,7 @@ test "a contradiction stops all of a range, and what's left may be proposed" {
       RULE 3 proposed budget:5..9 => chocolate
       OK 3
       """
-    expect send("founder", "APPROVE 1") == "ERR disagrees"
+    expect send("founder", "APPROVE 1") == "PAST age=4 budget=10 => a kite\nERR disagrees"
     _ = expect_question("bo", "new", "budget=18")
   })
 }

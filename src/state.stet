@@ -52,6 +52,11 @@ pub type Change =
 // What a change has to tell her.
 pub type Outcome = done | struck_out(count: Size) | written(RuleId)
 
+// Why a rule can't be put into use: the latest answers that contradict it, with the latest first.
+pub data Disagreement { answers: List<Answer> }
+
+pub const max_answers_shown = 20
+
 pub type State {
   pub readonly answers: store.Table<AnswerId, Answer> = store.Table(),
   pub readonly entries: store.Table<RuleId, Entry> = store.Table(),
@@ -82,6 +87,17 @@ spec fn State.never_contradicts(self, rule: Rule) -> Bool {
   every id: AnswerId {
     if @answers.row(id) is some(answer) { not disagrees(rule, answer) }
   }
+}
+
+// Whether these are one to twenty recorded answers, all of which contradict the rule.
+spec fn State.bears_out(self, shown: Disagreement, rule: Rule) -> Bool {
+  1 <= shown.answers.size <= 20 and every answer in shown.answers { @contradicts(answer, rule) }
+}
+
+spec fn State.contradicts(self, answer: Answer, rule: Rule) -> Bool {
+  opaque
+
+  disagrees(rule, answer) and any id: AnswerId { @answers.row(id) == answer }
 }
 
 // **Ranges.** Each end of a proposed range is a number in a recorded answer that the rule covers.
@@ -178,6 +194,15 @@ pub fn State.apply(edit self, change: Change) -> Outcome {
   }
 
   claim if succeeds and (old self).lists_rules_once() { @lists_rules_once() }
+
+  // If her rule is turned down, she's shown why.
+  claim if change is :write(rule) and fails {
+    fails Disagreement(shown) and (old self).bears_out(shown, rule)
+  }
+
+  claim if change is :approve(id) and (old @entries).row(id) is some(entry) and fails {
+    fails Disagreement(shown) and (old self).bears_out(shown, entry.rule)
+  }
 
   // She's given the number of the rule that she wrote.
   claim if succeeds and change is :write(rule) {
@@ -413,6 +438,29 @@ fn State.agrees_with(self, rule: Rule) -> Bool {
   true
 }
 
+fn State.disagreement(self, rule: Rule) -> Disagreement {
+  claim if not @never_contradicts(rule) { @bears_out(result, rule) }
+
+  var answers = List<Answer>()
+  for row in @answers.all().reversed() {
+    invariant answers.size < max_answers_shown
+    invariant every answer in answers { @contradicts(answer, rule) }
+    invariant if answers.is_empty() {
+      every id: AnswerId {
+        if @answers.row(id) is some(answer) and disagrees(rule, answer) {
+          _rest.rows_left().has(id)
+        }
+      }
+    }
+
+    answer = row.value()
+    if rule.is_contradicted_by(answer) { answers.push(answer) }
+    if answers.size == max_answers_shown { break }
+  }
+
+  Disagreement { answers }
+}
+
 // Whether this rule covers a recorded answer whose question has this fact.
 fn State.has_example_with(self, rule: Rule, fact: Fact) -> Bool {
   claim result == @has_answered(rule, fact)
@@ -477,7 +525,7 @@ fn State.write(edit self, rule: Rule) -> RuleId {
     }
   }
 
-  if not @agrees_with(rule) { fail Refusal.disagrees }
+  if not @agrees_with(rule) { fail @disagreement(rule) }
 
   entry = Entry { rule, status: :approved }
   id = @number_of(rule) else return @add(entry)
@@ -516,7 +564,7 @@ fn State.approve(edit self, id: RuleId) {
   }
 
   entry = @entries.get(id) else fail Refusal.missing
-  if not @agrees_with(entry.rule) { fail Refusal.disagrees }
+  if not @agrees_with(entry.rule) { fail @disagreement(entry.rule) }
   @entries.put(id, Entry { ..entry, status: :approved })
 }
 

@@ -164,7 +164,8 @@ test "a malformed WRITE is refused, and so is anyone else's" {
 test "a rule that a recorded answer contradicts can't be written until she forgets that answer" {
   with_founder(() => {
     expect teach("age=50 to=dad", "tea") == ""
-    expect send("founder", "WRITE {each("to=dad", "age:40..50")} => socks") == "ERR disagrees"
+    expect send("founder", "WRITE {each("to=dad", "age:40..50")} => socks")
+      == "PAST age=50 to=dad => tea\nERR disagrees"
     expect send("founder", "RULES") == "OK 0"
     expect send("founder", "FORGET to=dad => tea") == "OK 1"
     expect_written(1, "to=dad => socks")
@@ -177,7 +178,7 @@ test "nor does writing a suspended rule bring it back while her contradiction st
     for _ in 0..2 { expect send("ann", "ASK to=dad") == "ADVICE socks" }
 
     expect teach("to=dad", "tea") == "RULE 1 suspended to=dad => socks"
-    expect send("founder", "WRITE to=dad => socks") == "ERR disagrees"
+    expect send("founder", "WRITE to=dad => socks") == "PAST to=dad => tea\nERR disagrees"
     expect send("founder", "RULES") == "RULE 1 suspended to=dad => socks\nOK 1"
     expect send("founder", "FORGET to=dad => tea") == "OK 1"
     expect_written(1, "to=dad => socks")
