@@ -771,7 +771,7 @@ test "a contradiction that she replaces isn't saved, and nor is the answer that 
   })
 }
 
-test "an unsaved answer is retried once she approves a rule that it contradicts" {
+test "an unsaved answer isn't retried for a rule that she approves afterwards" {
   with_relay(() => {
     get_proposal()
     code = ask_founder("ann", "age=4 to=dad")
@@ -783,8 +783,9 @@ test "an unsaved answer is retried once she approves a rule that it contradicts"
 
     expect send("founder", "APPROVE 1").starts_with("OK")
     wait(9s)
-    expect receive("ann") == "ADVICE a tie"
-    expect sign_in("phone") == "RULE 1 suspended to=dad => socks"
+    expect receive("ann") == "ADVICE socks"
+    expect send("founder", "RULES") == "RULE 1 approved to=dad => socks\nOK 1"
+    expect send("founder", "HISTORY age=4") == "OK 0"
   })
 }
 

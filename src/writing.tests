@@ -1,6 +1,6 @@
 // Runs the real main while she writes rules of her own.
 import tasks
-import server/scenarios { connect_to, kill, set_disk_fault, start, wait }
+import server/scenarios { connect_to, kill, send_sigterm, set_disk_fault, start, wait }
 import ./main
 import ./scene { expect_question, receive, send, sign_in, teach }
 
@@ -224,19 +224,49 @@ test "whatever fails, a confirmed WRITE is kept, and sending it again makes no s
   })
 }
 
-test "a written rule is held by an unsaved answer that contradicts it, and then suspended" {
-  with_founder(() => {
+test "a written rule isn't held by an answer that had got ERR down, unless she sends that again" {
+  scenarios.run(main.main, settings: settings + ["--wait=5s"], () => {
+    expect sign_in() == ""
     code = expect_question("ann", "new", "to=dad")
-    set_disk_fault(:full)
+    set_disk_fault(each(:full, :error))
     expect send("founder", "ANSWER {code} tea") == "ERR down"
+    wait(5s)
+    expect receive("ann") == "ERR timeout"
+
     set_disk_fault(:ok)
-    expect send("founder", "WRITE to=dad => socks").starts_with("OK 1\n")
+    expect_written(1, "to=dad => socks")
+    expect send("bo", "ASK to=dad") == "ADVICE socks"
+    wait(10s)
+    expect send("bo", "ASK to=dad") == "ADVICE socks"
+    expect send("founder", "HISTORY") == "OK 0"
+
+    if each(true, false) {
+      send_sigterm()
+      start([])
+      expect sign_in() == "RULE 1 approved to=dad => socks"
+    } else {
+      expect send("founder", "ANSWER {code} tea")
+        == "OK late\nRULE 1 suspended to=dad => socks\nCLOSED {code}"
+    }
+  })
+}
+
+test "a written rule is held and then suspended by an answer that gets ERR down later" {
+  with_founder(() => {
+    expect_written(1, "to=dad => socks")
+    for _ in 0..2 { expect send("ann", "ASK to=dad") == "ADVICE socks" }
+
+    code = expect_question("ann", "check", "age=50 to=dad")
+    set_disk_fault(each(:full, :error))
+    expect send("founder", "ANSWER {code} tea") == "ERR down"
     expect send("bo", "ASK to=dad") == ""
 
+    set_disk_fault(:ok)
     wait(9s)
     expect receive("ann") == "ADVICE tea"
     expect receive("bo") == ""
     expect sign_in("phone").starts_with("RULE 1 suspended to=dad => socks\n")
+    expect send("phone", "HISTORY") == "PAST age=50 to=dad => tea\nOK 1"
   })
 }
 
