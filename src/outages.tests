@@ -1,5 +1,5 @@
 // Has her answer while writes fail, and checks what the real main has made of that once they work.
-import server/scenarios { close, send_sigterm, set_disk_fault, start, wait }
+import server/scenarios { close, send_sigterm, set_disk_fault, start, wait, write_bytes }
 import ./main
 import ./samples { Gift }
 import ./scene { ask_founder, receive, send, sign_in, teach }
@@ -85,6 +85,86 @@ test "just the answers that hold a rule are saved after an outage, and none is r
       expect command("ANSWER {codes[at]} tea")
         .starts_with(if holds[at] { "ERR missing" } else { "OK" })
       expect command("HISTORY {question}").ends_with("OK 1")
+    }
+  })
+}
+
+// ## Her decisions around an answer that fails
+
+// Rules 1 and 2 give socks to these. Her answer is tea for a question that has both.
+const conditions: List<Text> = ["to=dad", "age=4"]
+
+type Position = Int where 0 <= it <= 1
+type Verb = approve | write | reject
+data Decision { verb: Verb, at: Position }
+type Decisions = List<Decision> where it.size <= 4
+
+// Sends them all at once, so that no retry comes between them.
+fn decide(decisions: [Decision], edit is_approved: [Bool; 2]) {
+  var lines = ""
+  for decision in decisions {
+    is_approved[decision.at] = decision.verb is not :reject
+    lines.add(match decision.verb {
+      :approve => "APPROVE {decision.at + 1}\n"
+      :write => "WRITE {conditions[decision.at]} => socks\n"
+      :reject => "REJECT {decision.at + 1}\n"
+    })
+  }
+
+  replies = write_bytes("founder", lines, 100ms).bytes().utf8_lossy().lines()
+  expect replies.count(line => line.starts_with("OK")) == decisions.size
+}
+
+test "an answer that got ERR down holds just the rules that have been approved ever since" (
+  before: Decisions,
+  outage: Outage,
+  after: Decisions,
+  second_outage: Outage,
+) {
+  set_time_limit(120s)
+  scenarios.run(main.main, settings: settings, () => {
+    expect sign_in() == ""
+    for condition in conditions {
+      expect send("founder", "WRITE {condition} => socks").starts_with("OK")
+    }
+
+    var is_approved = [true; 2]
+    decide(before, edit is_approved)
+    other_code = ask_founder("aunt", "to=aunt")
+    code = ask_founder("dad", "age=4 to=dad")
+    set_disk_fault(if outage is :full_disk { :full } else { :error })
+    expect send("founder", "ANSWER {code} tea") == "ERR down"
+
+    holds = [0, 1].map(at => is_approved[at] and not after.has(Decision { verb: :reject, at }))
+    set_disk_fault(:ok)
+    decide(after, edit is_approved)
+
+    // While the disk fails again, nothing but the unsaved answer can stop a rule.
+    set_disk_fault(if second_outage is :full_disk { :full } else { :error })
+    expect send("founder", "ANSWER {other_code} tea").ends_with("ERR down")
+    close("founder")
+    wait(10s)
+    for at, condition in conditions {
+      expect (send("probe-{at}", "ASK {condition}") == "ADVICE socks")
+        == (is_approved[at] and not holds[at])
+    }
+
+    set_disk_fault(:ok)
+    wait(10s)
+    send_sigterm()
+    start([])
+    is_saved = holds.has(true)
+    expect command("HISTORY") == if is_saved { "PAST age=4 to=dad => tea\nOK 1" } else { "OK 0" }
+    for at, condition in conditions {
+      status = if not is_approved[at] {
+        "rejected"
+      } else if is_saved {
+        "suspended"
+      } else {
+        "approved"
+      }
+
+      expect command("RULES").contains("{status} {condition} => socks")
     }
   })
 }
