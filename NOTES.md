@@ -1,7 +1,7 @@
 # Notes
 
 ## Open questions
-None.
+- **Should `APPROVE` or `WRITE` of a held rule set it free?** It's approved already, so it doesn't *become* approved, and the unsaved answer still holds it and is still retried. To overrule that answer, she can answer its question again, or `REJECT` the rule and then approve it.
 
 ## Rules that must always hold
 1. No rule answers my customers until I have approved or written it, and nobody else can approve one.
@@ -18,6 +18,7 @@ None.
 12. A rule that I write has just the conditions and the advice that I sent.
 13. Writing the same rule again never makes a second one.
 14. `ERR disagrees` shows me answers that contradict the rule, at least one, and no others. Nobody else sees them.
+15. An answer that got `ERR down` is never saved by itself because of a rule approved afterwards.
 
 ## Other rules
 - Only the founder signs in. Customers don't.
@@ -54,8 +55,8 @@ None.
 - A check doesn't show her the rule's advice, so that it can't sway her.
 - A full store keeps some room for `REJECT`, `FORGET` and any answer that suspends or withdraws a rule.
 - A `FORGET` is all or nothing. If there's no memory for it, she gets `ERR down` and stays signed in. While memory is very short, it first waits two seconds for some to be freed.
-- If an answer can't be saved, she gets `ERR down`, and the customer goes on waiting. It holds the approved rules that it contradicts, which answer nobody. A new answer to that question replaces it.
-- While an unsaved answer holds an approved rule, the relay tries to save it every two seconds, whether or not she's signed in. Once saved, it counts as if she had sent it again. It's tried once more at an orderly stop, after the waiting customers have been told `ERR closing`.
+- If an answer can't be saved, she gets `ERR down`, and the customer goes on waiting. It holds the rules that it contradicts and that have been approved ever since, which answer nobody. A new answer to that question replaces it, and holds every approved rule that it contradicts.
+- While an unsaved answer holds an approved rule, the relay tries to save it every two seconds, whether or not she's signed in. Once saved, it counts as if she had sent it again, so it stops later rules too. It's tried once more at an orderly stop, after the waiting customers have been told `ERR closing`.
 - Any other unsaved answer waits for her to send it again. That includes one whose rule has since been rejected or suspended, so only the first of two that hold one rule is saved by itself.
 - An answer that she sends during a retry of that question takes effect when the retry ends. It gets `ERR missing` if the old answer was saved, and otherwise replaces it.
 - 1,000 questions may wait at once, and 100 from one address. Checks get in even then, and conflicts are counted apart, with the same limits. Past those, a conflict gets `ERR busy`, and no rule answers it.

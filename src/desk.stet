@@ -5,7 +5,7 @@ must only panic explicitly
 import tasks
 import ./routing { Reason }
 import ./sampling { Interval, Sampler, Streaks }
-import ./state { RuleId }
+import ./state { database, RuleId, Unsaved }
 import ./words { Advice, Answer, Facts }
 
 const max_waiting = 1_000
@@ -32,7 +32,9 @@ pub data Ticket {
 }
 
 // However a save ends, even by a panic, the desk hears of it.
-pub unique type Reservation { pub readonly code: Code } cleanup Desk.end_save(code)
+pub unique type Reservation { pub readonly code: Code } cleanup end_save(code)
+
+fn end_save(code: Code) { Desk.end_save(code, database.state().revision) }
 
 pub fn Reservation.new(code: Code) -> Reservation { Reservation { code } }
 
@@ -57,9 +59,9 @@ pub shared port Desk = Tickets {
 }
 
 pub type Tickets {
-  open: List<Ticket> = [],             // The oldest is first.
-  replies: Map<Code, Advice> = Map(),  // Answers that their customers have yet to pick up.
-  unsaved: Map<Code, Answer> = Map(),  // Answers that are being saved, or that failed to be.
+  open: List<Ticket> = [],              // The oldest is first.
+  replies: Map<Code, Advice> = Map(),   // Answers that their customers have yet to pick up.
+  unsaved: Map<Code, Unsaved> = Map(),  // Answers that are being saved, or that failed to be.
   changes: Int = 0,
   sessions: Int = 0,  // The founder's connections that are signed in.
   sampler: Sampler,
@@ -67,7 +69,7 @@ pub type Tickets {
   // A code stands for one question, and isn't used again while its customer has yet to hear.
   claim every i in 0..@open.size, j in 0..i { @open[i].code != @open[j].code }
   claim every ticket in @open { not @replies.has(ticket.code) }
-  claim every code, answer in @unsaved { @question_of(code) == answer.question }
+  claim every code, given in @unsaved { @question_of(code) == given.answer.question }
   claim every method { keeps_questions(old @open, @open) }
 
   // Only its own answer or its own customer ends a wait.
@@ -78,7 +80,7 @@ pub type Tickets {
   }
 
   // An answer counts as unsaved until it's delivered, or she answers that question again.
-  claim every method except [begin_save, deliver] { identical(@unsaved, old @unsaved) }
+  claim every method except [begin_save, end_save, deliver] { identical(@unsaved, old @unsaved) }
 
   // Nothing else puts a check off.
   claim every method except [sample] { identical(@sampler, old @sampler) }
@@ -296,7 +298,7 @@ spec fn leaves_others_alone(code: Code, before: Tickets, after: Tickets) -> Bool
 
 // ## Her answers
 
-fn Tickets.unsaved_answers(self) -> List<Answer> {
+fn Tickets.unsaved_answers(self) -> List<Unsaved> {
   claim every _, answer in @unsaved { result.has(answer) }
 
   @unsaved.values()
@@ -318,7 +320,7 @@ fn Tickets.begin_save(edit self, code: Code, advice: Advice) -> Answer? {
   claim if result is some(answer) {
     answer.advice == advice
       and (old self).question_of(code) == answer.question
-      and @unsaved.get(code) == answer
+      and @unsaved.get(code) == Unsaved { answer }
       and any ticket in @open { ticket.code == code and ticket.is_saving }
   } else {
     identical(self, old self)
@@ -328,13 +330,13 @@ fn Tickets.begin_save(edit self, code: Code, advice: Advice) -> Answer? {
   if ticket.is_saving { return none }
   ticket.is_saving = true
   answer = Answer { question: ticket.question, advice }
-  @unsaved[code] = answer
+  @unsaved[code] = Unsaved { answer }
   answer
 }
 
 // Reserves a question for the answer that it has, whose save failed. Returns none if it has no such
 // answer, or is being answered already.
-fn Tickets.begin_retry(edit self, code: Code) -> Answer? {
+fn Tickets.begin_retry(edit self, code: Code) -> Unsaved? {
   claim result
     == if any ticket in old @open { ticket.code == code and not ticket.is_saving } {
       @unsaved.get(code)
@@ -346,12 +348,12 @@ fn Tickets.begin_retry(edit self, code: Code) -> Answer? {
     any ticket in @open { ticket.code == code and ticket.is_saving }
   }
 
-  answer = try @unsaved.get(code)
+  unsaved = try @unsaved.get(code)
   edit ticket = @open[try @find(code)]
   if ticket.is_saving { return none }
   ticket.is_saving = true
   ticket.is_retrying = true
-  answer
+  unsaved
 }
 
 fn Tickets.is_retrying(self, code: Code) -> Bool {
@@ -359,7 +361,17 @@ fn Tickets.is_retrying(self, code: Code) -> Bool {
 }
 
 // If the answer wasn't delivered, it still counts as unsaved, and can be tried again.
-fn Tickets.end_save(edit self, code: Code) {
+fn Tickets.end_save(edit self, code: Code, revision: Int) {
+  claim leaves_others_alone(code, old self, self)
+
+  // It dates from her own save that failed, and not from any retry.
+  claim @unsaved.get(code) == (old @unsaved).get(code)
+    .map(was => Unsaved { ..was, failed_at: was.failed_at else revision })
+
+  if edit @unsaved.get(code) is some(unsaved) {
+    unsaved.failed_at = unsaved.failed_at else revision
+  }
+
   edit ticket = @open[@find(code) else return]
   ticket.is_saving = false
   ticket.is_retrying = false

@@ -7,23 +7,20 @@ spec fn is_refused(change: Change, before: State) -> Bool {
     :approve(id) => not (before.entries.row(id) is some(was) and before.never_contradicts(was.rule))
     :reject(id) => before.entries.row(id) is none
     :write(rule) => not before.never_contradicts(rule)
-    :retry(answer) => not holds_a_rule(answer, before)
+    :retry(unsaved) => not holds_a_rule(unsaved, before)
     :record(_) | :forget(_) | :propose(_, _) => false
   }
 }
 
-spec fn holds_a_rule(answer: Answer, state: State) -> Bool {
-  any id: RuleId {
-    state.entries.row(id) is some(entry)
-      and entry.status is :approved
-      and disagrees(entry.rule, answer)
-  }
+spec fn holds_a_rule(unsaved: Unsaved, state: State) -> Bool {
+  any id: RuleId { state.is_holding(unsaved, id) }
 }
 
 // What she can count on once a change is confirmed.
 pub spec fn is_carried_out(change: Change, before: State, after: State) -> Bool {
   match change {
-    :record(answer) | :retry(answer) => before.answers.row(after.last_answer) is none
+    :record(answer) | :retry(Unsaved { answer, .. }) => before.answers.row(after.last_answer)
+        is none
       and after.answers.row(after.last_answer) == answer
       and every id: RuleId {
         if before.entries.row(id) is some(entry) and disagrees(entry.rule, answer) {
@@ -53,6 +50,7 @@ pub spec fn stops_a_rule(before: State, after: State) -> Bool {
 // What holds for every kind of change, including any that's added later.
 pub spec fn does_no_harm(change: Change, before: State, after: State) -> Bool {
   approves_only_as_asked(change, before, after)
+    and lets_later_rules_be(before, after)
     and keeps_answers(change, before, after)
     and keeps_decisions(change, before, after)
     and keeps_numbers(change, before, after)
@@ -67,13 +65,25 @@ spec fn approves_only_as_asked(change: Change, before: State, after: State) -> B
   }
 }
 
+// **Her later word.** An answer that has got ERR down never comes to hold another rule, and goes on
+// holding each one for as long as that's approved.
+spec fn lets_later_rules_be(before: State, after: State) -> Bool {
+  every unsaved: Unsaved, id: RuleId {
+    if unsaved.failed_at is some(failed) and failed <= before.revision {
+      after.is_holding(unsaved, id)
+        == (before.is_holding(unsaved, id) and after.entries.row(id)?.status == Status.approved)
+    }
+  }
+}
+
 // **Her answers.** None is lost unless she strikes it out, and none is altered or made up.
 spec fn keeps_answers(change: Change, before: State, after: State) -> Bool {
   every id: AnswerId {
     match (before.answers.row(id), after.answers.row(id)) {
       (some(answer), none) => change is :forget(pattern) and would_give(pattern, answer)
-      (none, some(answer)) =>
-        (change == :record(answer) or change == :retry(answer)) and id == after.last_answer
+      (none, some(answer)) => change is :record(given) | :retry(Unsaved { answer: given, .. })
+        and given == answer
+        and id == after.last_answer
       (was, now) => now == was
     }
   }
@@ -86,7 +96,7 @@ spec fn keeps_decisions(change: Change, before: State, after: State) -> Bool {
       match change {
         :approve(named) | :reject(named) => named == id
         :write(rule) => was.rule == rule
-        :record(answer) | :retry(answer) =>
+        :record(answer) | :retry(Unsaved { answer, .. }) =>
           disagrees(was.rule, answer) and after.entries.row(id) == stopped(was)
         :forget(pattern) =>
           before.shares_answer(was.rule, pattern) and after.entries.row(id) == stopped(was)

@@ -21,20 +21,20 @@ pub fn save_contradictions() {
 fn retry(code: Code) {
   // It saves nothing but the answer that she last gave to this question.
   claim before changes.save(change) {
-    last Desk.begin_retry(code) returned some(answer) and change == :retry(answer)
+    last Desk.begin_retry(code) returned some(unsaved) and change == :retry(unsaved)
   }
 
   // As with ANSWER, the customer hears only once that's saved.
   claim before Desk.deliver(to, what) {
     to == code
-      and last Desk.begin_retry(code) returned some(answer)
-      and what == answer.advice
-      and changes.save(:retry(answer)) returned _
+      and last Desk.begin_retry(code) returned some(unsaved)
+      and what == unsaved.answer.advice
+      and changes.save(:retry(unsaved)) returned _
   }
 
-  answer = Desk.begin_retry(code) else return
+  unsaved = Desk.begin_retry(code) else return
   reservation = Reservation(code)
-  if not database.state().is_held_by(answer) { return }
-  _ = changes.save(:retry(answer))
-  _ = Desk.deliver(reservation.code, answer.advice)
+  if not database.state().is_held_by(unsaved) { return }
+  _ = changes.save(:retry(unsaved))
+  _ = Desk.deliver(reservation.code, unsaved.answer.advice)
 }

@@ -1,8 +1,7 @@
 // Decides who answers a question.
 import ./condition { has_number, Number, parse_range }
-import ./rule { disagrees }
-import ./state { AnswerId, RuleId, State }
-import ./words { Advice, Answer, Facts }
+import ./state { AnswerId, RuleId, State, Unsaved }
+import ./words { Advice, Facts }
 
 // Why a question goes to the founder.
 pub type Reason =
@@ -15,7 +14,7 @@ pub type Route = by_rule(advice: Advice, rules: List<RuleId>) | to_founder(Reaso
 
 // `unsaved` has the answers that she has given but the state lacks. With those, a contradiction
 // stops a rule at once, however slow or full the disk is.
-pub fn route(state: State, unsaved: [Answer], question: Facts) -> Route {
+pub fn route(state: State, unsaved: [Unsaved], question: Facts) -> Route {
   // **Approval.** Advice comes only from an approved rule that covers the question.
   claim if result is :by_rule(advice, _) {
     any id: RuleId {
@@ -23,11 +22,11 @@ pub fn route(state: State, unsaved: [Answer], question: Facts) -> Route {
     }
   }
 
-  // **Conflicts.** No such rule says anything else, and she has contradicted none of them.
+  // **Conflicts.** No such rule says anything else, and no unsaved answer holds one.
   claim if result is :by_rule(advice, _) {
     every id: RuleId {
       if state.rule_in_force(id, question) is some(rule) {
-        rule.advice == advice and every answer in unsaved { not disagrees(rule, answer) }
+        rule.advice == advice and every answer in unsaved { not state.is_holding(answer, id) }
       }
     }
   }
@@ -55,8 +54,8 @@ pub fn route(state: State, unsaved: [Answer], question: Facts) -> Route {
 
   claim if result is :to_founder(:held) {
     any id: RuleId {
-      state.rule_in_force(id, question) is some(rule)
-        and any answer in unsaved { disagrees(rule, answer) }
+      state.rule_in_force(id, question) is not none
+        and any answer in unsaved { state.is_holding(answer, id) }
     }
   }
 
@@ -84,7 +83,7 @@ pub fn route(state: State, unsaved: [Answer], question: Facts) -> Route {
   covering = state.approved_rules_covering(question)
   (_, first) = covering.first() else return :to_founder(:new)
   if covering.any(((_, rule)) => rule.advice != first.advice) { return :to_founder(:conflict) }
-  if covering.any(((_, rule)) => unsaved.any(answer => rule.is_contradicted_by(answer))) {
+  if covering.any(((id, rule)) => unsaved.any(answer => state.holds(answer, id, rule))) {
     return :to_founder(:held)
   }
 
@@ -92,10 +91,16 @@ pub fn route(state: State, unsaved: [Answer], question: Facts) -> Route {
 }
 
 // **Privacy.** Whether a rule answers, and what it says, gives away none of her recorded answers,
-// and no rule but the approved ones that cover the question.
-pub proof fn hides_the_rest(one: State, other: State, unsaved: [Answer], question: Facts) {
+// and no rule but the approved ones that cover the question, and whether those are held.
+pub proof fn hides_the_rest(one: State, other: State, unsaved: [Unsaved], question: Facts) {
   require every id: RuleId {
     one.rule_in_force(id, question) == other.rule_in_force(id, question)
+  }
+
+  require every answer in unsaved, id: RuleId {
+    if one.rule_in_force(id, question) is not none {
+      one.is_holding(answer, id) == other.is_holding(answer, id)
+    }
   }
 
   claim match (route(one, unsaved, question), route(other, unsaved, question)) {

@@ -39,10 +39,14 @@ pub fn Entry.explains(self, id: AnswerId, answer: Answer) -> Bool {
   }
 }
 
+// An answer that she has given, and that the State lacks. `failed_at` is the State's revision when
+// she got ERR down for it, and is none until then.
+pub data Unsaved { answer: Answer, failed_at: Int? = none }
+
 // All that can happen to the State. She asks for each of them, apart from `propose`.
 pub type Change =
   | record(Answer)
-  | retry(Answer)  // Records an answer whose save had failed, if it still holds a rule.
+  | retry(Unsaved)  // Records an answer whose save had failed, if it still holds a rule.
   | forget(Rule)
   | propose(rule: Rule, min_examples: Int)
   | approve(RuleId)
@@ -60,6 +64,9 @@ pub const max_answers_shown = 20
 pub type State {
   pub readonly answers: store.Table<AnswerId, Answer> = store.Table(),
   pub readonly entries: store.Table<RuleId, Entry> = store.Table(),
+  // The revision at which each rule last came into use, if that was since the relay started. No
+  // unsaved answer is older than that.
+  approvals: store.Table<RuleId, Int, store.Unsaved> = store.Table(),
   last_answer: AnswerId = AnswerId(0),
   last_rule: RuleId = RuleId(0),
   pub readonly revision: Int = 0,  // Counts the changes, for those who wait for one.
@@ -152,6 +159,14 @@ pub spec fn State.rule_in_force(self, id: RuleId, question: Facts) -> Rule? {
   if entry.status is :approved and applies(entry.rule, question) { entry.rule } else { none }
 }
 
+// Whether this answer keeps the rule with this number from answering.
+pub spec fn State.is_holding(self, unsaved: Unsaved, id: RuleId) -> Bool {
+  @entries.row(id) is some(entry)
+    and entry.status is :approved
+    and disagrees(entry.rule, unsaved.answer)
+    and not (unsaved.failed_at is some(failed) and @approvals.row(id) is some(at) and at > failed)
+}
+
 pub proof fn new_state_is_consistent() {
   claim State {}.is_consistent() and State {}.proposes_within_answers()
   claim State {}.lists_rules_once()
@@ -210,13 +225,17 @@ pub fn State.apply(edit self, change: Change) -> Outcome {
   }
 
   // **The harm.** A retry never records an answer twice, even if an earlier try got through.
-  claim if succeeds and change is :retry(answer) and (old self).is_consistent() {
-    every id: AnswerId { (old @answers).row(id) != answer }
+  claim if succeeds and change is :retry(unsaved) and (old self).is_consistent() {
+    every id: AnswerId { (old @answers).row(id) != unsaved.answer }
   }
 
   match change {
     :record(answer) => @record(answer)
-    :retry(answer) => if @is_held_by(answer) { @record(answer) } else { fail Refusal.missing }
+    :retry(unsaved) => if @is_held_by(unsaved) {
+      @record(unsaved.answer)
+    } else {
+      fail Refusal.missing
+    }
     :forget(pattern) => return :struck_out(@forget(pattern))
     :propose(rule, min_examples) => _ = @propose(rule, min_examples)
     :approve(id) => @approve(id)
@@ -231,7 +250,7 @@ pub fn State.apply(edit self, change: Change) -> Outcome {
 pub fn State.is_retraction(self, change: Change) -> Bool {
   match change {
     :reject(_) | :forget(_) => true
-    :record(answer) | :retry(answer) => @entries.all().values().any(entry => {
+    :record(answer) | :retry(Unsaved { answer, .. }) => @entries.all().values().any(entry => {
       entry.status is :proposed | :approved and entry.rule.is_contradicted_by(answer)
     })
     :propose(_, _) | :approve(_) | :write(_) => false
@@ -421,11 +440,27 @@ pub fn State.approved_rules_covering(self, question: Facts) -> List<(RuleId, Rul
   found
 }
 
-// Whether this answer contradicts an approved rule.
-pub fn State.is_held_by(self, answer: Answer) -> Bool {
-  claim result == holds_a_rule(answer, self)
+// Whether this answer holds any rule.
+pub fn State.is_held_by(self, unsaved: Unsaved) -> Bool {
+  claim result == holds_a_rule(unsaved, self)
 
-  @approved_rules_covering(answer.question).any(((_, rule)) => rule.advice != answer.advice)
+  for row in @entries.all() {
+    entry = row.value()
+    if entry.status is :approved and @holds(unsaved, row.key(), entry.rule) { return true }
+  }
+
+  false
+}
+
+// Whether this answer holds this approved rule. Her later word wins, so it can't hold one that came
+// into use after it got ERR down.
+pub fn State.holds(self, unsaved: Unsaved, id: RuleId, rule: Rule) -> Bool {
+  claim if @entries.row(id) == Entry { rule, status: :approved } {
+    result == @is_holding(unsaved, id)
+  }
+
+  rule.is_contradicted_by(unsaved.answer)
+    and not (unsaved.failed_at is some(failed) and @approvals.get(id) is some(at) and at > failed)
 }
 
 fn State.agrees_with(self, rule: Rule) -> Bool {
@@ -527,9 +562,8 @@ fn State.write(edit self, rule: Rule) -> RuleId {
 
   if not @agrees_with(rule) { fail @disagreement(rule) }
 
-  entry = Entry { rule, status: :approved }
-  id = @number_of(rule) else return @add(entry)
-  @entries.put(id, entry)
+  id = @number_of(rule) else @add(Entry { rule, status: :proposed })
+  @put_into_use(id, rule)
   id
 }
 
@@ -565,7 +599,12 @@ fn State.approve(edit self, id: RuleId) {
 
   entry = @entries.get(id) else fail Refusal.missing
   if not @agrees_with(entry.rule) { fail @disagreement(entry.rule) }
-  @entries.put(id, Entry { ..entry, status: :approved })
+  @put_into_use(id, entry.rule)
+}
+
+fn State.put_into_use(edit self, id: RuleId, rule: Rule) {
+  if @entries.get(id)?.status is not some(:approved) { @approvals.put(id, @revision + 1) }
+  @entries.put(id, Entry { rule, status: :approved })
 }
 
 fn State.reject(edit self, id: RuleId) {

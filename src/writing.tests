@@ -236,6 +236,11 @@ test "a written rule isn't held by an answer that had got ERR down, unless she s
     set_disk_fault(:ok)
     expect_written(1, "to=dad => socks")
     expect send("bo", "ASK to=dad") == "ADVICE socks"
+
+    // The store remembers which came first, even if it has to recover from another failure.
+    set_disk_fault(:error)
+    expect send("founder", "REJECT 1") == "ERR down"
+    set_disk_fault(:ok)
     wait(10s)
     expect send("bo", "ASK to=dad") == "ADVICE socks"
     expect send("founder", "HISTORY") == "OK 0"
