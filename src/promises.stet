@@ -51,6 +51,7 @@ pub spec fn stops_a_rule(before: State, after: State) -> Bool {
 pub spec fn does_no_harm(change: Change, before: State, after: State) -> Bool {
   approves_only_as_asked(change, before, after)
     and lets_later_rules_be(before, after)
+    and proposes_only_news(change, before, after)
     and keeps_answers(change, before, after)
     and keeps_decisions(change, before, after)
     and keeps_numbers(change, before, after)
@@ -72,6 +73,33 @@ spec fn lets_later_rules_be(before: State, after: State) -> Bool {
     if unsaved.failed_at is some(failed) and failed <= before.revision {
       after.is_holding(unsaved, id)
         == (before.is_holding(unsaved, id) and after.entries.row(id)?.status == Status.approved)
+    }
+  }
+}
+
+// **Proposals.** One rests on enough answers that no rule accounts for at the moment that it's
+// made, whatever has changed since its search began.
+spec fn proposes_only_news(change: Change, before: State, after: State) -> Bool {
+  every id: RuleId {
+    if before.entries.row(id) is none and after.entries.row(id) is some(entry) {
+      entry.status is not :proposed
+        or (change is :propose(_, min_examples) and any ids: List<AnswerId> {
+          ids.size >= min_examples and before.are_unexplained(entry.rule, ids)
+        })
+    }
+  }
+}
+
+spec fn State.are_unexplained(self, rule: Rule, ids: [AnswerId]) -> Bool {
+  (every id in ids { @is_unexplained(rule, id) })
+    and every i in 0..ids.size, j in 0..i { ids[i] != ids[j] }
+}
+
+// Whether this rule would give the answer with this number, and no listed rule accounts for it.
+spec fn State.is_unexplained(self, rule: Rule, id: AnswerId) -> Bool {
+  @answers.row(id) is some(answer) and would_give(rule, answer) and every other: RuleId {
+    if @entries.row(other) is some(entry) and would_give(entry.rule, answer) {
+      entry.status is :suspended or (entry.status is :rejected(last_answer) and last_answer < id)
     }
   }
 }
