@@ -37,8 +37,8 @@
 - At most ten proposals are open at once. Approving or writing a rule doesn't clear those that it makes needless.
 - A search that fails is tried again five seconds later, with no command from her.
 - A proposal that she contradicts is withdrawn, and its number is never used again.
-- A suspended or rejected rule is never proposed again, and only `APPROVE` or `WRITE` brings it back. The answers that a rule had when she rejected it don't count toward another proposal, though they can still rule one out.
-- A written rule is an approved rule like any other. It needs no examples, and may have several ranges, on any names. A search that's already running doesn't know which answers it explains.
+- A suspended or rejected rule is never proposed again, and only `APPROVE` or `WRITE` brings it back. The answers that a rule had when she rejected it don't count toward another proposal, even in a search that's already running, though they can still rule one out.
+- A written rule is an approved rule like any other. It needs no examples, and may have several ranges, on any names.
 - Two rules are the same when their advice is alike and they have the same conditions, apart from order and repeats. Rules that only cover the same questions are different.
 - A `WRITE` that gets `ERR disagrees` changes nothing, whether or not `RULES` lists that rule.
 - `WRITE` of a rule that's approved already brings no news, and leaves its count toward a check as it is. `WRITE` of one that was withdrawn gives it a new number.

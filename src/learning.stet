@@ -46,8 +46,7 @@ fn search_once(min_examples: Int, numbers: [Name]) -> Int? {
   revision = snapshot.revision
   found = try cores.compute(() => candidates(snapshot, min_examples, numbers))
 
-  // She may have answered or struck out more since the snapshot, so `propose` checks each rule
-  // again.
+  // Her answers and rules may have changed since the snapshot, so `propose` checks each rule again.
   for rule in found { _ = changes.save(:propose(rule, min_examples)) }
 
   revision

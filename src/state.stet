@@ -3,7 +3,7 @@ part promises
 
 import server/saved_state
 import server/store
-import ./condition { Condition, is_end, meets_all }
+import ./condition { is_end }
 import ./refusal { Refusal }
 import ./rule { applies, disagrees, Rule, would_give }
 import ./words { Advice, Answer, Fact, Facts }
@@ -409,14 +409,24 @@ fn State.stop_rules(edit self, ids: Set<RuleId>) {
   }
 }
 
-// How many answers there are to questions that meet all of these conditions.
-fn State.count_answers_with(self, conditions: [Condition]) -> Size {
-  var count: Size = 0
-  for row in @answers.all() {
-    if meets_all(row.value().question, conditions) { count += 1 }
+// The latest answers that this rule would give and no listed one explains, up to this many.
+fn State.unexplained_answers(self, rule: Rule, most: Int) -> List<AnswerId> {
+  claim @are_unexplained(rule, result)
+
+  alike = @entries.all().values().filter(entry => entry.rule.advice == rule.advice)
+  var found = List<AnswerId>()
+  for row in @answers.all().reversed() {
+    invariant every id in found { @is_unexplained(rule, id) and not _rest.rows_left().has(id) }
+    invariant every i in 0..found.size, j in 0..i { found[i] != found[j] }
+
+    if found.size >= most { break }
+    answer = row.value()
+    if rule.is_supported_by(answer) and not alike.any(entry => entry.explains(row.key(), answer)) {
+      found.push(row.key())
+    }
   }
 
-  count
+  found
 }
 
 // ## Rules
@@ -508,8 +518,8 @@ fn State.has_example_with(self, rule: Rule, fact: Fact) -> Bool {
   false
 }
 
-// Returns none if the rule is known already, has too few examples, disagrees with an answer or has
-// a range that reaches beyond her answers.
+// Returns none if the rule is known already, has too few unexplained answers, disagrees with an
+// answer or has a range that reaches beyond her answers.
 fn State.propose(edit self, rule: Rule, min_examples: Int) -> RuleId? {
   claim approves_nothing(old self, self)
   claim if (old self).is_consistent() { @is_consistent() }
@@ -518,7 +528,7 @@ fn State.propose(edit self, rule: Rule, min_examples: Int) -> RuleId? {
   claim (result is not none)
     == (not (old @entries).entries().any(((_, entry)) => entry.rule == rule)
       and (old self).never_contradicts(rule)
-      and (old self).count_answers_with(rule.conditions) >= min_examples
+      and (old self).unexplained_answers(rule, min_examples).size >= min_examples
       and (old self).has_answered_ends(rule))
 
   // It adds that rule under a new number, and touches no other.
@@ -531,7 +541,8 @@ fn State.propose(edit self, rule: Rule, min_examples: Int) -> RuleId? {
   }
 
   if @number_of(rule) is not none { return none }
-  if @count_answers_with(rule.conditions) < min_examples or not @agrees_with(rule) { return none }
+  if @unexplained_answers(rule, min_examples).size < min_examples { return none }
+  if not @agrees_with(rule) { return none }
   if not rule.ends().all(end => @has_example_with(rule, end)) { return none }
 
   @add(Entry { rule, status: :proposed })
