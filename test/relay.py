@@ -1,5 +1,7 @@
 """Lets a script start the built relay, and play its customers and its founder."""
 import asyncio
+import contextlib
+import itertools
 import os
 
 PORT = int(os.environ["PORT"])
@@ -104,3 +106,44 @@ async def start(*options, **settings):
 
 def fact(name, value):
     return f"{name}={value}".rjust(64, "x")
+
+
+@contextlib.asynccontextmanager
+async def running(*options, crashes=False, **settings):
+    relay = await start(*options, **settings)
+    try:
+        yield
+        if not crashes:
+            relay.terminate()
+            assert await relay.wait() == 0
+    finally:
+        if relay.returncode is None:
+            relay.kill()
+            await relay.wait()
+
+
+serials = itertools.count()
+
+
+def large_answer():
+    """Returns a question of 11 of the largest facts, and the largest advice. No two are alike."""
+    serial = next(serials)
+    return " ".join(fact(f"n{i}", serial) for i in range(11)), str(serial).rjust(500, "w")
+
+
+async def give_large_answers(founder, count=None):
+    """With no count, it goes on until the store is full."""
+    customer = await Connection.open(PORT)
+    for _ in itertools.count() if count is None else range(count):
+        reply = await try_to_teach(founder, customer, *large_answer())
+        if reply != "OK":
+            assert reply == "ERR down" and count is None, reply
+            break
+    customer.writer.close()
+
+
+async def sign_in_and_catch_up():
+    """The news comes before the reply to her first command."""
+    founder = await Founder.sign_in()
+    assert await founder.command("HISTORY no=such") == "OK 0"
+    return founder
