@@ -50,10 +50,13 @@ class Founder(Connection):
         return line
 
     async def command(self, line):
-        reply = await self.request(line)
-        while not reply.startswith(("OK", "ERR")):
-            reply = await self.line()
-        return reply
+        self.send(line)
+        return await self.reply()
+
+    async def reply(self):
+        while not (line := await self.line()).startswith(("OK", "ERR")):
+            pass
+        return line
 
     async def answer(self, count, choose):
         for _ in range(count):
