@@ -81,13 +81,14 @@ pub fn route(state: State, unsaved: [Unsaved], question: Facts) -> Route {
   }
 
   covering = state.approved_rules_covering(question)
-  (_, first) = covering.first() else return :to_founder(:new)
-  if covering.any(((_, rule)) => rule.advice != first.advice) { return :to_founder(:conflict) }
-  if covering.any(((id, rule)) => unsaved.any(answer => state.holds(answer, id, rule))) {
-    return :to_founder(:held)
+  advice = state.rule(covering.first() else return :to_founder(:new)).advice
+  if covering.any(id => state.rule(id).advice != advice) { return :to_founder(:conflict) }
+  for id in covering {
+    rule = state.rule(id)
+    if unsaved.any(answer => state.holds(answer, id, rule)) { return :to_founder(:held) }
   }
 
-  :by_rule(first.advice, covering.map(((id, _)) => id))
+  :by_rule(advice, covering)
 }
 
 // **Privacy.** Whether a rule answers, and what it says, gives away none of her recorded answers,

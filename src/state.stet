@@ -60,6 +60,7 @@ pub type Outcome = done | struck_out(count: Size) | written(RuleId)
 pub data Disagreement { answers: List<Answer> }
 
 pub const max_answers_shown = 20
+const rules_per_batch = 16
 
 pub type State {
   pub readonly answers: store.Table<AnswerId, Answer> = store.Table(),
@@ -250,9 +251,7 @@ pub fn State.apply(edit self, change: Change) -> Outcome {
 pub fn State.is_retraction(self, change: Change) -> Bool {
   match change {
     :reject(_) | :forget(_) => true
-    :record(answer) | :retry(Unsaved { answer, .. }) => @entries.all().values().any(entry => {
-      entry.status is :proposed | :approved and entry.rule.is_contradicted_by(answer)
-    })
+    :record(answer) | :retry(Unsaved { answer, .. }) => not @rules_stopped_by(answer).is_empty()
     :propose(_, _) | :approve(_) | :write(_) => false
   }
 }
@@ -277,16 +276,7 @@ fn State.record(edit self, answer: Answer) {
     }
   }
 
-  entries = @entries.all().to_list()
-  for done, (id, entry) in entries {
-    invariant every i in 0..entries.size {
-      is_stopped = i < done and disagrees(entries[i].1.rule, answer)
-      @entries.row(entries[i].0) == if is_stopped { stopped(entries[i].1) } else { entries[i].1 }
-    }
-
-    if entry.rule.is_contradicted_by(answer) { @stop(id, entry) }
-  }
-
+  @stop_rules(@rules_stopped_by(answer))
   @last_answer = AnswerId(Int(@last_answer) + 1)
   @answers.insert(@last_answer, answer)
 }
@@ -355,57 +345,66 @@ fn State.answers_supporting(self, rule: Rule) -> List<AnswerId> {
 }
 
 // The rules that would give one of these answers, which all have this advice.
-fn State.rules_giving(self, advice: Advice, outdated: [AnswerId]) -> Set<RuleId> {
+fn State.rules_giving(self, advice: Advice, outdated: [AnswerId]) -> List<RuleId> {
   proved require every id in outdated { @answers.row(id)?.advice == advice }
-  claim every id: RuleId {
-    result.has(id) == (@entries.row(id) is some(entry) and @gives_any(entry.rule, outdated))
+  claim every id: RuleId { result.has(id) == @gives_any(id, outdated) }
+
+  // Reading an answer is slow, so each is tried on several rules.
+  alike = @rules_where(entry => entry.rule.advice == advice)
+  var found = List<RuleId>(), done: Size = 0
+  while done < alike.size {
+    invariant done <= alike.size and every id: RuleId {
+      found.has(id) == (alike[..done].has(id) and @gives_any(id, outdated))
+    }
+
+    end = min(done + rules_per_batch, alike.size)
+    found.append(@rules_giving_among(alike[done..end], outdated))
+    done = end
   }
 
-  alike = @entries.all().to_list().filter(((_, entry)) => entry.rule.advice == advice)
-  var found = Set<RuleId>()
+  found
+}
+
+fn State.rules_giving_among(self, ids: [RuleId], outdated: [AnswerId]) -> List<RuleId> {
+  claim every id: RuleId { result.has(id) == (ids.has(id) and @gives_any(id, outdated)) }
+
+  rules = ids.map(id => @rule(id))
+  var found = List<RuleId>()
   for done, answer_id in outdated {
     invariant every id: RuleId {
-      found.has(id)
-        == (@entries.row(id) is some(entry) and @gives_any(entry.rule, outdated[..done]))
+      found.has(id) == (ids.has(id) and @gives_any(id, outdated[..done]))
     }
 
     answer = @answers.get(answer_id) else panic("each of them is recorded")
     spec before = found
-    for at, (id, entry) in alike {
-      invariant every other: RuleId {
-        found.has(other)
-          == (before.has(other)
-            or any i in 0..at { alike[i].0 == other and would_give(alike[i].1.rule, answer) })
+    for at, rule in rules {
+      invariant every id: RuleId {
+        found.has(id)
+          == (before.has(id) or any i in 0..at { ids[i] == id and would_give(rules[i], answer) })
       }
 
-      if entry.rule.covers(answer.question) { found.add(id) }
+      if rule.is_supported_by(answer) { found.push_unique(ids[at]) }
     }
   }
 
   found
 }
 
-spec fn State.gives_any(self, rule: Rule, ids: [AnswerId]) -> Bool {
-  any id in ids {
-    @answers.row(id) is some(answer) and would_give(rule, answer)
+spec fn State.gives_any(self, rule: RuleId, ids: [AnswerId]) -> Bool {
+  @entries.row(rule) is some(entry) and any id in ids {
+    @answers.row(id) is some(answer) and would_give(entry.rule, answer)
   }
 }
 
-fn State.stop_rules(edit self, ids: Set<RuleId>) {
+fn State.stop_rules(edit self, ids: [RuleId]) {
   claim identical(self, State { ..old self, entries: @entries })
   claim every id: RuleId {
     was = (old @entries).row(id)
     @entries.row(id) == if was is some(entry) and ids.has(id) { stopped(entry) } else { was }
   }
 
-  entries = @entries.all().to_list()
-  for done, (id, entry) in entries {
-    invariant every i in 0..entries.size {
-      is_stopped = i < done and ids.has(entries[i].0)
-      @entries.row(entries[i].0) == if is_stopped { stopped(entries[i].1) } else { entries[i].1 }
-    }
-
-    if ids.has(id) { @stop(id, entry) }
+  for id in ids {
+    if @entries.get(id) is some(entry) { @stop(id, entry) }
   }
 }
 
@@ -430,24 +429,36 @@ fn State.unexplained_answers(self, rule: Rule, most: Int) -> List<AnswerId> {
 }
 
 // ## Rules
+// They may fill most of memory too, so list only their numbers.
 
-pub fn State.approved_rules_covering(self, question: Facts) -> List<(RuleId, Rule)> {
-  claim every pair in result { @rule_in_force(pair.0, question) == pair.1 }
+fn State.rules_where(self, test: pure fn(Entry) -> Bool) -> List<RuleId> {
   claim every id: RuleId {
-    if @rule_in_force(id, question) is some(rule) { result.has((id, rule)) }
+    result.has(id) == (@entries.row(id) is some(entry) and test(entry))
   }
 
-  claim every i in 0..result.size, j in 0..i { result[j].0 < result[i].0 }
+  claim every i in 0..result.size, j in 0..i { result[j] < result[i] }
 
-  var found = List<(RuleId, Rule)>()
+  var found = List<RuleId>()
   for row in @entries.all() {
-    entry = row.value()
-    if entry.status is :approved and entry.rule.covers(question) {
-      found.push((row.key(), entry.rule))
-    }
+    if test(row.value()) { found.push(row.key()) }
   }
 
   found
+}
+
+pub fn State.rule(self, id: RuleId) -> Rule { (@entries.get(id) else panic("it's listed")).rule }
+
+pub fn State.approved_rules_covering(self, question: Facts) -> List<RuleId> {
+  claim every id: RuleId { result.has(id) == (@rule_in_force(id, question) is not none) }
+  claim every i in 0..result.size, j in 0..i { result[j] < result[i] }
+
+  @rules_where(entry => entry.status is :approved and entry.rule.covers(question))
+}
+
+fn State.rules_stopped_by(self, answer: Answer) -> List<RuleId> {
+  @rules_where(entry => {
+    entry.status is :proposed | :approved and entry.rule.is_contradicted_by(answer)
+  })
 }
 
 // Whether this answer holds any rule.
