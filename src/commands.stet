@@ -1,5 +1,5 @@
 // The founder's commands. README.md lists them.
-import tasks
+import server/listener { Connection }
 import ./changes
 import ./condition { Condition, Conditions, meets_all }
 import ./desk { Code, Desk, Reservation }
@@ -7,8 +7,8 @@ import ./news
 import ./refusal { Refusal }
 import ./room
 import ./rule { Rule }
-import ./state { Change, database, max_answers_shown, Outcome, RuleId }
-import ./wire
+import ./state { Change, database, Disagreement, max_answers_shown, Outcome, RuleId }
+import ./wire { Batch }
 import ./words { Advice }
 
 // Whether these words of hers call for this change.
@@ -35,8 +35,8 @@ spec fn spells_out(request: [Str], rule: Rule) -> Bool {
   }
 }
 
-// Returns the reply, whose last line begins with OK.
-pub fn run(line: [u8]) -> Text {
+// Sends any list that the reply begins with, and returns its last line, which begins with OK.
+pub fn run(line: [u8], edit connection: Connection) -> Text {
   // A line changes only what it asks for. So a rule is approved only by APPROVE and its number, or
   // by WRITE and its words.
   claim before wire.split_words(text) { text == line }
@@ -57,6 +57,7 @@ pub fn run(line: [u8]) -> Text {
       or (last wire.split_words returned request and request is not ["WRITE", ..])
   }
 
+  _ = room.wait_for(room.bytes_per_command)
   request = wire.split_words(line)
   match request {
     ["ANSWER", code, ..] => answer(code, parse_advice(request[2..]))
@@ -64,11 +65,17 @@ pub fn run(line: [u8]) -> Text {
     ["REJECT", id] => reject(parse_rule_id(id))
     ["WRITE", ..] => write(parse_rule(request[1..]))
     ["FORGET", ..] => forget(parse_rule(request[1..]))
-    ["HISTORY"] => history([])
-    ["HISTORY", ..] => history(parse_conditions(request[1..]))
-    ["RULES"] => list_rules()
+    ["HISTORY"] => history(edit connection, [])
+    ["HISTORY", ..] => history(edit connection, parse_conditions(request[1..]))
+    ["RULES"] => list_rules(edit connection)
     ["ANSWER" | "APPROVE" | "REJECT" | "RULES", ..] => fail Refusal.bad
     else => fail Refusal.unknown
+  } catch Disagreement(shown) {
+    var batch = Batch()
+    for answer in shown.answers { batch.add(edit connection, news.past_line(answer)) }
+
+    batch.send(edit connection)
+    fail Refusal.disagrees
   }
 }
 
@@ -126,32 +133,33 @@ fn write(rule: Rule) -> Text {
   confirm(changes.save(:write(rule)))
 }
 
-// It's the one change that grows with her history. If memory runs out, the change is stopped, and
-// not her connection.
+// It's the one change that grows with her history.
 fn forget(pattern: Rule) -> Text {
   room.check_for_forget(pattern)
-  outcome = tasks.isolated(() => changes.save(:forget(pattern))) catch tasks.StopReport(report) {
-    Log.line("a FORGET was stopped: {report}")
-    fail Refusal.down
-  }
-
-  confirm(outcome)
+  confirm(changes.save(:forget(pattern)))
 }
 
-fn history(conditions: [Condition]) -> Text {
+fn history(edit connection: Connection, conditions: [Condition]) -> Text {
   state = database.state()
-  var reply = "", count = 0
+  var batch = Batch(), count = 0
   for row in state.answers.all().reversed() {
     past = row.value()
     if not meets_all(past.question, conditions) { continue }
     count += 1
-    if count <= max_answers_shown { reply.add(news.past_line(past)) }
+    if count <= max_answers_shown { batch.add(edit connection, news.past_line(past)) }
   }
 
-  "{reply}OK {count}"
+  batch.send(edit connection)
+  "OK {count}"
 }
 
-fn list_rules() -> Text {
-  lines = database.state().entries.all().map(row => news.entry_line(row.key(), row.value()))
-  "{lines.join("")}OK {lines.size}"
+fn list_rules(edit connection: Connection) -> Text {
+  state = database.state()
+  var batch = Batch()
+  for row in state.entries.all() {
+    batch.add(edit connection, news.entry_line(row.key(), row.value()))
+  }
+
+  batch.send(edit connection)
+  "OK {state.entries.size()}"
 }

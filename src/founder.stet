@@ -7,13 +7,12 @@ import ./commands
 import ./desk { Desk }
 import ./news
 import ./refusal { Refusal }
-import ./state { Disagreement }
 import ./wire
 
 pub fn handle_connection(edit connection: listener.Connection, tokens: config.Tokens) {
   // Nobody is shown anything or obeyed without her token.
   claim before serve(_) { auth_throttle.verify_token_text returned :valid(_) }
-  claim before commands.run(_) { auth_throttle.verify_token_text returned :valid(_) }
+  claim before commands.run(_, _) { auth_throttle.verify_token_text returned :valid(_) }
   claim before auth_throttle.verify_token_text(_, _, accepted) { identical(accepted, tokens) }
   claim before listener.Connection.send(_, bytes) {
     wire.is_refusal(bytes) or auth_throttle.verify_token_text returned :valid(_)
@@ -56,20 +55,22 @@ unique type Session {} cleanup Desk.sign_out()
 
 fn serve(edit connection: listener.Connection) {
   // A command is the line that she has just sent.
-  claim before commands.run(line) {
+  claim before commands.run(line, _) {
     last listener.Connection.read_line_or returned some(sent) and sent == line
   }
 
-  // She's sent only news, a refusal and its cause, or the reply of a command that succeeded.
+  // She's sent only news and lists, a refusal, or the reply of a command that succeeded.
   claim before listener.Connection.send(_, bytes) {
     wire.is_refusal(bytes)
-      or (last news.Feed.catch_up returned lines and bytes == lines.bytes)
-      or (last news.past_line returned past and bytes == past.bytes)
+      or (last wire.Batch.take_lines returned lines and bytes == lines.bytes)
       or (last commands.run returned reply and bytes == "{reply}\n".bytes)
   }
 
   // She counts as signed in for as long as she's sent news.
-  claim before news.Feed.catch_up(_) { Desk.sign_in.calls.size == 1 and Desk.sign_out never called }
+  claim before news.Feed.catch_up(_, _) {
+    Desk.sign_in.calls.size == 1 and Desk.sign_out never called
+  }
+
   claim if fails { Desk.sign_out.calls.size == 1 }
 
   Desk.sign_in()
@@ -77,22 +78,15 @@ fn serve(edit connection: listener.Connection) {
   connection.idle_timeout = forever  // She may only listen. TCP keepalive drops a dead connection.
   var feed = news.Feed()
   loop {
-    connection.send(feed.catch_up())
+    // allow(lost-edit): the feed's copy of the rules is only there to compare with.
+    feed.catch_up(edit connection)
     connection.mark_idle()
     line = connection.read_line_or(wire.max_line_size, desk.changed, () => feed.is_behind())
       else continue
 
     // She types by hand and has signed in, so a mistyped command doesn't close the connection.
-    reply = commands.run(line) catch failure {
-      match failure {
-        Refusal(refusal) => wire.refuse(edit connection, refusal)
-        Disagreement(shown) => {
-          for answer in shown.answers { connection.send(news.past_line(answer)) }
-
-          wire.refuse(edit connection, :disagrees)
-        }
-      }
-
+    reply = commands.run(line, edit connection) catch Refusal(refusal) {
+      wire.refuse(edit connection, refusal)
       continue
     }
 

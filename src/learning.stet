@@ -2,6 +2,7 @@
 import cores
 import runtime
 import tasks
+import server/config
 import ./changes
 import ./desk
 import ./rule { Rule }
@@ -19,6 +20,13 @@ pub fn run(min_examples: Int, numbers: [Name]) {
 
   var searched: Int? = none
   while desk.changed.wait_until(forever, () => searched != database.state().revision) {
+    // It would only fail, and even that takes memory that she may need.
+    if not config.has_memory_for_growth() {
+      Log.line("the search for rules will be tried again: there's no room to copy her answers")
+      if tasks.sleep(retry_delay) is not :woke { return }
+      continue
+    }
+
     searched = tasks.isolated(
       limits: search_limits(),
       () => search_once(min_examples, numbers),

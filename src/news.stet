@@ -1,8 +1,11 @@
 // What the founder is told without asking. Each connection compares the present with what it has
 // sent, so a slow one skips ahead and needs no outbox.
+import server/listener { Connection }
+import server/store
 import ./desk { Code, Desk }
 import ./rule { Rule }
 import ./state { database, Entry, RuleId, State, status_name }
+import ./wire { Batch }
 import ./words { Answer, Fact, Facts }
 
 const max_examples = 3
@@ -10,7 +13,8 @@ const max_examples = 3
 // What one connection has been sent.
 pub type Feed {
   state_revision: Int? = none,
-  entries: Map<RuleId, Entry> = Map(),
+  entries: store.Table<RuleId, Entry> = store.Table(),  // A copy, which shares the store's rows.
+  proposals: List<RuleId> = [],                         // Only these can be withdrawn.
   desk_revision: Int? = none,
   codes: Set<Code> = Set(),
 }
@@ -21,27 +25,38 @@ pub fn Feed.is_behind(self) -> Bool {
   @state_revision != database.state().revision or @desk_revision != Desk.revision()
 }
 
-// Returns the lines that bring her up to date.
-pub fn Feed.catch_up(edit self) -> Text { @rule_news(database.state()) + @question_news() }
+// Sends the lines that bring her up to date.
+pub fn Feed.catch_up(edit self, edit connection: Connection) {
+  var batch = Batch()
+  @add_rule_news(edit batch, edit connection, database.state())
+  batch.add(edit connection, @question_news())
+  batch.send(edit connection)
+}
 
-fn Feed.rule_news(edit self, state: State) -> Text {
-  if @state_revision == state.revision { return "" }
+fn Feed.add_rule_news(edit self, edit batch: Batch, edit connection: Connection, state: State) {
+  if @state_revision == state.revision { return }
   @state_revision = state.revision
-  entries = state.entries.all().to_map()
 
-  var lines = ""
-  for id, entry in @entries {
-    if not entries.has(id) { lines.add(rule_line(id, "withdrawn", entry.rule)) }
+  for id in @proposals {
+    if not state.entries.has(id) {
+      was = @entries.get(id) else panic("she was shown it")
+      batch.add(edit connection, rule_line(id, "withdrawn", was.rule))
+    }
   }
 
-  for id, entry in entries {
-    if @entries.get(id) == entry { continue }
-    lines.add(entry_line(id, entry))
-    if entry.status is :proposed { lines.add(example_lines(state, id, entry.rule)) }
+  @proposals.retain(id => state.entries.get(id)?.status is some(:proposed))
+  for row in state.entries.all() {
+    id = row.key()
+    if row.read(entry => @entries.read(id, was => was == entry)) == true { continue }
+    entry = row.value()
+    batch.add(edit connection, entry_line(id, entry))
+    if entry.status is :proposed {
+      @proposals.push(id)
+      batch.add(edit connection, example_lines(state, id, entry.rule))
+    }
   }
 
-  @entries = entries
-  lines
+  @entries = copy state.entries
 }
 
 pub fn entry_line(id: RuleId, entry: Entry) -> Text {

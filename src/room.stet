@@ -1,8 +1,8 @@
-// Sees that there's memory for a FORGET, before it begins.
+// Shares out memory, so that she can always sign in and stop a rule. The sizes here were measured,
+// and the scripts in test/ try them.
 //
-// The store packs small rows into pages. It takes in a small change bit by bit, but for a large one
-// it copies every page that's touched, once the change can no longer be stopped or refused. The
-// numbers below were measured, and test/forget.py tries them.
+// Data may take three quarters of the limit. The rest is for the code, the store's reserve and her
+// connections. At 91% the runtime begins to cut connections off, whoever's they are.
 import runtime
 import tasks
 import ./refusal { Refusal }
@@ -10,26 +10,51 @@ import ./rule { Rule }
 import ./state { database, State }
 import ./words { Answer }
 
+// Its count toward a check and the time of its approval, which may both be added on a full store.
+const bytes_per_rule = 96
+
+pub const bytes_per_command = 128 << 10
+
+// Memory that has been freed, as by her last FORGET or by a start, still counts as in use for about
+// this long.
+const release_delay = 2s
+
+// Whether there's room for another answer or rule.
+pub fn can_grow(state: State) -> Bool { fits(state.entries.size() * bytes_per_rule) }
+
+// Whether this much more data would fit.
+fn fits(bytes: Int) -> Bool {
+  limit = runtime.read(:memory_limit) else return true
+  used = runtime.read(:memory_long_lived) else return true
+  used + bytes <= limit / 4 * 3
+}
+
+// Returns false if there's still no room to work with this much, once what was freed is released.
+pub fn wait_for(bytes: Size) -> Bool {
+  if has_room(bytes) { return true }
+  _ = tasks.sleep(release_delay)
+  has_room(bytes)
+}
+
+// The room is given up at once, or the store couldn't use it.
+fn has_room(bytes: Size) -> Bool { runtime.reserve(bytes, is_lasting: false) is not none }
+
+// ## FORGET
+// The store packs small rows into pages. It takes in a small change bit by bit, but for a large one
+// it copies every page that's touched, once the change can no longer be stopped or refused.
+
 const max_small_change = 2_000  // In rows.
 const bytes_per_removal = 100
 const bytes_per_row = 40
 const page_size = 8 << 10
 const max_packed_size = 1 << 10
 
-// Memory that has been freed, as by her last FORGET, still counts as in use for about this long.
-const release_delay = 2s
-
 pub fn check_for_forget(pattern: Rule) {
-  if not has_room(0) { _ = tasks.sleep(release_delay) }
-
   if bytes_to_forget(database.state(), pattern) is some(bytes) and not has_room(bytes) {
     Log.line("there's no room for a FORGET that needs {bytes} bytes of memory")
     fail Refusal.down
   }
 }
-
-// The room is given up at once, or the store couldn't use it.
-fn has_room(bytes: Size) -> Bool { runtime.reserve(bytes, is_lasting: false) is not none }
 
 // Returns none for a FORGET that's small enough just to try.
 fn bytes_to_forget(state: State, pattern: Rule) -> Size? {

@@ -247,6 +247,9 @@ pub fn State.apply(edit self, change: Change) -> Outcome {
   :done
 }
 
+// How many answers and rules there are.
+pub fn State.size(self) -> Int { @answers.size() + @entries.size() }
+
 // Whether this is a change by which she takes something back.
 pub fn State.is_retraction(self, change: Change) -> Bool {
   match change {
@@ -440,7 +443,7 @@ fn State.rules_where(self, test: pure fn(Entry) -> Bool) -> List<RuleId> {
 
   var found = List<RuleId>()
   for row in @entries.all() {
-    if test(row.value()) { found.push(row.key()) }
+    if row.read(entry => test(entry)) { found.push(row.key()) }
   }
 
   found
@@ -597,7 +600,7 @@ fn State.number_of(self, rule: Rule) -> RuleId? {
   }
 
   for row in @entries.all() {
-    if row.value().rule == rule { return row.key() }
+    if row.read(entry => entry.rule == rule) { return row.key() }
   }
 
   none
