@@ -5,7 +5,6 @@ usage: load.py [ANSWERS [RULES]]     with the program in PROGRAM, and two free p
 """
 import asyncio
 import random
-import resource
 import sys
 import time
 import zlib
@@ -125,6 +124,4 @@ async def main():
             await relay.wait()
 
 
-_, most_files = resource.getrlimit(resource.RLIMIT_NOFILE)
-resource.setrlimit(resource.RLIMIT_NOFILE, (min(most_files, 16384), most_files))
 asyncio.run(main())

@@ -3,9 +3,13 @@ import asyncio
 import contextlib
 import itertools
 import os
+import resource
 
 PORT = int(os.environ["PORT"])
 TOKEN = "a-token-for-the-scripts"
+
+_, most_files = resource.getrlimit(resource.RLIMIT_NOFILE)
+resource.setrlimit(resource.RLIMIT_NOFILE, (min(most_files, 16384), most_files))
 
 
 class Connection:
@@ -71,6 +75,29 @@ class Founder(Connection):
         await self.answer(len(questions), choose)
         for customer, facts in zip(customers, questions):
             assert await customer.line() == f"ADVICE {choose(facts)}"
+
+
+class Crowd:
+    """Customers who come at once, 100 from each address. Each has to wait, or get ERR busy."""
+
+    @classmethod
+    async def gather(cls, count, request):
+        self = cls()
+        self.customers = await asyncio.gather(*(self.arrive(n, request(n)) for n in range(count)))
+        self.replies = [asyncio.create_task(each.reader.readline()) for each in self.customers]
+        await asyncio.sleep(4)  # One may first wait two seconds for memory.
+        return self
+
+    async def arrive(self, number, request):
+        customer = await Connection.open(PORT, f"127.0.0.{2 + number // 100}")
+        customer.send(request)
+        return customer
+
+    def waiting(self):
+        """Returns their numbers."""
+        for reply in self.replies:
+            assert not reply.done() or reply.result() == b"ERR busy\n", reply
+        return [n for n, reply in enumerate(self.replies) if not reply.done()]
 
 
 async def try_to_teach(founder, customer, question, advice):
