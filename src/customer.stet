@@ -4,6 +4,7 @@ import server/listener
 import server/saved_state
 import ./desk { Code, Desk }
 import ./refusal { Refusal }
+import ./room
 import ./routing { Route }
 import ./state { database, State }
 import ./wire
@@ -27,7 +28,8 @@ pub fn handle_connection(edit connection: listener.Connection, policy: Policy) {
     wire.is_refusal(bytes)
       or (last ask returned advice
         and bytes == "ADVICE {advice}\n".bytes
-        and after listener.Connection.read_line(_, _) returned _ { ask called })
+        and after listener.Connection.read_line(_, _) returned _ { ask called }
+        and after room.wait_for(_) returned _ { ask called })
   }
 
   // There's no other way to send, and no wait between getting the advice and sending it.
@@ -35,6 +37,7 @@ pub fn handle_connection(edit connection: listener.Connection, policy: Policy) {
   claim never uses tasks except [
     ask,
     Desk,
+    room.wait_for,
     listener.Connection.mark_idle,
     listener.Connection.read_line,
     listener.Connection.send,
@@ -43,6 +46,8 @@ pub fn handle_connection(edit connection: listener.Connection, policy: Policy) {
   loop {
     connection.mark_idle()
     line = connection.read_line(wire.max_line_size)
+    if not room.wait_for(room.bytes_for_customers) { return wire.refuse(edit connection, :busy) }
+
     advice = ask(edit connection, parse(line), policy) catch Refusal(refusal) {
       wire.refuse(edit connection, refusal)
 

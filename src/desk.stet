@@ -40,7 +40,8 @@ pub fn Reservation.new(code: Code) -> Reservation { Reservation { code } }
 
 pub shared port Desk = Tickets {
   revision,
-  pending,
+  pending_codes,
+  ticket,
   is_attended,
   sign_in,
   sign_out,
@@ -117,13 +118,22 @@ fn Tickets.announce(edit self) {
 }
 
 // The questions that need her answer. That includes those whose answers have yet to be saved.
-fn Tickets.pending(self) -> List<Ticket> {
-  claim every ticket in result { @open.has(ticket) }
-  claim every ticket in @open {
-    if ticket.is_awaited or @unsaved.has(ticket.code) { result.has(ticket) }
+fn Tickets.pending_codes(self) -> List<Code> {
+  claim every code in result {
+    any ticket in @open { ticket.code == code }
   }
 
-  @open.filter(ticket => @is_pending(ticket))
+  claim every ticket in @open {
+    if ticket.is_awaited or @unsaved.has(ticket.code) { result.has(ticket.code) }
+  }
+
+  @open.filter_map(ticket => if @is_pending(ticket) { ticket.code } else { none })
+}
+
+fn Tickets.ticket(self, code: Code) -> Ticket? {
+  claim if result is some(ticket) { ticket.code == code and @open.has(ticket) }
+
+  @open[try @find(code)]
 }
 
 fn Tickets.is_pending(self, ticket: Ticket) -> Bool {

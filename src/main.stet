@@ -4,6 +4,7 @@
 // FOUNDER_TOKEN.
 import cli
 import net
+import serving
 import system
 import tasks
 import server/config
@@ -14,6 +15,7 @@ import ./commands
 import ./counts
 import ./customer
 import ./desk { Desk }
+import ./entrance
 import ./founder
 import ./learning
 import ./retries
@@ -83,16 +85,22 @@ fn main() {
 
 fn serve_customers(options: Options) {
   policy = customer.Policy { patience: options.wait }
-  has_listened = listener.serve(
-    options.listen.host,
-    options.listen.port,
+  _serving = serving.begin()
+  socket = net.listen(options.listen.host, options.listen.port) catch e {
+    Log.line("{e}")
+    tasks.quit(1)
+  }
+
+  port = LocalPort.of_conn(socket) else options.listen.port.number()
+  Console.line("customers connect to {options.listen.line_with_port(port)}")
+  listener.serve_on(
+    socket,
     wire.options,
-    port => Console.line("customers connect to {options.listen.line_with_port(port)}"),
+    () => entrance.accept(socket),
     connection => customer.handle_connection(edit connection, policy),
     wire.send_goodbye,
     background: retries.run,
   )
-  if not has_listened { tasks.quit(1) }
 }
 
 // She has a port of her own, so that it can be kept off the public network, and so that a crowd of

@@ -29,7 +29,7 @@ pub fn Feed.is_behind(self) -> Bool {
 pub fn Feed.catch_up(edit self, edit connection: Connection) {
   var batch = Batch()
   @add_rule_news(edit batch, edit connection, database.state())
-  batch.add(edit connection, @question_news())
+  @add_question_news(edit batch, edit connection)
   batch.send(edit connection)
 }
 
@@ -95,19 +95,20 @@ fn example_lines(state: State, id: RuleId, rule: Rule) -> Text {
   "SUPPORT {id} {support}\n{lines.join("")}"
 }
 
-fn Feed.question_news(edit self) -> Text {
+fn Feed.add_question_news(edit self, edit batch: Batch, edit connection: Connection) {
   @desk_revision = Desk.revision()
-  tickets = Desk.pending()
-  codes = Set.of(tickets.map(ticket => ticket.code))
-
-  var lines = ""
-  for code in @codes.difference(codes) { lines.add("CLOSED {code}\n") }
-  for ticket in tickets {
-    if not @codes.has(ticket.code) {
-      lines.add("QUESTION {ticket.code} {ticket.reason.name} {ticket.question.join(" ")}\n")
-    }
+  pending = Set.of(Desk.pending_codes())
+  for code in @codes {
+    if not pending.has(code) { batch.add(edit connection, "CLOSED {code}\n") }
   }
 
-  @codes = codes
-  lines
+  @codes.retain(code => pending.has(code))
+  for code in pending {
+    if @codes.has(code) { continue }
+
+    // It may have left the desk while the last batch was being sent.
+    ticket = Desk.ticket(code) else continue
+    batch.add(edit connection, "QUESTION {code} {ticket.reason.name} {ticket.question.join(" ")}\n")
+    @codes.add(code)
+  }
 }

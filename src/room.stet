@@ -13,14 +13,38 @@ import ./words { Answer }
 // Its count toward a check and the time of its approval, which may both be added on a full store.
 const bytes_per_rule = 96
 
-pub const bytes_per_command = 128 << 10
+// What one may come to hold, besides the 12 KB of its task, which the runtime counts as data.
+const bytes_per_connection = 24 << 10
+
+// What has to be free before a request is taken up. Customers are refused well before she could be.
+pub const bytes_for_founder = 128 << 10
+pub const bytes_for_customers = 384 << 10
 
 // Memory that has been freed, as by her last FORGET or by a start, still counts as in use for about
 // this long.
 const release_delay = 2s
 
-// Whether there's room for another answer or rule.
-pub fn can_grow(state: State) -> Bool { fits(state.entries.size() * bytes_per_rule) }
+// Whether there's room for another answer or rule. It lasts a little longer than the room for
+// customers, so that she can answer those who got in.
+pub fn can_grow(state: State) -> Bool { fits(set_aside(state, connections_over_minimum())) }
+
+// Whether there's room for the customer whose connection has just been accepted.
+pub fn can_admit(state: State) -> Bool {
+  connections_over_minimum() == 0 or fits(set_aside(state, open_files()))
+}
+
+fn set_aside(state: State, connections: Int) -> Int {
+  state.entries.size() * bytes_per_rule + connections * bytes_per_connection
+}
+
+// A few connections fit even beside a full store.
+fn connections_over_minimum() -> Int {
+  limit = runtime.read(:memory_limit) else return 0
+  max(open_files() - limit / 32 / bytes_per_connection, 0)
+}
+
+// Nearly all are connections. This counts those that have yet to be served, or are being closed.
+fn open_files() -> Int { runtime.read(:handles_open) else 0 }
 
 // Whether this much more data would fit.
 fn fits(bytes: Int) -> Bool {
