@@ -61,6 +61,6 @@
 - An answer that she sends during a retry of that question takes effect when the retry ends. It gets `ERR missing` if the old answer was saved, and otherwise replaces it.
 - 1,000 questions may wait at once, and 100 from one address. Checks get in even then, and conflicts are counted apart, with the same limits. Past those, a conflict gets `ERR busy`, and no rule answers it.
 - She can still answer the last 1,000 questions whose customers stopped waiting, and those answers count like any other. A restart drops all questions.
-- A customer that closes its connection can't be told from one that has only finished sending, so its question stays until the wait is over. If the connection is reset, its question is closed at once, unless it's a check.
+- A customer that closes its connection can't be told from one that has only finished sending, so its question stays until the wait is over. If the connection is reset, its question is closed within a tenth of a second, unless it's a check.
 - She may be signed in several times. The first answer to a question is the one that counts.
 - A connection is closed after a line that's too long or takes over 30 seconds to arrive, a failed `LOGIN`, a customer's line that isn't `ASK`, or five idle minutes unless it's hers.

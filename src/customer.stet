@@ -10,6 +10,8 @@ import ./state { database, State }
 import ./wire
 import ./words { Advice, Facts }
 
+const max_replies_held = 8
+
 pub data Policy { patience: Duration }
 
 // However a wait ends, even by a reset or a panic, the desk hears of it.
@@ -29,21 +31,32 @@ pub fn handle_connection(edit connection: listener.Connection, policy: Policy) {
       or (last ask returned advice
         and bytes == "ADVICE {advice}\n".bytes
         and after listener.Connection.read_line(_, _) returned _ { ask called }
+        and after send_held_replies(_) returned _ { ask called }
         and after room.wait_for(_) returned _ { ask called })
   }
 
   // There's no other way to send, and no wait between getting the advice and sending it.
-  claim never uses network except [ask, listener.Connection.read_line, listener.Connection.send]
+  claim never uses network except [
+    ask,
+    send_held_replies,
+    listener.Connection.read_line,
+    listener.Connection.send,
+  ]
   claim never uses tasks except [
     ask,
     Desk,
     room.wait_for,
+    send_held_replies,
     listener.Connection.mark_idle,
     listener.Connection.read_line,
     listener.Connection.send,
   ]
 
+  var requests = 0
   loop {
+    if requests % max_replies_held == 0 { send_held_replies(edit connection) }
+    requests += 1
+
     connection.mark_idle()
     line = connection.read_line(wire.max_line_size)
     if not room.wait_for(room.bytes_for_customers) { return wire.refuse(edit connection, :busy) }
@@ -59,6 +72,9 @@ pub fn handle_connection(edit connection: listener.Connection, policy: Policy) {
     connection.send("ADVICE {advice}\n")
   }
 }
+
+// The listener holds back the replies to pipelined questions, which takes memory too.
+fn send_held_replies(edit connection: listener.Connection) { connection.flush() }
 
 fn parse(line: [u8]) -> Facts {
   claim if succeeds {
@@ -204,14 +220,27 @@ fn wait_until(
 
     // A shutdown doesn't end these waits, so they're kept short.
     pause = min(time_left, 1s)
-    is_met = {
-      connection.flush()
-      connection.wait_for(desk.resolved, pause, is_ready) is :condition_met
-    } catch reason {
-      if not is_check { fail reason }
+    is_met = watch(edit connection, pause, is_ready) catch reason {
+      if not is_check and reason is not :closed { fail reason }
       desk.resolved.wait_until(pause, is_ready)
     }
 
     if is_met { return true }
+  }
+}
+
+// Waits for up to `pause`, and fails if the connection is reset. Once more input has come, it only
+// looks now and then, since reading all of that could take several times a customer's memory.
+fn watch(
+  edit connection: listener.Connection,
+  pause: Duration,
+  is_ready: concurrent nonblocking fn() -> Bool,
+) -> Bool {
+  connection.flush()
+  match Net.peek(connection.socket) {
+    :broken => fail listener.EndReason.aborted
+    :quiet if connection.buffered_size() == 0 =>
+      connection.wait_for_input_or(desk.resolved, pause, is_ready) is :condition_met
+    :quiet | :has_input => desk.resolved.wait_until(min(pause, 100ms), is_ready)
   }
 }

@@ -46,6 +46,29 @@ test "a malformed question is refused, and anything else closes the connection" 
   })
 }
 
+test "a reset closes a question at once, even with more questions behind it" {
+  with_relay(() => {
+    expect sign_in() == ""
+
+    // The first reply is left unread, so hanging up resets the connection.
+    _ = write_bytes("ann", "ASK\nASK to=dad\n{"ASK to=mum\n".repeat(each(0, 1, 5_000))}", 0s)
+    code = code_in(receive("founder"))
+    close("ann")
+    expect write_bytes("founder", "", 200ms).bytes() == "CLOSED {code}\n".bytes
+  })
+}
+
+test "a question that's sent during a wait is taken up after it" {
+  with_relay(() => {
+    expect sign_in() == ""
+    first = ask_founder("ann", "to=dad")
+    expect send("ann", "ASK to=mum") == ""
+    second = code_in(send("founder", "ANSWER {first} socks"))
+    expect send("founder", "ANSWER {second} tea").starts_with("OK\n")
+    expect receive("ann") == "ADVICE socks\nADVICE tea"
+  })
+}
+
 test "a shutdown tells the customers who are waiting" {
   with_relay(() => {
     expect send("ann", "ASK to=dad") == ""

@@ -14,7 +14,7 @@ import ./words { Answer }
 const bytes_per_rule = 96
 
 // What one may come to hold, besides the 12 KB of its task, which the runtime counts as data.
-const bytes_per_connection = 24 << 10
+const bytes_per_connection = 16 << 10
 
 // What has to be free before a request is taken up. Customers are refused well before she could be.
 pub const bytes_for_founder = 128 << 10
@@ -40,7 +40,7 @@ fn set_aside(state: State, connections: Int) -> Int {
 // A few connections fit even beside a full store.
 fn connections_over_minimum() -> Int {
   limit = runtime.read(:memory_limit) else return 0
-  max(open_files() - limit / 32 / bytes_per_connection, 0)
+  max(open_files() - limit / 48 / bytes_per_connection, 0)
 }
 
 // Nearly all are connections. This counts those that have yet to be served, or are being closed.
