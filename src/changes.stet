@@ -32,7 +32,8 @@ fn commit(change: Change) -> Outcome {
     saved_state.Database.change returned _ and State.apply returned result
   }
 
-  is_full = not room.can_grow(database.state())
+  is_full = room.is_full(database.state())
+  is_reserve_full = room.is_reserve_full(database.state())
   database.change(rules.no_caller(), (state, tx) => {
     claim if succeeds {
       is_carried_out(change, old state, state) and does_no_harm(change, old state, state)
@@ -44,7 +45,7 @@ fn commit(change: Change) -> Outcome {
     is_retraction = state.is_retraction(change)
     rows = state.size()
     outcome = state.apply(change)
-    if is_full and not is_retraction and state.size() > rows {
+    if state.size() > rows and if is_retraction { is_reserve_full } else { is_full } {
       Log.line("can't save a change: there's no room for it in memory")
       fail Refusal.down
     }

@@ -15,7 +15,9 @@ const max_replies_held = 8
 pub data Policy { patience: Duration }
 
 // However a wait ends, even by a reset or a panic, the desk hears of it.
-unique type Place { code: Code, question: Facts, is_check: Bool } cleanup Desk.leave(code)
+unique type Place { code: Code, question: Facts, is_check: Bool } cleanup leave(code)
+
+fn leave(code: Code) { Desk.leave(code, room.is_full(database.state())) }
 
 pub fn handle_connection(edit connection: listener.Connection, policy: Policy) {
   // The question is the line that was just read.
@@ -45,7 +47,9 @@ pub fn handle_connection(edit connection: listener.Connection, policy: Policy) {
   claim never uses tasks except [
     ask,
     Desk,
+    room.is_full,
     room.wait_for,
+    saved_state.Store.state,
     send_held_replies,
     listener.Connection.mark_idle,
     listener.Connection.read_line,
@@ -125,7 +129,13 @@ fn ask(edit connection: listener.Connection, question: Facts, policy: Policy) ->
 
   // It waits only in `wait_until`, so nowhere else can the rules change. The other exceptions
   // can't wait.
-  claim never uses tasks except [wait_until, listener.is_draining, Desk, saved_state.Store.state]
+  claim never uses tasks except [
+    wait_until,
+    room.is_full,
+    listener.is_draining,
+    Desk,
+    saved_state.Store.state,
+  ]
   claim never uses network except [wait_until, listener.Connection.source]
 
   // A question that the rules can't answer goes to her, and any other may be sampled.
@@ -140,6 +150,7 @@ fn ask(edit connection: listener.Connection, question: Facts, policy: Policy) ->
   }
 
   claim Desk.submit.calls.size + Desk.sample.calls.size == 1
+    or (fails and last lacks_room returned true)
 
   // It gives up no place but its own.
   claim if succeeds {
@@ -165,6 +176,8 @@ fn ask(edit connection: listener.Connection, question: Facts, policy: Policy) ->
 
   address = connection.source()
   first_route = route(question)
+  if lacks_room(first_route) { fail Refusal.busy }
+
   code = match first_route {
     :by_rule(advice, rules) =>
       Desk.sample(question, rules, address, listener.is_draining()) else return advice
@@ -173,6 +186,19 @@ fn ask(edit connection: listener.Connection, question: Facts, policy: Policy) ->
 
   place = Place { code, question, is_check: first_route is :by_rule(_, _) }
   wait_for_advice(edit connection, place, Clock.monotonic() + policy.patience)
+}
+
+// An answer that can't be saved stays on the desk. So once there's no room for more of those,
+// nothing more can be put to her.
+fn lacks_room(way: Route) -> Bool {
+  claim if result {
+    Desk.has_many_unsaved returned true and room.is_full returned true
+  }
+
+  Desk.has_many_unsaved() and room.is_full(database.state()) and match way {
+    :by_rule(_, rules) => Desk.is_check_due(rules, listener.is_draining())
+    :to_founder(_) => true
+  }
 }
 
 // Waits for her answer, or for a rule that can take over, such as one that she has just approved.

@@ -12,6 +12,9 @@ const max_waiting = 1_000
 const max_waiting_per_address = 100
 const max_abandoned = 1_000
 
+// How many abandoned questions, and how many unsaved answers, fit beside a full store.
+const max_kept_when_full = 64
+
 // The founder's connections and the search wait on `changed`, and customers on `resolved`.
 pub const changed = tasks.Notify.new()
 pub const resolved = tasks.Notify.new()
@@ -46,10 +49,12 @@ pub shared port Desk = Tickets {
   sign_in,
   sign_out,
   submit,
+  is_check_due,
   sample,
   streaks,
   reply,
   leave,
+  has_many_unsaved,
   unsaved_answers,
   unsaved_codes,
   begin_save,
@@ -60,9 +65,10 @@ pub shared port Desk = Tickets {
 }
 
 pub type Tickets {
-  open: List<Ticket> = [],              // The oldest is first.
-  replies: Map<Code, Advice> = Map(),   // Answers that their customers have yet to pick up.
-  unsaved: Map<Code, Unsaved> = Map(),  // Answers that are being saved, or that failed to be.
+  open: List<Ticket> = [],             // The oldest is first.
+  replies: Map<Code, Advice> = Map(),  // Answers that their customers have yet to pick up.
+  // Answers that are being saved, or that failed to be.
+  unsaved: Map<Code, Frozen<Unsaved>> = Map(),
   changes: Int = 0,
   sessions: Int = 0,  // The founder's connections that are signed in.
   sampler: Sampler,
@@ -244,8 +250,7 @@ fn Tickets.sample(
       or 0 <= @sampler.allowance(rule) < (old @sampler).allowance(rule)
   }
 
-  is_there = @sessions > 0 and not is_closing
-  if not is_there or not rules.any(rule => @sampler.is_due(rule) and not @is_checking(rule)) {
+  if not @is_check_due(rules, is_closing) {
     @sampler.count_answer(rules)
     return none
   }
@@ -255,6 +260,11 @@ fn Tickets.sample(
   @open.push(Ticket { code, question, reason: :check, address, checked_rules: copy rules })
   @announce()
   code
+}
+
+fn Tickets.is_check_due(self, rules: [RuleId], is_closing: Bool) -> Bool {
+  is_there = @sessions > 0 and not is_closing
+  is_there and rules.any(rule => @sampler.is_due(rule) and not @is_checking(rule))
 }
 
 fn Tickets.streaks(self) -> Streaks { @sampler.streaks }
@@ -281,8 +291,8 @@ fn Tickets.reply(self, code: Code) -> Advice? {
 }
 
 // The customer has stopped waiting. The ticket stays for a while, since she may be typing an answer
-// that's worth learning from.
-fn Tickets.leave(edit self, code: Code) {
+// that's worth learning from. If memory is full, it takes the place of an older one much sooner.
+fn Tickets.leave(edit self, code: Code, is_full: Bool = false) {
   claim not @is_awaited(code) and not @replies.has(code)
   claim leaves_others_alone(code, old self, self)
 
@@ -290,7 +300,8 @@ fn Tickets.leave(edit self, code: Code) {
   @open[@find(code) else return].is_awaited = false
   @announce()
 
-  if @open.count(ticket => not @is_pending(ticket)) > max_abandoned {
+  most = if is_full { max_kept_when_full } else { max_abandoned }
+  if @open.count(ticket => not @is_pending(ticket)) > most {
     oldest = @open.find_where(ticket => not @is_pending(ticket)) else panic("there are some")
     _ = @open.remove(oldest)
   }
@@ -308,7 +319,10 @@ spec fn leaves_others_alone(code: Code, before: Tickets, after: Tickets) -> Bool
 
 // ## Her answers
 
-fn Tickets.unsaved_answers(self) -> List<Unsaved> {
+fn Tickets.has_many_unsaved(self) -> Bool { @unsaved.size >= max_kept_when_full }
+
+// Each question is routed by these, so they're shared and not copied.
+fn Tickets.unsaved_answers(self) -> List<Frozen<Unsaved>> {
   claim every _, answer in @unsaved { result.has(answer) }
 
   @unsaved.values()
@@ -340,7 +354,7 @@ fn Tickets.begin_save(edit self, code: Code, advice: Advice) -> Answer? {
   if ticket.is_saving { return none }
   ticket.is_saving = true
   answer = Answer { question: ticket.question, advice }
-  @unsaved[code] = Unsaved { answer }
+  @unsaved[code] = Frozen.of(Unsaved { answer })
   answer
 }
 
@@ -375,11 +389,15 @@ fn Tickets.end_save(edit self, code: Code, revision: Int) {
   claim leaves_others_alone(code, old self, self)
 
   // It dates from her own save that failed, and not from any retry.
-  claim @unsaved.get(code) == (old @unsaved).get(code)
-    .map(was => Unsaved { ..was, failed_at: was.failed_at else revision })
+  claim if (old @unsaved).get(code) is some(was) {
+    @unsaved.get(code)?.answer == was.answer
+      and @unsaved.get(code)?.failed_at == (was.failed_at else revision)
+  } else {
+    not @unsaved.has(code)
+  }
 
   if edit @unsaved.get(code) is some(unsaved) {
-    unsaved.failed_at = unsaved.failed_at else revision
+    unsaved.edit_value(it => it.failed_at = it.failed_at else revision)
   }
 
   edit ticket = @open[@find(code) else return]

@@ -24,9 +24,15 @@ pub const bytes_for_customers = 384 << 10
 // this long.
 const release_delay = 2s
 
-// Whether there's room for another answer or rule. It lasts a little longer than the room for
-// customers, so that she can answer those who got in.
-pub fn can_grow(state: State) -> Bool { fits(set_aside(state, connections_over_minimum())) }
+// Whether there's no room for another answer or rule. That comes a little later than for customers,
+// so that she can answer those who got in.
+pub fn is_full(state: State) -> Bool { not fits(set_aside(state, connections_over_minimum())) }
+
+// The same for an answer that stops a rule, which may use another fiftieth of the limit.
+pub fn is_reserve_full(state: State) -> Bool {
+  limit = runtime.read(:memory_limit) else return false
+  not fits(set_aside(state, connections_over_minimum()) - limit / 50)
+}
 
 // Whether there's room for the customer whose connection has just been accepted.
 pub fn can_admit(state: State) -> Bool {

@@ -14,7 +14,7 @@ pub type Route = by_rule(advice: Advice, rules: List<RuleId>) | to_founder(Reaso
 
 // `unsaved` has the answers that she has given but the state lacks. With those, a contradiction
 // stops a rule at once, however slow or full the disk is.
-pub fn route(state: State, unsaved: [Unsaved], question: Facts) -> Route {
+pub fn route(state: State, unsaved: [Frozen<Unsaved>], question: Facts) -> Route {
   // **Approval.** Advice comes only from an approved rule that covers the question.
   claim if result is :by_rule(advice, _) {
     any id: RuleId {
@@ -93,7 +93,7 @@ pub fn route(state: State, unsaved: [Unsaved], question: Facts) -> Route {
 
 // **Privacy.** Whether a rule answers, and what it says, gives away none of her recorded answers,
 // and no rule but the approved ones that cover the question, and whether those are held.
-pub proof fn hides_the_rest(one: State, other: State, unsaved: [Unsaved], question: Facts) {
+pub proof fn hides_the_rest(one: State, other: State, unsaved: [Frozen<Unsaved>], question: Facts) {
   require every id: RuleId {
     one.rule_in_force(id, question) == other.rule_in_force(id, question)
   }

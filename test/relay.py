@@ -25,7 +25,8 @@ class Connection:
         self.writer.write(f"{line}\n".encode())
 
     async def line(self):
-        line = await asyncio.wait_for(self.reader.readline(), 120)
+        async with asyncio.timeout(120):
+            line = await self.reader.readline()
         assert line, "the relay closed the connection"
         return line.decode().rstrip("\n")
 
