@@ -143,7 +143,7 @@ def fact(name, value):
 async def running(*options, crashes=False, **settings):
     relay = await start(*options, **settings)
     try:
-        yield
+        yield relay
         if not crashes:
             relay.terminate()
             assert await relay.wait() == 0
