@@ -21,6 +21,7 @@ pub fn accept(socket: net.Conn) -> Net.accept {
         if room.can_admit(database.state()) {
           for other in refused { hang_up(other) }
 
+          room.pace_arrivals()
           return :ok(customer)
         }
 

@@ -5,6 +5,7 @@ import tasks
 import server/config
 import ./changes
 import ./desk
+import ./room
 import ./rule { Rule }
 import ./search { Evidence }
 import ./state { database, State }
@@ -14,19 +15,14 @@ import ./words { Name }
 const max_open_proposals = 10
 const retry_delay = 5s
 
+type Shortage = out_of_memory
+
 pub fn run(min_examples: Int, numbers: [Name]) {
   // The search decides nothing for her.
   claim before changes.save(change) { change is :propose(_, _) }
 
   var searched: Int? = none
   while desk.changed.wait_until(forever, () => searched != database.state().revision) {
-    // It would only fail, and even that takes memory that she may need.
-    if not config.has_memory_for_growth() {
-      Log.line("the search for rules will be tried again: there's no room to copy her answers")
-      if tasks.sleep(retry_delay) is not :woke { return }
-      continue
-    }
-
     searched = tasks.isolated(
       limits: search_limits(),
       () => search_once(min_examples, numbers),
@@ -50,9 +46,18 @@ fn search_limits() -> tasks.Limits {
 
 // Returns the revision that it searched, or none if it was canceled.
 fn search_once(min_examples: Int, numbers: [Name]) -> Int? {
+  // It would only be stopped, and even that takes memory that she may need.
+  if not config.has_memory_for_growth() { fail Shortage.out_of_memory }
+
   snapshot = database.state()
   revision = snapshot.revision
-  found = try cores.compute(() => candidates(snapshot, min_examples, numbers))
+  found = tasks.cancel_when(
+    () => cores.compute(() => candidates(snapshot, min_examples, numbers)),
+    room.wait_until_needed,
+  ) else {
+    if tasks.is_canceled() { return none }
+    fail Shortage.out_of_memory
+  }
 
   // Her answers and rules may have changed since the snapshot, so `propose` checks each rule again.
   for rule in found { _ = changes.save(:propose(rule, min_examples)) }
@@ -62,13 +67,13 @@ fn search_once(min_examples: Int, numbers: [Name]) -> Int? {
 
 pub fn candidates(state: State, min_examples: Int, numbers: [Name]) -> List<Rule> {
   entries = state.entries.all().values()
-  room = max_open_proposals - entries.count(entry => entry.status is :proposed)
-  if room <= 0 { return [] }
+  wanted = max_open_proposals - entries.count(entry => entry.status is :proposed)
+  if wanted <= 0 { return [] }
 
   evidence = state.answers.all().map(row => {
     answer = row.value()
     Evidence { is_explained: entries.any(entry => entry.explains(row.key(), answer)), answer }
   })
 
-  search.find_rules(evidence, entries.map(entry => entry.rule), min_examples, room, numbers)
+  search.find_rules(evidence, entries.map(entry => entry.rule), min_examples, wanted, numbers)
 }

@@ -69,6 +69,26 @@ pub fn wait_for(bytes: Size) -> Bool {
 // The room is given up at once, or the store couldn't use it.
 fn has_room(bytes: Size) -> Bool { runtime.reserve(bytes, is_lasting: false) is not none }
 
+// ## The search
+// It may fill what the data leaves of its three quarters, but has to give that up to customers.
+
+// Returns once the search has to stop, or this task is canceled.
+pub fn wait_until_needed() {
+  while tasks.sleep(10ms) is :woke and not is_past(80, 0) {}
+}
+
+// Slows down a crowd that could use up memory before the search has stopped.
+pub fn pace_arrivals() {
+  if is_past(75, open_files() * bytes_per_connection) { _ = tasks.sleep(1ms) }
+}
+
+// Whether all that's in use, with this much more, is over this share of the limit.
+fn is_past(percent: Int, bytes: Int) -> Bool {
+  limit = runtime.read(:memory_limit) else return false
+  used = runtime.read(:memory) else return false
+  used + bytes > limit / 100 * percent
+}
+
 // ## FORGET
 // The store packs small rows into pages. It takes in a small change bit by bit, but for a large one
 // it copies every page that's touched, once the change can no longer be stopped or refused.
