@@ -13,7 +13,7 @@ MEMORY = sys.argv[1] if len(sys.argv) > 1 else "24M"
 
 
 async def face_crowd(founder, at_least):
-    crowd = await Crowd.gather(1000, lambda n: f"ASK age=7 budget={n} to=aunt")
+    crowd = await Crowd.gather(founder, 1000, lambda n: f"ASK age=7 budget={n} to=aunt")
     waiting = crowd.waiting()
     print(f"{len(waiting)} of 1,000 customers wait", flush=True)
     assert len(waiting) >= at_least

@@ -115,7 +115,7 @@ class Session:
 
     async def gather_crowd(self):
         kind = CROWD_KINDS[rng.choice(list(CROWD_KINDS))]
-        self.crowds.append(await Crowd.gather(400, kind))
+        self.crowds.append(await Crowd.gather(self.founder, 400, kind))
 
     async def check(self):
         """Both her open connection and a new one see everything, and can stop a rule."""

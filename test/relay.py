@@ -82,11 +82,15 @@ class Crowd:
     """Customers who come at once, 100 from each address. Each has to wait, or get ERR busy."""
 
     @classmethod
-    async def gather(cls, count, request):
-        self = cls()
+    async def gather(cls, founder, count, request):
+        """Returns once each has been refused, or been shown to her."""
+        self, shown_before = cls(), len(founder.questions)
         self.customers = await asyncio.gather(*(self.arrive(n, request(n)) for n in range(count)))
         self.replies = [asyncio.create_task(each.reader.readline()) for each in self.customers]
-        await asyncio.sleep(4)  # One may first wait two seconds for memory.
+        async with asyncio.timeout(60):
+            while len(founder.questions) - shown_before < len(self.waiting()):
+                await asyncio.sleep(0.1)
+                assert await founder.command("HISTORY no=such") == "OK 0"
         return self
 
     async def arrive(self, number, request):

@@ -39,7 +39,8 @@ async def main():
             # They queue up while it's paused.
             relay.send_signal(signal.SIGSTOP)
             asyncio.get_running_loop().call_later(1, relay.send_signal, signal.SIGCONT)
-            crowd = await Crowd.gather(1000, lambda _: "\n".join([f"ASK {large_answer()[0]}"] * 8))
+            request = "\n".join([f"ASK {large_answer()[0]}"] * 8)
+            crowd = await Crowd.gather(founder, 1000, lambda _: request)
             assert len(crowd.waiting()) >= 100
             assert await founder.command("REJECT 1") == "OK"
 
