@@ -13,8 +13,10 @@ import ./words { Answer }
 // Its count toward a check and the time of its approval, which may both be added on a full store.
 const bytes_per_rule = 96
 
-// What one may come to hold, besides the 12 KB of its task, which the runtime counts as data.
-const bytes_per_connection = 16 << 10
+// What one may come to hold, besides the 12 KB of its task, which the runtime counts as data. More
+// is asked at the entrance, so that there's still room to answer those who got in.
+const bytes_per_connection = 12 << 10
+const bytes_per_arrival = 16 << 10
 
 // What has to be free before a request is taken up. Customers are refused well before she could be.
 pub const bytes_for_founder = 128 << 10
@@ -24,29 +26,29 @@ pub const bytes_for_customers = 384 << 10
 // this long.
 const release_delay = 2s
 
-// Whether there's no room for another answer or rule. That comes a little later than for customers,
-// so that she can answer those who got in.
-pub fn is_full(state: State) -> Bool { not fits(set_aside(state, connections_over_minimum())) }
+// Whether there's no room for another answer or rule.
+pub fn is_full(state: State) -> Bool { not fits(set_aside(state)) }
 
 // The same for an answer that stops a rule, which may use another fiftieth of the limit.
 pub fn is_reserve_full(state: State) -> Bool {
   limit = runtime.read(:memory_limit) else return false
-  not fits(set_aside(state, connections_over_minimum()) - limit / 50)
+  not fits(set_aside(state) - limit / 50)
+}
+
+fn set_aside(state: State) -> Int {
+  state.entries.size() * bytes_per_rule + connections_over_minimum() * bytes_per_connection
 }
 
 // Whether there's room for the customer whose connection has just been accepted.
 pub fn can_admit(state: State) -> Bool {
-  connections_over_minimum() == 0 or fits(set_aside(state, open_files()))
-}
-
-fn set_aside(state: State, connections: Int) -> Int {
-  state.entries.size() * bytes_per_rule + connections * bytes_per_connection
+  connections_over_minimum() == 0
+    or fits(state.entries.size() * bytes_per_rule + open_files() * bytes_per_arrival)
 }
 
 // A few connections fit even beside a full store.
 fn connections_over_minimum() -> Int {
   limit = runtime.read(:memory_limit) else return 0
-  max(open_files() - limit / 48 / bytes_per_connection, 0)
+  max(open_files() - limit / 48 / bytes_per_arrival, 0)
 }
 
 // Nearly all are connections. This counts those that have yet to be served, or are being closed.
@@ -79,7 +81,7 @@ pub fn wait_until_needed() {
 
 // Slows down a crowd that could use up memory before the search has stopped.
 pub fn pace_arrivals() {
-  if is_past(75, open_files() * bytes_per_connection) { _ = tasks.sleep(1ms) }
+  if is_past(75, open_files() * bytes_per_arrival) { _ = tasks.sleep(1ms) }
 }
 
 // Whether all that's in use, with this much more, is over this share of the limit.

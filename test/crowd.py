@@ -25,6 +25,7 @@ async def face_crowd(founder, at_least):
     assert sorted(shown) == sorted(f"budget={n}" for n in waiting)
     assert await newcomer.command("REJECT 1") == "OK"
     assert crowd.waiting() == waiting
+    return newcomer, crowd
 
 
 async def main():
@@ -33,7 +34,11 @@ async def main():
             founder = await Founder.sign_in()
             assert await founder.command("WRITE to=dad => socks") == "OK 1"
             await give_large_answers(founder, answers)
-            await face_crowd(founder, at_least)
+            founder, _crowd = await face_crowd(founder, at_least)
+
+            # Those who got in can't have taken the room for their own answers.
+            if answers:
+                await founder.answer(len(founder.questions), lambda _: "w" * 500)
 
 
 asyncio.run(main())
