@@ -57,7 +57,7 @@ pub fn run(line: [u8], edit connection: Connection) -> Text {
       or (last wire.split_words returned request and request is not ["WRITE", ..])
   }
 
-  _ = room.wait_for(room.bytes_for_founder)
+  room.wait_for_command()
   request = wire.split_words(line)
   match request {
     ["ANSWER", code, ..] => answer(code, parse_advice(request[2..]))

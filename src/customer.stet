@@ -34,7 +34,7 @@ pub fn handle_connection(edit connection: listener.Connection, policy: Policy) {
         and bytes == "ADVICE {advice}\n".bytes
         and after listener.Connection.read_line(_, _) returned _ { ask called }
         and after send_held_replies(_) returned _ { ask called }
-        and after room.wait_for(_) returned _ { ask called })
+        and after check_room(_) returned _ { ask called })
   }
 
   // There's no other way to send, and no wait between getting the advice and sending it.
@@ -48,7 +48,7 @@ pub fn handle_connection(edit connection: listener.Connection, policy: Policy) {
     ask,
     Desk,
     room.is_full,
-    room.wait_for,
+    check_room,
     saved_state.Store.state,
     send_held_replies,
     listener.Connection.mark_idle,
@@ -63,9 +63,11 @@ pub fn handle_connection(edit connection: listener.Connection, policy: Policy) {
 
     connection.mark_idle()
     line = connection.read_line(wire.max_line_size)
-    if not room.wait_for(room.bytes_for_customers) { return wire.refuse(edit connection, :busy) }
-
-    advice = ask(edit connection, parse(line), policy) catch Refusal(refusal) {
+    advice = {
+      question = parse(line)
+      check_room(question)
+      ask(edit connection, question, policy)
+    } catch Refusal(refusal) {
       wire.refuse(edit connection, refusal)
 
       // The client may be speaking another protocol, so its later lines mustn't count as requests.
@@ -90,6 +92,23 @@ fn parse(line: [u8]) -> Facts {
   request = wire.split_words(line)
   ["ASK", ..] = request else fail Refusal.unknown
   words.parse_facts(request[1..]) else fail Refusal.bad
+}
+
+// Refuses a question that would go to her, if there's no memory for it, or for another answer that
+// can't be saved and so stays on the desk. The rules go on answering the rest.
+fn check_room(question: Facts) {
+  claim if fails {
+    room.is_full returned true or room.wait_for_question returned false
+  }
+
+  is_desk_full = Desk.has_many_unsaved() and room.is_full(database.state())
+  if not is_desk_full and not room.is_short() { return }
+  if route(question) is :by_rule(_, rules)
+      and not Desk.is_check_due(rules, listener.is_draining()) {
+    return
+  }
+
+  if is_desk_full or not room.wait_for_question() { fail Refusal.busy }
 }
 
 // It can't wait, so it reads the state and the unsaved answers at the same moment.
@@ -150,7 +169,6 @@ fn ask(edit connection: listener.Connection, question: Facts, policy: Policy) ->
   }
 
   claim Desk.submit.calls.size + Desk.sample.calls.size == 1
-    or (fails and last lacks_room returned true)
 
   // It gives up no place but its own.
   claim if succeeds {
@@ -176,8 +194,6 @@ fn ask(edit connection: listener.Connection, question: Facts, policy: Policy) ->
 
   address = connection.source()
   first_route = route(question)
-  if lacks_room(first_route) { fail Refusal.busy }
-
   code = match first_route {
     :by_rule(advice, rules) =>
       Desk.sample(question, rules, address, listener.is_draining()) else return advice
@@ -186,19 +202,6 @@ fn ask(edit connection: listener.Connection, question: Facts, policy: Policy) ->
 
   place = Place { code, question, is_check: first_route is :by_rule(_, _) }
   wait_for_advice(edit connection, place, Clock.monotonic() + policy.patience)
-}
-
-// An answer that can't be saved stays on the desk. So once there's no room for more of those,
-// nothing more can be put to her.
-fn lacks_room(way: Route) -> Bool {
-  claim if result {
-    Desk.has_many_unsaved returned true and room.is_full returned true
-  }
-
-  Desk.has_many_unsaved() and room.is_full(database.state()) and match way {
-    :by_rule(_, rules) => Desk.is_check_due(rules, listener.is_draining())
-    :to_founder(_) => true
-  }
 }
 
 // Waits for her answer, or for a rule that can take over, such as one that she has just approved.

@@ -49,6 +49,17 @@ test "the oldest abandoned question is dropped, unless its answer is being saved
   expect tickets.begin_save(codes[2], "socks") is not none
 }
 
+test "when memory is full, an abandoned question takes the place of the oldest" {
+  var tickets = new(3, Map()), codes = List<Code>()
+  kept = each(64, 200)
+  for i in 0..kept + 10 {
+    codes.push(tickets.ask(0) else panic("nobody is waiting"))
+    tickets.leave(codes[i], is_full: i >= kept or kept == 64)
+  }
+
+  expect codes.filter(code => tickets.ticket(code) is not none) == codes[10..]
+}
+
 // Returns whether a case of these rules goes to her. If it does, it's over at once.
 fn Tickets.is_sampled(edit self, rules: [Int]) -> Bool {
   code = @sample(samples.facts("to=dad"), rules.map(id => RuleId(id)), 0, false) else return false

@@ -18,9 +18,11 @@ const bytes_per_rule = 96
 const bytes_per_connection = 12 << 10
 const bytes_per_arrival = 16 << 10
 
-// What has to be free before a request is taken up. Customers are refused well before she could be.
-pub const bytes_for_founder = 128 << 10
-pub const bytes_for_customers = 384 << 10
+// What has to be free for a command, for a question that goes to her, and for a few of those that
+// come at once. So customers are refused before she could be.
+const bytes_per_command = 64 << 10
+const bytes_per_question = 128 << 10
+const bytes_per_crowd = 384 << 10
 
 // Memory that has been freed, as by her last FORGET or by a start, still counts as in use for about
 // this long.
@@ -61,11 +63,19 @@ fn fits(bytes: Int) -> Bool {
   used + bytes <= limit / 4 * 3
 }
 
-// Returns false if there's still no room to work with this much, once what was freed is released.
-pub fn wait_for(bytes: Size) -> Bool {
-  if has_room(bytes) { return true }
-  _ = tasks.sleep(release_delay)
-  has_room(bytes)
+// ## Room to work
+
+// Whether the runtime is close to cutting connections off.
+pub fn is_short() -> Bool { not has_room(bytes_per_crowd) }
+
+// Returns whether another question can go on the desk, once what was freed is released.
+pub fn wait_for_question() -> Bool {
+  if is_short() { _ = tasks.sleep(release_delay) }
+  has_room(bytes_per_question)
+}
+
+pub fn wait_for_command() {
+  if not has_room(bytes_per_command) { _ = tasks.sleep(release_delay) }
 }
 
 // The room is given up at once, or the store couldn't use it.
@@ -102,13 +112,15 @@ const page_size = 8 << 10
 const max_packed_size = 1 << 10
 
 pub fn check_for_forget(pattern: Rule) {
-  if bytes_to_forget(database.state(), pattern) is some(bytes) and not has_room(bytes) {
+  bytes = bytes_to_forget(database.state(), pattern) else bytes_per_command
+  if not has_room(bytes) {
     Log.line("there's no room for a FORGET that needs {bytes} bytes of memory")
     fail Refusal.down
   }
 }
 
-// Returns none for a FORGET that's small enough just to try.
+// Returns none for a FORGET that's small enough to try as any other command. Even that can leave
+// less memory than it found, if its answers are scattered.
 fn bytes_to_forget(state: State, pattern: Rule) -> Size? {
   var struck: Size = 0, copied: Size = 0
 

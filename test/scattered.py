@@ -1,0 +1,44 @@
+#!/usr/bin/env python3
+"""Has the founder strike out scattered answers on a full store, which takes memory and frees none.
+
+usage: scattered.py     with the program in PROGRAM, and two free ports from PORT
+"""
+import asyncio
+import itertools
+import random
+import sys
+
+sys.dont_write_bytecode = True
+from relay import PORT, Connection, Founder, fact, running, sign_in_and_catch_up, try_to_teach
+
+rng = random.Random(1)
+
+
+async def fill_store(founder):
+    customer = await Connection.open(PORT)
+    for number in itertools.count():
+        facts = [f"group={rng.randrange(13)}", *(fact(f"n{i}", number) for i in range(9))]
+        if (reply := await try_to_teach(founder, customer, " ".join(facts), "socks")) != "OK":
+            assert reply == "ERR down", reply
+            return
+
+
+async def main():
+    async with running("--check-every=1000", STET_MEMORY="24M"):
+        founder = await Founder.sign_in()
+        assert await founder.command("WRITE to=dad => tea") == "OK 1"
+        await fill_store(founder)
+        for group in range(6):
+            reply = await founder.command(f"FORGET group={group} => socks")
+            print(reply, flush=True)
+            assert reply.startswith("OK ") or reply == "ERR down", reply
+
+            # Her rule goes on answering, and she can get in.
+            await asyncio.sleep(2)
+            customer = await Connection.open(PORT)
+            assert await customer.request("ASK to=dad") == "ADVICE tea"
+            founder = await sign_in_and_catch_up()
+        assert await founder.command("REJECT 1") == "OK"
+
+
+asyncio.run(main())
