@@ -79,33 +79,50 @@ Between replies she gets news. On signing in, that's every rule and every waitin
 
 src/refusal.stet explains each `ERR`. Before `ERR disagrees`, `APPROVE` and `WRITE` list the recorded answers that contradict the rule, as `PAST facts => advice`, the latest first and 20 at most. She can strike out a slip among them with `FORGET`, and try again.
 
-If `ANSWER` gets `ERR down`, she can send it again. If it contradicts an approved rule she needn't: that rule answers nobody, and the relay saves the answer within ten seconds of writes working again, or at an orderly stop. **A contradiction is lost if the relay ends before it could be saved,** and its rule is then back in use at the next start.
+**Send again any `ANSWER` that got `ERR down`.** If it has been saved meanwhile, that gets `ERR missing`. The relay saves one by itself only while it *holds* a rule, which is one that it contradicts and that has been approved ever since. That rule answers nobody, and the answer is saved within ten seconds of writes working again, or at an orderly stop. That suspends the rule, so of three unsaved answers against one rule, only the first is saved by itself. **A contradiction is lost if the relay ends before it could be saved,** and its rule is then back in use at the next start.
 
-**The limit on `FORGET`** is memory (`STET_MEMORY`, or the machine's). While it's being saved, it needs about 250 bytes for each answer that it strikes out. If there are over 2,000, it also needs a copy of the answers that stay between them, up to 8 KB for each gap. That and all else in use have to fit in about seven eighths of the limit. If they don't, it changes nothing, she gets `ERR down`, and she stays signed in. She can then strike them out in parts, or restart with more memory. At 24 MB, with answers of 700 bytes, a history of 16,000 can go at once. A store that's full, at about 19,800, has room to strike out about 4,000 in a row, or 2,000 that are scattered.
+`REJECT` takes effect once it's saved, so the rule goes on answering for as long as that takes. A new rule answers the customers who are waiting, but not at once one who is waiting on a check. She can give a late answer to 1,000 questions whose customers have left, and those that were asked first are dropped first.
+
+## When memory is short
+The limit is `STET_MEMORY`, or the machine's. At 24 MB or more she can always sign in and stop a rule, with any number of customers and whatever she has saved under that limit. To keep that room, the relay refuses early. Her answers, her rules and the open connections share three quarters of the limit. A *large* answer or rule below has 11 or 12 facts of 64 bytes, and 500 bytes of advice.
+
+| Limit | Past it | At 24 MB |
+|-|-|-|
+| Answers and rules | A new one gets `ERR down`, and she stays signed in | About 10,700 large answers, or 9,500 large rules |
+| Answers that stop a rule, which may use another fiftieth | `ERR down`, and it holds the rule. So does one that stops more rules than fit in memory at once | About 250 large ones |
+| Customers' connections, at about 28 KB each | A new one gets `ERR busy`, and is closed | About 310, or 160 beside 8,000 large answers |
+| The same beside a full store, at about one for each MB | The same | About 16, and 110 at 96 MB |
+| 64 unsaved answers beside a full store | A question that would go to her gets `ERR busy`, even a check | |
+| 64 questions that she can answer late, beside a full store | Each new one takes the place of the oldest | |
+
+Connections that are open count against her answers and rules, so the store is full sooner during a crowd. Memory that has just been freed, as after a start, counts as in use for about two seconds, and a command or a question for her may wait that long. If there's still none to spare, the question gets `ERR busy`. Connections to her own port aren't refused for memory, which is one more reason to keep it private.
+
+**The limit on `FORGET`** is memory too. While it's being saved, it needs about 250 bytes for each answer that it strikes out. If there are over 2,000, it also needs a copy of the answers that stay between them, up to 8 KB for each gap. That and all else in use have to fit in about seven eighths of the limit. If they don't, it changes nothing, she gets `ERR down`, and she stays signed in. She can then strike them out in parts, or restart with more memory. At 24 MB, with answers of 700 bytes, a history of 16,000 can go at once. A store that's full, at about 19,800, has room to strike out about 4,000 in a row, or 1,600 that are scattered. There's less room just after a restart: a `FORGET` of 500 large answers was refused then, and one of 250 worked. Striking out scattered answers may free no memory until the next start, and can take some. After a few of those on a full store, restart the relay, or further `FORGET`s and questions for her may be refused.
 
 ## What's proved
 The numbers are those of the rules in NOTES.md. The next section says what these leave out.
 - **Approval (1, 11).** A rule's advice is given only if that rule is approved and covers the question. A rule becomes approved only by `APPROVE` with its number, or `WRITE` with its conditions and advice, on a connection where her token was accepted. A number never comes to stand for a different rule.
 - **Writing (12, 13).** When `WRITE` gets `OK n`, rule n is approved, and has just the conditions and the advice on her line. A rule that was listed keeps its number, and any other gets the next. No other rule or answer is touched, and no rule is ever listed twice. That a rule counts as the same when she reorders or repeats its conditions is only tested.
-- **Agreement (2).** Each proposed or approved rule agrees with every recorded answer that it covers.
+- **Agreement (2, 14).** Each proposed or approved rule agrees with every recorded answer that it covers. When a rule of hers is turned down for that, the refusal holds one to twenty answers, all recorded and all against the rule. That they're the latest, and that they reach her, is only tested.
+- **Proposals.** When a rule is proposed, it has `--min-examples` answers that no proposed or approved rule would give, and that no rejected rule had when she rejected it.
 - **Ranges (9, 10).** Each end of a proposed range is a number in a recorded answer that the rule covers. A question meets a range exactly when it has a number of that name inside it, so the rule answers no other question. Everything else here holds for rules with ranges too.
-- **Conflicts (3).** The rules can answer a question exactly when an approved rule covers it, all such rules agree, and no unsaved answer of hers contradicts one of them. Any other question goes on her *desk*, the list of those that wait for her, unless 1,000 are waiting there, or 100 from that address. Conflicts are counted apart, so other questions can't take their room on the desk.
+- **Conflicts (3).** The rules can answer a question exactly when an approved rule covers it, all such rules agree, and no unsaved answer of hers holds one of them. Any other question goes on her *desk*, the list of those that wait for her, unless 1,000 are waiting there, or 100 from that address. Conflicts are counted apart, so other questions can't take their room on the desk.
 - **Suspension (4).** Saving an answer suspends or withdraws just the rules that it contradicts. `FORGET` does that to just the rules that would give a forgotten answer again. Any change that stops a rule may use the room that a full store keeps in reserve. An answer is *unsaved* from when the relay takes it until it's saved, or she answers that question again.
-- **Retries (4, 8).** The relay saves an answer by itself only if it's the last that she gave to that question, and it still contradicts an approved rule. So a retry never records an answer twice. It stops the same rules as her `ANSWER` would have.
+- **Retries (4, 8, 15).** The relay saves an answer by itself only if it's the last that she gave to that question, and it still holds a rule. Once its save has failed, no change makes it hold another rule, or frees one that stays approved. That it's dated at the moment of its `ERR down` is only tested. A retry never records an answer twice, and it stops the same rules as her `ANSWER` would have.
 - **No stale advice (3, 4).** Even a customer who has waited gets a rule's advice from the rules and the unsaved answers as they are at the moment that it's handed to the connection.
 - **Sampling (5).** Each question that the rules can answer on arrival counts toward a check of every rule that would answer it. It goes to her, however full the desk is, exactly when she's signed in, the relay isn't shutting down, and one of those rules is due and has no check waiting. So while she's there, a rule answers fewer than `--check-every` new questions in a row, unless it has a check waiting. Then it may answer any number. A check stays on her desk until she answers it, she leaves or the wait ends, even if its customer's connection fails.
 - **Delivery (6, 8).** A customer gets either the rules' advice for its latest question, or her answer to the code that this question was given. A code on the desk stands for one question, and `ANSWER` records her advice with that question. Her advice is passed on only once it's saved, and under no other code.
 - **What's saved stays (7).** A command makes only the one change that it asks for, and gets `OK` only once that's saved. No recorded answer is altered, and none is dropped unless it fits her `FORGET`. A rule's status changes only by her `APPROVE`, `WRITE` or `REJECT` of it, or by a suspension or withdrawal as above.
-- **Privacy.** Until her token is accepted, a connection to her port is sent only a fixed `ERR` line. A customer is sent only such a line or its own advice. Whether the rules can answer, and what they say, depends only on the approved rules that cover the question, and on any unsaved answers.
+- **Privacy.** Until her token is accepted, a connection to her port is sent only a fixed `ERR` line. A customer is sent only such a line or its own advice. Whether the rules can answer, and what they say, depends only on the approved rules that cover the question, and on whether unsaved answers hold them.
 
 ## Where the proofs stop
 - **They don't say that a command succeeds.** They show that `WRITE` and `APPROVE` are turned down for disagreeing only if a recorded answer does contradict the rule. But any change can get `ERR down`. That a well-formed line is accepted, that a waiting customer is woken, and when a wait ends are only tested.
-- **They don't say that anyone can connect, or stay connected.** Once the connections are used up, a new customer gets `ERR busy`, even for a conflict. With 1,024 open files or 24 MB, that's at 300 to 350 customers. When memory is short, waiting customers or a long list of rules can lock her out, and her rules then answer with no checks. REVIEWS.md has the cases.
+- **They don't say that anyone can connect, or stay connected.** Once the connections or the memory are used up, a customer gets `ERR busy` before anything above applies, even for a conflict or a check. With 1,024 open files, that's at about 350 customers. That she can get in when memory is short (16) is only tested.
 - **They show that a question is on the desk, and not that it reaches her screen.** The news, which pairs each code with its question and each number with its rule, is only tested.
 - **The desk doesn't outlast the relay,** and nor does an unsaved answer. Carrying the counts toward checks across a restart is only tested. A code that has left the desk could be drawn again for another question, at odds of about one in a billion for each.
 - **They trust the store and its files.** Agreement, the ends of ranges and that no rule is listed twice are proved from an empty store onward, and aren't checked when its files are loaded. If a file is cut short after a crash, the relay may start without her latest answers and decisions.
 - **They trust the library** to check the token, and to read and write a connection. They begin from a line's words, so splitting it into words, and joining those of her advice, are only tested.
-- **Which `ERR` is sent is only tested.** The privacy claims don't cover the one that's sent when the connections are used up or a line is too long. A customer can tell that the desk is full, and can guess from the delay whether a rule answered.
+- **Which `ERR` is sent is only tested.** The privacy claims don't cover the one that's sent when a connection is turned away or a line is too long. A customer can tell that the desk or memory is full, and can guess from the delay whether a rule answered.
 
 The limits on facts, ranges and advice are checked at run time, as each is read.
 
@@ -113,7 +130,7 @@ The limits on facts, ranges and advice are checked at run time, as each is read.
 - That the search finds the best rules, which is compared with trying every rule, and the examples that she's shown. That includes which names get ranges, and that a range is as wide as her answers allow. So is that it resumes after a failure.
 - The relay as a whole, with its options, news and `HISTORY`. src/model.tests compares it with a plain model, over generated sessions of questions, commands, sign-outs, restarts and power failures, with and without ranges.
 - That no restart puts a check off. src/restarts.tests counts a rule's cases over generated stops, crashes and power failures, with a full disk and a changing `--check-every`.
-- When retries happen, and that an answer which she sends again is recorded once. src/outages.tests draws answers during a full disk or failing syncs.
+- When retries happen, and that an answer which she sends again is recorded once. src/outages.tests draws answers during a full disk or failing syncs, and her decisions before and after one.
 - That confirmed answers, decisions, `WRITE`s and `FORGET`s survive crashes, power failures and a full disk.
 - Customers who ask at once, her connections that act at once, and the limits on lines and on abandoned questions.
 
@@ -121,14 +138,16 @@ test/load.py runs the built program with the largest lines and a full desk, and 
 
 test/ranges.py times the search for ranges, and slow/ranges.sh does so with 100,000 answers of five facts and `--numbers age,budget`. A search then takes about five seconds. With twelve of the largest facts, four of them amounts, and answers that follow no rule, it takes about a minute and 460 MB.
 
-Most of that memory is the search's copy of her answers. If there's no room for it under the limit (`STET_MEMORY`, or the machine's), proposals stop, the log says so, and the rest goes on. test/full.py runs each of her commands on a store that has filled its memory. test/forget.py and slow/forget.sh do so with `FORGET`s of many sizes. Run the scripts by `stet test --thorough --scripts`, since the code of the quicker build doesn't fit beside a full store in their 24 MB.
+Most of that memory is the search's copy of her answers. If there's no room for it under the limit, or customers need that room, proposals stop, the log says so, and the rest goes on. test/full.py runs each of her commands on a store that has filled its memory. test/forget.py and slow/forget.sh do so with `FORGET`s of many sizes, and test/scattered.py with several in a row. Run the scripts by `stet test --thorough --scripts`, since the code of the quicker build doesn't fit beside a full store in their 24 MB.
 
-The runtime stops any connection once 94% of the limit is in use. That can happen at a limit of 16 MB, or at 24 MB after many rounds of scattered `FORGET`s and filling the store again. A change that's cut off then may still be saved, so she should look at `HISTORY` before she sends an answer again.
+test/many_rules.py, test/crowd.py, slow/crowd.sh and test/search_crowd.py have her get in and stop a rule beside thousands of rules or 1,000 customers. test/lockout.py and slow/lockout.sh draw mixes of rules, crowds, unsaved answers and restarts at 24 MB.
+
+The runtime stops any connection once 94% of the limit is in use. That can happen below 24 MB, or with data that was saved under a higher limit. A change that's cut off then may still be saved, so she should look at `HISTORY` before she sends an answer again.
 
 ## The code
 All of it is in src/.
-- **customer** and **founder** handle connections. **commands** and **news** are what she sends and gets.
+- **entrance** lets customers in, and **customer** and **founder** handle connections. **commands** and **news** are what she sends and gets.
 - **routing** decides who answers, **sampling** picks the checks, **counts** carries its counts across a restart, and **desk** holds the waiting questions.
 - **words** has facts and advice, **condition** has ranges, and **rule** says what a rule covers.
-- **state** has the saved answers and rules, **promises** says what a change may do to them, and **changes** saves them. **room** sees that a `FORGET` fits in memory, and **retries** saves a contradiction whose first save failed.
+- **state** has the saved answers and rules, **promises** says what a change may do to them, and **changes** saves them. **room** shares out memory, and **retries** saves a contradiction whose first save failed.
 - **search** finds rules, and **learning** runs it in the background.

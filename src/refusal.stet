@@ -5,7 +5,7 @@ pub type Refusal =
   | denied     // The first line on the founder's port wasn't LOGIN with her token.
   | missing    // There's no such question or rule.
   | disagrees  // The rule can't be approved or written, because a recorded answer contradicts it.
-  | busy       // Too many questions are waiting, or too many wrong tokens were tried.
+  | busy       // There's no room for this customer, or too many wrong tokens were tried.
   | timeout    // The founder didn't answer in time.
   | closing    // The relay is shutting down.
-  | down       // The change couldn't be saved, or it isn't known whether it was.
+  | down       // The change couldn't be saved or had no room, or it isn't known whether it was.
