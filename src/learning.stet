@@ -19,7 +19,7 @@ type Shortage = out_of_memory
 
 pub fn run(min_examples: Int, numbers: [Name]) {
   // The search decides nothing for her.
-  claim before changes.save(change) { change is :propose(_, _) }
+  claim before changes.save(change) { change is :propose(_, least) and least == min_examples }
 
   var searched: Int? = none
   while desk.changed.wait_until(forever, () => searched != database.state().revision) {

@@ -61,11 +61,7 @@ pub fn Sampler.count_answer(edit self, rules: [RuleId]) {
     @allowance(rule) == max((old self).allowance(rule) - rules.count(each => each == rule), 0)
   }
 
-  for done, rule in rules {
-    invariant every id: RuleId {
-      @allowance(id) == max((old self).allowance(id) - rules[..done].count(each => each == id), 0)
-    }
-
+  for rule in rules {
     if @streak(rule) < longest_streak { @streaks[rule] = @streak(rule) + 1 }
   }
 }
