@@ -101,23 +101,23 @@ Connections that are open count against her answers and rules, so the store is f
 
 ## What's proved
 The numbers are those of the rules in NOTES.md. The next section says what these leave out.
-- **Approval (1, 11).** A rule's advice is given only if that rule is approved and covers the question. A rule becomes approved only by `APPROVE` with its number, or `WRITE` with its conditions and advice, on a connection where her token was accepted. A number never comes to stand for a different rule.
-- **Writing (12, 13).** When `WRITE` gets `OK n`, rule n is approved, and has just the conditions and the advice on her line. A rule that was listed keeps its number, and any other gets the next. No other rule or answer is touched, and no rule is ever listed twice. That a rule counts as the same when she reorders or repeats its conditions is only tested.
-- **Agreement (2, 14).** Each proposed or approved rule agrees with every recorded answer that it covers. When a rule of hers is turned down for that, the refusal holds one to twenty answers, all recorded and all against the rule. That they're the latest, and that they reach her, is only tested.
+- **Approval (1).** A rule's advice is given only if that rule is approved and covers the question. A rule becomes approved only by `APPROVE` with its number, or `WRITE` with its conditions and advice, on a connection where her token was accepted. A number never comes to stand for a different rule.
+- **Writing (9).** When `WRITE` gets `OK n`, rule n is approved, and has just the conditions and the advice on her line. A rule that was listed keeps its number, and any other gets the next. No other rule or answer is touched, and no rule is ever listed twice. That a rule counts as the same when she reorders or repeats its conditions is only tested.
+- **Agreement (2, 10).** Each proposed or approved rule agrees with every recorded answer that it covers. When a rule of hers is turned down for that, the refusal holds one to twenty answers, all recorded and all against the rule. That they're the latest, and that they reach her, is only tested.
 - **Proposals.** When a rule is proposed, it has `--min-examples` answers that no proposed or approved rule would give, and that no rejected rule had when she rejected it.
-- **Ranges (9, 10).** Each end of a proposed range is a number in a recorded answer that the rule covers. A question meets a range exactly when it has a number of that name inside it, so the rule answers no other question. Everything else here holds for rules with ranges too.
+- **Ranges (8).** Each end of a proposed range is a number in a recorded answer that the rule covers. A question meets a range exactly when it has a number of that name inside it, so the rule answers no other question. Everything else here holds for rules with ranges too.
 - **Conflicts (3).** The rules can answer a question exactly when an approved rule covers it, all such rules agree, and no unsaved answer of hers holds one of them. Any other question goes on her *desk*, the list of those that wait for her, unless 1,000 are waiting there, or 100 from that address. Conflicts are counted apart, so other questions can't take their room on the desk.
 - **Suspension (4).** Saving an answer suspends or withdraws just the rules that it contradicts. `FORGET` does that to just the rules that would give a forgotten answer again. Any change that stops a rule may use the room that a full store keeps in reserve. An answer is *unsaved* from when the relay takes it until it's saved, or she answers that question again.
-- **Retries (4, 8, 15).** The relay saves an answer by itself only if it's the last that she gave to that question, and it still holds a rule. Once its save has failed, no change makes it hold another rule, or frees one that stays approved. That it's dated at the moment of its `ERR down` is only tested. A retry never records an answer twice, and it stops the same rules as her `ANSWER` would have.
+- **Retries (4, 7).** The relay saves an answer by itself only if it's the last that she gave to that question, and it still holds a rule. Once its save has failed, no change makes it hold another rule, or frees one that stays approved. That it's dated at the moment of its `ERR down` is only tested. A retry never records an answer twice, and it stops the same rules as her `ANSWER` would have.
 - **No stale advice (3, 4).** Even a customer who has waited gets a rule's advice from the rules and the unsaved answers as they are at the moment that it's handed to the connection.
 - **Sampling (5).** Each question that the rules can answer on arrival counts toward a check of every rule that would answer it. It goes to her, however full the desk is, exactly when she's signed in, the relay isn't shutting down, and one of those rules is due and has no check waiting. So while she's there, a rule answers fewer than `--check-every` new questions in a row, unless it has a check waiting. Then it may answer any number. A check stays on her desk until she answers it, she leaves or the wait ends, even if its customer's connection fails.
-- **Delivery (6, 8).** A customer gets either the rules' advice for its latest question, or her answer to the code that this question was given. A code on the desk stands for one question, and `ANSWER` records her advice with that question. Her advice is passed on only once it's saved, and under no other code.
+- **Delivery (6, 7).** A customer gets either the rules' advice for its latest question, or her answer to the code that this question was given. A code on the desk stands for one question, and `ANSWER` records her advice with that question. Her advice is passed on only once it's saved, and under no other code.
 - **What's saved stays (7).** A command makes only the one change that it asks for, and gets `OK` only once that's saved. No recorded answer is altered, and none is dropped unless it fits her `FORGET`. A rule's status changes only by her `APPROVE`, `WRITE` or `REJECT` of it, or by a suspension or withdrawal as above.
 - **Privacy.** Until her token is accepted, a connection to her port is sent only a fixed `ERR` line. A customer is sent only such a line or its own advice. Whether the rules can answer, and what they say, depends only on the approved rules that cover the question, and on whether unsaved answers hold them.
 
 ## Where the proofs stop
 - **They don't say that a command succeeds.** They show that `WRITE` and `APPROVE` are turned down for disagreeing only if a recorded answer does contradict the rule. But any change can get `ERR down`. That a well-formed line is accepted, that a waiting customer is woken, and when a wait ends are only tested.
-- **They don't say that anyone can connect, or stay connected.** Once the connections or the memory are used up, a customer gets `ERR busy` before anything above applies, even for a conflict or a check. With 1,024 open files, that's at about 350 customers. That she can get in when memory is short (16) is only tested.
+- **They don't say that anyone can connect, or stay connected.** Once the connections or the memory are used up, a customer gets `ERR busy` before anything above applies, even for a conflict or a check. With 1,024 open files, that's at about 350 customers. That she can get in when memory is short (11) is only tested.
 - **They show that a question is on the desk, and not that it reaches her screen.** The news, which pairs each code with its question and each number with its rule, is only tested.
 - **The desk doesn't outlast the relay,** and nor does an unsaved answer. Carrying the counts toward checks across a restart is only tested. A code that has left the desk could be drawn again for another question, at odds of about one in a billion for each.
 - **They trust the store and its files.** Agreement, the ends of ranges and that no rule is listed twice are proved from an empty store onward, and aren't checked when its files are loaded. If a file is cut short after a crash, the relay may start without her latest answers and decisions.
