@@ -1,30 +1,21 @@
 // These tests run the real main on a simulated network, disk and clock.
-import net
 import tasks
 import server/scenarios {
   DiskFault, checkpoint, close, connect_to, kill, power_loss, send_sigterm, set_disk_fault, start,
   wait, write_bytes, write_file,
 }
-import ./scene { ask_founder, code_in, receive, send, sign_in, teach }
+import ./scene {
+  approve_socks_for_dad, approve_tea_rule, ask_founder, code_in, customer_port, expect_question,
+  expect_rule_answers, founder_port, get_proposal, quick, reach_check, receive, receive_question,
+  send, settings, sign_in, teach, with_founder, with_relay,
+}
 
 with scenarios
-
-fn with_relay(scenario: fn()) {
-  settings: List<Text> = [
-    "FOUNDER_TOKEN={scene.token}",
-    "--listen=127.0.0.1:8090",
-    "--founder=127.0.0.1:7001",
-    "--wait=30s",
-    "--check-every=3",
-    "--min-examples=2",
-  ]
-  scenarios.run(main, settings: settings, scenario)
-}
 
 // ## Asking
 
 test "a question that nobody answers times out" {
-  with_relay(() => {
+  with_relay(quick, () => {
     expect send("ann", "ASK to=dad") == ""
     wait(27s)
     expect receive("ann") == ""
@@ -34,7 +25,7 @@ test "a question that nobody answers times out" {
 }
 
 test "a malformed question is refused, and anything else closes the connection" {
-  with_relay(() => {
+  with_relay(quick, () => {
     expect send("ann", "ASK") == "ERR bad"
     expect send("ann", "ASK dad") == "ERR bad"
     expect send("ann", "ASK {List.filled_by(13, i => "a={i}").join(" ")}") == "ERR bad"
@@ -47,9 +38,7 @@ test "a malformed question is refused, and anything else closes the connection" 
 }
 
 test "a reset closes a question at once, even with more questions behind it" {
-  with_relay(() => {
-    expect sign_in() == ""
-
+  with_founder(quick, () => {
     // The first reply is left unread, so hanging up resets the connection.
     _ = write_bytes("ann", "ASK\nASK to=dad\n{"ASK to=mum\n".repeat(each(0, 1, 5_000))}", 0s)
     code = code_in(receive("founder"))
@@ -59,8 +48,7 @@ test "a reset closes a question at once, even with more questions behind it" {
 }
 
 test "a question that's sent during a wait is taken up after it" {
-  with_relay(() => {
-    expect sign_in() == ""
+  with_founder(quick, () => {
     first = ask_founder("ann", "to=dad")
     expect send("ann", "ASK to=mum") == ""
     second = code_in(send("founder", "ANSWER {first} socks"))
@@ -70,7 +58,7 @@ test "a question that's sent during a wait is taken up after it" {
 }
 
 test "a shutdown tells the customers who are waiting" {
-  with_relay(() => {
+  with_relay(quick, () => {
     expect send("ann", "ASK to=dad") == ""
     since = checkpoint()
     send_sigterm()
@@ -82,13 +70,9 @@ test "a shutdown tells the customers who are waiting" {
 // ## Answering
 
 test "the founder sees a question as it arrives, and the customer gets her answer" {
-  with_relay(() => {
-    expect sign_in() == ""
+  with_founder(quick, () => {
     expect send("ann", "ASK to=dad budget=low") == ""
-    news = receive("founder")
-    code = code_in(news)
-    expect news == "QUESTION {code} new budget=low to=dad"
-
+    code = receive_question("new", "budget=low to=dad")
     expect send("founder", "ANSWER {code}  wool   socks") == "OK\nCLOSED {code}"
     expect receive("ann") == "ADVICE wool socks"
     expect send("founder", "ANSWER {code} a tie") == "ERR missing"
@@ -96,7 +80,7 @@ test "the founder sees a question as it arrives, and the customer gets her answe
 }
 
 test "a question waits for her to sign in, and to come back" {
-  with_relay(() => {
+  with_relay(quick, () => {
     expect send("ann", "ASK to=dad") == ""
     code = code_in(sign_in())
     close("founder")
@@ -105,11 +89,10 @@ test "a question waits for her to sign in, and to come back" {
 }
 
 test "only her token, on her port, lets anyone see or answer a question" {
-  with_relay(() => {
-    expect sign_in() == ""
+  with_founder(quick, () => {
     code = ask_founder("ann", "to=dad")
     for line in ["LOGIN guess\n", "LOGIN\n", ""] {
-      connect_to("stranger", 7001)
+      connect_to("stranger", founder_port)
       reply = write_bytes("stranger", "{line}ANSWER {code} coal\n", 1s)
       expect reply.bytes() == "ERR denied\n"
       expect reply.is_closed()
@@ -124,14 +107,9 @@ test "only her token, on her port, lets anyone see or answer a question" {
 // Starts the relay with this token, and returns its reply to each of these first lines.
 fn replies_to_login(token: Str, lines: [Text]) -> List<Text> {
   var replies = List<Text>()
-  settings: List<Text> = [
-    "FOUNDER_TOKEN={token}",
-    "--listen=127.0.0.1:8090",
-    "--founder=127.0.0.1:7001",
-  ]
-  scenarios.run(main, settings: settings, () => {
+  scenarios.run(main, settings: settings([], token), () => {
     for line in lines {
-      connect_to("founder", 7001)
+      connect_to("founder", founder_port)
       replies.push(send("founder", line))
     }
   })
@@ -179,8 +157,7 @@ test "whatever her token is, it signs her in, and no other does" (
 }
 
 test "a mistyped command leaves her signed in" {
-  with_relay(() => {
-    expect sign_in() == ""
+  with_founder(quick, () => {
     code = ask_founder("ann", "to=dad")
     expect send("founder", "ANSER {code} socks") == "ERR unknown"
     expect send("founder", "ANSWER {code}") == "ERR bad"
@@ -189,7 +166,7 @@ test "a mistyped command leaves her signed in" {
 }
 
 test "customers who ask at once each get their own answer" {
-  with_relay(() => {
+  with_relay(quick, () => {
     simulate(only: [], () => {
       _ = tasks.map_index(3, i => send("customer-{i}", "ASK seat={i}"))
       for line in sign_in().lines().reversed() {
@@ -203,7 +180,7 @@ test "customers who ask at once each get their own answer" {
 }
 
 test "when two of her connections answer at once, the customer gets the one that was accepted" {
-  with_relay(() => {
+  with_relay(quick, () => {
     simulate(only: [], () => {
       for name in ["founder", "phone"] { expect sign_in(name) == "" }
       code = ask_founder("ann", "to=dad")
@@ -218,8 +195,7 @@ test "when two of her connections answer at once, the customer gets the one that
 // ## Remembering
 
 test "her answers survive a power failure, and can be looked up by their facts" {
-  with_relay(() => {
-    expect sign_in() == ""
+  with_founder(quick, () => {
     expect teach("to=dad budget=low", "socks") == ""
     expect teach("to=mum budget=low", "tea") == ""
 
@@ -235,8 +211,7 @@ test "her answers survive a power failure, and can be looked up by their facts" 
 }
 
 test "a late answer is remembered, and isn't taken for the answer to the next question" {
-  with_relay(() => {
-    expect sign_in() == ""
+  with_founder(quick, () => {
     code = ask_founder("ann", "to=dad")
     wait(30s)
     expect receive("ann") == "ERR timeout"
@@ -250,8 +225,7 @@ test "a late answer is remembered, and isn't taken for the answer to the next qu
 }
 
 test "an answer that's sent again after a restart reaches no other customer" {
-  with_relay(() => {
-    expect sign_in() == ""
+  with_founder(quick, () => {
     code = ask_founder("ann", "to=dad")
     power_loss()
     start([])
@@ -263,8 +237,7 @@ test "an answer that's sent again after a restart reaches no other customer" {
 }
 
 test "an answer that can't be saved isn't passed on, and she can send it again" {
-  with_relay(() => {
-    expect sign_in() == ""
+  with_founder(quick, () => {
     code = ask_founder("ann", "to=dad")
     set_disk_fault(:full)
     expect send("founder", "ANSWER {code} socks") == "ERR down"
@@ -278,16 +251,8 @@ test "an answer that can't be saved isn't passed on, and she can send it again" 
 
 // ## Proposals
 
-// Signs her in, and teaches what leads to rule 1, which is "to=dad => socks".
-fn get_proposal() {
-  expect sign_in() == ""
-  expect teach("age=50 to=dad", "socks") == ""
-  expect teach("age=60 to=dad", "socks").starts_with("RULE 1 proposed to=dad => socks")
-}
-
 test "answers that are alike lead to a proposal, with examples" {
-  with_relay(() => {
-    expect sign_in() == ""
+  with_founder(quick, () => {
     expect teach("age=50 to=dad", "socks") == ""
     expect teach("age=60 to=mum", "tea") == ""
     proposal = """
@@ -303,14 +268,14 @@ test "answers that are alike lead to a proposal, with examples" {
 }
 
 test "a proposal answers nobody, and isn't made twice" {
-  with_relay(() => {
+  with_founder(quick, () => {
     get_proposal()
     for _ in 0..3 { expect teach("age=70 to=dad", "socks") == "" }
   })
 }
 
 test "a proposal that she contradicts is withdrawn, and a narrower one can take its place" {
-  with_relay(() => {
+  with_founder(quick, () => {
     get_proposal()
     expect teach("age=60 to=dad", "socks") == ""
     expect teach("age=60 to=mum", "tea") == ""
@@ -324,8 +289,7 @@ test "a proposal that she contradicts is withdrawn, and a narrower one can take 
 }
 
 test "the search goes on by itself after a proposal couldn't be saved, however often" {
-  with_relay(() => {
-    expect sign_in() == ""
+  with_founder(quick, () => {
     expect teach("age=50 to=dad", "socks") == ""
     set_disk_fault(:error_after(1))
     expect teach("age=60 to=dad", "socks") == ""
@@ -340,20 +304,8 @@ test "the search goes on by itself after a proposal couldn't be saved, however o
 
 // ## Approved rules
 
-fn approve_socks_for_dad() {
-  get_proposal()
-  expect send("founder", "APPROVE 1") == "OK\nRULE 1 approved to=dad => socks"
-}
-
-// Adds rule 2, "likes=tea => tea", which overlaps rule 1 only where she hasn't been asked yet.
-fn approve_tea_rule(advice: Str) {
-  expect teach("likes=tea to=mum", advice) == ""
-  expect teach("likes=tea to=aunt", advice).starts_with("RULE 2 proposed likes=tea => {advice}")
-  expect send("founder", "APPROVE 2").starts_with("OK")
-}
-
 test "an approved rule answers what it covers, without her and after a power failure" {
-  with_relay(() => {
+  with_founder(quick, () => {
     approve_socks_for_dad()
     expect send("ann", "ASK to=dad age=80 likes=golf") == "ADVICE socks"
     expect receive("founder") == ""
@@ -366,7 +318,7 @@ test "an approved rule answers what it covers, without her and after a power fai
 }
 
 test "approving a rule answers the customers who were waiting for it" {
-  with_relay(() => {
+  with_founder(quick, () => {
     get_proposal()
     code = ask_founder("ann", "to=dad")
     _ = ask_founder("bo", "to=mum")
@@ -377,7 +329,7 @@ test "approving a rule answers the customers who were waiting for it" {
 }
 
 test "only a rule that exists can be approved, and only by her" {
-  with_relay(() => {
+  with_founder(quick, () => {
     get_proposal()
     expect send("ann", "APPROVE 1") == "ERR unknown"
     expect send("founder", "APPROVE 2") == "ERR missing"
@@ -391,7 +343,7 @@ test "only a rule that exists can be approved, and only by her" {
 }
 
 test "rules that overlap and agree answer without her" {
-  with_relay(() => {
+  with_founder(quick, () => {
     approve_socks_for_dad()
     approve_tea_rule("socks")
     expect send("ann", "ASK to=dad likes=tea") == "ADVICE socks"
@@ -399,14 +351,11 @@ test "rules that overlap and agree answer without her" {
 }
 
 test "a conflict goes to her, and the rule that loses is suspended" {
-  with_relay(() => {
+  with_founder(quick, () => {
     approve_socks_for_dad()
     approve_tea_rule("tea")
     expect send("ann", "ASK to=dad likes=tea") == ""
-    news = receive("founder")
-    code = code_in(news)
-    expect news == "QUESTION {code} conflict likes=tea to=dad"
-
+    code = receive_question("conflict", "likes=tea to=dad")
     expect send("founder", "ANSWER {code} tea")
       == "OK\nRULE 1 suspended to=dad => socks\nCLOSED {code}"
     expect receive("ann") == "ADVICE tea"
@@ -417,7 +366,7 @@ test "a conflict goes to her, and the rule that loses is suspended" {
 }
 
 test "a conflict goes to her though other questions have filled the desk" {
-  with_relay(() => {
+  with_founder(quick, () => {
     approve_socks_for_dad()
     approve_tea_rule("tea")
     for i in 0..100 { _ = write_bytes("crowd-{i}", "ASK seat={i}\n", 0s) }
@@ -430,7 +379,7 @@ test "a conflict goes to her though other questions have filled the desk" {
 }
 
 test "a rule that she approves and contradicts at the same time ends up out of use" {
-  with_relay(() => {
+  with_founder(quick, () => {
     get_proposal()
     _ = sign_in("phone")
     code = ask_founder("ann", "to=dad")
@@ -446,18 +395,8 @@ test "a rule that she approves and contradicts at the same time ends up out of u
 
 // ## Samples
 
-// Has rule 1 answer two cases, and returns the code of the third, for which Ann waits.
-fn reach_check() -> Text {
-  for _ in 0..2 { expect send("ann", "ASK to=dad") == "ADVICE socks" }
-
-  expect send("ann", "ASK to=dad") == ""
-  news = receive("founder")
-  expect news == "QUESTION {code_in(news)} check to=dad"
-  code_in(news)
-}
-
 test "every third case goes to her, and the rule stays while she agrees" {
-  with_relay(() => {
+  with_founder(quick, () => {
     approve_socks_for_dad()
     for _ in 0..2 {
       code = reach_check()
@@ -468,7 +407,7 @@ test "every third case goes to her, and the rule stays while she agrees" {
 }
 
 test "a change of mind suspends the rule, and it stays suspended after a power failure" {
-  with_relay(() => {
+  with_founder(quick, () => {
     approve_socks_for_dad()
     code = reach_check()
     expect send("founder", "ANSWER {code} a book")
@@ -483,7 +422,7 @@ test "a change of mind suspends the rule, and it stays suspended after a power f
 }
 
 test "a rule goes on answering while its check waits, and answers that too if she doesn't" {
-  with_relay(() => {
+  with_founder(quick, () => {
     approve_socks_for_dad()
     _ = reach_check()
     for _ in 0..5 { expect send("bo", "ASK to=dad") == "ADVICE socks" }
@@ -496,20 +435,19 @@ test "a rule goes on answering while its check waits, and answers that too if sh
 }
 
 test "nobody waits for a check while she's away, and it's made when she's back" {
-  with_relay(() => {
+  with_founder(quick, () => {
     approve_socks_for_dad()
     _ = reach_check()
     close("founder")
     expect receive("ann") == "ADVICE socks"
-    for _ in 0..5 { expect send("ann", "ASK to=dad") == "ADVICE socks" }
-
+    expect_rule_answers(5)
     _ = sign_in()
     _ = ask_founder("ann", "to=dad")
   })
 }
 
 test "a sampled customer isn't answered by a rule that was suspended during the wait" {
-  with_relay(() => {
+  with_founder(quick, () => {
     approve_socks_for_dad()
     approve_tea_rule("tea")
     _ = reach_check()
@@ -521,10 +459,9 @@ test "a sampled customer isn't answered by a rule that was suspended during the 
 }
 
 test "a sampled customer isn't answered by a rule that came into conflict during the wait" {
-  with_relay(() => {
+  with_founder(quick, () => {
     approve_socks_for_dad()
-    for _ in 0..2 { expect send("ann", "ASK to=dad") == "ADVICE socks" }
-
+    expect_rule_answers(2)
     code = ask_founder("ann", "to=dad likes=tea")
     approve_tea_rule("tea")
     close("founder")
@@ -538,13 +475,11 @@ test "a sampled customer isn't answered by a rule that came into conflict during
 fn reach_check_and_reset() -> Text {
   _ = write_bytes("ann", "ASK to=dad\n".repeat(3), 0s)
   close("ann")
-  news = receive("founder")
-  expect news == "QUESTION {code_in(news)} check to=dad"
-  code_in(news)
+  receive_question("check", "to=dad")
 }
 
 test "a check stays with her though its customer's connection is reset" {
-  with_relay(() => {
+  with_founder(quick, () => {
     approve_socks_for_dad()
     code = reach_check_and_reset()
     wait(20s)
@@ -554,7 +489,7 @@ test "a check stays with her though its customer's connection is reset" {
 }
 
 test "a check whose customer is gone ends when she leaves, at the deadline or at a shutdown" {
-  with_relay(() => {
+  with_founder(quick, () => {
     approve_socks_for_dad()
     _ = reach_check_and_reset()
     close("founder")
@@ -573,7 +508,7 @@ test "a check whose customer is gone ends when she leaves, at the deadline or at
 }
 
 test "of three customers who ask at once, just one is sampled" {
-  with_relay(() => {
+  with_founder(quick, () => {
     approve_socks_for_dad()
     replies = simulate(only: [], () => tasks.map_index(3, i => send("customer-{i}", "ASK to=dad")))
     expect replies.sorted() == ["", "ADVICE socks", "ADVICE socks"]
@@ -594,50 +529,39 @@ fn restart() {
   start_again()
 }
 
-// Has rule 1 answer this many cases.
-fn expect_rule_answers(count: Int) {
-  for _ in 0..count { expect send("ann", "ASK to=dad") == "ADVICE socks" }
-}
-
-fn expect_check() {
-  expect send("ann", "ASK to=dad") == ""
-  news = receive("founder")
-  expect news == "QUESTION {code_in(news)} check to=dad"
-}
-
 test "a check that's due is still due after a restart" {
-  with_relay(() => {
+  with_founder(quick, () => {
     approve_socks_for_dad()
     expect_rule_answers(2)
     restart()
-    expect_check()
+    _ = expect_question("ann", "check", "to=dad")
   })
 }
 
 test "a rule's count goes on where it was after a restart" {
-  with_relay(() => {
+  with_founder(quick, () => {
     approve_socks_for_dad()
     expect_rule_answers(1)
     restart()
     expect_rule_answers(1)
-    expect_check()
+    _ = expect_question("ann", "check", "to=dad")
   })
 }
 
 test "a crash doesn't take a rule's count back to the restart before it" {
-  with_relay(() => {
+  with_founder(quick, () => {
     approve_socks_for_dad()
     expect_rule_answers(1)
     restart()
     expect_rule_answers(1)
     if each(true, false) { kill() } else { power_loss() }
     start_again()
-    expect_check()
+    _ = expect_question("ann", "check", "to=dad")
   })
 }
 
 test "whatever fails during a restart, no check is late, even after a power failure" {
-  with_relay(() => {
+  with_founder(quick, () => {
     approve_socks_for_dad()
     expect_rule_answers(1)
     simulate(() => start([]))
@@ -645,23 +569,23 @@ test "whatever fails during a restart, no check is late, even after a power fail
     expect send("bo", "ASK to=dad") == "ADVICE socks"
     power_loss()
     start_again()
-    expect_check()
+    _ = expect_question("ann", "check", "to=dad")
   })
 }
 
 test "counts that can't be read bring the next check forward" {
-  with_relay(() => {
+  with_founder(quick, () => {
     approve_socks_for_dad()
     send_sigterm()
     write_file("data/counts.json", each("", "\{", `{"streaks":[[1,-5]]}`))
     start([])
     _ = sign_in()
-    expect_check()
+    _ = expect_question("ann", "check", "to=dad")
   })
 }
 
 test "a crash brings no check forward for a rule that was only proposed" {
-  with_relay(() => {
+  with_founder(quick, () => {
     get_proposal()
     kill()
     start([])
@@ -672,7 +596,7 @@ test "a crash brings no check forward for a rule that was only proposed" {
 }
 
 test "a shutdown doesn't use up a check that she would never see" {
-  with_relay(() => {
+  with_founder(quick, () => {
     approve_socks_for_dad()
     expect_rule_answers(2)
 
@@ -683,14 +607,14 @@ test "a shutdown doesn't use up a check that she would never see" {
     expect receive("bo") == "ERR closing\nADVICE socks"
 
     start_again()
-    expect_check()
+    _ = expect_question("ann", "check", "to=dad")
   })
 }
 
 // ## Contradictions that aren't saved yet
 
 test "a rule stops as soon as she contradicts it, however slow the disk is" {
-  with_relay(() => {
+  with_founder(quick, () => {
     approve_socks_for_dad()
     code = reach_check()
     set_disk_fault(:slow(5s))
@@ -703,7 +627,7 @@ test "a rule stops as soon as she contradicts it, however slow the disk is" {
 }
 
 test "a rule is held for as long as its contradiction can't be saved, and others go on" {
-  with_relay(() => {
+  with_founder(quick, () => {
     approve_socks_for_dad()
     approve_tea_rule("tea")
     code = reach_check()
@@ -723,7 +647,7 @@ test "a rule is held for as long as its contradiction can't be saved, and others
 }
 
 test "a customer who is already waiting isn't answered by a rule that's held" {
-  with_relay(() => {
+  with_founder(quick, () => {
     approve_socks_for_dad()
     code = reach_check()
     set_disk_fault(:full)
@@ -749,7 +673,7 @@ fn fail_to_contradict(fault: DiskFault) -> Text {
 const failed_writes: List<DiskFault> = [:full, :error]
 
 test "a contradiction is saved once writes work again, as if she had sent it again" {
-  with_relay(() => {
+  with_founder(quick, () => {
     code = fail_to_contradict(each(failed_writes))
     wait(each(0s, 15s))
     expect receive("ann") == ""
@@ -769,7 +693,7 @@ test "a contradiction is saved once writes work again, as if she had sent it aga
 }
 
 test "a contradiction is tried once more at an orderly stop" {
-  with_relay(() => {
+  with_founder(quick, () => {
     _ = fail_to_contradict(each(failed_writes))
     close("founder")
     set_disk_fault(:ok)
@@ -784,7 +708,7 @@ test "a contradiction is tried once more at an orderly stop" {
 }
 
 test "a contradiction that she replaces isn't saved, and nor is the answer that agrees" {
-  with_relay(() => {
+  with_founder(quick, () => {
     code = fail_to_contradict(each(failed_writes))
     expect send("founder", "ANSWER {code} socks") == "ERR down"
     set_disk_fault(:ok)
@@ -795,7 +719,7 @@ test "a contradiction that she replaces isn't saved, and nor is the answer that 
 }
 
 test "an unsaved answer isn't retried for a rule that she approves afterwards" {
-  with_relay(() => {
+  with_founder(quick, () => {
     get_proposal()
     code = ask_founder("ann", "age=4 to=dad")
     set_disk_fault(:full)
@@ -813,7 +737,7 @@ test "an unsaved answer isn't retried for a rule that she approves afterwards" {
 }
 
 test "an answer that she gives during a retry replaces the old one if that retry fails" {
-  with_relay(() => {
+  with_founder(quick, () => {
     code = fail_to_contradict(:full)
     set_disk_fault(:slow(5s))
     wait(3s)
@@ -829,7 +753,7 @@ test "an answer that she gives during a retry replaces the old one if that retry
 }
 
 test "when she answers as a retry begins, just one answer is recorded, and it's the one passed on" {
-  with_relay(() => {
+  with_founder(quick, () => {
     code = fail_to_contradict(:full)
     set_disk_fault(:slow(500ms))
     wait(250ms * each(0..10))
@@ -844,7 +768,7 @@ test "when she answers as a retry begins, just one answer is recorded, and it's 
 }
 
 test "a contradiction that's still on its way to a slow disk isn't recorded again, even at a stop" {
-  with_relay(() => {
+  with_founder(quick, () => {
     approve_socks_for_dad()
     code = reach_check()
     set_disk_fault(:slow(each(3s, 8s, 2m)))
@@ -860,7 +784,7 @@ test "a contradiction that's still on its way to a slow disk isn't recorded agai
 }
 
 test "whatever fails during a retry, the answer is recorded once at most, and before it's passed on" {
-  with_relay(() => {
+  with_founder(quick, () => {
     _ = fail_to_contradict(:full)
     set_disk_fault(:ok)
     advice = simulate(() => {
@@ -882,7 +806,7 @@ test "whatever fails during a retry, the answer is recorded once at most, and be
 
 // This runs many times, with a crash, a power failure, a full disk or a failed sync at each step.
 test "whatever fails, a confirmed answer is kept, and it's never saved without its suspension" {
-  with_relay(() => {
+  with_founder(quick, () => {
     approve_socks_for_dad()
     code = reach_check()
     (confirmation, advice) =
@@ -898,8 +822,7 @@ test "whatever fails, a confirmed answer is kept, and it's never saved without i
 // ## Rejecting
 
 test "a rejected rule isn't proposed again, and a variation of it needs new answers" {
-  with_relay(() => {
-    expect sign_in() == ""
+  with_founder(quick, () => {
     expect teach("age=50 to=dad", "socks") == ""
     expect teach("age=50 to=dad", "socks").starts_with("RULE 1 proposed age=50 => socks")
     expect send("founder", "REJECT 1") == "OK\nRULE 1 rejected age=50 => socks"
@@ -910,7 +833,7 @@ test "a rejected rule isn't proposed again, and a variation of it needs new answ
 }
 
 test "she can take an approval back, and give it again" {
-  with_relay(() => {
+  with_founder(quick, () => {
     approve_socks_for_dad()
     expect send("founder", "REJECT 1") == "OK\nRULE 1 rejected to=dad => socks"
     _ = ask_founder("ann", "to=dad")
@@ -920,7 +843,7 @@ test "she can take an approval back, and give it again" {
 }
 
 test "rejecting a suspended rule keeps all of her answers" {
-  with_relay(() => {
+  with_founder(quick, () => {
     approve_socks_for_dad()
     _ = send("founder", "ANSWER {reach_check()} a book")
     history = send("founder", "HISTORY")
@@ -933,8 +856,7 @@ test "rejecting a suspended rule keeps all of her answers" {
 }
 
 test "ten proposals are open at most, and the next comes when she decides on one" {
-  with_relay(() => {
-    expect sign_in() == ""
+  with_founder(quick, () => {
     for i in 1..=11 {
       expect teach("age={i}", "socks") == ""
       expect teach("age={i}", "socks").starts_with("RULE {i} proposed") == (i <= 10)
@@ -945,7 +867,7 @@ test "ten proposals are open at most, and the next comes when she decides on one
 }
 
 test "whatever fails, a confirmed approval or rejection is kept" {
-  with_relay(() => {
+  with_founder(quick, () => {
     get_proposal()
     (approval, rejection) =
       simulate(() => { (send("founder", "APPROVE 1"), send("founder", "REJECT 1")) })
@@ -962,7 +884,7 @@ test "whatever fails, a confirmed approval or rejection is kept" {
 // ## Forgetting
 
 test "after a change of mind, forgetting the old answers makes way for the new rule" {
-  with_relay(() => {
+  with_founder(quick, () => {
     approve_socks_for_dad()
     _ = send("founder", "ANSWER {reach_check()} a book")
     expect teach("to=dad", "a book") == ""
@@ -972,7 +894,7 @@ test "after a change of mind, forgetting the old answers makes way for the new r
 }
 
 test "after a slip, forgetting it lets her approve the rule again" {
-  with_relay(() => {
+  with_founder(quick, () => {
     approve_socks_for_dad()
     _ = send("founder", "ANSWER {reach_check()} sokcs")
     expect send("founder", "APPROVE 1") == "PAST to=dad => sokcs\nERR disagrees"
@@ -983,7 +905,7 @@ test "after a slip, forgetting it lets her approve the rule again" {
 }
 
 test "forgetting an answer stops just the rules that would give it again" {
-  with_relay(() => {
+  with_founder(quick, () => {
     approve_socks_for_dad()
     approve_tea_rule("socks")
     expect send("founder", "FORGET age=50 => socks") == "OK 1\nRULE 1 suspended to=dad => socks"
@@ -997,7 +919,7 @@ test "forgetting an answer stops just the rules that would give it again" {
 }
 
 test "whatever fails, a confirmed FORGET is kept, and its answers never go without their rule" {
-  with_relay(() => {
+  with_founder(quick, () => {
     approve_socks_for_dad()
     confirmation = simulate(() => send("founder", "FORGET to=dad => socks"))
 
@@ -1010,7 +932,7 @@ test "whatever fails, a confirmed FORGET is kept, and its answers never go witho
 }
 
 test "a rule whose answers she forgets as she approves it ends up out of use" {
-  with_relay(() => {
+  with_founder(quick, () => {
     get_proposal()
     _ = sign_in("phone")
     (approval, forgetting) = simulate(only: [], () => {
@@ -1028,7 +950,7 @@ test "a rule whose answers she forgets as she approves it ends up out of use" {
 }
 
 test "forgetting many answers withdraws their proposal, and approves no other" {
-  with_relay(() => {
+  with_founder(quick, () => {
     get_proposal()
     for _ in 0..25 { _ = teach("to=mum", "tea") }
 
@@ -1056,8 +978,7 @@ fn probe(stranger: Str, code: Str) -> List<Text> {
     "LOGIN the-founders",
   ]
   var replies = List<Text>()
-  ports: List<net.Port> = [8090, 7001]
-  for port in ports {
+  for port in [customer_port, founder_port] {
     for i, line in lines {
       connect_to("{stranger}-{port}-{i}", port)
       replies.push(send("{stranger}-{port}-{i}", line))
@@ -1068,11 +989,12 @@ fn probe(stranger: Str, code: Str) -> List<Text> {
 }
 
 test "a stranger can't tell that there are answers, proposals or other customers" {
-  with_relay(() => {
+  with_relay(quick, () => {
     when_empty = probe("first", "000000")
     expect when_empty.all(reply => reply is "" | "ERR bad" | "ERR unknown" | "ERR denied")
     wait(10m)
 
+    expect sign_in() == ""
     get_proposal()
     code = ask_founder("ann", "to=mum")
     expect probe("second", code) == when_empty

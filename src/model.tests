@@ -1,9 +1,8 @@
 // Runs generated sessions on the real main and on a plain model, which is written from README.md
 // and NOTES.md. The model takes the relay's proposals as they come, and only checks that they fit.
-import server/scenarios { close, connect_to, power_loss, send_sigterm, start }
-import ./main
+import server/scenarios { close, power_loss, send_sigterm, start }
 import ./samples { FactSet, Gift, spell }
-import ./scene { receive, send }
+import ./scene { receive, send, teach, with_relay }
 
 with scenarios
 
@@ -317,13 +316,7 @@ const opening_with_ranges: List<Action> = [
 ]
 
 fn play(actions: [Action], has_numbers: Bool = false) {
-  settings: List<Text> = [
-    "FOUNDER_TOKEN={scene.token}",
-    "--listen=127.0.0.1:8090",
-    "--founder=127.0.0.1:7001",
-    "--wait=1h",
-    "--check-every=2",
-  ]
+  options: List<Text> = ["--wait=1h", "--check-every=2"]
   learning: List<Text> = if has_numbers {
     ["--min-examples=2", "--numbers=f"]
   } else {
@@ -331,7 +324,7 @@ fn play(actions: [Action], has_numbers: Bool = false) {
   }
 
   first = if has_numbers { opening_with_ranges } else { opening }
-  scenarios.run(main.main, settings: settings + learning, () => {
+  with_relay(options + learning, () => {
     var model = Model { has_numbers }
     model.sign_in()
     for action in first + actions { model.act(action) }

@@ -1,8 +1,7 @@
 // Has her answer while writes fail, and checks what the real main has made of that once they work.
 import server/scenarios { close, send_sigterm, set_disk_fault, start, wait, write_bytes }
-import ./main
 import ./samples { Gift }
-import ./scene { ask_founder, receive, send, sign_in, teach }
+import ./scene { ask_founder, receive, send, sign_in, teach, with_founder }
 
 with scenarios
 
@@ -15,18 +14,10 @@ type Attempts = List<Attempt> where it.size <= 5
 type Outage = full_disk | failing_syncs
 type Sequel = she_stays | she_leaves | the_relay_stops
 
-const settings: List<Text> = [
-  "FOUNDER_TOKEN={scene.token}",
-  "--listen=127.0.0.1:8090",
-  "--founder=127.0.0.1:7001",
-  "--wait=1h",
-  "--check-every=1",
-  "--min-examples=1",
-]
+const options: List<Text> = ["--wait=1h", "--check-every=1", "--min-examples=1"]
 
 // Returns the codes of the three questions.
 fn open_questions() -> List<Text> {
-  expect sign_in() == ""
   for i, name in ["dad", "mum"] {
     expect teach("to={name}", "socks").starts_with("RULE {i + 1} proposed")
     expect send("founder", "APPROVE {i + 1}").starts_with("OK")
@@ -49,7 +40,7 @@ test "just the answers that hold a rule are saved after an outage, and none is r
   sequel: Sequel,
 ) {
   set_time_limit(120s)
-  scenarios.run(main.main, settings: settings, () => {
+  with_founder(options, () => {
     codes = open_questions()
     set_disk_fault(if outage is :full_disk { :full } else { :error }, optional: true)
     var holds = [false; 3]
@@ -122,8 +113,7 @@ test "an answer that got ERR down holds just the rules that have been approved e
   second_outage: Outage,
 ) {
   set_time_limit(120s)
-  scenarios.run(main.main, settings: settings, () => {
-    expect sign_in() == ""
+  with_founder(options, () => {
     for condition in conditions {
       expect send("founder", "WRITE {condition} => socks").starts_with("OK")
     }

@@ -2,22 +2,14 @@
 import tasks
 import server/scenarios { checkpoint, close, power_loss, send_sigterm, set_disk_fault, start, wait }
 import ./main
-import ./scene { code_in, expect_question, receive, send, sign_in, teach }
+import ./scene {
+  expect_question, receive, send, settings, sign_in, teach, with_founder, with_relay,
+}
 
 with scenarios
 
-const settings: List<Text> = [
-  "FOUNDER_TOKEN={scene.token}",
-  "--listen=127.0.0.1:8090",
-  "--founder=127.0.0.1:7001",
-  "--min-examples=3",
-]
-
-const numbers: List<Text> = ["--numbers=age,budget"]
-
-fn with_numbers(scenario: fn()) {
-  scenarios.run(main.main, settings: settings + numbers, scenario)
-}
+const no_numbers: List<Text> = ["--min-examples=3"]
+const numbers: List<Text> = no_numbers + ["--numbers=age,budget"]
 
 // Signs her in, and answers three budgets alike. Returns the news that comes of the last.
 fn teach_chocolate() -> Text {
@@ -51,25 +43,25 @@ fn teach_all(questions: [Text], advice: Str) -> Text {
 
 test "--numbers takes one to four different names" {
   for names in ["Age", "age,", "age,age", "a,b,c,d,e", "", ",age", "a=1", "a".repeat(63)] {
-    scenarios.run(main.main, autostart: false, settings: settings, () => {
+    scenarios.run(main.main, autostart: false, settings: settings(no_numbers), () => {
       since = checkpoint()
-      start(settings + ["--numbers={names}"])
+      start(settings(no_numbers + ["--numbers={names}"]))
       expect since.exit_codes() == [2]
     })
   }
 
   names = each("budget", "a.b,{"a".repeat(62)},7,budget")
-  scenarios.run(main.main, settings: settings + ["--numbers={names}"], () => {
+  with_relay(no_numbers + ["--numbers={names}"], () => {
     expect teach_chocolate() == first_proposal
   })
 }
 
 test "answers from before the option count toward a range" {
-  scenarios.run(main.main, settings: settings, () => {
+  with_relay(no_numbers, () => {
     expect teach_chocolate() == ""
     expect send("founder", "RULES") == "OK 0"
     send_sigterm()
-    start(settings + numbers)
+    start(settings(numbers))
     expect sign_in() == first_proposal
   })
 }
@@ -77,7 +69,7 @@ test "answers from before the option count toward a range" {
 // ## Proposals
 
 test "a wider range is a new proposal, which needs enough new answers" {
-  with_numbers(() => {
+  with_relay(numbers, () => {
     approve_chocolate()
     expect teach_all(["budget=3", "budget=19", "budget=2"], "chocolate") == """
       RULE 2 proposed budget:2..19 => chocolate
@@ -95,8 +87,7 @@ test "a wider range is a new proposal, which needs enough new answers" {
 }
 
 test "a range goes by the answers that meet the other conditions" {
-  with_numbers(() => {
-    expect sign_in() == ""
+  with_founder(numbers, () => {
     expect teach("budget=30 likes=art", "a book") == ""
     expect teach("budget=90 likes=golf", "a round of golf") == ""
     _ = teach_all([20, 40, 25].map(budget => "budget={budget} likes=golf"), "golf balls")
@@ -106,8 +97,7 @@ test "a range goes by the answers that meet the other conditions" {
 }
 
 test "a tie goes to no range, an answer counts once, and a postcode isn't an amount" {
-  with_numbers(() => {
-    expect sign_in() == ""
+  with_founder(numbers, () => {
     _ = teach_all(["age=50 to=dad", "age=60 to=dad", "age=70 to=dad"], "socks")
     expect teach_all(["budget=5 budget=9", "budget=18"], "chocolate") == ""
     expect teach_all(["zip=10", "zip=20", "zip=30"], "tea") == ""
@@ -118,8 +108,7 @@ test "a tie goes to no range, an answer counts once, and a postcode isn't an amo
 // The examples that she's shown for a rule that these answers lead to, once they're all in.
 fn examples_after(questions: [Text]) -> List<Text> {
   var news = ""
-  scenarios.run(main.main, settings: settings + numbers, () => {
-    expect sign_in() == ""
+  with_founder(numbers, () => {
     for question in questions { _ = teach(question, "tea") }
 
     news = sign_in("phone")
@@ -141,8 +130,7 @@ test "the examples are the latest at each end, then the latest others, and none 
 // ## Approved ranges
 
 test "a range answers just the numbers inside it, even after a start without the option" {
-  scenarios.run(main.main, autostart: false, settings: settings, () => {
-    start(settings + numbers)
+  with_relay(numbers, () => {
     approve_chocolate()
     for question in ["budget=5", "budget=10", "budget=18 to=dad", "budget=12 budget=90"] {
       expect send("ann", "ASK {question}") == "ADVICE chocolate"
@@ -157,7 +145,7 @@ test "a range answers just the numbers inside it, even after a start without the
 
     close("teacher")
     send_sigterm()
-    start(settings)
+    start(settings(no_numbers))
     expect send("cy", "ASK budget=10") == "ADVICE chocolate"
     _ = sign_in()
     expect teach_all(["age=3", "age=6", "age=9"], "a kite") == ""
@@ -165,7 +153,7 @@ test "a range answers just the numbers inside it, even after a start without the
 }
 
 test "a contradiction stops all of a range, and what's left may be proposed" {
-  with_numbers(() => {
+  with_relay(numbers, () => {
     expect teach_chocolate() == first_proposal
     expect teach("budget=7", "chocolate") == ""
     expect teach_all(["age=3", "age=6", "age=9"], "a kite")
@@ -188,7 +176,7 @@ test "a contradiction stops all of a range, and what's left may be proposed" {
 }
 
 test "an unsaved contradiction holds all of a range, and suspends it once it's saved" {
-  with_numbers(() => {
+  with_relay(numbers, () => {
     approve_chocolate()
     for _ in 0..9 { expect send("ann", "ASK budget=6") == "ADVICE chocolate" }
 
@@ -207,7 +195,7 @@ test "an unsaved contradiction holds all of a range, and suspends it once it's s
 }
 
 test "a range that she rejected needs new answers before a wider one is proposed" {
-  with_numbers(() => {
+  with_relay(numbers, () => {
     expect teach_chocolate() == first_proposal
     expect send("founder", "REJECT 1") == "OK\nRULE 1 rejected budget:5..18 => chocolate"
     expect teach_all(["budget=6", "budget=7", "budget=8"], "chocolate") == ""
@@ -218,8 +206,7 @@ test "a range that she rejected needs new answers before a wider one is proposed
 // ## Looking up and striking out
 
 test "if she strikes out an end as a range is found, no proposal is left that reaches it" {
-  with_numbers(() => {
-    expect sign_in() == ""
+  with_founder(numbers, () => {
     expect teach_all(["budget=5", "budget=18"], "chocolate") == ""
     code = expect_question("ann", "new", "budget=9")
     _ = sign_in("phone")
@@ -236,7 +223,7 @@ test "if she strikes out an end as a range is found, no proposal is left that re
 }
 
 test "striking out a range's end withdraws its proposal" {
-  with_numbers(() => {
+  with_relay(numbers, () => {
     expect teach_chocolate() == first_proposal
     expect send("founder", "HISTORY budget:6..100")
       == "PAST budget=9 => chocolate\nPAST budget=18 => chocolate\nOK 2"
@@ -247,7 +234,7 @@ test "striking out a range's end withdraws its proposal" {
 }
 
 test "HISTORY and FORGET take ranges in place of any of their facts, on any name" {
-  scenarios.run(main.main, settings: settings, () => {
+  with_relay(no_numbers, () => {
     expect teach_chocolate() == ""
     expect teach("budget=9 to=dad zip=10", "socks") == ""
     expect send("founder", "HISTORY zip:1..10 to=dad budget:9..10")
@@ -261,7 +248,7 @@ test "HISTORY and FORGET take ranges in place of any of their facts, on any name
 }
 
 test "a malformed range is refused, and so is any from a customer" {
-  scenarios.run(main.main, settings: settings, () => {
+  with_relay(no_numbers, () => {
     expect teach_chocolate() == ""
     for ends in ["9..9", "9..5", "05..9", "5..", "5..1000000000"] {
       expect send("founder", "HISTORY budget:{ends}") == "ERR bad"

@@ -1,8 +1,7 @@
 // Ends the real main in every way, on a disk that may be full, and counts one rule's cases from
 // outside.
 import server/scenarios { close, kill, power_loss, send_sigterm, set_disk_fault, start }
-import ./main
-import ./scene { receive, send, sign_in, teach }
+import ./scene { receive, send, settings, sign_in, teach, with_founder }
 
 with scenarios
 
@@ -27,15 +26,7 @@ type Tally {
   is_known: Bool = true,  // Whether the relay has to know that number.
 }
 
-fn options(check_every: Int) -> List<Text> {
-  [
-    "FOUNDER_TOKEN={scene.token}",
-    "--listen=127.0.0.1:8090",
-    "--founder=127.0.0.1:7001",
-    "--min-examples=1",
-    "--check-every={check_every}",
-  ]
-}
+fn options(check_every: Int) -> List<Text> { ["--min-examples=1", "--check-every={check_every}"] }
 
 fn Tally.ask(edit self, customer: Str, check_every: Int) {
   is_due = @streak >= check_every - 1
@@ -61,7 +52,7 @@ fn set_disk(is_full: Bool) {
 
 fn Tally.play(edit self, customer: Str, run: Run) {
   set_disk(run.is_full_at_start)
-  start(options(run.check_every))
+  start(settings(options(run.check_every)))
   for _ in 0..run.cases_before_she_signs_in {
     expect send(customer, "ASK to=dad") == "ADVICE socks"
   }
@@ -81,8 +72,7 @@ fn Tally.play(edit self, customer: Str, run: Run) {
 }
 
 fn play(runs: [Run]) {
-  scenarios.run(main.main, settings: options(3), () => {
-    expect sign_in() == ""
+  with_founder(options(3), () => {
     expect teach("to=dad", "socks").starts_with("RULE 1 proposed")
     expect send("founder", "APPROVE 1").starts_with("OK")
     send_sigterm()

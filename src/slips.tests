@@ -1,22 +1,9 @@
 // Runs the real main while she looks for the answers that stand in a rule's way.
 import tasks
 import server/scenarios { set_disk_fault, wait, write_bytes }
-import ./main
-import ./scene { ask_founder, receive, send, sign_in, teach }
+import ./scene { ask_founder, receive, send, sign_in, teach, with_founder }
 
 with scenarios
-
-fn with_founder(options: [Text], scenario: fn()) {
-  settings: List<Text> = [
-    "FOUNDER_TOKEN={scene.token}",
-    "--listen=127.0.0.1:8090",
-    "--founder=127.0.0.1:7001",
-  ]
-  scenarios.run(main.main, settings: settings + options, () => {
-    expect sign_in() == ""
-    scenario()
-  })
-}
 
 test "a WRITE shows her the slip that blocks it, however many good answers came after" {
   with_founder([], () => {

@@ -1,20 +1,11 @@
 // Has her change things while a search is running, so that what it finds is out of date.
 import server/scenarios { set_disk_fault, wait, write_bytes }
-import ./main
-import ./scene { ask_founder, receive, send, sign_in, teach }
+import ./scene { ask_founder, receive, send, sign_in, teach, with_founder }
 
 with scenarios
 
 test "the answers of a rule that she rejects during a search lead to no proposal" {
-  settings: List<Text> = [
-    "FOUNDER_TOKEN={scene.token}",
-    "--listen=127.0.0.1:8090",
-    "--founder=127.0.0.1:7001",
-    "--numbers=age,budget",
-    "--check-every=1",
-  ]
-  scenarios.run(main.main, settings: settings, () => {
-    expect sign_in() == ""
+  with_founder(["--numbers=age,budget", "--check-every=1"], () => {
     expect send("founder", "WRITE to=dad => socks").starts_with("OK 1\n")
     for age in 50..=59 { expect teach("age={age} to=dad", "socks") == "" }
 

@@ -1,42 +1,19 @@
 // Runs the real main while she writes rules of her own.
 import tasks
 import server/scenarios { connect_to, kill, send_sigterm, set_disk_fault, start, wait }
-import ./main
-import ./scene { expect_question, receive, send, sign_in, teach }
+import ./scene {
+  expect_question, expect_rule_answers, expect_written, founder_port, get_proposal, receive, send,
+  sign_in, teach, with_founder,
+}
 
 with scenarios
 
-const settings: List<Text> = [
-  "FOUNDER_TOKEN={scene.token}",
-  "--listen=127.0.0.1:8090",
-  "--founder=127.0.0.1:7001",
-  "--min-examples=3",
-  "--check-every=3",
-]
-
-fn with_founder(scenario: fn()) {
-  scenarios.run(main.main, settings: settings, () => {
-    expect sign_in() == ""
-    scenario()
-  })
-}
-
-// Writes a rule, in the spelling that the news has, and expects it to come into use as this number.
-fn expect_written(number: Int, rule: Str) {
-  expect send("founder", "WRITE {rule}") == "OK {number}\nRULE {number} approved {rule}"
-}
-
-// Teaches what leads to rule 1, which is "to=dad => socks".
-fn get_proposal() {
-  for age in [50, 60] { expect teach("age={age} to=dad", "socks") == "" }
-
-  expect teach("age=70 to=dad", "socks").starts_with("RULE 1 proposed to=dad => socks\n")
-}
+const options: List<Text> = ["--min-examples=3", "--check-every=3"]
 
 // ## A new rule
 
 test "a written rule answers at once, with no proposal and no history" {
-  with_founder(() => {
+  with_founder(options, () => {
     expect send("founder", "WRITE to=kid age:0..12 => a lego set")
       == "OK 1\nRULE 1 approved age:0..12 to=kid => a lego set"
     expect send("founder", "HISTORY") == "OK 0"
@@ -46,13 +23,12 @@ test "a written rule answers at once, with no proposal and no history" {
 }
 
 test "a written rule answers a customer who is waiting, and is checked like any other" {
-  with_founder(() => {
+  with_founder(options, () => {
     code = expect_question("ann", "new", "budget=30 to=dad")
     expect send("founder", "WRITE to=dad => socks")
       == "OK 1\nRULE 1 approved to=dad => socks\nCLOSED {code}"
     expect receive("ann") == "ADVICE socks"
-    for _ in 0..2 { expect send("ann", "ASK to=dad") == "ADVICE socks" }
-
+    expect_rule_answers(2)
     check = expect_question("ann", "check", "to=dad")
     expect send("founder", "ANSWER {check} tea")
       == "OK\nRULE 1 suspended to=dad => socks\nCLOSED {check}"
@@ -60,7 +36,7 @@ test "a written rule answers a customer who is waiting, and is checked like any 
 }
 
 test "a conflict between written rules goes to her" {
-  with_founder(() => {
+  with_founder(options, () => {
     expect_written(1, "to=dad => socks")
     expect send("founder", "WRITE budget:0..19 age:20..120 => chocolate").starts_with("OK 2\n")
     code = expect_question("ann", "conflict", "age=50 budget=10 to=dad")
@@ -74,7 +50,7 @@ test "a conflict between written rules goes to her" {
 }
 
 test "a written rule explains the answers that it would give, and stops if she forgets one" {
-  with_founder(() => {
+  with_founder(options, () => {
     for age in [50, 60] { expect teach("age={age} to=dad", "socks") == "" }
 
     expect_written(1, "age:40..90 => socks")
@@ -84,7 +60,7 @@ test "a written rule explains the answers that it would give, and stops if she f
 }
 
 test "a written rule and its number survive a crash" {
-  with_founder(() => {
+  with_founder(options, () => {
     expect_written(1, "to=dad => socks")
     kill()
     start([])
@@ -97,8 +73,8 @@ test "a written rule and its number survive a crash" {
 // ## A rule that's listed already
 
 test "writing a rule that's listed puts that one into use" {
-  with_founder(() => {
-    get_proposal()
+  with_founder(options, () => {
+    get_proposal(min_examples: 3)
     expect_written(1, "to=dad => socks")
     expect send("founder", "WRITE to=dad to=dad => socks") == "OK 1"
     expect send("founder", "REJECT 1") == "OK\nRULE 1 rejected to=dad => socks"
@@ -109,7 +85,7 @@ test "writing a rule that's listed puts that one into use" {
 }
 
 test "a rule is the same in any order and spacing, and differs by any condition or letter" {
-  with_founder(() => {
+  with_founder(options, () => {
     expect_written(1, "age:0..12 to=kid => a lego set")
     expect send("founder", "WRITE to=kid  age:0..12 to=kid =>  a   lego set ") == "OK 1"
     expect_written(2, "age:0..12 to=kid => a Lego set")
@@ -120,18 +96,17 @@ test "a rule is the same in any order and spacing, and differs by any condition 
 }
 
 test "writing a rule again doesn't put its check off" {
-  with_founder(() => {
+  with_founder(options, () => {
     expect_written(1, "to=dad => socks")
-    for _ in 0..2 { expect send("ann", "ASK to=dad") == "ADVICE socks" }
-
+    expect_rule_answers(2)
     expect send("founder", "WRITE to=dad => socks") == "OK 1"
     _ = expect_question("ann", "check", "to=dad")
   })
 }
 
 test "a withdrawn proposal that she writes gets a new number" {
-  with_founder(() => {
-    get_proposal()
+  with_founder(options, () => {
+    get_proposal(min_examples: 3)
     expect send("founder", "FORGET to=dad => socks") == "OK 3\nRULE 1 withdrawn to=dad => socks"
     expect_written(2, "to=dad => socks")
   })
@@ -140,7 +115,7 @@ test "a withdrawn proposal that she writes gets a new number" {
 // ## Refusals
 
 test "a malformed WRITE is refused, and so is anyone else's" {
-  with_founder(() => {
+  with_founder(options, () => {
     thirteen = List.filled_by(13, i => "a={i}").join(" ")
     lines: List<Text> = [
       "WRITE",
@@ -155,14 +130,14 @@ test "a malformed WRITE is refused, and so is anyone else's" {
     for line in lines { expect send("founder", line) == "ERR bad" }
 
     expect send("ann", "WRITE to=dad => socks") == "ERR unknown"
-    connect_to("stranger", 7001)
+    connect_to("stranger", founder_port)
     expect send("stranger", "WRITE to=dad => socks") == "ERR denied"
     expect send("founder", "RULES") == "OK 0"
   })
 }
 
 test "a rule that a recorded answer contradicts can't be written until she forgets that answer" {
-  with_founder(() => {
+  with_founder(options, () => {
     expect teach("age=50 to=dad", "tea") == ""
     expect send("founder", "WRITE {each("to=dad", "age:40..50")} => socks")
       == "PAST age=50 to=dad => tea\nERR disagrees"
@@ -173,10 +148,9 @@ test "a rule that a recorded answer contradicts can't be written until she forge
 }
 
 test "nor does writing a suspended rule bring it back while her contradiction stands" {
-  with_founder(() => {
+  with_founder(options, () => {
     expect_written(1, "to=dad => socks")
-    for _ in 0..2 { expect send("ann", "ASK to=dad") == "ADVICE socks" }
-
+    expect_rule_answers(2)
     expect teach("to=dad", "tea") == "RULE 1 suspended to=dad => socks"
     expect send("founder", "WRITE to=dad => socks") == "PAST to=dad => tea\nERR disagrees"
     expect send("founder", "RULES") == "RULE 1 suspended to=dad => socks\nOK 1"
@@ -188,7 +162,7 @@ test "nor does writing a suspended rule bring it back while her contradiction st
 // ## Failures
 
 test "a rule that can't be saved answers nobody, and she can write it again" {
-  with_founder(() => {
+  with_founder(options, () => {
     _ = expect_question("ann", "new", "to=dad")
     set_disk_fault(each(:full, :error))
     expect send("founder", "WRITE to=dad => socks") == "ERR down"
@@ -203,7 +177,7 @@ test "a rule that can't be saved answers nobody, and she can write it again" {
 }
 
 test "on a slow disk, neither she nor a customer hears of a rule before it's saved" {
-  with_founder(() => {
+  with_founder(options, () => {
     set_disk_fault(:slow(5s))
     expect send("founder", "WRITE to=dad => socks") == ""
     expect send("ann", "ASK to=dad") == ""
@@ -214,7 +188,7 @@ test "on a slow disk, neither she nor a customer hears of a rule before it's sav
 }
 
 test "whatever fails, a confirmed WRITE is kept, and sending it again makes no second rule" {
-  with_founder(() => {
+  with_founder(options, () => {
     confirmation = simulate(() => send("founder", "WRITE to=dad => socks"))
 
     rules = sign_in("again")
@@ -225,8 +199,7 @@ test "whatever fails, a confirmed WRITE is kept, and sending it again makes no s
 }
 
 test "a written rule isn't held by an answer that had got ERR down, unless she sends that again" {
-  scenarios.run(main.main, settings: settings + ["--wait=5s"], () => {
-    expect sign_in() == ""
+  with_founder(options + ["--wait=5s"], () => {
     code = expect_question("ann", "new", "to=dad")
     set_disk_fault(each(:full, :error))
     expect send("founder", "ANSWER {code} tea") == "ERR down"
@@ -257,10 +230,9 @@ test "a written rule isn't held by an answer that had got ERR down, unless she s
 }
 
 test "a written rule is held and then suspended by an answer that gets ERR down later" {
-  with_founder(() => {
+  with_founder(options, () => {
     expect_written(1, "to=dad => socks")
-    for _ in 0..2 { expect send("ann", "ASK to=dad") == "ADVICE socks" }
-
+    expect_rule_answers(2)
     code = expect_question("ann", "check", "age=50 to=dad")
     set_disk_fault(each(:full, :error))
     expect send("founder", "ANSWER {code} tea") == "ERR down"
@@ -278,7 +250,7 @@ test "a written rule is held and then suspended by an answer that gets ERR down 
 // ## Races
 
 test "when her connections write at once, each different rule gets one number" {
-  with_founder(() => {
+  with_founder(options, () => {
     rules: List<Text> = ["to=dad => socks", "to=dad => socks", "to=mum => tea"]
     for i in 0..3 { expect sign_in("phone-{i}") == "" }
 
@@ -294,7 +266,7 @@ test "when her connections write at once, each different rule gets one number" {
 }
 
 test "a rule that she writes as the search finds it is listed once, and is approved" {
-  with_founder(() => {
+  with_founder(options, () => {
     for age in [50, 60] { expect teach("age={age} to=dad", "socks") == "" }
 
     _ = sign_in("phone")
@@ -311,7 +283,7 @@ test "a rule that she writes as the search finds it is listed once, and is appro
 }
 
 test "a rule that she writes and contradicts at the same time ends up out of use" {
-  with_founder(() => {
+  with_founder(options, () => {
     _ = sign_in("phone")
     code = expect_question("ann", "new", "to=dad")
     (writing, _) = simulate(only: [], () => {
