@@ -1,8 +1,8 @@
 // These tests run the real main on a simulated network, disk and clock.
 import tasks
 import server/scenarios {
-  DiskFault, checkpoint, close, connect_to, kill, power_loss, send_sigterm, set_disk_fault, start,
-  wait, write_bytes, write_file,
+  checkpoint, close, connect_to, kill, power_loss, send_sigterm, set_disk_fault, start, wait,
+  write_bytes, write_file,
 }
 import ./scene {
   approve_socks_for_dad, approve_tea_rule, ask_founder, code_in, customer_port, expect_question,
@@ -233,19 +233,6 @@ test "an answer that's sent again after a restart reaches no other customer" {
     _ = sign_in()
     expect send("founder", "ANSWER {code} whisky") == "ERR missing"
     expect receive("bo") == ""
-  })
-}
-
-test "an answer that can't be saved isn't passed on, and she can send it again" {
-  with_founder(quick, () => {
-    code = ask_founder("ann", "to=dad")
-    set_disk_fault(:full)
-    expect send("founder", "ANSWER {code} socks") == "ERR down"
-    expect receive("ann") == ""
-
-    set_disk_fault(:ok)
-    expect send("founder", "ANSWER {code} socks") == "OK\nCLOSED {code}"
-    expect receive("ann") == "ADVICE socks"
   })
 }
 
@@ -608,214 +595,6 @@ test "a shutdown doesn't use up a check that she would never see" {
 
     start_again()
     _ = expect_question("ann", "check", "to=dad")
-  })
-}
-
-// ## Contradictions that aren't saved yet
-
-test "a rule stops as soon as she contradicts it, however slow the disk is" {
-  with_founder(quick, () => {
-    approve_socks_for_dad()
-    code = reach_check()
-    set_disk_fault(:slow(5s))
-    expect send("founder", "ANSWER {code} a book") == ""
-    expect send("bo", "ASK to=dad") == ""
-    wait(10s)
-    expect receive("founder").starts_with("OK\nRULE 1 suspended")
-    expect receive("bo") == ""
-  })
-}
-
-test "a rule is held for as long as its contradiction can't be saved, and others go on" {
-  with_founder(quick, () => {
-    approve_socks_for_dad()
-    approve_tea_rule("tea")
-    code = reach_check()
-    set_disk_fault(:full)
-    expect send("founder", "ANSWER {code} a book") == "ERR down"
-    expect send("cy", "ASK likes=tea") == "ADVICE tea"
-    expect send("bo", "ASK to=dad") == ""
-    expect receive("founder").ends_with(" held to=dad")
-
-    wait(1m)
-    for customer in ["ann", "bo"] { expect receive(customer) == "ERR timeout" }
-
-    set_disk_fault(:ok)
-    expect sign_in().ends_with("QUESTION {code} check to=dad")
-    expect send("founder", "ANSWER {code} a book").starts_with("OK late\nRULE 1 suspended")
-  })
-}
-
-test "a customer who is already waiting isn't answered by a rule that's held" {
-  with_founder(quick, () => {
-    approve_socks_for_dad()
-    code = reach_check()
-    set_disk_fault(:full)
-    expect send("founder", "ANSWER {code} a book") == "ERR down"
-    close("founder")
-    expect receive("ann") == ""
-    wait(30s)
-    expect receive("ann") == "ERR timeout"
-  })
-}
-
-// Has her contradict rule 1 while the disk has this fault. Returns the code of the check, for which
-// Ann waits.
-fn fail_to_contradict(fault: DiskFault) -> Text {
-  approve_socks_for_dad()
-  expect_rule_answers(2)
-  code = ask_founder("ann", "age=4 to=dad")
-  set_disk_fault(fault)
-  expect send("founder", "ANSWER {code} a tie") == "ERR down"
-  code
-}
-
-const failed_writes: List<DiskFault> = [:full, :error]
-
-test "a contradiction is saved once writes work again, as if she had sent it again" {
-  with_founder(quick, () => {
-    code = fail_to_contradict(each(failed_writes))
-    wait(each(0s, 15s))
-    expect receive("ann") == ""
-
-    set_disk_fault(:ok)
-    wait(9s)
-    expect receive("founder") == "RULE 1 suspended to=dad => socks\nCLOSED {code}"
-    expect receive("ann") == "ADVICE a tie"
-    expect send("founder", "HISTORY age=4") == "PAST age=4 to=dad => a tie\nOK 1"
-    expect send("founder", "ANSWER {code} a tie") == "ERR missing"
-
-    power_loss()
-    start_again()
-    expect send("ann", "ASK to=dad") == ""
-    expect receive("founder").ends_with(" new to=dad")
-  })
-}
-
-test "a contradiction is tried once more at an orderly stop" {
-  with_founder(quick, () => {
-    _ = fail_to_contradict(each(failed_writes))
-    close("founder")
-    set_disk_fault(:ok)
-    since = checkpoint()
-    send_sigterm()
-    expect since.exit_codes() == [0]
-
-    start([])
-    expect sign_in() == "RULE 1 suspended to=dad => socks"
-    expect send("founder", "HISTORY age=4") == "PAST age=4 to=dad => a tie\nOK 1"
-  })
-}
-
-test "a contradiction that she replaces isn't saved, and nor is the answer that agrees" {
-  with_founder(quick, () => {
-    code = fail_to_contradict(each(failed_writes))
-    expect send("founder", "ANSWER {code} socks") == "ERR down"
-    set_disk_fault(:ok)
-    wait(15s)
-    expect send("founder", "RULES") == "RULE 1 approved to=dad => socks\nOK 1"
-    expect send("founder", "HISTORY age=4") == "OK 0"
-  })
-}
-
-test "an unsaved answer isn't retried for a rule that she approves afterwards" {
-  with_founder(quick, () => {
-    get_proposal()
-    code = ask_founder("ann", "age=4 to=dad")
-    set_disk_fault(:full)
-    expect send("founder", "ANSWER {code} a tie") == "ERR down"
-    set_disk_fault(:ok)
-    wait(15s)
-    expect send("founder", "HISTORY age=4") == "OK 0"
-
-    expect send("founder", "APPROVE 1").starts_with("OK")
-    wait(9s)
-    expect receive("ann") == "ADVICE socks"
-    expect send("founder", "RULES") == "RULE 1 approved to=dad => socks\nOK 1"
-    expect send("founder", "HISTORY age=4") == "OK 0"
-  })
-}
-
-test "an answer that she gives during a retry replaces the old one if that retry fails" {
-  with_founder(quick, () => {
-    code = fail_to_contradict(:full)
-    set_disk_fault(:slow(5s))
-    wait(3s)
-    expect send("founder", "ANSWER {code} socks") == ""
-    set_disk_fault(:error)
-    wait(10s)
-    expect receive("founder") == "ERR down"
-
-    set_disk_fault(:ok)
-    wait(15s)
-    expect send("founder", "HISTORY age=4") == "OK 0"
-  })
-}
-
-test "when she answers as a retry begins, just one answer is recorded, and it's the one passed on" {
-  with_founder(quick, () => {
-    code = fail_to_contradict(:full)
-    set_disk_fault(:slow(500ms))
-    wait(250ms * each(0..10))
-    _ = write_bytes("founder", "ANSWER {code} a book\n", 0s)
-    wait(10s)
-    reply = receive("founder").lines()
-    expect reply.has("OK") != reply.has("ERR missing")
-    advice = if reply.has("OK") { "a book" } else { "a tie" }
-    expect receive("ann") == "ADVICE {advice}"
-    expect send("founder", "HISTORY age=4") == "PAST age=4 to=dad => {advice}\nOK 1"
-  })
-}
-
-test "a contradiction that's still on its way to a slow disk isn't recorded again, even at a stop" {
-  with_founder(quick, () => {
-    approve_socks_for_dad()
-    code = reach_check()
-    set_disk_fault(:slow(each(3s, 8s, 2m)))
-    expect send("founder", "ANSWER {code} a tie") == ""
-    if each(true, false) { wait(5m) }
-    send_sigterm()
-
-    set_disk_fault(:ok)
-    start([])
-    expect sign_in() == "RULE 1 suspended to=dad => socks"
-    expect send("founder", "HISTORY").ends_with("OK 3")
-  })
-}
-
-test "whatever fails during a retry, the answer is recorded once at most, and before it's passed on" {
-  with_founder(quick, () => {
-    _ = fail_to_contradict(:full)
-    set_disk_fault(:ok)
-    advice = simulate(() => {
-      wait(3s)
-      receive("ann")
-    })
-
-    wait(10s)
-    power_loss()
-    start([])
-    rules = sign_in()
-    history = send("founder", "HISTORY age=4")
-    if advice == "ADVICE a tie" or history != "OK 0" {
-      expect history == "PAST age=4 to=dad => a tie\nOK 1"
-      expect rules == "RULE 1 suspended to=dad => socks"
-    }
-  })
-}
-
-// This runs many times, with a crash, a power failure, a full disk or a failed sync at each step.
-test "whatever fails, a confirmed answer is kept, and it's never saved without its suspension" {
-  with_founder(quick, () => {
-    approve_socks_for_dad()
-    code = reach_check()
-    (confirmation, advice) =
-      simulate(() => { (send("founder", "ANSWER {code} a book"), receive("ann")) })
-
-    rules = sign_in("again")
-    was_saved = send("again", "HISTORY to=dad").starts_with("PAST to=dad => a book")
-    expect rules.starts_with(if was_saved { "RULE 1 suspended" } else { "RULE 1 approved" })
-    expect was_saved or not (confirmation.starts_with("OK") or advice == "ADVICE a book")
   })
 }
 

@@ -1,15 +1,13 @@
 // Runs the real main on questions with numbers in them.
 import tasks
-import server/scenarios { checkpoint, close, power_loss, send_sigterm, set_disk_fault, start, wait }
+import server/scenarios { checkpoint, close, send_sigterm, start }
 import ./main
-import ./scene {
-  expect_question, receive, send, settings, sign_in, teach, with_founder, with_relay,
-}
+import ./scene { expect_question, send, settings, sign_in, teach, with_founder, with_relay }
 
 with scenarios
 
 const no_numbers: List<Text> = ["--min-examples=3"]
-const numbers: List<Text> = no_numbers + ["--numbers=age,budget"]
+pub const numbers: List<Text> = no_numbers + ["--numbers=age,budget"]
 
 // Signs her in, and answers three budgets alike. Returns the news that comes of the last.
 fn teach_chocolate() -> Text {
@@ -27,7 +25,7 @@ const first_proposal = """
   EXAMPLE 1 budget=9
   """
 
-fn approve_chocolate() {
+pub fn approve_chocolate() {
   expect teach_chocolate() == first_proposal
   expect send("founder", "APPROVE 1") == "OK\nRULE 1 approved budget:5..18 => chocolate"
 }
@@ -172,25 +170,6 @@ test "a contradiction stops all of a range, and what's left may be proposed" {
       """
     expect send("founder", "APPROVE 1") == "PAST age=4 budget=10 => a kite\nERR disagrees"
     _ = expect_question("bo", "new", "budget=18")
-  })
-}
-
-test "an unsaved contradiction holds all of a range, and suspends it once it's saved" {
-  with_relay(numbers, () => {
-    approve_chocolate()
-    for _ in 0..9 { expect send("ann", "ASK budget=6") == "ADVICE chocolate" }
-
-    code = expect_question("ann", "check", "budget=12")
-    set_disk_fault(:full)
-    expect send("founder", "ANSWER {code} a kite") == "ERR down"
-    _ = expect_question("bo", "held", "budget=5")
-
-    set_disk_fault(:ok)
-    wait(9s)
-    expect receive("ann") == "ADVICE a kite"
-    power_loss()
-    start([])
-    expect sign_in() == "RULE 1 suspended budget:5..18 => chocolate"
   })
 }
 

@@ -1,6 +1,6 @@
 // Runs the real main while she writes rules of her own.
 import tasks
-import server/scenarios { connect_to, kill, send_sigterm, set_disk_fault, start, wait }
+import server/scenarios { connect_to, kill, set_disk_fault, start, wait }
 import ./scene {
   expect_question, expect_rule_answers, expect_written, founder_port, get_proposal, receive, send,
   sign_in, teach, with_founder,
@@ -195,55 +195,6 @@ test "whatever fails, a confirmed WRITE is kept, and sending it again makes no s
     if confirmation.starts_with("OK") { expect rules == "RULE 1 approved to=dad => socks" }
     expect send("again", "WRITE to=dad => socks").lines().first() == "OK 1"
     expect send("again", "RULES") == "RULE 1 approved to=dad => socks\nOK 1"
-  })
-}
-
-test "a written rule isn't held by an answer that had got ERR down, unless she sends that again" {
-  with_founder(options + ["--wait=5s"], () => {
-    code = expect_question("ann", "new", "to=dad")
-    set_disk_fault(each(:full, :error))
-    expect send("founder", "ANSWER {code} tea") == "ERR down"
-    wait(5s)
-    expect receive("ann") == "ERR timeout"
-
-    set_disk_fault(:ok)
-    expect_written(1, "to=dad => socks")
-    expect send("bo", "ASK to=dad") == "ADVICE socks"
-
-    // The store remembers which came first, even if it has to recover from another failure.
-    set_disk_fault(:error)
-    expect send("founder", "REJECT 1") == "ERR down"
-    set_disk_fault(:ok)
-    wait(10s)
-    expect send("bo", "ASK to=dad") == "ADVICE socks"
-    expect send("founder", "HISTORY") == "OK 0"
-
-    if each(true, false) {
-      send_sigterm()
-      start([])
-      expect sign_in() == "RULE 1 approved to=dad => socks"
-    } else {
-      expect send("founder", "ANSWER {code} tea")
-        == "OK late\nRULE 1 suspended to=dad => socks\nCLOSED {code}"
-    }
-  })
-}
-
-test "a written rule is held and then suspended by an answer that gets ERR down later" {
-  with_founder(options, () => {
-    expect_written(1, "to=dad => socks")
-    expect_rule_answers(2)
-    code = expect_question("ann", "check", "age=50 to=dad")
-    set_disk_fault(each(:full, :error))
-    expect send("founder", "ANSWER {code} tea") == "ERR down"
-    expect send("bo", "ASK to=dad") == ""
-
-    set_disk_fault(:ok)
-    wait(9s)
-    expect receive("ann") == "ADVICE tea"
-    expect receive("bo") == ""
-    expect sign_in("phone").starts_with("RULE 1 suspended to=dad => socks\n")
-    expect send("phone", "HISTORY") == "PAST age=50 to=dad => tea\nOK 1"
   })
 }
 
