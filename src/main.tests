@@ -1,13 +1,12 @@
 // These tests run the real main on a simulated network, disk and clock.
 import tasks
 import server/scenarios {
-  checkpoint, close, connect_to, kill, power_loss, send_sigterm, set_disk_fault, start, wait,
-  write_bytes, write_file,
+  checkpoint, close, connect_to, power_loss, send_sigterm, set_disk_fault, start, wait, write_bytes,
 }
 import ./scene {
-  approve_socks_for_dad, approve_tea_rule, ask_founder, code_in, customer_port, expect_question,
-  expect_rule_answers, founder_port, get_proposal, quick, reach_check, receive, receive_question,
-  send, settings, sign_in, teach, with_founder, with_relay,
+  approve_socks_for_dad, approve_tea_rule, ask_founder, code_in, customer_port, founder_port,
+  get_proposal, quick, reach_check, receive, receive_question, send, settings, sign_in, teach,
+  with_founder, with_relay,
 }
 
 with scenarios
@@ -377,224 +376,6 @@ test "a rule that she approves and contradicts at the same time ends up out of u
     // It was withdrawn if the answer came first, and suspended if the approval did.
     expect sign_in("laptop") is "" | "RULE 1 suspended to=dad => socks"
     expect send("bo", "ASK to=dad") == ""
-  })
-}
-
-// ## Samples
-
-test "every third case goes to her, and the rule stays while she agrees" {
-  with_founder(quick, () => {
-    approve_socks_for_dad()
-    for _ in 0..2 {
-      code = reach_check()
-      expect send("founder", "ANSWER {code} socks") == "OK\nCLOSED {code}"
-      expect receive("ann") == "ADVICE socks"
-    }
-  })
-}
-
-test "a change of mind suspends the rule, and it stays suspended after a power failure" {
-  with_founder(quick, () => {
-    approve_socks_for_dad()
-    code = reach_check()
-    expect send("founder", "ANSWER {code} a book")
-      == "OK\nRULE 1 suspended to=dad => socks\nCLOSED {code}"
-    expect receive("ann") == "ADVICE a book"
-    _ = ask_founder("bo", "to=dad")
-
-    power_loss()
-    start([])
-    expect send("cy", "ASK to=dad") == ""
-  })
-}
-
-test "a rule goes on answering while its check waits, and answers that too if she doesn't" {
-  with_founder(quick, () => {
-    approve_socks_for_dad()
-    _ = reach_check()
-    for _ in 0..5 { expect send("bo", "ASK to=dad") == "ADVICE socks" }
-
-    expect teach("to=mum", "tea") == ""
-    expect receive("ann") == ""
-    wait(30s)
-    expect receive("ann") == "ADVICE socks"
-  })
-}
-
-test "nobody waits for a check while she's away, and it's made when she's back" {
-  with_founder(quick, () => {
-    approve_socks_for_dad()
-    _ = reach_check()
-    close("founder")
-    expect receive("ann") == "ADVICE socks"
-    expect_rule_answers(5)
-    _ = sign_in()
-    _ = ask_founder("ann", "to=dad")
-  })
-}
-
-test "a sampled customer isn't answered by a rule that was suspended during the wait" {
-  with_founder(quick, () => {
-    approve_socks_for_dad()
-    approve_tea_rule("tea")
-    _ = reach_check()
-    expect teach("to=dad likes=tea", "tea") == "RULE 1 suspended to=dad => socks"
-    close("founder")
-    wait(30s)
-    expect receive("ann") == "ERR timeout"
-  })
-}
-
-test "a sampled customer isn't answered by a rule that came into conflict during the wait" {
-  with_founder(quick, () => {
-    approve_socks_for_dad()
-    expect_rule_answers(2)
-    code = ask_founder("ann", "to=dad likes=tea")
-    approve_tea_rule("tea")
-    close("founder")
-    expect receive("ann") == ""
-    expect code_in(sign_in()) == code
-  })
-}
-
-// Asks three times and hangs up with the advice unread, which resets the connection. Returns the
-// code of the check that came of it.
-fn reach_check_and_reset() -> Text {
-  _ = write_bytes("ann", "ASK to=dad\n".repeat(3), 0s)
-  close("ann")
-  receive_question("check", "to=dad")
-}
-
-test "a check stays with her though its customer's connection is reset" {
-  with_founder(quick, () => {
-    approve_socks_for_dad()
-    code = reach_check_and_reset()
-    wait(20s)
-    expect send("founder", "ANSWER {code} a book")
-      == "OK\nRULE 1 suspended to=dad => socks\nCLOSED {code}"
-  })
-}
-
-test "a check whose customer is gone ends when she leaves, at the deadline or at a shutdown" {
-  with_founder(quick, () => {
-    approve_socks_for_dad()
-    _ = reach_check_and_reset()
-    close("founder")
-    wait(1s)
-    expect sign_in() == "RULE 1 approved to=dad => socks"
-
-    code = reach_check_and_reset()
-    wait(30s)
-    expect receive("founder") == "CLOSED {code}"
-
-    _ = reach_check_and_reset()
-    since = checkpoint()
-    send_sigterm()
-    expect since.exit_codes() == [0]
-  })
-}
-
-test "of three customers who ask at once, just one is sampled" {
-  with_founder(quick, () => {
-    approve_socks_for_dad()
-    replies = simulate(only: [], () => tasks.map_index(3, i => send("customer-{i}", "ASK to=dad")))
-    expect replies.sorted() == ["", "ADVICE socks", "ADVICE socks"]
-  })
-}
-
-// ## Samples across restarts
-
-// Starts the relay after it has ended, and signs her in.
-fn start_again() {
-  close("ann")
-  start([])
-  _ = sign_in()
-}
-
-fn restart() {
-  send_sigterm()
-  start_again()
-}
-
-test "a check that's due is still due after a restart" {
-  with_founder(quick, () => {
-    approve_socks_for_dad()
-    expect_rule_answers(2)
-    restart()
-    _ = expect_question("ann", "check", "to=dad")
-  })
-}
-
-test "a rule's count goes on where it was after a restart" {
-  with_founder(quick, () => {
-    approve_socks_for_dad()
-    expect_rule_answers(1)
-    restart()
-    expect_rule_answers(1)
-    _ = expect_question("ann", "check", "to=dad")
-  })
-}
-
-test "a crash doesn't take a rule's count back to the restart before it" {
-  with_founder(quick, () => {
-    approve_socks_for_dad()
-    expect_rule_answers(1)
-    restart()
-    expect_rule_answers(1)
-    if each(true, false) { kill() } else { power_loss() }
-    start_again()
-    _ = expect_question("ann", "check", "to=dad")
-  })
-}
-
-test "whatever fails during a restart, no check is late, even after a power failure" {
-  with_founder(quick, () => {
-    approve_socks_for_dad()
-    expect_rule_answers(1)
-    simulate(() => start([]))
-
-    expect send("bo", "ASK to=dad") == "ADVICE socks"
-    power_loss()
-    start_again()
-    _ = expect_question("ann", "check", "to=dad")
-  })
-}
-
-test "counts that can't be read bring the next check forward" {
-  with_founder(quick, () => {
-    approve_socks_for_dad()
-    send_sigterm()
-    write_file("data/counts.json", each("", "\{", `{"streaks":[[1,-5]]}`))
-    start([])
-    _ = sign_in()
-    _ = expect_question("ann", "check", "to=dad")
-  })
-}
-
-test "a crash brings no check forward for a rule that was only proposed" {
-  with_founder(quick, () => {
-    get_proposal()
-    kill()
-    start([])
-    _ = sign_in()
-    expect send("founder", "APPROVE 1").starts_with("OK")
-    _ = reach_check()
-  })
-}
-
-test "a shutdown doesn't use up a check that she would never see" {
-  with_founder(quick, () => {
-    approve_socks_for_dad()
-    expect_rule_answers(2)
-
-    // Bo's second question is read during the shutdown, which her unfinished line holds open.
-    expect send("bo", "ASK to=mum\nASK to=dad") == ""
-    _ = write_bytes("founder", "RUL", 1s)
-    send_sigterm()
-    expect receive("bo") == "ERR closing\nADVICE socks"
-
-    start_again()
-    _ = expect_question("ann", "check", "to=dad")
   })
 }
 

@@ -1,9 +1,111 @@
-// Ends the real main in every way, on a disk that may be full, and counts one rule's cases from
-// outside.
-import server/scenarios { close, kill, power_loss, send_sigterm, set_disk_fault, start }
-import ./scene { receive, send, settings, sign_in, teach, with_founder }
+// A rule's count toward its next check, however the relay ends.
+import server/scenarios {
+  close, kill, power_loss, send_sigterm, set_disk_fault, start, write_bytes, write_file,
+}
+import ./scene {
+  approve_socks_for_dad, expect_question, expect_rule_answers, get_proposal, quick, reach_check,
+  receive, send, settings, sign_in, teach, with_founder,
+}
 
 with scenarios
+
+// Starts the relay after it has ended, and signs her in.
+fn start_again() {
+  close("ann")
+  start([])
+  _ = sign_in()
+}
+
+fn restart() {
+  send_sigterm()
+  start_again()
+}
+
+test "a check that's due is still due after a restart" {
+  with_founder(quick, () => {
+    approve_socks_for_dad()
+    expect_rule_answers(2)
+    restart()
+    _ = expect_question("ann", "check", "to=dad")
+  })
+}
+
+test "a rule's count goes on where it was after a restart" {
+  with_founder(quick, () => {
+    approve_socks_for_dad()
+    expect_rule_answers(1)
+    restart()
+    expect_rule_answers(1)
+    _ = expect_question("ann", "check", "to=dad")
+  })
+}
+
+test "a crash doesn't take a rule's count back to the restart before it" {
+  with_founder(quick, () => {
+    approve_socks_for_dad()
+    expect_rule_answers(1)
+    restart()
+    expect_rule_answers(1)
+    if each(true, false) { kill() } else { power_loss() }
+    start_again()
+    _ = expect_question("ann", "check", "to=dad")
+  })
+}
+
+test "whatever fails during a restart, no check is late, even after a power failure" {
+  with_founder(quick, () => {
+    approve_socks_for_dad()
+    expect_rule_answers(1)
+    simulate(() => start([]))
+
+    expect send("bo", "ASK to=dad") == "ADVICE socks"
+    power_loss()
+    start_again()
+    _ = expect_question("ann", "check", "to=dad")
+  })
+}
+
+test "counts that can't be read bring the next check forward" {
+  with_founder(quick, () => {
+    approve_socks_for_dad()
+    send_sigterm()
+    write_file("data/counts.json", each("", "\{", `{"streaks":[[1,-5]]}`))
+    start([])
+    _ = sign_in()
+    _ = expect_question("ann", "check", "to=dad")
+  })
+}
+
+test "a crash brings no check forward for a rule that was only proposed" {
+  with_founder(quick, () => {
+    get_proposal()
+    kill()
+    start([])
+    _ = sign_in()
+    expect send("founder", "APPROVE 1").starts_with("OK")
+    _ = reach_check()
+  })
+}
+
+test "a shutdown doesn't use up a check that she would never see" {
+  with_founder(quick, () => {
+    approve_socks_for_dad()
+    expect_rule_answers(2)
+
+    // Bo's second question is read during the shutdown, which her unfinished line holds open.
+    expect send("bo", "ASK to=mum\nASK to=dad") == ""
+    _ = write_bytes("founder", "RUL", 1s)
+    send_sigterm()
+    expect receive("bo") == "ERR closing\nADVICE socks"
+
+    start_again()
+    _ = expect_question("ann", "check", "to=dad")
+  })
+}
+
+// ## Drawn endings
+// These end the relay in every way, on a disk that may be full, and count one rule's cases from
+// outside.
 
 type Interval = Int where 1 <= it <= 5
 type Ending = stop | kill | power_loss
