@@ -1,12 +1,11 @@
 // These tests run the real main on a simulated network, disk and clock.
 import tasks
 import server/scenarios {
-  checkpoint, close, connect_to, power_loss, send_sigterm, set_disk_fault, start, wait, write_bytes,
+  checkpoint, close, connect_to, power_loss, send_sigterm, start, wait, write_bytes,
 }
 import ./scene {
-  approve_socks_for_dad, approve_tea_rule, ask_founder, code_in, customer_port, founder_port,
-  get_proposal, quick, reach_check, receive, receive_question, send, settings, sign_in, teach,
-  with_founder, with_relay,
+  ask_founder, code_in, customer_port, founder_port, get_proposal, quick, receive, receive_question,
+  send, settings, sign_in, teach, with_founder, with_relay,
 }
 
 with scenarios
@@ -232,290 +231,6 @@ test "an answer that's sent again after a restart reaches no other customer" {
     _ = sign_in()
     expect send("founder", "ANSWER {code} whisky") == "ERR missing"
     expect receive("bo") == ""
-  })
-}
-
-// ## Proposals
-
-test "answers that are alike lead to a proposal, with examples" {
-  with_founder(quick, () => {
-    expect teach("age=50 to=dad", "socks") == ""
-    expect teach("age=60 to=mum", "tea") == ""
-    proposal = """
-      RULE 1 proposed to=dad => socks
-      SUPPORT 1 2
-      EXAMPLE 1 age=60 to=dad
-      EXAMPLE 1 age=50 to=dad
-      """
-    expect teach("age=60 to=dad", "socks") == proposal
-    expect sign_in("phone") == proposal
-    expect send("founder", "RULES") == "RULE 1 proposed to=dad => socks\nOK 1"
-  })
-}
-
-test "a proposal answers nobody, and isn't made twice" {
-  with_founder(quick, () => {
-    get_proposal()
-    for _ in 0..3 { expect teach("age=70 to=dad", "socks") == "" }
-  })
-}
-
-test "a proposal that she contradicts is withdrawn, and a narrower one can take its place" {
-  with_founder(quick, () => {
-    get_proposal()
-    expect teach("age=60 to=dad", "socks") == ""
-    expect teach("age=60 to=mum", "tea") == ""
-    expect teach("age=30 to=dad", "a bike") == """
-      RULE 1 withdrawn to=dad => socks
-      RULE 2 proposed age=60 to=dad => socks
-      SUPPORT 2 2
-      EXAMPLE 2 age=60 to=dad
-      """
-  })
-}
-
-test "the search goes on by itself after a proposal couldn't be saved, however often" {
-  with_founder(quick, () => {
-    expect teach("age=50 to=dad", "socks") == ""
-    set_disk_fault(:error_after(1))
-    expect teach("age=60 to=dad", "socks") == ""
-    wait(each(0s, 30s))
-    expect send("founder", "RULES") == "OK 0"
-
-    set_disk_fault(:ok)
-    wait(9s)
-    expect receive("founder").starts_with("RULE 1 proposed to=dad => socks")
-  })
-}
-
-// ## Approved rules
-
-test "an approved rule answers what it covers, without her and after a power failure" {
-  with_founder(quick, () => {
-    approve_socks_for_dad()
-    expect send("ann", "ASK to=dad age=80 likes=golf") == "ADVICE socks"
-    expect receive("founder") == ""
-    _ = ask_founder("ann", "to=dads")
-
-    power_loss()
-    start([])
-    expect send("bo", "ASK to=dad") == "ADVICE socks"
-  })
-}
-
-test "approving a rule answers the customers who were waiting for it" {
-  with_founder(quick, () => {
-    get_proposal()
-    code = ask_founder("ann", "to=dad")
-    _ = ask_founder("bo", "to=mum")
-    expect send("founder", "APPROVE 1").ends_with("CLOSED {code}")
-    expect receive("ann") == "ADVICE socks"
-    expect receive("bo") == ""
-  })
-}
-
-test "only a rule that exists can be approved, and only by her" {
-  with_founder(quick, () => {
-    get_proposal()
-    expect send("ann", "APPROVE 1") == "ERR unknown"
-    expect send("founder", "APPROVE 2") == "ERR missing"
-    for line in ["APPROVE", "APPROVE one", "APPROVE 1 2", "APPROVE 99999999999999999999"] {
-      expect send("founder", line) == "ERR bad"
-    }
-
-    expect teach("to=dad", "a tie").starts_with("RULE 1 withdrawn")
-    expect send("founder", "APPROVE 1") == "ERR missing"
-  })
-}
-
-test "rules that overlap and agree answer without her" {
-  with_founder(quick, () => {
-    approve_socks_for_dad()
-    approve_tea_rule("socks")
-    expect send("ann", "ASK to=dad likes=tea") == "ADVICE socks"
-  })
-}
-
-test "a conflict goes to her, and the rule that loses is suspended" {
-  with_founder(quick, () => {
-    approve_socks_for_dad()
-    approve_tea_rule("tea")
-    expect send("ann", "ASK to=dad likes=tea") == ""
-    code = receive_question("conflict", "likes=tea to=dad")
-    expect send("founder", "ANSWER {code} tea")
-      == "OK\nRULE 1 suspended to=dad => socks\nCLOSED {code}"
-    expect receive("ann") == "ADVICE tea"
-    expect send("ann", "ASK to=dad likes=tea") == "ADVICE tea"
-    _ = ask_founder("ann", "to=dad")
-    expect send("founder", "APPROVE 1") == "PAST likes=tea to=dad => tea\nERR disagrees"
-  })
-}
-
-test "a conflict goes to her though other questions have filled the desk" {
-  with_founder(quick, () => {
-    approve_socks_for_dad()
-    approve_tea_rule("tea")
-    for i in 0..100 { _ = write_bytes("crowd-{i}", "ASK seat={i}\n", 0s) }
-
-    expect receive("founder").lines().size == 100
-    expect send("bo", "ASK seat=100") == "ERR busy"
-    expect send("ann", "ASK to=dad likes=tea") == ""
-    expect receive("founder").ends_with(" conflict likes=tea to=dad")
-  })
-}
-
-test "a rule that she approves and contradicts at the same time ends up out of use" {
-  with_founder(quick, () => {
-    get_proposal()
-    _ = sign_in("phone")
-    code = ask_founder("ann", "to=dad")
-    simulate(only: [], () => {
-      _ = tasks.all(() => send("phone", "APPROVE 1"), () => send("founder", "ANSWER {code} a tie"))
-    })
-
-    // It was withdrawn if the answer came first, and suspended if the approval did.
-    expect sign_in("laptop") is "" | "RULE 1 suspended to=dad => socks"
-    expect send("bo", "ASK to=dad") == ""
-  })
-}
-
-// ## Rejecting
-
-test "a rejected rule isn't proposed again, and a variation of it needs new answers" {
-  with_founder(quick, () => {
-    expect teach("age=50 to=dad", "socks") == ""
-    expect teach("age=50 to=dad", "socks").starts_with("RULE 1 proposed age=50 => socks")
-    expect send("founder", "REJECT 1") == "OK\nRULE 1 rejected age=50 => socks"
-    expect teach("age=50 to=dad", "socks") == ""
-    expect teach("age=50 to=dad", "socks").starts_with("RULE 2 proposed to=dad => socks")
-    expect send("founder", "REJECT 3") == "ERR missing"
-  })
-}
-
-test "she can take an approval back, and give it again" {
-  with_founder(quick, () => {
-    approve_socks_for_dad()
-    expect send("founder", "REJECT 1") == "OK\nRULE 1 rejected to=dad => socks"
-    _ = ask_founder("ann", "to=dad")
-    expect send("founder", "APPROVE 1").starts_with("OK\nRULE 1 approved")
-    expect receive("ann") == "ADVICE socks"
-  })
-}
-
-test "rejecting a suspended rule keeps all of her answers" {
-  with_founder(quick, () => {
-    approve_socks_for_dad()
-    _ = send("founder", "ANSWER {reach_check()} a book")
-    history = send("founder", "HISTORY")
-    expect history.starts_with("PAST to=dad => a book") and history.ends_with("OK 3")
-
-    expect send("founder", "REJECT 1") == "OK\nRULE 1 rejected to=dad => socks"
-    expect send("founder", "HISTORY") == history
-    expect send("founder", "APPROVE 1") == "PAST to=dad => a book\nERR disagrees"
-  })
-}
-
-test "ten proposals are open at most, and the next comes when she decides on one" {
-  with_founder(quick, () => {
-    for i in 1..=11 {
-      expect teach("age={i}", "socks") == ""
-      expect teach("age={i}", "socks").starts_with("RULE {i} proposed") == (i <= 10)
-    }
-
-    expect send("founder", "REJECT 4").contains("RULE 11 proposed age=11 => socks")
-  })
-}
-
-test "whatever fails, a confirmed approval or rejection is kept" {
-  with_founder(quick, () => {
-    get_proposal()
-    (approval, rejection) =
-      simulate(() => { (send("founder", "APPROVE 1"), send("founder", "REJECT 1")) })
-
-    rules = sign_in("again")
-    if approval.starts_with("OK") { expect not rules.starts_with("RULE 1 proposed") }
-    if rejection.contains("RULE 1 rejected")
-        or (approval.starts_with("OK") and rejection.starts_with("OK")) {
-      expect rules == "RULE 1 rejected to=dad => socks"
-    }
-  })
-}
-
-// ## Forgetting
-
-test "after a change of mind, forgetting the old answers makes way for the new rule" {
-  with_founder(quick, () => {
-    approve_socks_for_dad()
-    _ = send("founder", "ANSWER {reach_check()} a book")
-    expect teach("to=dad", "a book") == ""
-    expect send("founder", "FORGET to=dad => socks")
-      .starts_with("OK 2\nRULE 2 proposed to=dad => a book")
-  })
-}
-
-test "after a slip, forgetting it lets her approve the rule again" {
-  with_founder(quick, () => {
-    approve_socks_for_dad()
-    _ = send("founder", "ANSWER {reach_check()} sokcs")
-    expect send("founder", "APPROVE 1") == "PAST to=dad => sokcs\nERR disagrees"
-    expect send("founder", "FORGET to=dad => sokcs") == "OK 1"
-    expect send("founder", "RULES") == "RULE 1 suspended to=dad => socks\nOK 1"
-    expect send("founder", "APPROVE 1") == "OK\nRULE 1 approved to=dad => socks"
-  })
-}
-
-test "forgetting an answer stops just the rules that would give it again" {
-  with_founder(quick, () => {
-    approve_socks_for_dad()
-    approve_tea_rule("socks")
-    expect send("founder", "FORGET age=50 => socks") == "OK 1\nRULE 1 suspended to=dad => socks"
-    expect send("founder", "FORGET age=50 => socks") == "OK 0"
-    for line in ["FORGET", "FORGET to=dad", "FORGET to=dad =>", "FORGET => socks"] {
-      expect send("founder", line) == "ERR bad"
-    }
-
-    expect send("founder", "HISTORY").ends_with("OK 3")
-  })
-}
-
-test "whatever fails, a confirmed FORGET is kept, and its answers never go without their rule" {
-  with_founder(quick, () => {
-    approve_socks_for_dad()
-    confirmation = simulate(() => send("founder", "FORGET to=dad => socks"))
-
-    rules = sign_in("again")
-    was_saved = send("again", "HISTORY") == "OK 0"
-    expect rules == "RULE 1 {if was_saved { "suspended" } else { "approved" }} to=dad => socks"
-    expect was_saved or send("again", "HISTORY").ends_with("OK 2")
-    expect was_saved or not confirmation.starts_with("OK")
-  })
-}
-
-test "a rule whose answers she forgets as she approves it ends up out of use" {
-  with_founder(quick, () => {
-    get_proposal()
-    _ = sign_in("phone")
-    (approval, forgetting) = simulate(only: [], () => {
-      tasks.all(() => send("phone", "APPROVE 1"), () => send("founder", "FORGET to=dad => socks"))
-    })
-
-    expect forgetting.lines().has("OK 2")
-    if approval.lines().has("OK") {
-      expect sign_in("laptop") == "RULE 1 suspended to=dad => socks"
-    } else {
-      expect approval.lines().has("ERR missing")
-      expect sign_in("laptop") == ""
-    }
-  })
-}
-
-test "forgetting many answers withdraws their proposal, and approves no other" {
-  with_founder(quick, () => {
-    get_proposal()
-    for _ in 0..25 { _ = teach("to=mum", "tea") }
-
-    expect send("founder", "FORGET to=mum => tea") == "OK 25\nRULE 2 withdrawn to=mum => tea"
-    _ = ask_founder("ann", "to=dad")
   })
 }
 

@@ -1,9 +1,46 @@
-// Runs the real main while she looks for the answers that stand in a rule's way.
+// ERR disagrees, and how she finds and strikes out the answers that stand in a rule's way.
 import tasks
 import server/scenarios { set_disk_fault, wait, write_bytes }
-import ./scene { ask_founder, receive, send, sign_in, teach, with_founder }
+import ./scene {
+  approve_socks_for_dad, ask_founder, expect_rule_answers, expect_written, quick, reach_check,
+  receive, send, sign_in, teach, with_founder,
+}
 
 with scenarios
+
+test "after a slip, forgetting it lets her approve the rule again" {
+  with_founder(quick, () => {
+    approve_socks_for_dad()
+    _ = send("founder", "ANSWER {reach_check()} sokcs")
+    expect send("founder", "APPROVE 1") == "PAST to=dad => sokcs\nERR disagrees"
+    expect send("founder", "FORGET to=dad => sokcs") == "OK 1"
+    expect send("founder", "RULES") == "RULE 1 suspended to=dad => socks\nOK 1"
+    expect send("founder", "APPROVE 1") == "OK\nRULE 1 approved to=dad => socks"
+  })
+}
+
+test "a rule that a recorded answer contradicts can't be written until she forgets that answer" {
+  with_founder(["--check-every=3", "--min-examples=3"], () => {
+    expect teach("age=50 to=dad", "tea") == ""
+    expect send("founder", "WRITE {each("to=dad", "age:40..50")} => socks")
+      == "PAST age=50 to=dad => tea\nERR disagrees"
+    expect send("founder", "RULES") == "OK 0"
+    expect send("founder", "FORGET to=dad => tea") == "OK 1"
+    expect_written(1, "to=dad => socks")
+  })
+}
+
+test "nor does writing a suspended rule bring it back while her contradiction stands" {
+  with_founder(["--check-every=3", "--min-examples=3"], () => {
+    expect_written(1, "to=dad => socks")
+    expect_rule_answers(2)
+    expect teach("to=dad", "tea") == "RULE 1 suspended to=dad => socks"
+    expect send("founder", "WRITE to=dad => socks") == "PAST to=dad => tea\nERR disagrees"
+    expect send("founder", "RULES") == "RULE 1 suspended to=dad => socks\nOK 1"
+    expect send("founder", "FORGET to=dad => tea") == "OK 1"
+    expect_written(1, "to=dad => socks")
+  })
+}
 
 test "a WRITE shows her the slip that blocks it, however many good answers came after" {
   with_founder([], () => {

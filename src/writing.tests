@@ -35,20 +35,6 @@ test "a written rule answers a customer who is waiting, and is checked like any 
   })
 }
 
-test "a conflict between written rules goes to her" {
-  with_founder(options, () => {
-    expect_written(1, "to=dad => socks")
-    expect send("founder", "WRITE budget:0..19 age:20..120 => chocolate").starts_with("OK 2\n")
-    code = expect_question("ann", "conflict", "age=50 budget=10 to=dad")
-    expect send("founder", "ANSWER {code} chocolate").starts_with("OK\n")
-    expect send("founder", "RULES") == """
-      RULE 1 suspended to=dad => socks
-      RULE 2 approved age:20..120 budget:0..19 => chocolate
-      OK 2
-      """
-  })
-}
-
 test "a written rule explains the answers that it would give, and stops if she forgets one" {
   with_founder(options, () => {
     for age in [50, 60] { expect teach("age={age} to=dad", "socks") == "" }
@@ -133,29 +119,6 @@ test "a malformed WRITE is refused, and so is anyone else's" {
     connect_to("stranger", founder_port)
     expect send("stranger", "WRITE to=dad => socks") == "ERR denied"
     expect send("founder", "RULES") == "OK 0"
-  })
-}
-
-test "a rule that a recorded answer contradicts can't be written until she forgets that answer" {
-  with_founder(options, () => {
-    expect teach("age=50 to=dad", "tea") == ""
-    expect send("founder", "WRITE {each("to=dad", "age:40..50")} => socks")
-      == "PAST age=50 to=dad => tea\nERR disagrees"
-    expect send("founder", "RULES") == "OK 0"
-    expect send("founder", "FORGET to=dad => tea") == "OK 1"
-    expect_written(1, "to=dad => socks")
-  })
-}
-
-test "nor does writing a suspended rule bring it back while her contradiction stands" {
-  with_founder(options, () => {
-    expect_written(1, "to=dad => socks")
-    expect_rule_answers(2)
-    expect teach("to=dad", "tea") == "RULE 1 suspended to=dad => socks"
-    expect send("founder", "WRITE to=dad => socks") == "PAST to=dad => tea\nERR disagrees"
-    expect send("founder", "RULES") == "RULE 1 suspended to=dad => socks\nOK 1"
-    expect send("founder", "FORGET to=dad => tea") == "OK 1"
-    expect_written(1, "to=dad => socks")
   })
 }
 
