@@ -130,7 +130,7 @@ The limits on facts, ranges and advice are checked at run time, as each is read.
 - That the search finds the best rules, which is compared with trying every rule, and the examples that she's shown. That includes which names get ranges, and that a range is as wide as her answers allow. So is that it resumes after a failure.
 - The relay as a whole, with its options, news and `HISTORY`. src/model.tests compares it with a plain model, over generated sessions of questions, commands, sign-outs, restarts and power failures, with and without ranges.
 - That no restart puts a check off. src/restarts.tests counts a rule's cases over generated stops, crashes and power failures, with a full disk and a changing `--check-every`.
-- When retries happen, and that an answer which she sends again is recorded once. src/outages.tests draws answers during a full disk or failing syncs, and her decisions before and after one.
+- When retries happen, and that an answer which she sends again is recorded once. src/unsaved.tests draws answers during a full disk or failing syncs, and her decisions before and after one.
 - That confirmed answers, decisions, `WRITE`s and `FORGET`s survive crashes, power failures and a full disk.
 - Customers who ask at once, her connections that act at once, and the limits on lines and on abandoned questions.
 
