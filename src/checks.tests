@@ -2,8 +2,8 @@
 import tasks
 import server/scenarios { checkpoint, close, power_loss, send_sigterm, start, wait, write_bytes }
 import ./scene {
-  approve_socks_for_dad, approve_tea_rule, ask_founder, code_in, expect_rule_answers, quick,
-  reach_check, receive, receive_question, send, sign_in, teach, with_founder,
+  approve_socks_for_dad, approve_tea_rule, ask_founder, code_in, expect_rule_answers,
+  expect_written, quick, reach_check, receive, receive_question, send, sign_in, teach, with_founder,
 }
 
 with scenarios
@@ -125,5 +125,18 @@ test "of three customers who ask at once, just one is sampled" {
     approve_socks_for_dad()
     replies = simulate(only: [], () => tasks.map_index(3, i => send("customer-{i}", "ASK to=dad")))
     expect replies.sorted() == ["", "ADVICE socks", "ADVICE socks"]
+  })
+}
+
+test "a new rule answers a customer who is waiting on a check only once the wait is over" {
+  with_founder(["--wait=3s", "--check-every=1"], () => {
+    expect_written(1, "to=dad => socks")
+    _ = write_bytes("ann", "ASK to=dad\n", 0s)
+    code = receive_question("check", "to=dad")
+    expect send("founder", "REJECT 1") == "OK\nRULE 1 rejected to=dad => socks"
+    expect_written(2, "to=dad => tea")
+    expect write_bytes("ann", "", 2500ms).bytes() == ""
+    expect receive("ann") == "ADVICE tea"
+    expect send("founder", "HISTORY") == "CLOSED {code}\nOK 0"
   })
 }

@@ -2,8 +2,8 @@
 import tasks
 import server/scenarios
 import ./scene {
-  approve_socks_for_dad, approve_tea_rule, ask_founder, get_proposal, quick, reach_check, send,
-  sign_in, teach, with_founder,
+  approve_socks_for_dad, approve_tea_rule, ask_founder, expect_written, get_proposal, quick,
+  reach_check, send, sign_in, teach, with_founder,
 }
 
 with scenarios
@@ -70,5 +70,17 @@ test "forgetting many answers withdraws their proposal, and approves no other" {
 
     expect send("founder", "FORGET to=mum => tea") == "OK 25\nRULE 2 withdrawn to=mum => tea"
     _ = ask_founder("ann", "to=dad")
+  })
+}
+
+test "forgetting a range of answers suspends just their rules, however many there are" {
+  with_founder(["--min-examples=100"], () => {
+    for n in 1..=40 { expect teach("n={n}", "socks") == "" }
+
+    for n in 1..=40 { expect_written(n, "n={n} => socks") }
+
+    suspended = List.filled_by(26, i => "RULE {10 + i} suspended n={10 + i} => socks")
+    expect send("founder", "FORGET n:10..35 => socks") == "OK 26\n{suspended.join("\n")}"
+    expect send("founder", "HISTORY").ends_with("\nOK 14")
   })
 }

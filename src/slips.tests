@@ -72,6 +72,15 @@ test "an APPROVE shows her just the answers that contradict its rule, the latest
   })
 }
 
+test "a refusal's answers are sent only to the connection that was refused" {
+  with_founder([], () => {
+    expect teach("to=dad", "tea") == ""
+    expect sign_in("phone") == ""
+    expect send("founder", "WRITE to=dad => socks") == "PAST to=dad => tea\nERR disagrees"
+    for other in ["phone", "teacher"] { expect receive(other) == "" }
+  })
+}
+
 // Leaves out the news.
 fn reply_in(text: Str) -> Text {
   text.lines().filter(line => line.cut(' ').0 is "PAST" | "OK" | "ERR").join("\n")

@@ -162,6 +162,33 @@ test "a contradiction is saved once writes work again, as if she had sent it aga
   })
 }
 
+test "of three answers that hold one rule, just the first is saved by itself" {
+  with_founder(["--check-every=1"], () => {
+    expect_written(1, "to=dad => socks")
+    set_disk_fault(each(failed_writes))
+    customers = ["ann", "bo", "cy"]
+    var codes = List<Text>()
+    for i, why in ["check", "held", "held"] {
+      codes.push(expect_question(customers[i], why, "age={50 + 10 * i} to=dad"))
+      expect send("founder", "ANSWER {codes[i]} tea") == "ERR down"
+    }
+
+    set_disk_fault(:ok)
+    wait(10s)
+    expect customers.map(customer => receive(customer)) == ["ADVICE tea", "", ""]
+    expect receive("founder") == "RULE 1 suspended to=dad => socks\nCLOSED {codes[0]}"
+    expect send("founder", "HISTORY") == "PAST age=50 to=dad => tea\nOK 1"
+
+    expect send("founder", "ANSWER {codes[0]} tea") == "ERR missing"
+    for i in 1..3 {
+      expect send("founder", "ANSWER {codes[i]} tea") == "OK\nCLOSED {codes[i]}"
+      expect receive(customers[i]) == "ADVICE tea"
+    }
+
+    expect send("founder", "HISTORY").ends_with("\nOK 3")
+  })
+}
+
 test "a contradiction is tried once more at an orderly stop" {
   with_founder(quick, () => {
     _ = fail_to_contradict(each(failed_writes))
@@ -257,6 +284,23 @@ test "whatever fails during a retry, the answer is recorded once at most, and be
 }
 
 // ## Rules that she approves afterwards
+
+test "approving or writing a held rule doesn't free it" {
+  with_founder(["--check-every=1"], () => {
+    expect_written(1, "to=dad => socks")
+    code = expect_question("ann", "check", "to=dad")
+    set_disk_fault(each(failed_writes))
+    expect send("founder", "ANSWER {code} tea") == "ERR down"
+
+    set_disk_fault(:ok)
+    (line, reply) = each(("APPROVE 1", "OK"), ("WRITE to=dad => socks", "OK 1"))
+    expect send("founder", line) == reply
+    wait(9s)
+    expect receive("ann") == "ADVICE tea"
+    expect receive("founder") == "RULE 1 suspended to=dad => socks\nCLOSED {code}"
+    expect send("founder", "HISTORY") == "PAST to=dad => tea\nOK 1"
+  })
+}
 
 test "an unsaved answer isn't retried for a rule that she approves afterwards" {
   with_founder(quick, () => {
