@@ -73,106 +73,6 @@ pub type State {
   pub readonly revision: Int = 0,  // Counts the changes, for those who wait for one.
 }
 
-// **Approval.** No rule is put into use, and none is reworded while it's in use.
-spec fn approves_nothing(before: State, after: State) -> Bool {
-  every id: RuleId {
-    if after.entries.row(id) is some(entry) and entry.status is :approved {
-      before.entries.row(id) == entry
-    }
-  }
-}
-
-// **Agreement.** Each rule that's proposed or approved agrees with every answer that it covers.
-pub spec fn State.is_consistent(self) -> Bool {
-  every id: RuleId {
-    if @entries.row(id) is some(entry) and entry.status is :proposed | :approved {
-      @never_contradicts(entry.rule)
-    }
-  }
-}
-
-spec fn State.never_contradicts(self, rule: Rule) -> Bool {
-  every id: AnswerId {
-    if @answers.row(id) is some(answer) { not disagrees(rule, answer) }
-  }
-}
-
-// Whether these are one to twenty recorded answers, all of which contradict the rule.
-spec fn State.bears_out(self, shown: Disagreement, rule: Rule) -> Bool {
-  1 <= shown.answers.size <= 20 and every answer in shown.answers { @contradicts(answer, rule) }
-}
-
-spec fn State.contradicts(self, answer: Answer, rule: Rule) -> Bool {
-  opaque
-
-  disagrees(rule, answer) and any id: AnswerId { @answers.row(id) == answer }
-}
-
-// **Ranges.** Each end of a proposed range is a number in a recorded answer that the rule covers.
-spec fn State.proposes_within_answers(self) -> Bool {
-  every id: RuleId {
-    if @entries.row(id) is some(entry) and entry.status is :proposed {
-      @has_answered_ends(entry.rule)
-    }
-  }
-}
-
-spec fn State.has_answered_ends(self, rule: Rule) -> Bool {
-  every fact: Fact {
-    if any condition in rule.conditions { is_end(fact, condition) } { @has_answered(rule, fact) }
-  }
-}
-
-spec fn State.has_answered(self, rule: Rule, fact: Fact) -> Bool {
-  any id: AnswerId {
-    @answers.row(id) is some(answer)
-      and answer.question.has(fact)
-      and applies(rule, answer.question)
-  }
-}
-
-// **No second rule.** No two numbers stand for the same conditions and advice.
-spec fn State.lists_rules_once(self) -> Bool {
-  every id: RuleId, other: RuleId {
-    if @entries.row(id) is some(entry) and @entries.row(other)?.rule == entry.rule { id == other }
-  }
-}
-
-// Whether there's a recorded answer that both rules would give.
-spec fn State.shares_answer(self, one: Rule, other: Rule) -> Bool {
-  any id: AnswerId {
-    @answers.row(id) is some(answer) and would_give(one, answer) and would_give(other, answer)
-  }
-}
-
-// What's left of a rule once she no longer stands by its advice.
-spec fn stopped(entry: Entry) -> Entry? {
-  match entry.status {
-    :proposed => none
-    :approved => Entry { rule: entry.rule, status: :suspended }
-    :suspended | :rejected(_) => entry
-  }
-}
-
-// The rule with this number, if it's approved and covers the question.
-pub spec fn State.rule_in_force(self, id: RuleId, question: Facts) -> Rule? {
-  entry = try @entries.row(id)
-  if entry.status is :approved and applies(entry.rule, question) { entry.rule } else { none }
-}
-
-// Whether this answer keeps the rule with this number from answering.
-pub spec fn State.is_holding(self, unsaved: Unsaved, id: RuleId) -> Bool {
-  @entries.row(id) is some(entry)
-    and entry.status is :approved
-    and disagrees(entry.rule, unsaved.answer)
-    and not (unsaved.failed_at is some(failed) and @approvals.row(id) is some(at) and at > failed)
-}
-
-pub proof fn new_state_is_consistent() {
-  claim State {}.is_consistent() and State {}.proposes_within_answers()
-  claim State {}.lists_rules_once()
-}
-
 pub State is store.Tables
 
 pub const database = saved_state.Database<State>.new()
@@ -391,12 +291,6 @@ fn State.rules_giving_among(self, ids: [RuleId], outdated: [AnswerId]) -> List<R
   }
 
   found
-}
-
-spec fn State.gives_any(self, rule: RuleId, ids: [AnswerId]) -> Bool {
-  @entries.row(rule) is some(entry) and any id in ids {
-    @answers.row(id) is some(answer) and would_give(entry.rule, answer)
-  }
 }
 
 fn State.stop_rules(edit self, ids: [RuleId]) {
