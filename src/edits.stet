@@ -49,7 +49,7 @@ pub fn State.apply(edit self, change: Change) -> Outcome {
 
   match change {
     :record(answer) => @record(answer)
-    :retry(unsaved) => if @is_held_by(unsaved) {
+    :retry(unsaved) => if unsaved.holds_any_rule(self) {
       @record(unsaved.answer)
     } else {
       fail Refusal.missing
@@ -215,8 +215,13 @@ fn State.write(edit self, rule: Rule) -> RuleId {
 
   if not @agrees_with(rule) { fail @disagreement(rule) }
 
-  id = @number_of(rule) else @add(Entry { rule, status: :proposed })
-  @put_into_use(id, rule)
+  if @number_of(rule) is some(listed) {
+    @put_into_use(listed, rule)
+    return listed
+  }
+
+  id = @add(Entry { rule, status: :approved })
+  @date_approval(id)
   id
 }
 
@@ -253,9 +258,4 @@ fn State.add(edit self, entry: Entry) -> RuleId {
   @last_rule = RuleId(Int(@last_rule) + 1)
   @entries.insert(@last_rule, entry)
   @last_rule
-}
-
-fn State.put_into_use(edit self, id: RuleId, rule: Rule) {
-  if @entries.get(id)?.status is not some(:approved) { @approvals.put(id, @revision + 1) }
-  @entries.put(id, Entry { rule, status: :approved })
 }

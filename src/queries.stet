@@ -192,26 +192,3 @@ fn State.rules_giving_among(self, ids: [RuleId], outdated: [AnswerId]) -> List<R
 
   found
 }
-
-// Whether this answer holds any rule.
-pub fn State.is_held_by(self, unsaved: Unsaved) -> Bool {
-  claim result == holds_a_rule(unsaved, self)
-
-  for row in @entries.all() {
-    entry = row.value()
-    if entry.status is :approved and @holds(unsaved, row.key(), entry.rule) { return true }
-  }
-
-  false
-}
-
-// Whether this answer holds this approved rule. Her later word wins, so it can't hold one that came
-// into use after it got ERR down.
-pub fn State.holds(self, unsaved: Unsaved, id: RuleId, rule: Rule) -> Bool {
-  claim if @entries.row(id) == Entry { rule, status: :approved } {
-    result == @is_holding(unsaved, id)
-  }
-
-  rule.is_contradicted_by(unsaved.answer)
-    and not (unsaved.failed_at is some(failed) and @approvals.get(id) is some(at) and at > failed)
-}

@@ -34,7 +34,7 @@ fn retry(code: Code) {
 
   unsaved = Desk.begin_retry(code) else return
   reservation = Reservation(code)
-  if not database.state().is_held_by(unsaved) { return }
+  if not unsaved.holds_any_rule(database.state()) { return }
   _ = changes.save(:retry(unsaved))
   _ = Desk.deliver(reservation.code, unsaved.answer.advice)
 }

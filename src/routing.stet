@@ -85,7 +85,7 @@ pub fn route(state: State, unsaved: [Frozen<Unsaved>], question: Facts) -> Route
   if covering.any(id => state.rule(id).advice != advice) { return :to_founder(:conflict) }
   for id in covering {
     rule = state.rule(id)
-    if unsaved.any(answer => state.holds(answer, id, rule)) { return :to_founder(:held) }
+    if unsaved.any(answer => answer.holds(state, id, rule)) { return :to_founder(:held) }
   }
 
   :by_rule(advice, covering)

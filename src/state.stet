@@ -1,5 +1,5 @@
 // What the relay has learned, which is saved, and the rules that the store holds each change to.
-part edits, promises, queries
+part edits, holding, promises, queries
 
 import server/saved_state
 import server/store
@@ -39,15 +39,10 @@ pub fn Entry.explains(self, id: AnswerId, answer: Answer) -> Bool {
   }
 }
 
-// An answer that she has given, and that the State lacks. `failed_at` is the State's revision when
-// she got ERR down for it, and is none until then.
-pub data Unsaved { answer: Answer, failed_at: Int? = none }
-
 pub type State {
   pub readonly answers: store.Table<AnswerId, Answer> = store.Table(),
   pub readonly entries: store.Table<RuleId, Entry> = store.Table(),
-  // The revision at which each rule last came into use, if that was since the relay started. No
-  // unsaved answer is older than that.
+  // The revision at which each rule last came into use. See holding.stet.
   approvals: store.Table<RuleId, Int, store.Unsaved> = store.Table(),
   last_answer: AnswerId = AnswerId(0),
   last_rule: RuleId = RuleId(0),
