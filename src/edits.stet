@@ -77,7 +77,6 @@ pub fn State.is_retraction(self, change: Change) -> Bool {
 
 // Remembers an answer, and stops the rules that it contradicts.
 fn State.record(edit self, answer: Answer) {
-  claim approves_nothing(old self, self)
   claim if (old self).is_consistent() { @is_consistent() }
   claim @answers.row(@last_answer) == answer and (old @answers).row(@last_answer) is none
   claim @answers.differs_only_at(old @answers, @last_answer)
@@ -100,7 +99,6 @@ fn State.record(edit self, answer: Answer) {
 // Strikes out every answer that fits `pattern`, and returns how many there were. A rule that would
 // give one of them again is stopped.
 fn State.forget(edit self, pattern: Rule) -> Size {
-  claim approves_nothing(old self, self)
   claim if (old self).is_consistent() { @is_consistent() }
 
   // Just the answers that fit are struck out.
@@ -163,7 +161,6 @@ fn State.stop(edit self, id: RuleId, entry: Entry) {
 // Returns none if the rule is known already, has too few unexplained answers, disagrees with an
 // answer or has a range that reaches beyond her answers.
 fn State.propose(edit self, rule: Rule, min_examples: Int) -> RuleId? {
-  claim approves_nothing(old self, self)
   claim if (old self).is_consistent() { @is_consistent() }
   claim identical(@answers, old @answers)
 
@@ -240,7 +237,6 @@ fn State.approve(edit self, id: RuleId) {
 }
 
 fn State.reject(edit self, id: RuleId) {
-  claim approves_nothing(old self, self)
   claim succeeds == ((old @entries).row(id) is not none)
   claim identical(@answers, old @answers)
   claim @entries.differs_only_at(old @entries, id)

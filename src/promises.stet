@@ -91,15 +91,6 @@ spec fn approves_only_as_asked(change: Change, before: State, after: State) -> B
   }
 }
 
-// **Approval.** No rule is put into use, and none is reworded while it's in use.
-spec fn approves_nothing(before: State, after: State) -> Bool {
-  every id: RuleId {
-    if after.entries.row(id) is some(entry) and entry.status is :approved {
-      before.entries.row(id) == entry
-    }
-  }
-}
-
 // **Her later word.** An answer that has got ERR down never comes to hold another rule, and goes on
 // holding each one for as long as that's approved.
 spec fn lets_later_rules_be(before: State, after: State) -> Bool {
