@@ -32,8 +32,7 @@ fn commit(change: Change) -> Outcome {
     saved_state.Database.change returned _ and State.apply returned result
   }
 
-  is_full = room.is_full(database.state())
-  is_reserve_full = room.is_reserve_full(database.state())
+  fullness = room.fullness(database.state())
   database.change(rules.no_caller(), (state, tx) => {
     claim if succeeds {
       is_carried_out(change, old state, state) and does_no_harm(change, old state, state)
@@ -45,13 +44,15 @@ fn commit(change: Change) -> Outcome {
     is_retraction = state.is_retraction(change)
     rows = state.size()
     outcome = state.apply(change)
-    if state.size() > rows and if is_retraction { is_reserve_full } else { is_full } {
-      Log.line("can't save a change: there's no room for it in memory")
-      fail Refusal.down
+    match room.grant_for(fullness, is_retraction, adds_row: state.size() > rows) {
+      :ordinary => {}
+      :from_reserve => tx.allow_when_full()
+      :refused => {
+        Log.line("can't save a change: there's no room for it in memory")
+        fail Refusal.down
+      }
     }
 
-    // What an approval adds has been set aside for its rule.
-    if is_retraction or is_full { tx.allow_when_full() }
     outcome
   }) catch error.Error(failure) {
     Log.line("can't save a change: {failure}")

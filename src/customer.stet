@@ -17,7 +17,7 @@ pub data Policy { patience: Duration }
 // However a wait ends, even by a reset or a panic, the desk hears of it.
 unique type Place { code: Code, question: Facts, is_check: Bool } cleanup leave(code)
 
-fn leave(code: Code) { Desk.leave(code, room.is_full(database.state())) }
+fn leave(code: Code) { Desk.leave(code, room.is_store_full()) }
 
 pub fn handle_connection(edit connection: listener.Connection, policy: Policy) {
   // The question is the line that was just read.
@@ -47,7 +47,7 @@ pub fn handle_connection(edit connection: listener.Connection, policy: Policy) {
   claim never uses tasks except [
     ask,
     Desk,
-    room.is_full,
+    room.is_store_full,
     check_room,
     saved_state.Store.state,
     send_held_replies,
@@ -94,21 +94,15 @@ fn parse(line: [u8]) -> Facts {
   words.parse_facts(request[1..]) else fail Refusal.bad
 }
 
-// Refuses a question that would go to her, if there's no memory for it, or for another answer that
-// can't be saved and so stays on the desk. The rules go on answering the rest.
 fn check_room(question: Facts) {
-  claim if fails {
-    room.is_full returned true or room.wait_for_question returned false
-  }
+  claim if fails { room.check_for_question failed }
 
-  is_desk_full = Desk.has_many_unsaved() and room.is_full(database.state())
-  if not is_desk_full and not room.is_short() { return }
-  if route(question) is :by_rule(_, rules)
-      and not Desk.is_check_due(rules, listener.is_draining()) {
-    return
-  }
+  room.check_for_question(Desk.unsaved_count(), () => would_go_to_her(question))
+}
 
-  if is_desk_full or not room.wait_for_question() { fail Refusal.busy }
+fn would_go_to_her(question: Facts) -> Bool {
+  :by_rule(_, rules) = route(question) else return true
+  Desk.is_check_due(rules, listener.is_draining())
 }
 
 // It can't wait, so it reads the state and the unsaved answers at the same moment.
@@ -150,7 +144,7 @@ fn ask(edit connection: listener.Connection, question: Facts, policy: Policy) ->
   // can't wait.
   claim never uses tasks except [
     wait_until,
-    room.is_full,
+    room.is_store_full,
     listener.is_draining,
     Desk,
     saved_state.Store.state,

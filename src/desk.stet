@@ -3,6 +3,7 @@
 must only panic explicitly
 
 import tasks
+import ./room
 import ./routing { Reason }
 import ./sampling { Interval, Sampler, Streaks }
 import ./state { database, RuleId, Unsaved }
@@ -11,9 +12,6 @@ import ./words { Advice, Answer, Facts }
 const max_waiting = 1_000
 const max_waiting_per_address = 100
 const max_abandoned = 1_000
-
-// How many abandoned questions, and how many unsaved answers, fit beside a full store.
-const max_kept_when_full = 64
 
 // The founder's connections and the search wait on `changed`, and customers on `resolved`.
 pub const changed = tasks.Notify.new()
@@ -54,7 +52,7 @@ pub shared port Desk = Tickets {
   streaks,
   reply,
   leave,
-  has_many_unsaved,
+  unsaved_count,
   unsaved_answers,
   unsaved_codes,
   begin_save,
@@ -300,7 +298,7 @@ fn Tickets.leave(edit self, code: Code, is_full: Bool = false) {
   @open[@find(code) else return].is_awaited = false
   @announce()
 
-  most = if is_full { max_kept_when_full } else { max_abandoned }
+  most = if is_full { room.max_abandoned_when_full } else { max_abandoned }
   if @open.count(ticket => not @is_pending(ticket)) > most {
     oldest = @open.find_where(ticket => not @is_pending(ticket)) else panic("there are some")
     _ = @open.remove(oldest)
@@ -319,7 +317,7 @@ spec fn leaves_others_alone(code: Code, before: Tickets, after: Tickets) -> Bool
 
 // ## Her answers
 
-fn Tickets.has_many_unsaved(self) -> Bool { @unsaved.size >= max_kept_when_full }
+fn Tickets.unsaved_count(self) -> Size { @unsaved.size }
 
 // Each question is routed by these, so they're shared and not copied.
 fn Tickets.unsaved_answers(self) -> List<Frozen<Unsaved>> {

@@ -1,8 +1,6 @@
 // Runs the search in the background after each change, and proposes what it finds.
 import cores
-import runtime
 import tasks
-import server/config
 import ./changes
 import ./desk
 import ./room
@@ -24,7 +22,7 @@ pub fn run(min_examples: Int, numbers: [Name]) {
   var searched: Int? = none
   while desk.changed.wait_until(forever, () => searched != database.state().revision) {
     searched = tasks.isolated(
-      limits: search_limits(),
+      limits: room.search_limits(),
       () => search_once(min_examples, numbers),
     ) catch e {
       Log.line("the search for rules will be tried again: {e}")
@@ -36,24 +34,15 @@ pub fn run(min_examples: Int, numbers: [Name]) {
   }
 }
 
-// The search copies her answers. Like the store, it has to leave a quarter of memory free, or a
-// connection could be stopped in its place.
-fn search_limits() -> tasks.Limits {
-  limit = runtime.read(:memory_limit) else return tasks.Limits {}
-  used = runtime.read(:memory_long_lived) else return tasks.Limits {}
-  tasks.Limits { memory: max(limit / 4 * 3 - used, 0) }
-}
-
 // Returns the revision that it searched, or none if it was canceled.
 fn search_once(min_examples: Int, numbers: [Name]) -> Int? {
-  // It would only be stopped, and even that takes memory that she may need.
-  if not config.has_memory_for_growth() { fail Shortage.out_of_memory }
+  if not room.can_begin_search() { fail Shortage.out_of_memory }
 
   snapshot = database.state()
   revision = snapshot.revision
   found = tasks.cancel_when(
     () => cores.compute(() => candidates(snapshot, min_examples, numbers)),
-    room.wait_until_needed,
+    room.wait_until_search_must_stop,
   ) else {
     if tasks.is_canceled() { return none }
     fail Shortage.out_of_memory

@@ -1,14 +1,35 @@
-// Shares out memory, so that she can always sign in and stop a rule. The sizes here were measured,
-// and the scripts in test/ try them.
+// Shares out memory, so that she can always sign in and stop a rule. All that's refused for lack of
+// it is decided here, with a section for each thing. The sizes were measured, and the scripts in
+// test/ try them.
 //
-// Data may take three quarters of the limit. The rest is for the code, the store's reserve and her
-// connections. At 91% the runtime begins to cut connections off, whoever's they are.
+// There are three measures, each with its own test:
+// - `data_fits` counts what lasts, which is her answers, her rules and the connections' tasks. That
+//   decides whether another answer, rule or customer is taken on.
+// - `is_use_past` counts all that's in use. That decides when the search gives way.
+// - `can_spare` asks the runtime for room to work in, which it gives up to 91% of the limit. That
+//   decides whether a question goes to her, and whether a FORGET is tried.
+//
+// The aim is to stay under 94%, where the runtime stops any connection, even hers. From 87.5% it
+// stops one that grows past 64 KB.
 import runtime
 import tasks
+import server/config
 import ./refusal { Refusal }
 import ./rule { Rule }
 import ./state { database, State }
 import ./words { Answer }
+
+// The shares of the memory limit. What `data` leaves is for the code, the store's reserve and her
+// connections.
+table Share       | parts: Int | out_of: Int {
+  data            | 3          | 4    // All that lasts. The search may fill what's left of it.
+  reserve         | 1          | 50   // What answers that stop a rule may add to that.
+  first_customers | 1          | 48   // Connections that are let in even beside a full store.
+  slow_arrivals   | 75         | 100  // Past this, customers are let in more slowly.
+  stop_search     | 80         | 100  // Past this, the search is stopped.
+}
+
+fn Share.of(self, limit: Int) -> Int { limit / @out_of * @parts }
 
 // Its count toward a check and the time of its approval, which may both be added on a full store.
 const bytes_per_rule = 96
@@ -28,83 +49,125 @@ const bytes_per_crowd = 384 << 10
 // this long.
 const release_delay = 2s
 
-// Whether there's no room for another answer or rule.
-pub fn is_full(state: State) -> Bool { not fits(set_aside(state)) }
+// ## The three measures
 
-// The same for an answer that stops a rule, which may use another fiftieth of the limit.
-pub fn is_reserve_full(state: State) -> Bool {
+// How much of the data's share is left, or none if there's no limit.
+fn left_for_data() -> Int? {
+  limit = try runtime.read(:memory_limit)
+  Share.data.of(limit) - try runtime.read(:memory_long_lived)
+}
+
+fn data_fits(bytes: Int) -> Bool { bytes <= (left_for_data() else return true) }
+
+fn is_use_past(share: Share, with_bytes: Int = 0) -> Bool {
   limit = runtime.read(:memory_limit) else return false
-  not fits(set_aside(state) - limit / 50)
+  used = runtime.read(:memory) else return false
+  used + with_bytes > share.of(limit)
 }
 
-fn set_aside(state: State) -> Int {
-  state.entries.size() * bytes_per_rule + connections_over_minimum() * bytes_per_connection
+// The room is given up at once, or the store couldn't use it.
+fn can_spare(bytes: Size) -> Bool { runtime.reserve(bytes, is_lasting: false) is not none }
+
+// If this much isn't free, waits for what has been freed to be released.
+fn wait_for_release(bytes: Size) {
+  if not can_spare(bytes) { _ = tasks.sleep(release_delay) }
 }
+
+// ## Answers and rules
+// A new one gets ERR down once the store is full, unless it's an answer that stops a rule.
+
+pub type Fullness = roomy | full | reserve_spent
+
+pub fn fullness(state: State) -> Fullness {
+  limit = runtime.read(:memory_limit) else return :roomy
+  set_aside =
+    state.entries.size() * bytes_per_rule + connections_over_minimum() * bytes_per_connection
+  if data_fits(set_aside) { return :roomy }
+  if data_fits(set_aside - Share.reserve.of(limit)) { :full } else { :reserve_spent }
+}
+
+pub fn is_store_full() -> Bool { fullness(database.state()) is not :roomy }
+
+pub type Grant = ordinary | from_reserve | refused
+
+// A change that adds no row is never refused, since what an approval adds has been set aside for
+// its rule. A retraction may always use the reserve, in case the store finds itself full first.
+pub table grant_for(store: Fullness, is_retraction: Bool, adds_row: Bool) -> Grant {
+  :roomy         | false | _    => :ordinary
+  :full          | false | true => :refused
+  :reserve_spent | _     | true => :refused
+  _              | _     | _    => :from_reserve
+}
+
+// ## Customers' connections
+// A new one gets ERR busy if it wouldn't fit beside the data.
 
 // Whether there's room for the customer whose connection has just been accepted.
 pub fn can_admit(state: State) -> Bool {
   connections_over_minimum() == 0
-    or fits(state.entries.size() * bytes_per_rule + open_files() * bytes_per_arrival)
+    or data_fits(state.entries.size() * bytes_per_rule + open_files() * bytes_per_arrival)
 }
 
-// A few connections fit even beside a full store.
 fn connections_over_minimum() -> Int {
   limit = runtime.read(:memory_limit) else return 0
-  max(open_files() - limit / 48 / bytes_per_arrival, 0)
+  max(open_files() - Share.first_customers.of(limit) / bytes_per_arrival, 0)
 }
 
 // Nearly all are connections. This counts those that have yet to be served, or are being closed.
 fn open_files() -> Int { runtime.read(:handles_open) else 0 }
 
-// Whether this much more data would fit.
-fn fits(bytes: Int) -> Bool {
-  limit = runtime.read(:memory_limit) else return true
-  used = runtime.read(:memory_long_lived) else return true
-  used + bytes <= limit / 4 * 3
+// ## Questions
+// One that would go to her gets ERR busy if there's no memory for it, or for another answer that
+// can't be saved and so stays on the desk. The rules go on answering the rest.
+
+const max_unsaved_when_full = 64
+
+// Past this many, a question whose customer leaves takes the place of the oldest such question.
+pub const max_abandoned_when_full = 64
+
+// `goes_to_her` is slow, so it's only asked when memory is short.
+pub fn check_for_question(unsaved_answers: Int, goes_to_her: nonblocking fn() -> Bool) {
+  claim if fails {
+    is_store_full returned true or can_spare(bytes_per_question) returned false
+  }
+
+  has_too_many_unsaved = unsaved_answers >= max_unsaved_when_full and is_store_full()
+  if not has_too_many_unsaved and can_spare(bytes_per_crowd) { return }
+  if not goes_to_her() { return }
+  if has_too_many_unsaved { fail Refusal.busy }
+
+  wait_for_release(bytes_per_crowd)
+  if not can_spare(bytes_per_question) { fail Refusal.busy }
 }
-
-// ## Room to work
-
-// Whether the runtime is close to cutting connections off.
-pub fn is_short() -> Bool { not has_room(bytes_per_crowd) }
-
-// Returns whether another question can go on the desk, once what was freed is released.
-pub fn wait_for_question() -> Bool {
-  if is_short() { _ = tasks.sleep(release_delay) }
-  has_room(bytes_per_question)
-}
-
-pub fn wait_for_command() {
-  if not has_room(bytes_per_command) { _ = tasks.sleep(release_delay) }
-}
-
-// The room is given up at once, or the store couldn't use it.
-fn has_room(bytes: Size) -> Bool { runtime.reserve(bytes, is_lasting: false) is not none }
 
 // ## The search
-// It may fill what the data leaves of its three quarters, but has to give that up to customers.
+// It copies her answers, so it's the first thing to give way. It's tried again later.
 
-// Returns once the search has to stop, or this task is canceled.
-pub fn wait_until_needed() {
-  while tasks.sleep(10ms) is :woke and not is_past(80, 0) {}
+// It isn't begun once data takes 70% of the limit. It would only be stopped, and even that takes
+// memory that she may need.
+pub fn can_begin_search() -> Bool { config.has_memory_for_growth() }
+
+pub fn search_limits() -> tasks.Limits {
+  tasks.Limits { memory: max(left_for_data() else return tasks.Limits {}, 0) }
+}
+
+// Returns once the search has to give its memory up to customers, or this task is canceled.
+pub fn wait_until_search_must_stop() {
+  while tasks.sleep(10ms) is :woke and not is_use_past(:stop_search) {}
 }
 
 // Slows down a crowd that could use up memory before the search has stopped.
 pub fn pace_arrivals() {
-  if is_past(75, open_files() * bytes_per_arrival) { _ = tasks.sleep(1ms) }
+  if is_use_past(:slow_arrivals, open_files() * bytes_per_arrival) { _ = tasks.sleep(1ms) }
 }
 
-// Whether all that's in use, with this much more, is over this share of the limit.
-fn is_past(percent: Int, bytes: Int) -> Bool {
-  limit = runtime.read(:memory_limit) else return false
-  used = runtime.read(:memory) else return false
-  used + bytes > limit / 100 * percent
-}
+// ## Her commands
+// Each may wait for memory, but only a FORGET is refused before it's tried, with ERR down.
 
-// ## FORGET
+pub fn wait_for_command() { wait_for_release(bytes_per_command) }
+
 // The store packs small rows into pages. It takes in a small change bit by bit, but for a large one
 // it copies every page that's touched, once the change can no longer be stopped or refused.
-
 const max_small_change = 2_000  // In rows.
 const bytes_per_removal = 100
 const bytes_per_row = 40
@@ -113,7 +176,7 @@ const max_packed_size = 1 << 10
 
 pub fn check_for_forget(pattern: Rule) {
   bytes = bytes_to_forget(database.state(), pattern) else bytes_per_command
-  if not has_room(bytes) {
+  if not can_spare(bytes) {
     Log.line("there's no room for a FORGET that needs {bytes} bytes of memory")
     fail Refusal.down
   }
