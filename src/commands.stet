@@ -1,14 +1,13 @@
 // The founder's commands. README.md lists them.
-import server/listener { Connection }
 import ./changes
 import ./condition { Condition, Conditions, meets_all }
 import ./desk { Code, Desk, Reservation }
-import ./news
 import ./refusal { Refusal }
+import ./reply { Reply }
 import ./room
 import ./rule { Rule }
-import ./state { Change, database, Disagreement, max_answers_shown, Outcome, RuleId }
-import ./wire { Batch }
+import ./state { AnswerId, Change, database, max_answers_shown, Outcome, RuleId }
+import ./wire
 import ./words { Advice }
 
 // Whether these words of hers call for this change.
@@ -35,8 +34,8 @@ spec fn spells_out(request: [Str], rule: Rule) -> Bool {
   }
 }
 
-// Sends any list that the reply begins with, and returns its last line, which begins with OK.
-pub fn run(line: [u8], edit connection: Connection) -> Text {
+// Returns a reply that ends with OK, or fails with the reason for an ERR.
+pub fn run(line: [u8]) -> Reply {
   // A line changes only what it asks for. So a rule is approved only by APPROVE and its number, or
   // by WRITE and its words.
   claim before wire.split_words(text) { text == line }
@@ -44,7 +43,8 @@ pub fn run(line: [u8], edit connection: Connection) -> Text {
     last wire.split_words returned request and asks_for(request, change)
   }
 
-  // She gets OK only once that change is saved.
+  // She gets OK only once that change is saved, so nothing can be sent from here.
+  claim never uses network
   claim changes.save.calls.size <= 1
   claim if succeeds {
     changes.save returned _
@@ -65,17 +65,11 @@ pub fn run(line: [u8], edit connection: Connection) -> Text {
     ["REJECT", id] => reject(parse_rule_id(id))
     ["WRITE", ..] => write(parse_rule(request[1..]))
     ["FORGET", ..] => forget(parse_rule(request[1..]))
-    ["HISTORY"] => history(edit connection, [])
-    ["HISTORY", ..] => history(edit connection, parse_conditions(request[1..]))
-    ["RULES"] => list_rules(edit connection)
+    ["HISTORY"] => history([])
+    ["HISTORY", ..] => history(parse_conditions(request[1..]))
+    ["RULES"] => list_rules()
     ["ANSWER" | "APPROVE" | "REJECT" | "RULES", ..] => fail Refusal.bad
     else => fail Refusal.unknown
-  } catch Disagreement(shown) {
-    var batch = Batch()
-    for answer in shown.answers { batch.add(edit connection, news.past_line(answer)) }
-
-    batch.send(edit connection)
-    fail Refusal.disagrees
   }
 }
 
@@ -95,7 +89,7 @@ fn parse_rule_id(text: Str) -> RuleId { RuleId(text.parse_digits(10) else fail R
 
 // The customer hears only once the answer is saved, so no crash can make the relay forget advice
 // that it has passed on.
-fn answer(code: Code, advice: Advice) -> Text {
+fn answer(code: Code, advice: Advice) -> Reply {
   claim before Desk.deliver(to, what) {
     to == code
       and what == advice
@@ -109,57 +103,51 @@ fn answer(code: Code, advice: Advice) -> Text {
   given = Desk.begin_save(code, advice) else fail Refusal.missing
   reservation = Reservation(code)
   _ = changes.save(:record(given))
-  if Desk.deliver(reservation.code, advice) { "OK" } else { "OK late" }
+  Reply { last_line: if Desk.deliver(reservation.code, advice) { "OK" } else { "OK late" } }
 }
 
-fn confirm(outcome: Outcome) -> Text {
-  match outcome {
+fn confirm(outcome: Outcome) -> Reply {
+  last_line = match outcome {
     :done => "OK"
     :struck_out(count) => "OK {count}"
     :written(id) => "OK {id}"
   }
+
+  Reply { last_line }
 }
 
-fn approve(id: RuleId) -> Text { confirm(changes.save(:approve(id))) }
+fn approve(id: RuleId) -> Reply { confirm(changes.save(:approve(id))) }
 
-fn reject(id: RuleId) -> Text { confirm(changes.save(:reject(id))) }
+fn reject(id: RuleId) -> Reply { confirm(changes.save(:reject(id))) }
 
-fn write(rule: Rule) -> Text {
+fn write(rule: Rule) -> Reply {
   // She's told the number that the change gave her rule.
   claim if succeeds {
-    last changes.save(:write(rule)) returned :written(id) and result == "OK {id}"
+    last changes.save(:write(rule)) returned :written(id) and result.last_line == "OK {id}"
   }
 
   confirm(changes.save(:write(rule)))
 }
 
 // It's the one change that grows with her history.
-fn forget(pattern: Rule) -> Text {
+fn forget(pattern: Rule) -> Reply {
   room.check_for_forget(pattern)
   confirm(changes.save(:forget(pattern)))
 }
 
-fn history(edit connection: Connection, conditions: [Condition]) -> Text {
+fn history(conditions: [Condition]) -> Reply {
   state = database.state()
-  var batch = Batch(), count = 0
+  var shown = List<AnswerId>(), count = 0
   for row in state.answers.all().reversed() {
-    past = row.value()
-    if not meets_all(past.question, conditions) { continue }
+    if not meets_all(row.value().question, conditions) { continue }
     count += 1
-    if count <= max_answers_shown { batch.add(edit connection, news.past_line(past)) }
+    if count <= max_answers_shown { shown.push(row.key()) }
   }
 
-  batch.send(edit connection)
-  "OK {count}"
+  Reply { last_line: "OK {count}", listing: :history(state, shown) }
 }
 
-fn list_rules(edit connection: Connection) -> Text {
+fn list_rules() -> Reply {
   state = database.state()
-  var batch = Batch()
-  for row in state.entries.all() {
-    batch.add(edit connection, news.entry_line(row.key(), row.value()))
-  }
-
-  batch.send(edit connection)
-  "OK {state.entries.size()}"
+  Reply { last_line: "OK {state.entries.size()}", listing: :rules(state) }
 }

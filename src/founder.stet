@@ -5,14 +5,17 @@ import server/config
 import server/listener
 import ./commands
 import ./desk { Desk }
+import ./lines
 import ./news
 import ./refusal { Refusal }
+import ./reply { Reply }
+import ./state { Disagreement }
 import ./wire
 
 pub fn handle_connection(edit connection: listener.Connection, tokens: config.Tokens) {
   // Nobody is shown anything or obeyed without her token.
   claim before serve(_) { auth_throttle.verify_token_text returned :valid(_) }
-  claim before commands.run(_, _) { auth_throttle.verify_token_text returned :valid(_) }
+  claim before commands.run(_) { auth_throttle.verify_token_text returned :valid(_) }
   claim before auth_throttle.verify_token_text(_, _, accepted) { identical(accepted, tokens) }
   claim before listener.Connection.send(_, bytes) {
     wire.is_refusal(bytes) or auth_throttle.verify_token_text returned :valid(_)
@@ -55,16 +58,25 @@ unique type Session {} cleanup Desk.sign_out()
 
 fn serve(edit connection: listener.Connection) {
   // A command is the line that she has just sent.
-  claim before commands.run(line, _) {
+  claim before commands.run(line) {
     last listener.Connection.read_line_or returned some(sent) and sent == line
   }
 
-  // She's sent only news and lists, a refusal, or the reply of a command that succeeded.
+  // She's sent only news and lists, a refusal, or the reply to the line that she has just sent. So
+  // an OK comes only from a command that has succeeded.
   claim before listener.Connection.send(_, bytes) {
     wire.is_refusal(bytes)
-      or (last wire.Batch.take_lines returned lines and bytes == lines.bytes)
-      or (last commands.run returned reply and bytes == "{reply}\n".bytes)
+      or lines.is_list(bytes)
+      or (last commands.run returned reply
+        and bytes == "{reply.last_line}\n".bytes
+        and after listener.Connection.read_line_or(_, _, _, _) returned _ { commands.run called })
   }
+
+  claim never uses network except [
+    listener.Connection.read_line_or,
+    listener.Connection.send,
+    listener.Connection.flush,
+  ]
 
   // She counts as signed in for as long as she's sent news.
   claim before news.Feed.catch_up(_, _) {
@@ -79,17 +91,19 @@ fn serve(edit connection: listener.Connection) {
   var feed = news.Feed()
   loop {
     // allow(lost-edit): the feed's copy of the rules is only there to compare with.
-    feed.catch_up(edit connection)
+    lines.send(edit connection, add => feed.catch_up(add))
     connection.mark_idle()
     line = connection.read_line_or(wire.max_line_size, desk.changed, () => feed.is_behind())
       else continue
 
     // She types by hand and has signed in, so a mistyped command doesn't close the connection.
-    reply = commands.run(line, edit connection) catch Refusal(refusal) {
-      wire.refuse(edit connection, refusal)
-      continue
+    reply = commands.run(line) catch failure {
+      match failure {
+        Refusal(refusal) => Reply.refusal(refusal)
+        Disagreement(shown) => Reply.refusal(:disagrees, :contradictions(shown))
+      }
     }
 
-    connection.send("{reply}\n")
+    reply.send(edit connection)
   }
 }

@@ -1,12 +1,12 @@
 // What the founder is told without asking. Each connection compares the present with what it has
 // sent, so a slow one skips ahead and needs no outbox.
-import server/listener { Connection }
+import server/listener { EndReason }
 import server/store
 import ./desk { Code, Desk }
+import ./lines { Line }
 import ./rule { Rule }
-import ./state { database, Entry, RuleId, State, status_name }
-import ./wire { Batch }
-import ./words { Answer, Fact, Facts }
+import ./state { database, Entry, RuleId, State }
+import ./words { Fact, Facts }
 
 const max_examples = 3
 
@@ -25,22 +25,20 @@ pub fn Feed.is_behind(self) -> Bool {
   @state_revision != database.state().revision or @desk_revision != Desk.revision()
 }
 
-// Sends the lines that bring her up to date.
-pub fn Feed.catch_up(edit self, edit connection: Connection) {
-  var batch = Batch()
-  @add_rule_news(edit batch, edit connection, database.state())
-  @add_question_news(edit batch, edit connection)
-  batch.send(edit connection)
+// Adds the lines that bring her up to date.
+pub fn Feed.catch_up(edit self, add: fn(Line) fails EndReason) {
+  @add_rule_news(database.state(), add)
+  @add_question_news(add)
 }
 
-fn Feed.add_rule_news(edit self, edit batch: Batch, edit connection: Connection, state: State) {
+fn Feed.add_rule_news(edit self, state: State, add: fn(Line) fails EndReason) {
   if @state_revision == state.revision { return }
   @state_revision = state.revision
 
   for id in @proposals {
     if not state.entries.has(id) {
       was = @entries.get(id) else panic("she was shown it")
-      batch.add(edit connection, rule_line(id, "withdrawn", was.rule))
+      add(lines.withdrawn(id, was.rule))
     }
   }
 
@@ -49,29 +47,19 @@ fn Feed.add_rule_news(edit self, edit batch: Batch, edit connection: Connection,
     id = row.key()
     if row.read(entry => @entries.read(id, was => was == entry)) == true { continue }
     entry = row.value()
-    batch.add(edit connection, entry_line(id, entry))
+    add(lines.entry(id, entry))
     if entry.status is :proposed {
       @proposals.push(id)
-      batch.add(edit connection, example_lines(state, id, entry.rule))
+      for line in example_lines(state, id, entry.rule) { add(line) }
     }
   }
 
   @entries = copy state.entries
 }
 
-pub fn entry_line(id: RuleId, entry: Entry) -> Text {
-  rule_line(id, status_name(entry.status), entry.rule)
-}
-
-fn rule_line(id: RuleId, status: Str, rule: Rule) -> Text {
-  "RULE {id} {status} {rule.conditions.join(" ")} => {rule.advice}\n"
-}
-
-pub fn past_line(answer: Answer) -> Text { "PAST {answer.question.join(" ")} => {answer.advice}\n" }
-
 // How many answers a proposal rests on, and some of their questions that differ. Those are the
 // latest at each end of its range, if it has one, and then the latest others.
-fn example_lines(state: State, id: RuleId, rule: Rule) -> Text {
+fn example_lines(state: State, id: RuleId, rule: Rule) -> List<Line> {
   ends = rule.ends()
   var support = 0, at_ends = Map<Fact, Facts>(), latest = List<Facts>()
   for row in state.answers.all().reversed() {
@@ -91,15 +79,15 @@ fn example_lines(state: State, id: RuleId, rule: Rule) -> Text {
 
   for question in latest { examples.push_unique(question) }
 
-  lines = examples.first_items(max_examples).map(question => "EXAMPLE {id} {question.join(" ")}\n")
-  "SUPPORT {id} {support}\n{lines.join("")}"
+  [lines.support(id, support)]
+    + examples.first_items(max_examples).map(question => lines.example(id, question))
 }
 
-fn Feed.add_question_news(edit self, edit batch: Batch, edit connection: Connection) {
+fn Feed.add_question_news(edit self, add: fn(Line) fails EndReason) {
   @desk_revision = Desk.revision()
   pending = Set.of(Desk.pending_codes())
   for code in @codes {
-    if not pending.has(code) { batch.add(edit connection, "CLOSED {code}\n") }
+    if not pending.has(code) { add(lines.closed(code)) }
   }
 
   @codes.retain(code => pending.has(code))
@@ -108,7 +96,7 @@ fn Feed.add_question_news(edit self, edit batch: Batch, edit connection: Connect
 
     // It may have left the desk while the last batch was being sent.
     ticket = Desk.ticket(code) else continue
-    batch.add(edit connection, "QUESTION {code} {ticket.reason.name} {ticket.question.join(" ")}\n")
+    add(lines.question(ticket))
     @codes.add(code)
   }
 }

@@ -28,26 +28,6 @@ pub fn refuse(edit connection: listener.Connection, refusal: Refusal) {
   connection.send("ERR {refusal.name}\n")
 }
 
-// Sends a list a few lines at a time. When memory is short, the runtime cuts off a connection that
-// holds over 64 KB, so none may build a text that grows with her data.
-pub type Batch { lines: Text = "" }
-
-const batch_size = 4 << 10
-
-pub fn Batch.new() -> Batch { Batch {} }
-
-pub fn Batch.add(edit self, edit connection: listener.Connection, lines: Str) {
-  @lines.add(lines)
-  if @lines.size >= batch_size { @send(edit connection) }
-}
-
-pub fn Batch.send(edit self, edit connection: listener.Connection) {
-  connection.send(@take_lines())
-  connection.flush()
-}
-
-pub fn Batch.take_lines(edit self) -> Text { replace(edit @lines, "") }
-
 pub fn send_goodbye(socket: net.Conn, reason: listener.EndReason) {
   match reason {
     :full => _ = Net.write(socket, "ERR busy\n")
