@@ -1,12 +1,13 @@
-// The questions that are waiting for the founder. They belong to open connections, so they're kept
-// in memory. A panic in one of these methods would end the server.
+// The questions that the founder can answer: those whose customers are waiting, the latest of those
+// that were abandoned, and those whose answers aren't saved yet. They're kept in memory, so a
+// restart drops them all. A panic in one of these methods would end the server.
 must only panic explicitly
 
 import tasks
 import ./room
 import ./routing { Reason }
 import ./sampling { Interval, Sampler, Streaks }
-import ./state { database, RuleId, Unsaved }
+import ./state { database, RuleId, Stage, Unsaved }
 import ./words { Advice, Answer, Facts }
 
 const max_waiting = 1_000
@@ -27,9 +28,7 @@ pub data Ticket {
   reason: Reason,
   address: u64,
   checked_rules: List<RuleId> = [],
-  is_awaited: Bool = true,    // Its customer is still waiting.
-  is_saving: Bool = false,    // She has answered it, and the answer is on its way to the disk.
-  is_retrying: Bool = false,  // That save is the relay's own retry.
+  is_awaited: Bool = true,  // Its customer is still waiting.
 }
 
 // However a save ends, even by a panic, the desk hears of it.
@@ -40,7 +39,7 @@ fn end_save(code: Code) { Desk.end_save(code, database.state().revision) }
 pub fn Reservation.new(code: Code) -> Reservation { Reservation { code } }
 
 pub shared port Desk = Tickets {
-  revision,
+  change_count,
   pending_codes,
   ticket,
   is_attended,
@@ -65,7 +64,7 @@ pub shared port Desk = Tickets {
 pub type Tickets {
   open: List<Ticket> = [],             // The oldest is first.
   replies: Map<Code, Advice> = Map(),  // Answers that their customers have yet to pick up.
-  // Answers that are being saved, or that failed to be.
+  // Her answers to open tickets, each with how far it has got. A ticket has none until she answers.
   unsaved: Map<Code, Frozen<Unsaved>> = Map(),
   changes: Int = 0,
   sessions: Int = 0,  // The founder's connections that are signed in.
@@ -85,7 +84,9 @@ pub type Tickets {
   }
 
   // An answer counts as unsaved until it's delivered, or she answers that question again.
-  claim every method except [begin_save, end_save, deliver] { identical(@unsaved, old @unsaved) }
+  claim every method except [begin_save, begin_retry, end_save, deliver] {
+    identical(@unsaved, old @unsaved)
+  }
 
   // Nothing else puts a check off.
   claim every method except [sample] { identical(@sampler, old @sampler) }
@@ -97,6 +98,10 @@ spec fn Tickets.question_of(self, code: Code) -> Facts? {
 
 spec fn Tickets.is_awaited(self, code: Code) -> Bool {
   any ticket in @open { ticket.code == code and ticket.is_awaited }
+}
+
+spec fn Tickets.is_being_saved(self, code: Code) -> Bool {
+  @unsaved.get(code)?.stage is some(:saving | :retrying(_))
 }
 
 spec fn Tickets.has_check_waiting(self, rule: RuleId) -> Bool {
@@ -114,7 +119,7 @@ pub fn new(interval: Interval, streaks: Streaks) -> Tickets {
 }
 
 // This differs whenever there may be news for the founder.
-fn Tickets.revision(self) -> Int { @changes }
+fn Tickets.change_count(self) -> Int { @changes }
 
 fn Tickets.announce(edit self) {
   @changes += 1
@@ -335,72 +340,64 @@ fn Tickets.unsaved_codes(self) -> List<Code> {
 // Reserves a question for one answer. Returns none if it's unknown, or is being answered already.
 fn Tickets.begin_save(edit self, code: Code, advice: Advice) -> Answer? {
   claim (result is not none)
-    == any ticket in old @open { ticket.code == code and not ticket.is_saving }
+    == ((any ticket in old @open { ticket.code == code }) and not (old self).is_being_saved(code))
   claim leaves_others_alone(code, old self, self)
 
   // What's recorded is her advice, with the question that this code stands for.
   claim if result is some(answer) {
     answer.advice == advice
       and (old self).question_of(code) == answer.question
-      and @unsaved.get(code) == Unsaved { answer }
-      and any ticket in @open { ticket.code == code and ticket.is_saving }
+      and @unsaved.get(code) == Unsaved { answer, stage: :saving }
   } else {
     identical(self, old self)
   }
 
-  edit ticket = @open[try @find(code)]
-  if ticket.is_saving { return none }
-  ticket.is_saving = true
+  ticket = @open[try @find(code)]
+  if @stage(code) is some(:saving | :retrying(_)) { return none }
   answer = Answer { question: ticket.question, advice }
-  @unsaved[code] = Frozen.of(Unsaved { answer })
+  @unsaved[code] = Frozen.of(Unsaved { answer, stage: :saving })
   answer
 }
 
 // Reserves a question for the answer that it has, whose save failed. Returns none if it has no such
 // answer, or is being answered already.
 fn Tickets.begin_retry(edit self, code: Code) -> Unsaved? {
-  claim result
-    == if any ticket in old @open { ticket.code == code and not ticket.is_saving } {
-      @unsaved.get(code)
-    } else {
-      none
-    }
-
-  claim if result is not none {
-    any ticket in @open { ticket.code == code and ticket.is_saving }
+  claim leaves_others_alone(code, old self, self)
+  claim if (old @unsaved).get(code) is some(was) and was.stage is :failed(at) {
+    result == Unsaved { answer: was.answer, stage: :retrying(at) } and result == @unsaved.get(code)
+  } else {
+    result is none and identical(self, old self)
   }
 
-  unsaved = try @unsaved.get(code)
-  edit ticket = @open[try @find(code)]
-  if ticket.is_saving { return none }
-  ticket.is_saving = true
-  ticket.is_retrying = true
-  unsaved
+  edit unsaved = @unsaved.get(code) else return none
+  :failed(failed_at) = unsaved.stage else return none
+  unsaved.edit_value(it => it.stage = :retrying(failed_at))
+  unsaved.value
 }
 
-fn Tickets.is_retrying(self, code: Code) -> Bool {
-  @open.any(ticket => ticket.code == code and ticket.is_retrying)
-}
+fn Tickets.stage(self, code: Code) -> Stage? { @unsaved.get(code)?.stage }
+
+fn Tickets.is_retrying(self, code: Code) -> Bool { @stage(code) is some(:retrying(_)) }
 
 // If the answer wasn't delivered, it still counts as unsaved, and can be tried again.
-fn Tickets.end_save(edit self, code: Code, revision: Int) {
+fn Tickets.end_save(edit self, code: Code, state_revision: Int) {
   claim leaves_others_alone(code, old self, self)
 
   // It dates from her own save that failed, and not from any retry.
   claim if (old @unsaved).get(code) is some(was) {
-    @unsaved.get(code)?.answer == was.answer
-      and @unsaved.get(code)?.failed_at == (was.failed_at else revision)
+    @unsaved.get(code)
+      == Unsaved { answer: was.answer, stage: :failed(was.failed_at() else state_revision) }
   } else {
     not @unsaved.has(code)
   }
 
-  if edit @unsaved.get(code) is some(unsaved) {
-    unsaved.edit_value(it => it.failed_at = it.failed_at else revision)
+  edit unsaved = @unsaved.get(code) else return
+  failed_at = match unsaved.stage {
+    :saving => state_revision
+    :failed(at) | :retrying(at) => at
   }
 
-  edit ticket = @open[@find(code) else return]
-  ticket.is_saving = false
-  ticket.is_retrying = false
+  unsaved.edit_value(it => it.stage = :failed(failed_at))
   changed.wake_all()
 }
 

@@ -6,9 +6,15 @@
 // a rule that was approved before the relay started is older than any unsaved answer.
 part of state
 
-// An answer that she has given, and that the State lacks. `failed_at` is the State's revision when
-// she got ERR down for it, and is none until then.
-pub data Unsaved { answer: Answer, failed_at: Int? = none }
+// An answer that she has given, and that the State lacks.
+pub data Unsaved { answer: Answer, stage: Stage }
+
+// How far it has got. It begins as `saving`, and then goes between the other two until it's saved
+// or she replaces it.
+pub type Stage =
+  | saving                    // Her own ANSWER is taking it to the disk.
+  | failed(failed_at: Int)    // She got ERR down, at this revision of the State.
+  | retrying(failed_at: Int)  // The relay is trying again by itself.
 
 // Whether it holds this approved rule, which has this number.
 pub fn Unsaved.holds(self, state: State, id: RuleId, rule: Rule) -> Bool {
@@ -16,8 +22,12 @@ pub fn Unsaved.holds(self, state: State, id: RuleId, rule: Rule) -> Bool {
     result == state.is_holding(self, id)
   }
 
-  rule.is_contradicted_by(@answer)
-    and not (@failed_at is some(failed) and state.approvals.get(id) is some(at) and at > failed)
+  if not rule.is_contradicted_by(@answer) { return false }
+  match @stage {
+    :saving => true
+    :failed(failed_at) | :retrying(failed_at) =>
+      not (state.approvals.get(id) is some(approved_at) and approved_at > failed_at)
+  }
 }
 
 pub fn Unsaved.holds_any_rule(self, state: State) -> Bool {

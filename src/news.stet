@@ -15,14 +15,14 @@ pub type Feed {
   state_revision: Int? = none,
   entries: store.Table<RuleId, Entry> = store.Table(),  // A copy, which shares the store's rows.
   proposals: List<RuleId> = [],                         // Only these can be withdrawn.
-  desk_revision: Int? = none,
+  desk_change_count: Int? = none,
   codes: Set<Code> = Set(),
 }
 
 pub fn Feed.new() -> Feed { Feed {} }
 
 pub fn Feed.is_behind(self) -> Bool {
-  @state_revision != database.state().revision or @desk_revision != Desk.revision()
+  @state_revision != database.state().revision or @desk_change_count != Desk.change_count()
 }
 
 // Adds the lines that bring her up to date.
@@ -84,7 +84,7 @@ fn example_lines(state: State, id: RuleId, rule: Rule) -> List<Line> {
 }
 
 fn Feed.add_question_news(edit self, add: fn(Line) fails EndReason) {
-  @desk_revision = Desk.revision()
+  @desk_change_count = Desk.change_count()
   pending = Set.of(Desk.pending_codes())
   for code in @codes {
     if not pending.has(code) { add(lines.closed(code)) }

@@ -95,7 +95,7 @@ spec fn approves_only_as_asked(change: Change, before: State, after: State) -> B
 // holding each one for as long as that's approved.
 spec fn lets_later_rules_be(before: State, after: State) -> Bool {
   every unsaved: Unsaved, id: RuleId {
-    if unsaved.failed_at is some(failed) and failed <= before.revision {
+    if unsaved.failed_at() is some(failed) and failed <= before.revision {
       after.is_holding(unsaved, id)
         == (before.is_holding(unsaved, id) and after.entries.row(id)?.status == Status.approved)
     }
@@ -221,12 +221,17 @@ pub spec fn State.rule_in_force(self, id: RuleId, question: Facts) -> Rule? {
   if entry.status is :approved and applies(entry.rule, question) { entry.rule } else { none }
 }
 
+// The State's revision when she got ERR down for this answer, if she has.
+pub spec fn Unsaved.failed_at(self) -> Int? {
+  if @stage is :failed(at) | :retrying(at) { at } else { none }
+}
+
 // Whether this answer keeps the rule with this number from answering.
 pub spec fn State.is_holding(self, unsaved: Unsaved, id: RuleId) -> Bool {
   @entries.row(id) is some(entry)
     and entry.status is :approved
     and disagrees(entry.rule, unsaved.answer)
-    and not (unsaved.failed_at is some(failed) and @approvals.row(id) is some(at) and at > failed)
+    and not (unsaved.failed_at() is some(failed) and @approvals.row(id) is some(at) and at > failed)
 }
 
 spec fn holds_a_rule(unsaved: Unsaved, state: State) -> Bool {
