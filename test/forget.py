@@ -9,7 +9,7 @@ import random
 import sys
 
 sys.dont_write_bytecode = True
-from relay import PORT, Connection, Founder, get_proposal, start, try_to_teach
+from relay import PORT, Connection, Founder, fact, get_proposal, running, try_to_teach
 
 FACT_SIZE = int(sys.argv[1]) if len(sys.argv) > 1 else 64
 MEMORY = sys.argv[2] if len(sys.argv) > 2 else "24M"
@@ -20,15 +20,12 @@ rng = random.Random(1)
 numbers = itertools.count()
 
 
-def fact(name, value):
-    return f"{name}={value}".rjust(FACT_SIZE, "x")
-
-
 def next_question():
     """Its facts put it in one run of neighbors, and in scattered groups of many sizes."""
     number = next(numbers)
-    groups = [fact(f"g{odds}", rng.randrange(odds)) for odds in ODDS]
-    return " ".join(["to=dad", fact("n", number), fact("run", number // RUN_SIZE), *groups])
+    groups = [(f"g{odds}", rng.randrange(odds)) for odds in ODDS]
+    values = [("n", number), ("run", number // RUN_SIZE), *groups]
+    return " ".join(["to=dad", *(fact(name, value, FACT_SIZE) for name, value in values)])
 
 
 async def fill_store(founder, customer):
@@ -57,8 +54,7 @@ async def forget(founder, condition):
 
 
 async def main():
-    relay = await start("--min-examples=1", STET_MEMORY=MEMORY)
-    try:
+    async with running("--min-examples=1", crashes=True, STET_MEMORY=MEMORY):
         founder, customer = await Founder.sign_in(), await Connection.open(PORT)
         await get_proposal(founder, customer, "to=dad", "socks")
         for i in range(9):
@@ -70,15 +66,12 @@ async def main():
             await fill_store(founder, await Connection.open(PORT))
 
         # Neighbors take less room to strike out than answers that are scattered.
-        assert await forget(founder, fact("run", next(numbers) // RUN_SIZE - 1))
+        assert await forget(founder, fact("run", next(numbers) // RUN_SIZE - 1, FACT_SIZE))
         outcomes = []
         for odds in ODDS:
             await fill_store(founder, await Connection.open(PORT))
-            outcomes.append(await forget(founder, fact(f"g{odds}", 0)))
+            outcomes.append(await forget(founder, fact(f"g{odds}", 0, FACT_SIZE)))
         assert any(outcomes)
-    finally:
-        relay.kill()
-        await relay.wait()
 
 
 asyncio.run(main())

@@ -7,7 +7,7 @@ import asyncio
 import sys
 
 sys.dont_write_bytecode = True
-from relay import PORT, Connection, Founder, fact, get_proposal, start, try_to_teach
+from relay import PORT, Connection, Founder, fact, get_proposal, running, try_to_teach
 
 BULK_ADVICE = "w" * 500
 APPROVED_RULES = 30
@@ -85,16 +85,12 @@ async def run_every_command(founder, count):
 
 
 async def main():
-    relay = await start("--min-examples=1", "--check-every=1", STET_MEMORY="24M")
-    try:
+    async with running("--min-examples=1", "--check-every=1", crashes=True, STET_MEMORY="24M"):
         founder, customer = await Founder.sign_in(), await Connection.open(PORT)
         await approve_rules(founder, customer)
         count = await fill_store(founder, customer)
         await contradict_rules(founder)
         await run_every_command(await sign_in_again(count), count)
-    finally:
-        relay.kill()
-        await relay.wait()
 
 
 asyncio.run(main())

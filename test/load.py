@@ -10,7 +10,7 @@ import time
 import zlib
 
 sys.dont_write_bytecode = True
-from relay import PORT, Connection, Founder, fact, start
+from relay import PORT, Connection, Founder, fact, running
 
 ANSWERS = int(sys.argv[1]) if len(sys.argv) > 1 else 3000
 RULES = int(sys.argv[2]) if len(sys.argv) > 2 else 30
@@ -28,10 +28,14 @@ def whim(facts):
     return str(zlib.crc32(" ".join(sorted(facts)).encode()) % 7).rjust(500, "w")
 
 
+def report(what, began):
+    print(f"{time.monotonic() - began:8.3f} s  {what}", flush=True)
+
+
 async def timed(what, work):
     began = time.monotonic()
     result = await work
-    print(f"{time.monotonic() - began:8.3f} s  {what}", flush=True)
+    report(what, began)
     return result
 
 
@@ -85,8 +89,7 @@ async def ask_rules(customer):
 
 
 async def main():
-    relay = await start()
-    try:
+    async with running(crashes=True):
         founder = await Founder.sign_in()
         customers = [await Connection.open(PORT, f"127.0.0.{1 + i % 10}") for i in range(1000)]
         await timed("1,000 questions wait, and are answered", fill_desk(founder, customers))
@@ -102,9 +105,9 @@ async def main():
         await founder.answer(1, lambda _: "socks")
         assert await customers[0].line() == "ADVICE socks"
 
-        relay.kill()
-        await relay.wait()
-        relay = await timed("a restart after a kill", start())
+    began = time.monotonic()
+    async with running():
+        report("a restart after a kill", began)
         customers = [await Connection.open(PORT) for _ in range(50)]
         await timed("10,000 answers by rules", asyncio.gather(*map(ask_rules, customers)))
 
@@ -115,13 +118,8 @@ async def main():
         assert await timed("the same rules are written again", write_rules(founder)) == written
         forget = f"FORGET {fact('n0', 0)} => {'0'.rjust(500, 'w')}"
         assert (await timed("FORGET", founder.command(forget))).startswith("OK")
-
-        relay.terminate()
-        assert await timed("a shutdown", relay.wait()) == 0
-    finally:
-        if relay.returncode is None:
-            relay.kill()
-            await relay.wait()
+        began = time.monotonic()
+    report("a shutdown", began)
 
 
 asyncio.run(main())

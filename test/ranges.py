@@ -10,7 +10,7 @@ import time
 import zlib
 
 sys.dont_write_bytecode = True
-from relay import PORT, Connection, Founder, start
+from relay import PORT, Connection, Founder, running
 
 ANSWERS = int(sys.argv[1]) if len(sys.argv) > 1 else 10_000
 rng = random.Random(1)
@@ -33,26 +33,17 @@ def whim(facts):
     return f"gift {zlib.crc32(' '.join(facts).encode()) % 2}"
 
 
-async def stop(relay):
-    relay.kill()
-    await relay.wait()
-
-
 async def build_history(data, choose):
-    relay = await start(data, f"--min-examples={ANSWERS + 1}")
-    try:
+    async with running(data, f"--min-examples={ANSWERS + 1}", crashes=True):
         founder = await Founder.sign_in()
         customers = [await Connection.open(PORT) for _ in range(50)]
         for _ in range(ANSWERS // 50):
             await founder.teach(customers, [question() for _ in customers], choose)
-    finally:
-        await stop(relay)
 
 
 async def time_search(data, choose):
     began, longest_wait = time.monotonic(), 0
-    relay = await start(data, "--numbers=age,budget")
-    try:
+    async with running(data, "--numbers=age,budget", crashes=True):
         founder, customer = await Founder.sign_in(), await Connection.open(PORT)
         while sum(".." in rule for rule in founder.rules) < 10:
             asked = time.monotonic()
@@ -69,8 +60,6 @@ async def time_search(data, choose):
         rule = next(rule for rule, (_, status) in founder.rules.items() if status == "proposed")
         count = await founder.command(f"HISTORY {rule.partition(' => ')[0]}")
         assert await founder.command(f"FORGET {rule}") == count != "OK 0"
-    finally:
-        await stop(relay)
 
 
 async def main():

@@ -125,7 +125,9 @@ async def get_proposal(founder, customer, condition, advice):
     return founder.rules[f"{condition} => {advice}"][0]
 
 
-async def start(*options, **settings):
+@contextlib.asynccontextmanager
+async def running(*options, crashes=False, **settings):
+    """Starts the relay. At the end it has to stop in good order, or is killed if it `crashes`."""
     relay = await asyncio.create_subprocess_exec(
         os.environ["PROGRAM"],
         f"--listen=127.0.0.1:{PORT}",
@@ -134,19 +136,9 @@ async def start(*options, **settings):
         env={**os.environ, "FOUNDER_TOKEN": TOKEN, **settings},
         stdout=asyncio.subprocess.PIPE,
     )
-    for _ in range(2):
-        assert await relay.stdout.readline(), "the relay didn't start"
-    return relay
-
-
-def fact(name, value):
-    return f"{name}={value}".rjust(64, "x")
-
-
-@contextlib.asynccontextmanager
-async def running(*options, crashes=False, **settings):
-    relay = await start(*options, **settings)
     try:
+        for _ in range(2):
+            assert await relay.stdout.readline(), "the relay didn't start"
         yield relay
         if not crashes:
             relay.terminate()
@@ -155,6 +147,10 @@ async def running(*options, crashes=False, **settings):
         if relay.returncode is None:
             relay.kill()
             await relay.wait()
+
+
+def fact(name, value, size=64):
+    return f"{name}={value}".rjust(size, "x")
 
 
 serials = itertools.count()
