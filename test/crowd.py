@@ -7,7 +7,7 @@ import asyncio
 import sys
 
 sys.dont_write_bytecode = True
-from relay import Crowd, Founder, give_large_answers, running, sign_in_and_catch_up
+from relay import Crowd, Founder, Teacher, running, sign_in_and_catch_up
 
 MEMORY = sys.argv[1] if len(sys.argv) > 1 else "24M"
 
@@ -33,7 +33,10 @@ async def main():
         async with running(f"--data=after-{answers}", STET_MEMORY=MEMORY):
             founder = await Founder.sign_in()
             assert await founder.command("WRITE to=dad => socks") == "OK 1"
-            await give_large_answers(founder, answers)
+            teacher = await Teacher.open(founder)
+            saved = await teacher.fill_store(most=answers)
+            assert answers in (saved, None), saved
+            teacher.close()
             founder, _crowd = await face_crowd(founder, at_least)
 
             # Those who got in can't have taken the room for their own answers.

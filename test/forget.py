@@ -9,7 +9,7 @@ import random
 import sys
 
 sys.dont_write_bytecode = True
-from relay import PORT, Connection, Founder, fact, get_proposal, running, try_to_teach
+from relay import Founder, Teacher, fact, running
 
 FACT_SIZE = int(sys.argv[1]) if len(sys.argv) > 1 else 64
 MEMORY = sys.argv[2] if len(sys.argv) > 2 else "24M"
@@ -20,18 +20,12 @@ rng = random.Random(1)
 numbers = itertools.count()
 
 
-def next_question():
+def grouped_answer():
     """Its facts put it in one run of neighbors, and in scattered groups of many sizes."""
     number = next(numbers)
     groups = [(f"g{odds}", rng.randrange(odds)) for odds in ODDS]
     values = [("n", number), ("run", number // RUN_SIZE), *groups]
-    return " ".join(["to=dad", *(fact(name, value, FACT_SIZE) for name, value in values)])
-
-
-async def fill_store(founder, customer):
-    while (reply := await try_to_teach(founder, customer, next_question(), "socks")) == "OK":
-        pass
-    assert reply == "ERR down", reply
+    return " ".join(["to=dad", *(fact(name, value, FACT_SIZE) for name, value in values)]), "socks"
 
 
 async def count(founder, facts):
@@ -55,21 +49,22 @@ async def forget(founder, condition):
 
 async def main():
     async with running("--min-examples=1", crashes=True, STET_MEMORY=MEMORY):
-        founder, customer = await Founder.sign_in(), await Connection.open(PORT)
-        await get_proposal(founder, customer, "to=dad", "socks")
+        founder = await Founder.sign_in()
+        teacher = await Teacher.open(founder)
+        await teacher.get_proposal("to=dad", "socks")
         for i in range(9):
-            await get_proposal(founder, customer, f"open={i}", "tea")
+            await teacher.get_proposal(f"open={i}", "tea")
 
-        await fill_store(founder, customer)
+        await teacher.fill_store(grouped_answer)
         assert await count(founder, "to=dad") > 2 * RUN_SIZE
         if await forget(founder, "to=dad"):
-            await fill_store(founder, await Connection.open(PORT))
+            await (await Teacher.open(founder)).fill_store(grouped_answer)
 
         # Neighbors take less room to strike out than answers that are scattered.
         assert await forget(founder, fact("run", next(numbers) // RUN_SIZE - 1, FACT_SIZE))
         outcomes = []
         for odds in ODDS:
-            await fill_store(founder, await Connection.open(PORT))
+            await (await Teacher.open(founder)).fill_store(grouped_answer)
             outcomes.append(await forget(founder, fact(f"g{odds}", 0, FACT_SIZE)))
         assert any(outcomes)
 

@@ -4,10 +4,11 @@
 usage: full.py     with the program in PROGRAM, and two free ports from PORT
 """
 import asyncio
+import itertools
 import sys
 
 sys.dont_write_bytecode = True
-from relay import PORT, Connection, Founder, fact, get_proposal, running, try_to_teach
+from relay import Founder, Teacher, fact, running
 
 BULK_ADVICE = "w" * 500
 APPROVED_RULES = 30
@@ -18,35 +19,31 @@ def largest_question(condition, number):
     return " ".join(facts)
 
 
-async def approve_rules(founder, customer):
+async def approve_small_rules(founder, teacher):
     for i in range(APPROVED_RULES):
-        number = await get_proposal(founder, customer, f"to={i}", "socks")
+        number = await teacher.get_proposal(f"to={i}", "socks")
         assert await founder.command(f"APPROVE {number}") == "OK"
 
 
-async def fill_store(founder, customer):
-    """Returns how many answers support the proposal for bulk=yes."""
+async def support_bulk_rule(teacher):
+    """Fills the store with answers for the proposal on bulk=yes, and returns how many it has."""
     # The search needs more memory than is left here, and rests while ten proposals are open.
-    await get_proposal(founder, customer, "bulk=yes", BULK_ADVICE)
+    await teacher.get_proposal("bulk=yes", BULK_ADVICE)
     for i in range(9):
-        await get_proposal(founder, customer, f"open={i}", "tea")
+        await teacher.get_proposal(f"open={i}", "tea")
 
-    count = 1
-    while True:
-        question = largest_question("bulk=yes", count)
-        reply = await try_to_teach(founder, customer, question, BULK_ADVICE)
-        if reply != "OK":
-            assert reply == "ERR down" and count > 5000, (reply, count)
-            return count
-        count += 1
+    answers = ((largest_question("bulk=yes", n), BULK_ADVICE) for n in itertools.count(1))
+    count = 1 + await teacher.fill_store(lambda: next(answers))
+    assert count > 5000, count
+    return count
 
 
 async def contradict_rules(founder):
     """A few could fit by luck, but the rest need the room that the store keeps in reserve."""
-    customer = await Connection.open(PORT)
+    teacher = await Teacher.open(founder)
     for i in range(APPROVED_RULES):
         question = largest_question(f"to={i}", 0)
-        assert await try_to_teach(founder, customer, question, BULK_ADVICE) == "OK", i
+        assert await teacher.teach(question, BULK_ADVICE), i
         while founder.rules[f"to={i} => socks"][1] != "suspended":
             await founder.line()
 
@@ -86,9 +83,10 @@ async def run_every_command(founder, count):
 
 async def main():
     async with running("--min-examples=1", "--check-every=1", crashes=True, STET_MEMORY="24M"):
-        founder, customer = await Founder.sign_in(), await Connection.open(PORT)
-        await approve_rules(founder, customer)
-        count = await fill_store(founder, customer)
+        founder = await Founder.sign_in()
+        teacher = await Teacher.open(founder)
+        await approve_small_rules(founder, teacher)
+        count = await support_bulk_rule(teacher)
         await contradict_rules(founder)
         await run_every_command(await sign_in_again(count), count)
 

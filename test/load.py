@@ -7,10 +7,9 @@ import asyncio
 import random
 import sys
 import time
-import zlib
 
 sys.dont_write_bytecode = True
-from relay import PORT, Connection, Founder, fact, running
+from relay import PORT, Connection, Founder, fact, running, whim
 
 ANSWERS = int(sys.argv[1]) if len(sys.argv) > 1 else 3000
 RULES = int(sys.argv[2]) if len(sys.argv) > 2 else 30
@@ -23,9 +22,8 @@ def noise(count):
     return [fact(f"n{i}", rng.randrange(3)) for i in range(count)]
 
 
-def whim(facts):
-    """Advice of the largest size, which follows no short rule."""
-    return str(zlib.crc32(" ".join(sorted(facts)).encode()) % 7).rjust(500, "w")
+def largest_advice(facts):
+    return f"{whim(facts, 7):w>500}"
 
 
 def report(what, began):
@@ -46,14 +44,9 @@ async def fill_desk(founder, customers):
         await founder.line()
     extra = await Connection.open(PORT, "127.0.0.99")
     assert await extra.request("ASK to=dad") == "ERR busy"
-    await founder.answer(len(customers), whim)
+    await founder.answer(len(customers), largest_advice)
     for customer in customers:
         assert (await customer.line()).startswith("ADVICE w")
-
-
-async def build_history(founder, customers):
-    for _ in range(ANSWERS // 50):
-        await founder.teach(customers, [noise(12) for _ in range(50)], whim)
 
 
 async def approve_rules(founder, customers):
@@ -93,7 +86,8 @@ async def main():
         founder = await Founder.sign_in()
         customers = [await Connection.open(PORT, f"127.0.0.{1 + i % 10}") for i in range(1000)]
         await timed("1,000 questions wait, and are answered", fill_desk(founder, customers))
-        await timed(f"{ANSWERS} more answers", build_history(founder, customers))
+        history = founder.build_history(customers[:50], ANSWERS, lambda: noise(12), largest_advice)
+        await timed(f"{ANSWERS} more answers", history)
         await timed(f"{RULES} rules are taught and approved", approve_rules(founder, customers))
 
         written = await timed(f"{WRITTEN} rules are written", write_rules(founder))

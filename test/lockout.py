@@ -11,7 +11,9 @@ import struct
 import sys
 
 sys.dont_write_bytecode = True
-from relay import PORT, Connection, Crowd, fact, large_answer, running, sign_in_and_catch_up
+from relay import (
+    PORT, Connection, Crowd, Teacher, fact, large_answer, running, sign_in_and_catch_up,
+)
 
 SEED = int(sys.argv[1]) if len(sys.argv) > 1 else 1
 SHARED = " ".join(fact(f"s{i}", 0) for i in range(11))
@@ -32,7 +34,7 @@ CROWD_KINDS = {
 }
 
 
-class Session:
+class Session(Teacher):
     """Has her do one thing after another, and keeps what she has to be shown."""
 
     def __init__(self):
@@ -71,16 +73,12 @@ class Session:
         self.customer = None
 
     async def teach(self, question, advice):
-        """Returns whether the answer was saved."""
+        """Here the customer may get ERR busy, and hangs up if the answer isn't saved."""
         if not (code := await self.ask(question)):
             return False
-        reply = await self.founder.command(f"ANSWER {code} {advice}")
-        if reply == "OK":
-            assert await self.customer.line() == f"ADVICE {advice}"
-        else:
-            assert reply == "ERR down", reply
+        if not (is_saved := await self.answer(code, advice)):
             self.hang_up()
-        return reply == "OK"
+        return is_saved
 
     async def write_rules(self):
         kind = rng.choice(list(RULE_KINDS))
@@ -91,10 +89,6 @@ class Session:
                 assert reply in ("ERR down", "ERR disagrees"), reply
                 break
             self.rules.append(conditions)
-
-    async def fill_store(self):
-        while await self.teach(*large_answer()):
-            pass
 
     async def contradict_rules(self):
         """Such answers may use the room that a full store keeps in reserve."""

@@ -7,7 +7,7 @@ import asyncio
 import sys
 
 sys.dont_write_bytecode = True
-from relay import Founder, fact, give_large_answers, running, sign_in_and_catch_up
+from relay import Founder, Teacher, fact, running, sign_in_and_catch_up
 
 
 async def reject_after_restart(data, rules):
@@ -24,7 +24,9 @@ async def rules_and_a_full_store():
         for n in range(1000):
             write = f"WRITE age:20..29 budget:10..50 to=p{n} => a nice gift"
             assert await founder.command(write) == f"OK {n + 2}"
-        await give_large_answers(founder)
+        teacher = await Teacher.open(founder)
+        await teacher.fill_store()
+        teacher.close()
         assert await founder.command("RULES") == "OK 1001"
 
         founder.writer.close()

@@ -7,10 +7,9 @@ import asyncio
 import random
 import sys
 import time
-import zlib
 
 sys.dont_write_bytecode = True
-from relay import PORT, Connection, Founder, running
+from relay import PORT, Connection, Founder, running, whim
 
 ANSWERS = int(sys.argv[1]) if len(sys.argv) > 1 else 10_000
 rng = random.Random(1)
@@ -28,17 +27,16 @@ def by_budget(facts):
     return f"gift {band} {facts[4]}"
 
 
-def whim(facts):
+def by_whim(facts):
     """It follows no rule, so the search can rule out very little."""
-    return f"gift {zlib.crc32(' '.join(facts).encode()) % 2}"
+    return f"gift {whim(facts, 2)}"
 
 
-async def build_history(data, choose):
+async def save_history(data, choose):
     async with running(data, f"--min-examples={ANSWERS + 1}", crashes=True):
         founder = await Founder.sign_in()
         customers = [await Connection.open(PORT) for _ in range(50)]
-        for _ in range(ANSWERS // 50):
-            await founder.teach(customers, [question() for _ in customers], choose)
+        await founder.build_history(customers, ANSWERS, question, choose)
 
 
 async def time_search(data, choose):
@@ -63,9 +61,9 @@ async def time_search(data, choose):
 
 
 async def main():
-    for choose in (by_budget, whim):
+    for choose in (by_budget, by_whim):
         data = f"--data={choose.__name__}"
-        await build_history(data, choose)
+        await save_history(data, choose)
         await time_search(data, choose)
 
 

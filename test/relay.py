@@ -4,12 +4,31 @@ import contextlib
 import itertools
 import os
 import resource
+import zlib
 
 PORT = int(os.environ["PORT"])
 TOKEN = "a-token-for-the-scripts"
 
 _, most_files = resource.getrlimit(resource.RLIMIT_NOFILE)
 resource.setrlimit(resource.RLIMIT_NOFILE, (min(most_files, 16384), most_files))
+
+
+def fact(name, value, size=64):
+    return f"{name}={value}".rjust(size, "x")
+
+
+serials = itertools.count()
+
+
+def large_answer():
+    """Returns a question of 11 of the largest facts, and the largest advice. No two are alike."""
+    serial = next(serials)
+    return " ".join(fact(f"n{i}", serial) for i in range(11)), str(serial).rjust(500, "w")
+
+
+def whim(facts, choices):
+    """Returns a number below `choices` that depends on all the facts, and follows no short rule."""
+    return zlib.crc32(" ".join(sorted(facts)).encode()) % choices
 
 
 class Connection:
@@ -71,11 +90,58 @@ class Founder(Connection):
             assert await self.command(f"ANSWER {code} {choose(facts)}") == "OK"
 
     async def teach(self, customers, questions, choose):
+        """The customers ask at once."""
         for customer, facts in zip(customers, questions):
             customer.send("ASK " + " ".join(facts))
         await self.answer(len(questions), choose)
         for customer, facts in zip(customers, questions):
             assert await customer.line() == f"ADVICE {choose(facts)}"
+
+    async def build_history(self, customers, count, next_question, choose):
+        for _ in range(count // len(customers)):
+            await self.teach(customers, [next_question() for _ in customers], choose)
+
+
+class Teacher:
+    """A customer whose questions she answers one at a time, on a store that may fill up."""
+
+    @classmethod
+    async def open(cls, founder):
+        self = cls()
+        self.founder, self.customer = founder, await Connection.open(PORT)
+        return self
+
+    async def teach(self, question, advice):
+        """Returns whether the answer was saved. If it wasn't, the customer is still waiting."""
+        self.customer.send(f"ASK {question}")
+        while not self.founder.questions:
+            await self.founder.line()
+        code, _ = self.founder.questions.pop()
+        return await self.answer(code, advice)
+
+    async def answer(self, code, advice):
+        reply = await self.founder.command(f"ANSWER {code} {advice}")
+        assert reply in ("OK", "ERR down"), reply
+        if reply == "OK":
+            assert await self.customer.line() == f"ADVICE {advice}"
+        return reply == "OK"
+
+    async def get_proposal(self, condition, advice):
+        """Returns its number."""
+        assert await self.teach(condition, advice)
+        while f"{condition} => {advice}" not in self.founder.rules:
+            await self.founder.line()
+        return self.founder.rules[f"{condition} => {advice}"][0]
+
+    async def fill_store(self, next_answer=large_answer, most=None):
+        """Returns how many answers were saved before one wasn't, or `most`."""
+        saved = 0
+        while saved != most and await self.teach(*next_answer()):
+            saved += 1
+        return saved
+
+    def close(self):
+        self.customer.writer.close()
 
 
 class Crowd:
@@ -105,26 +171,6 @@ class Crowd:
         return [n for n, reply in enumerate(self.replies) if not reply.done()]
 
 
-async def try_to_teach(founder, customer, question, advice):
-    """Returns the reply to her answer."""
-    customer.send(f"ASK {question}")
-    while not founder.questions:
-        await founder.line()
-    code, _ = founder.questions.pop()
-    reply = await founder.command(f"ANSWER {code} {advice}")
-    if reply == "OK":
-        assert await customer.line() == f"ADVICE {advice}"
-    return reply
-
-
-async def get_proposal(founder, customer, condition, advice):
-    """Returns its number."""
-    assert await try_to_teach(founder, customer, condition, advice) == "OK"
-    while f"{condition} => {advice}" not in founder.rules:
-        await founder.line()
-    return founder.rules[f"{condition} => {advice}"][0]
-
-
 @contextlib.asynccontextmanager
 async def running(*options, crashes=False, **settings):
     """Starts the relay. At the end it has to stop in good order, or is killed if it `crashes`."""
@@ -147,30 +193,6 @@ async def running(*options, crashes=False, **settings):
         if relay.returncode is None:
             relay.kill()
             await relay.wait()
-
-
-def fact(name, value, size=64):
-    return f"{name}={value}".rjust(size, "x")
-
-
-serials = itertools.count()
-
-
-def large_answer():
-    """Returns a question of 11 of the largest facts, and the largest advice. No two are alike."""
-    serial = next(serials)
-    return " ".join(fact(f"n{i}", serial) for i in range(11)), str(serial).rjust(500, "w")
-
-
-async def give_large_answers(founder, count=None):
-    """With no count, it goes on until the store is full."""
-    customer = await Connection.open(PORT)
-    for _ in itertools.count() if count is None else range(count):
-        reply = await try_to_teach(founder, customer, *large_answer())
-        if reply != "OK":
-            assert reply == "ERR down" and count is None, reply
-            break
-    customer.writer.close()
 
 
 async def sign_in_and_catch_up():

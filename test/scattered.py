@@ -9,25 +9,23 @@ import random
 import sys
 
 sys.dont_write_bytecode = True
-from relay import PORT, Connection, Founder, fact, running, sign_in_and_catch_up, try_to_teach
+from relay import PORT, Connection, Founder, Teacher, fact, running, sign_in_and_catch_up
 
 rng = random.Random(1)
+numbers = itertools.count()
 
 
-async def fill_store(founder):
-    customer = await Connection.open(PORT)
-    for number in itertools.count():
-        facts = [f"group={rng.randrange(13)}", *(fact(f"n{i}", number) for i in range(9))]
-        if (reply := await try_to_teach(founder, customer, " ".join(facts), "socks")) != "OK":
-            assert reply == "ERR down", reply
-            return
+def scattered_answer():
+    number = next(numbers)
+    facts = [f"group={rng.randrange(13)}", *(fact(f"n{i}", number) for i in range(9))]
+    return " ".join(facts), "socks"
 
 
 async def main():
     async with running("--check-every=1000", STET_MEMORY="24M"):
         founder = await Founder.sign_in()
         assert await founder.command("WRITE to=dad => tea") == "OK 1"
-        await fill_store(founder)
+        await (await Teacher.open(founder)).fill_store(scattered_answer)
         for group in range(6):
             reply = await founder.command(f"FORGET group={group} => socks")
             print(reply, flush=True)

@@ -9,28 +9,28 @@ import signal
 import sys
 
 sys.dont_write_bytecode = True
-from relay import PORT, Connection, Crowd, Founder, large_answer, running, sign_in_and_catch_up
+from relay import (
+    PORT, Connection, Crowd, Founder, large_answer, running, sign_in_and_catch_up, whim,
+)
 
 rng = random.Random(1)
 
 
-def question():
+def noisy_question():
     return [f"n{i}={rng.randrange(3)}" for i in range(12)]
 
 
-async def build_history():
+async def save_noisy_history():
     """The answers follow no rule, so a search takes seconds, and it only just fits."""
     async with running("--min-examples=100000"):
         founder = await Founder.sign_in()
         assert await founder.command("WRITE to=dad => socks") == "OK 1"
         customers = [await Connection.open(PORT) for _ in range(20)]
-        for _ in range(14_500 // len(customers)):
-            questions = [question() for _ in customers]
-            await founder.teach(customers, questions, lambda facts: hash(frozenset(facts)) % 7)
+        await founder.build_history(customers, 14_500, noisy_question, lambda facts: whim(facts, 7))
 
 
 async def main():
-    await build_history()
+    await save_noisy_history()
     for _ in range(4):
         async with running("--min-examples=2", crashes=True, STET_MEMORY="24M") as relay:
             founder = await sign_in_and_catch_up()
