@@ -10,7 +10,7 @@
 //   decides whether a question goes to her, and whether a FORGET is tried.
 //
 // The aim is to stay under 94%, where the runtime stops any connection, even hers. From 87.5% it
-// stops one that grows past 64 KB.
+// stops one that grows past 64 KB. A change that it stops gets ERR down, and she stays signed in.
 import runtime
 import tasks
 import server/config
