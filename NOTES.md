@@ -25,7 +25,7 @@
 - The rule that explains most answers comes first. Ties go to fewer conditions, then to a rule with no range, and then to byte order of the conditions.
 - At most ten proposals are open at once, counting any that a later rule has made needless.
 - A proposal's range is on a name that none of its other conditions has. Among the answers that met those others when the search began, moving either end out to the next number would cover different advice. Explained answers can widen it, and an answer counts once, however many numbers it has.
-- A rule never stretches or shrinks. A wider range is a new rule with a new number. A contradiction anywhere in a range stops the whole rule, and what's left on each side may then be proposed.
+- A rule never stretches or shrinks, whatever `--numbers` says later. A wider range is a new rule with a new number. A contradiction anywhere in a range stops the whole rule, and what's left on each side may then be proposed.
 - A range's `EXAMPLE`s are the latest question at its low end, the latest at its high end, and then the latest others. None is shown twice.
 - A withdrawn proposal's number is never used again, even if she writes that rule.
 - A suspended or rejected rule is never proposed again. The answers that a rule had when she rejected it can still rule another out.
@@ -37,11 +37,11 @@
 - `APPROVE` or `WRITE` of a rule that's approved already brings no news, leaves its count toward a check as it is, and doesn't free it if it's held.
 - A contradiction stops its rule as soon as the relay reads it, and a `FORGET` once it's saved. But a connection's commands are read one at a time, each after the last is saved.
 - She may be signed in several times. The first answer to a question is the one that counts.
-- `APPROVE`, and `WRITE` of a listed rule, still work on a full store.
+- A full store keeps room for `REJECT`, `FORGET`, `APPROVE`, and `WRITE` of a listed rule.
 
 ### Checks
 - The sample goes by a count, and isn't random. So one customer who times its questions can be all that she's shown of a rule.
-- A check doesn't show her the rule's advice, so that it can't sway her. If she leaves or doesn't answer in time, the rule answers after all.
+- A check doesn't show her the rule's advice, so that it can't sway her. Its customer waits for her answer, but if she leaves or doesn't answer in time, the rule answers after all.
 - A waiting customer that a new rule answers doesn't count toward the sample.
 - A count that's carried across a restart is held against the `--check-every` now given. A check that the stop drops isn't made again.
 - If the counts weren't saved or can't be read, every rule that she has approved, written or rejected is due for a check.

@@ -1,13 +1,14 @@
 # The Founder Behind the Curtain
 
-A relay for a gift advice service, over TCP. It passes customers' questions to the founder and remembers her answers. When she always answers alike under one to three conditions, it proposes a rule. One of them may be a range, such as `budget:20..45`. She can also write a rule herself. One that she approves or writes answers at once, apart from a sample that still goes to her.
+This is a relay for a gift advice service. Customers' programs send it short questions over TCP. It passes each one to the founder, sends back her answer and remembers it. When she always answers alike under one to three conditions, it proposes a rule. A rule that she approves, or writes herself, then answers in her place, and she still gets a sample of its cases, in case she changes her mind.
 
 ## Try it
-`stet build` writes the program to tmp/main.
+Build the relay and start it.
 
+    stet build
     FOUNDER_TOKEN=a-long-random-secret tmp/main --listen 127.0.0.1:7000 --founder 127.0.0.1:7001 --min-examples 2
 
-Connect to both ports with a tool such as `nc`. Below, `>` is what you type. Your question codes will differ.
+In two other terminals, run `nc 127.0.0.1 7000` as a customer and `nc 127.0.0.1 7001` as the founder. Type what follows each `>`, using the question codes that you're shown.
 
     customer, port 7000         founder, port 7001
                                 > LOGIN a-long-random-secret
@@ -35,119 +36,130 @@ Connect to both ports with a tool such as `nc`. Below, `>` is what you type. You
     > ASK to=kid age=7
     ADVICE a lego set
 
-| Option | Default | |
+| Option | Default | What it sets |
 |-|-|-|
-| `--data DIR` | `data` | Where answers, rules and their counts are saved |
+| `--data DIR` | `data` | Where answers and rules are saved |
 | `--min-examples N` | 5 | How many answers a proposal needs |
-| `--numbers age,budget` | none | One to four different names of facts that are amounts. Only those get ranges in new proposals |
-| `--check-every N` | 10 | One in this many of a rule's cases goes to her |
+| `--numbers age,budget` | none | One to four different names of facts that are amounts. A new proposal may have one range, on one of these |
+| `--check-every N` | 10 | One in this many of a rule's cases goes to her as a *check* |
 | `--wait TIME` | `2m` | How long a customer waits for her |
 
-Stop it with SIGTERM, and it saves each rule's count toward its next check in DIR/counts.json. The next start goes on from there, and removes the file. Without it, as after a crash, checks come early and never late. So don't restore that file from a backup, and remove it if you go back to a version that doesn't know it.
+Nothing is encrypted, so keep the founder's port on loopback or behind a tunnel. Stop the relay with SIGTERM.
 
-Data from before ranges opens as it is, though that first start needs a little room on the disk. Once a rule with a range has been saved, going back to an older version takes a backup.
+## Using it
+A request is one line of words. A *fact* is `name=value`, and a question is some facts in any order. A *condition* is a fact that a question has to have, or a *range* such as `budget:20..45`. A question meets a range if any of its facts of that name is a number inside it, ends included. A rule *covers* the questions that meet all of its conditions.
 
-Nothing is encrypted, so keep the founder's port on loopback or behind a tunnel.
+**A customer** doesn't sign in. It sends `ASK facts`, one question at a time, and gets `ADVICE advice` or `ERR reason`. It isn't told who answered.
 
-## The protocol
-A request is one line of words, of up to 2,048 bytes. A *fact* is `name=value`, in up to 64 bytes of `a-z 0-9 - _ .`. *Facts* are 1 to 12 of them, in any order. *Advice* is up to 500 bytes of printable UTF-8.
-
-A *number* is a value of one to nine digits, with no leading zero apart from `0` itself. A *range* is `name:low..high`, with two numbers, the first lower. A question meets it if any of its facts of that name is a number from `low` to `high`, ends included. *Conditions* are 1 to 12 facts or ranges, all of which a question has to meet.
-
-**A customer** sends `ASK facts`, never a range, and gets `ADVICE advice` or `ERR reason`. It isn't told who answered. A connection's questions are handled one at a time.
-
-**The founder** sends `LOGIN token` first. The token may have spaces in it, and has to fit on that line. Each reply ends with a line that begins `OK` or `ERR`.
+**The founder** sends `LOGIN token` first, and her token may have spaces in it. Each reply ends with a line that begins `OK` or `ERR`, and src/refusal.stet explains each `ERR`.
 
 | Command | What it does |
 |-|-|
-| `ANSWER code advice` | Saves her answer, and passes it on. `OK late` means that it was saved, but the customer was no longer waiting |
-| `APPROVE n` | Puts a proposed, suspended or rejected rule into use, if no recorded answer contradicts it |
-| `WRITE conditions => advice` | Puts a rule of her own into use, if no recorded answer contradicts it, and replies `OK n` with its number. If `RULES` lists that rule already, it's that one that's approved |
-| `REJECT n` | Turns a rule down, or takes an approval back |
-| `FORGET conditions => advice` | Strikes out every answer with that advice to a question that meets those conditions, and replies `OK count`. It's for a slip or a change of mind |
+| `ANSWER code advice` | Saves her answer, and passes it on. `OK late` means that it was saved, but the customer had stopped waiting |
+| `APPROVE n` | Puts a proposed, suspended or rejected rule into use |
+| `WRITE conditions => advice` | Puts a rule of her own into use, and replies `OK n` with its number. If that rule is listed already, it's that one that's approved |
+| `REJECT n` | Turns a rule down, or takes an approval back. The rule goes on answering until that's saved |
+| `FORGET conditions => advice` | Strikes out every answer with that advice to a question that meets those conditions, and replies `OK count` |
 | `RULES` | Lists a `RULE` line for each rule, and then `OK count` |
 | `HISTORY [conditions]` | Lists the latest 20 answers to questions that meet those conditions, as `PAST facts => advice`, and then `OK total` |
 
-Between replies she gets news. On signing in, that's every rule and every waiting question.
+Between replies she gets news. When she signs in, that's every rule and every waiting question.
 
-| News | Meaning |
+| News | What it means |
 |-|-|
-| `QUESTION code why facts` | It needs her answer. `why` is `new` (no rule), `conflict`, `check` (a sample) or `held` (she has contradicted its rule, and that isn't saved yet) |
-| `CLOSED code` | It no longer does |
+| `QUESTION code why facts` | This question needs her answer. `why` is `new` if no rule covers it, `conflict` if its rules disagree, `check` if it's a sample, or `held` if she has contradicted its rule and that isn't saved yet |
+| `CLOSED code` | It no longer needs her answer |
 | `RULE n status conditions => advice` | The rule is now `proposed`, `approved`, `suspended`, `rejected` or `withdrawn` |
-| `SUPPORT n count`, `EXAMPLE n facts` | How many answers a proposal covers, and up to three of their questions. For a range, those at its low and high ends come first |
+| `SUPPORT n count`, `EXAMPLE n facts` | A proposal covers this many answers, and these are up to three of their questions |
 
-src/refusal.stet explains each `ERR`. Before `ERR disagrees`, `APPROVE` and `WRITE` list the recorded answers that contradict the rule, as `PAST facts => advice`, the latest first and 20 at most. She can strike out a slip among them with `FORGET`, and try again.
+A rule that comes into use answers the waiting customers at once, apart from those who are waiting on a check.
 
-**Send again any `ANSWER` that got `ERR down`.** If it has been saved meanwhile, that gets `ERR missing`. The relay saves one by itself only while it *holds* a rule, which is one that it contradicts and that has been approved ever since. That rule answers nobody, and the answer is saved within ten seconds of writes working again, or at an orderly stop. That suspends the rule, so of three unsaved answers against one rule, only the first is saved by itself. **A contradiction is lost if the relay ends before it could be saved,** and its rule is then back in use at the next start.
+### When she changes her mind, or makes a slip
+An answer that contradicts a rule *stops* it, which suspends an approved rule and withdraws a proposal. A `FORGET` stops the rules that would give a forgotten answer again.
 
-`REJECT` takes effect once it's saved, so the rule goes on answering for as long as that takes. A new rule answers the customers who are waiting, but not at once one who is waiting on a check. She can give a late answer to 1,000 questions whose customers have left, and those that were asked first are dropped first.
+If recorded answers contradict a rule, `APPROVE` and `WRITE` list the latest 20 of them, the latest first, and reply `ERR disagrees`. The relay never drops an answer by itself, so she has to strike those out with `FORGET`, and try again.
 
-## When memory is short
-The limit is `STET_MEMORY`, or the machine's. At 24 MB or more she can always sign in and stop a rule, with any number of customers and whatever she has saved under that limit. To keep that room, the relay refuses early. Her answers, her rules and the open connections share three quarters of the limit. A *large* answer or rule below has 11 or 12 facts of 64 bytes, and 500 bytes of advice.
+### When an answer can't be saved
+**Send again any `ANSWER` that got `ERR down`.** If it has been saved meanwhile, that gets `ERR missing`.
 
-| Limit | Past it | At 24 MB |
-|-|-|-|
-| Answers and rules | A new one gets `ERR down`, and she stays signed in | About 10,700 large answers, or 9,500 large rules |
-| Answers that stop a rule, which may use another fiftieth | `ERR down`, and it holds the rule. So does one that stops more rules than fit in memory at once | About 250 large ones |
-| Customers' connections, at about 28 KB each | A new one gets `ERR busy`, and is closed | About 310, or 160 beside 8,000 large answers |
-| The same beside a full store, at about one for each MB | The same | About 16, and 110 at 96 MB |
-| 64 unsaved answers beside a full store | A question that would go to her gets `ERR busy`, even a check | |
-| 64 questions that she can answer late, beside a full store | Each new one takes the place of the oldest | |
+An unsaved answer *holds* each rule that it contradicts and that has been approved ever since. A held rule answers nobody. The relay saves an answer by itself only while it holds a rule, and does so within ten seconds of writes working again, or at an orderly stop. That suspends the rule, so of several answers against one rule, only the first is saved by itself. **A contradiction is lost if the relay ends before it could be saved,** and its rule is back in use at the next start.
 
-Connections that are open count against her answers and rules, so the store is full sooner during a crowd. Memory that has just been freed, as after a start, counts as in use for about two seconds, and a command or a question for her may wait that long. If there's still none to spare, the question gets `ERR busy`. Connections to her own port aren't refused for memory, which is one more reason to keep it private.
+### Restarts and backups
+A restart drops all waiting questions. An orderly stop saves each rule's count toward its next check in DIR/counts.json, which the next start reads and removes. Without that file, as after a crash, checks come early and never late. So don't restore it from a backup, and remove it if you go back to a version that doesn't know it.
 
-**The limit on `FORGET`** is memory too. While it's being saved, it needs about 250 bytes for each answer that it strikes out. If there are over 2,000, it also needs a copy of the answers that stay between them, up to 8 KB for each gap. That and all else in use have to fit in about seven eighths of the limit. If they don't, it changes nothing, she gets `ERR down`, and she stays signed in. She can then strike them out in parts, or restart with more memory. At 24 MB, with answers of 700 bytes, a history of 16,000 can go at once. A store that's full, at about 19,800, has room to strike out about 4,000 in a row, or 1,600 that are scattered. There's less room just after a restart: a `FORGET` of 500 large answers was refused then, and one of 250 worked. Striking out scattered answers may free no memory until the next start, and can take some. After a few of those on a full store, restart the relay, or further `FORGET`s and questions for her may be refused.
+Data from before ranges opens as it is, though that first start needs a little room on the disk. Once a rule with a range has been saved, going back to an older version takes a backup.
 
 ## What's proved
-The numbers are those of the rules in NOTES.md. The next section says what these leave out.
-- **Approval (1).** A rule's advice is given only if that rule is approved and covers the question. A rule becomes approved only by `APPROVE` with its number, or `WRITE` with its conditions and advice, on a connection where her token was accepted. A number never comes to stand for a different rule.
-- **Writing (9).** When `WRITE` gets `OK n`, rule n is approved, and has just the conditions and the advice on her line. A rule that was listed keeps its number, and any other gets the next. No other rule or answer is touched, and no rule is ever listed twice. That a rule counts as the same when she reorders or repeats its conditions is only tested.
-- **Agreement (2, 10).** Each proposed or approved rule agrees with every recorded answer that it covers. When a rule of hers is turned down for that, the refusal holds one to twenty answers, all recorded and all against the rule. That they're the latest, and that they reach her, is only tested.
+The numbers are those of the rules in NOTES.md.
+- **Approval (1).** A rule's advice is given only if that rule is approved and covers the question. Only her `APPROVE` or `WRITE` of it approves it, on a connection where her token was accepted. A number never comes to stand for a different rule.
+- **Agreement (2, 10).** Each proposed or approved rule agrees with every recorded answer that it covers. When a rule of hers is turned down for that, the refusal holds one to twenty answers, all recorded and all against it.
+- **Conflicts (3).** The rules can answer a question exactly when an approved rule covers it, all such rules agree, and none is held. Any other question goes on her *desk*, the list of those that wait for her, unless that's full. Even a customer who has waited gets a rule's advice only if the rules give it at the moment that it's handed to the connection.
+- **Suspension (4).** Saving an answer stops just the rules that it contradicts, and a `FORGET` just those that would give a forgotten answer again. Any change that stops a rule may use the room that a full store keeps in reserve.
+- **Retries (4, 7).** An answer counts as unsaved until it's saved or she replaces it. The relay saves one by itself only if it's her last to that question and still holds a rule, and never records it twice. Once its save has failed, no change makes it hold another rule, or frees one that stays approved.
+- **Sampling (5).** Each question that the rules can answer on arrival counts toward a check of every rule that would answer it. It goes to her exactly when she's signed in, the relay isn't shutting down, and one of those rules has reached `--check-every` and has no check waiting. While its check waits, a rule may answer any number of questions. A check stays until she answers it, she leaves or the wait ends, even if its customer's connection fails.
+- **Delivery (6, 7).** A customer gets either the rules' advice for its latest question, or her answer to that question's code. `ANSWER` records her advice with that question, and passes it on only once it's saved.
+- **What's saved stays (7).** A command makes only the change that it asks for, and gets `OK` only once that's saved. No recorded answer is altered, and none is dropped unless it fits her `FORGET`. A rule's status changes only when she decides on it or stops it.
+- **Ranges (8).** A range covers just the questions that have a number of that name inside it. Each end of a proposed range is a number in a recorded answer that the rule covers.
+- **Writing (9).** When `WRITE` gets `OK n`, rule n is approved, and has just the conditions and the advice on her line. A listed rule keeps its number, any other gets the next, and no rule is ever listed twice.
 - **Proposals.** When a rule is proposed, it has `--min-examples` answers that no proposed or approved rule would give, and that no rejected rule had when she rejected it.
-- **Ranges (8).** Each end of a proposed range is a number in a recorded answer that the rule covers. A question meets a range exactly when it has a number of that name inside it, so the rule answers no other question. Everything else here holds for rules with ranges too.
-- **Conflicts (3).** The rules can answer a question exactly when an approved rule covers it, all such rules agree, and no unsaved answer of hers holds one of them. Any other question goes on her *desk*, the list of those that wait for her, unless 1,000 are waiting there, or 100 from that address. Conflicts are counted apart, so other questions can't take their room on the desk.
-- **Suspension (4).** Saving an answer suspends or withdraws just the rules that it contradicts. `FORGET` does that to just the rules that would give a forgotten answer again. Any change that stops a rule may use the room that a full store keeps in reserve. An answer is *unsaved* from when the relay takes it until it's saved, or she answers that question again.
-- **Retries (4, 7).** The relay saves an answer by itself only if it's the last that she gave to that question, and it still holds a rule. Once its save has failed, no change makes it hold another rule, or frees one that stays approved. That it's dated at the moment of its `ERR down` is only tested. A retry never records an answer twice, and it stops the same rules as her `ANSWER` would have.
-- **No stale advice (3, 4).** Even a customer who has waited gets a rule's advice from the rules and the unsaved answers as they are at the moment that it's handed to the connection.
-- **Sampling (5).** Each question that the rules can answer on arrival counts toward a check of every rule that would answer it. It goes to her, however full the desk is, exactly when she's signed in, the relay isn't shutting down, and one of those rules is due and has no check waiting. So while she's there, a rule answers fewer than `--check-every` new questions in a row, unless it has a check waiting. Then it may answer any number. A check stays on her desk until she answers it, she leaves or the wait ends, even if its customer's connection fails.
-- **Delivery (6, 7).** A customer gets either the rules' advice for its latest question, or her answer to the code that this question was given. A code on the desk stands for one question, and `ANSWER` records her advice with that question. Her advice is passed on only once it's saved, and under no other code.
-- **What's saved stays (7).** A command makes only the one change that it asks for, and gets `OK` only once that's saved. No recorded answer is altered, and none is dropped unless it fits her `FORGET`. A rule's status changes only by her `APPROVE`, `WRITE` or `REJECT` of it, or by a suspension or withdrawal as above.
-- **Privacy.** Until her token is accepted, a connection to her port is sent only a fixed `ERR` line. A customer is sent only such a line or its own advice. Whether the rules can answer, and what they say, depends only on the approved rules that cover the question, and on whether unsaved answers hold them.
+- **Privacy.** Until her token is accepted, a connection to her port is sent only a fixed `ERR` line. A customer is sent only such a line or its own advice. What the rules say depends only on the approved ones that cover the question, and on whether those are held.
 
-## Where the proofs stop
-- **They don't say that a command succeeds.** They show that `WRITE` and `APPROVE` are turned down for disagreeing only if a recorded answer does contradict the rule. But any change can get `ERR down`. That a well-formed line is accepted, that a waiting customer is woken, and when a wait ends are only tested.
-- **They don't say that anyone can connect, or stay connected.** Once the connections or the memory are used up, a customer gets `ERR busy` before anything above applies, even for a conflict or a check. With 1,024 open files, that's at about 350 customers. That she can get in when memory is short (11) is only tested.
-- **They show that a question is on the desk, and not that it reaches her screen.** The news, which pairs each code with its question and each number with its rule, is only tested.
-- **The desk doesn't outlast the relay,** and nor does an unsaved answer. Carrying the counts toward checks across a restart is only tested. A code that has left the desk could be drawn again for another question, at odds of about one in a billion for each.
-- **They trust the store and its files.** Agreement, the ends of ranges and that no rule is listed twice are proved from an empty store onward, and aren't checked when its files are loaded. If a file is cut short after a crash, the relay may start without her latest answers and decisions.
-- **They trust the library** to check the token, and to read and write a connection. They begin from a line's words, so splitting it into words, and joining those of her advice, are only tested.
-- **Which `ERR` is sent is only tested.** The privacy claims don't cover the one that's sent when a connection is turned away or a line is too long. A customer can tell that the desk or memory is full, and can guess from the delay whether a rule answered.
-
-The limits on facts, ranges and advice are checked at run time, as each is read.
+The proofs leave some things open.
+- They don't say that a command succeeds, since any change can get `ERR down`. Nor do they say that anyone can connect or stay connected. Once connections or memory are used up, a customer gets `ERR busy` before anything above applies.
+- They trust the library to check the token, and to read and write a connection. They trust the store too, and its files aren't checked against these rules when they're loaded. If a file is cut short after a crash, the relay may start without her latest answers and decisions.
+- A code that has left the desk could be drawn again for another question, at odds of about one in a billion for each.
+- Privacy doesn't cover the `ERR` for a connection that's turned away or a line that's too long. A customer can tell that the desk or memory is full, and can guess from the delay whether a rule answered.
 
 ## What's only tested
-- That the search finds the best rules, which is compared with trying every rule, and the examples that she's shown. That includes which names get ranges, and that a range is as wide as her answers allow. So is that it resumes after a failure.
-- The relay as a whole, with its options, news and `HISTORY`. src/model.tests compares it with a plain model, over generated sessions of questions, commands, sign-outs, restarts and power failures, with and without ranges.
-- That no restart puts a check off. src/restarts.tests counts a rule's cases over generated stops, crashes and power failures, with a full disk and a changing `--check-every`.
-- When retries happen, and that an answer which she sends again is recorded once. src/unsaved.tests draws answers during a full disk or failing syncs, and her decisions before and after one.
-- That confirmed answers, decisions, `WRITE`s and `FORGET`s survive crashes, power failures and a full disk.
-- Customers who ask at once, her connections that act at once, and the limits on lines and on abandoned questions.
+- **Reading and replying.** Splitting a line into words, accepting a well-formed one, and treating a rule as the same when its conditions are reordered or repeated are only tested. So are which `ERR` is sent, and what the news and the lists say, including that a question or the answers behind `ERR disagrees` reach her screen.
+- **The search.** It's compared with trying every rule, with and without ranges. Other tests cover its examples, and that it resumes after a failure.
+- **Timing.** Tests cover when a wait ends, that a waiting customer is woken, when retries happen, and that a failed answer is dated at its `ERR down`. They have customers and her connections act at once.
+- **Failures.** Simulated crashes, power failures and full disks show that what was confirmed survives, that an answer which she sends again is recorded once, and that no restart puts a check off.
+- **The relay as a whole.** src/model.tests compares it with a plain model over generated sessions.
+- **Memory (11).** The scripts in test/ and slow/ run the built program with the largest lines, long histories, full stores and crowds.
 
-test/load.py runs the built program with the largest lines and a full desk, and slow/history.sh does so with 100,000 answers. With that many, chosen to be hard to search, it takes about 400 MB, and a proposal can take 20 seconds to appear. Customers are served in the meantime. The largest `WRITE` takes about 0.15 s there, since it's compared with every answer.
+## Limits
+A line may have 2,048 bytes, and that includes `LOGIN` with her token. A question has 1 to 12 facts, and a rule 1 to 12 conditions. A fact has up to 64 bytes of `a-z 0-9 - _ .`, and advice up to 500 bytes of printable UTF-8. A number has one to nine digits and no leading zero, apart from `0` itself, and a range's first number is the lower. These are checked as each line is read.
 
-test/ranges.py times the search for ranges, and slow/ranges.sh does so with 100,000 answers of five facts and `--numbers age,budget`. A search then takes about five seconds. With twelve of the largest facts, four of them amounts, and answers that follow no rule, it takes about a minute and 460 MB.
+The desk holds 1,000 waiting questions, and 100 from one address. Conflicts are counted apart, with the same limits, and checks always get in. She can also give a late answer to 1,000 questions whose customers have left, of which those that were asked first are dropped first. With 1,024 open files, about 350 customers can connect.
 
-Most of that memory is the search's copy of her answers. If there's no room for it under the limit, or customers need that room, proposals stop, the log says so, and the rest goes on. test/full.py runs each of her commands on a store that has filled its memory. test/forget.py and slow/forget.sh do so with `FORGET`s of many sizes, and test/scattered.py with several in a row. Run the scripts by `stet test --thorough --scripts`, since the code of the quicker build doesn't fit beside a full store in their 24 MB.
+A long history slows the search, though customers are served in the meantime. These were measured with 100,000 answers.
 
-test/many_rules.py, test/crowd.py, slow/crowd.sh and test/search_crowd.py have her get in and stop a rule beside thousands of rules or 1,000 customers. test/lockout.py and slow/lockout.sh draw mixes of rules, crowds, unsaved answers and restarts at 24 MB.
+| Work | What it took |
+|-|-|
+| A proposal, from answers that were chosen to be hard to search | Up to 20 seconds, and about 400 MB |
+| A search with `--numbers age,budget`, and five facts in each answer | About five seconds |
+| A search with twelve of the largest facts, four of them amounts, and answers that follow no rule | About a minute, and 460 MB |
+| The largest `WRITE` | About 0.15 seconds |
 
-The runtime stops any connection once 94% of the limit is in use. That can happen below 24 MB, or with data that was saved under a higher limit. A change that's cut off then may still be saved, so she should look at `HISTORY` before she sends an answer again.
+### When memory is short
+All of her history is kept in memory, whose limit is `STET_MEMORY` or else the machine's. At 24 MB or more she can sign in and stop a rule, with any number of customers and whatever she has saved under that limit. To keep that room, the relay refuses early. Any change that there's no memory for gets `ERR down`, and she stays signed in.
+
+The search gives way first, since it copies her answers. Proposals then stop, and only the log says why. Her answers, her rules and the open connections share three quarters of the limit, so the store is full sooner during a crowd. A *large* answer or rule below has 11 or 12 facts of 64 bytes, and 500 bytes of advice.
+
+| Limit | What happens past it | At 24 MB |
+|-|-|-|
+| Answers and rules | A new one gets `ERR down` | About 10,700 large answers, or 9,500 large rules |
+| The reserve, which is another fiftieth for answers that stop a rule | The answer gets `ERR down`, and holds the rule. So does one that stops more rules than fit in memory at once | About 250 large answers |
+| Customers' connections, at about 28 KB each | A new one gets `ERR busy`, and is closed | About 310, or 160 beside 8,000 large answers |
+| The same beside a full store, at about one for each MB | The same | About 16, and 110 at 96 MB |
+| Unsaved answers beside a full store | A question that would go to her gets `ERR busy`, even a conflict or a check | 64, as at any limit |
+| Questions that she can answer late, beside a full store | Each new one takes the place of the oldest | 64, as at any limit |
+
+Memory that has just been freed, as after a start, counts as in use for about two seconds, and a command or a question for her may wait that long. If there's still none to spare, the question gets `ERR busy`.
+
+**A `FORGET` needs memory too.** It takes about 250 bytes for each answer that it strikes out. If there are over 2,000, it also copies the answers that stay between them, up to 8 KB for each gap. That and all else in use have to fit in about seven eighths of the limit, or it changes nothing and gets `ERR down`. She can then strike them out in parts, or restart with more memory.
+
+At 24 MB, with answers of 700 bytes, a history of 16,000 can go at once. A full store of about 19,800 has room to strike out about 4,000 in a row, or 1,600 that are scattered. Just after a restart, a `FORGET` of 500 large answers was refused, and one of 250 worked. Striking out scattered answers may take memory and free none until the next start. So restart after a few of those on a full store, or further `FORGET`s and questions for her may be refused.
+
+**She can still be cut off,** since the runtime stops any connection once 94% of the limit is in use. That can happen below 24 MB, or with data that was saved under a higher limit. It can also happen because connections to her own port aren't refused for memory. Beside a full store at 24 MB, 400 silent connections to that port cut her off, and 100 didn't. A change that's cut off may still be saved, so she should look at `HISTORY` before she sends an answer again.
 
 ## The code
-All of it is in src/.
-- **entrance** lets customers in, and **customer** and **founder** handle connections. **commands** and **news** are what she sends and gets.
-- **routing** decides who answers, **sampling** picks the checks, **counts** carries its counts across a restart, and **desk** holds the waiting questions.
+All of it is in src/, and AGENTS.md says how to check it.
+- **entrance** lets customers in, and **customer** and **founder** handle connections. **wire** has what those share.
+- **commands** carries out what she sends, **reply** and **news** are what she gets, and **lines** words and sends her lists.
+- **routing** decides who answers, **sampling** picks the checks, **counts** carries its counts across a restart, and **desk** holds the questions.
 - **words** has facts and advice, **condition** has ranges, and **rule** says what a rule covers.
-- **state** has the saved answers and rules, **promises** says what a change may do to them, and **changes** saves them. **room** shares out memory, and **retries** saves a contradiction whose first save failed.
+- **state** has the saved types. Its parts are **edits**, **queries**, **holding**, which says how an answer holds a rule, and **promises**, which has the terms of its claims.
+- **changes** saves each change, **retries** saves a contradiction whose first save failed, and **room** decides who gets memory.
 - **search** finds rules, and **learning** runs it in the background.
